@@ -1,0 +1,22 @@
+# Notes
+
+## Open questions about the spec
+- **May a small section stay when a more important one is dropped?** Here it may. Sections are
+  taken in order of importance, and one that doesn't fit is skipped. Dropping all the lesser ones
+  too would drop sections that fit, which the spec forbids.
+- **What if the required sections alone don't fit?** The record is refused whole, and the caller is
+  told. Holding it for a later tick would break the fixed delay.
+- **Can the link damage or reorder frames?** The spec speaks only of lost ones. So frames have no
+  checksum, and the radio has to discard damaged ones. A repeated or late frame is refused.
+- **Should small records start early too?** Here every record starts as early as it can, since that
+  alone leaves the most room for the next one. The price is that a small record and its header
+  travel in different frames, so on a quiet link one lost frame usually costs two records.
+
+## Rules that must always hold
+1. Every tick gives one frame, and every frame has exactly the same size.
+2. No record waits beyond the fixed delay.
+3. An optional section is dropped only when the record can't otherwise fit, and never to make room
+   for a less important one. A required section is never dropped.
+4. A lost frame costs only the records whose bytes or headers it carried.
+5. A record that's delivered is the one that was packed, byte for byte, and comes only once.
+6. No frame, whatever its bytes, crashes the receiver or makes it use more memory.

@@ -1,0 +1,3 @@
+# framepack
+Carries variable-length records in fixed-size frames. A large record can start in the room that
+earlier small ones left in frames that haven't been sent yet.
