@@ -1,0 +1,87 @@
+// The sizes that both ends of a link agree on, and the header that begins each frame.
+//
+// A frame is a header and then a body. The header's numbers are little-endian:
+//
+//   4 bytes  the tick at which the frame is sent, which wraps around
+//   2 bytes  back: how many body bytes before this frame's body its record begins
+//   2 bytes  the size of its record
+//   1 byte   0 if it has no record, 1 for a whole record, 2 for one that had sections dropped
+//
+// Records lie in the stream of bodies, so neither number counts headers. A record begins at most
+// `delay` bodies back, and ends no later than the body of the frame that has its header.
+
+pub const header_size = 9
+
+// The most that the header's 16-bit numbers can describe.
+pub const max_window = 0xffff
+
+// A position or a size within a window.
+pub type Span = Int where 0 <= it <= max_window
+
+pub type Layout { pub readonly body_size: Span, pub readonly delay: Span }
+  where body_size >= 1 and delay * body_size + body_size <= max_window
+
+pub type BadLayout = frame_too_small | negative_delay | window_too_large
+
+BadLayout is Shown {
+  fn text(self) -> Text {
+    match self {
+      :frame_too_small => "a frame has to be larger than its header of {header_size} bytes"
+      :negative_delay => "the delay can't be negative"
+      :window_too_large => "the bodies of delay + 1 frames can't exceed {max_window} bytes"
+    }
+  }
+}
+
+// Each record waits `delay` ticks, and so can borrow from that many earlier frames.
+pub fn Layout.new(frame_size: Int, delay: Int) -> Layout fails BadLayout {
+  claim succeeds == (frame_size > 9 and delay >= 0 and (delay + 1) * (frame_size - 9) <= 65_535)
+  claim if succeeds { result.frame_size() == frame_size and result.delay == delay }
+
+  if frame_size <= header_size { fail :frame_too_small }
+  if delay < 0 { fail :negative_delay }
+  body_size = frame_size - header_size
+  if delay >= max_window / body_size { fail :window_too_large }
+  Layout { body_size, delay }
+}
+
+pub fn Layout.frame_size(self) -> Size { header_size + @body_size }
+
+// The furthest that a record can begin before its own frame's body.
+pub fn Layout.max_back(self) -> Span { @delay * @body_size }
+
+// The size of all the bodies that one record can use, and so of the largest record.
+pub fn Layout.window(self) -> Span { @max_back() + @body_size }
+
+pub type Kind = idle | whole | trimmed
+
+// What a header says about its record.
+pub data Entry { kind: Kind, back: Span, size: Span }
+
+pub const no_record = Entry { kind: :idle, back: 0, size: 0 }
+
+pub data Header { tick: u32, entry: Entry }
+
+pub fn Header.write(self, edit frame: [u8]) {
+  require frame.size >= header_size
+
+  frame.store_le32(0, @tick)
+  frame.store_le16(4, u16(@entry.back))
+  frame.store_le16(6, u16(@entry.size))
+  frame[8] = u8(Int(@entry.kind))
+}
+
+// Returns none if no packer with this layout could have written the header.
+pub fn Header.read(frame: [u8], layout: Layout) -> Header? {
+  require frame.size >= header_size
+
+  entry = Entry {
+    kind: try Kind.all.get(frame[8]),
+    back: frame.load_le16(4),
+    size: frame.load_le16(6),
+  }
+
+  if entry.back > layout.max_back() or entry.size > entry.back + layout.body_size { return none }
+  if entry.kind is :idle and entry != no_record { return none }
+  Header { tick: frame.load_le32(0), entry }
+}
