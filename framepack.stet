@@ -4,8 +4,13 @@
 pub module
 
 import ./layout
+import ./record
 
 pub type Span = layout.Span
-
 pub type Layout = layout.Layout
 pub type BadLayout = layout.BadLayout
+
+pub type Need = record.Need
+pub type Section = record.Section
+pub type Record = record.Record
+pub type Sections = record.Sections

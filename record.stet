@@ -1,0 +1,70 @@
+// A record is a run of sections, with nothing between them. Each one is:
+//
+//   1 byte    its tag
+//   2 bytes   the size of its contents, little-endian
+//   the rest  its contents
+
+pub const section_overhead = 3
+
+// An optional section has a rank. When room is short, a lower number is served first.
+pub type Need = required | optional(u8)
+
+// A part of a record that's about to be packed. The tag is the caller's own, and may repeat.
+pub data Section { tag: u8, need: Need, bytes: [u8] }
+
+// How much room the section takes in a record.
+pub fn Section.packed_size(self) -> Int { section_overhead + @bytes.size }
+
+// Writes the section at an offset, and returns where it ends.
+internal fn Section.write(self, edit space: [u8], at: Size) -> Size {
+  require at + @packed_size() <= space.size, space.size <= 0xffff
+
+  end = at + @packed_size()
+  space[at] = @tag
+  space.store_le16(at + 1, u16(@bytes.size))
+  space[at + section_overhead..end].copy_from(@bytes)
+  end
+}
+
+// A packed record. It borrows its bytes from the packer or the receiver that returned it.
+pub type Record {
+  // Whether any of its optional sections were dropped.
+  pub readonly is_trimmed: Bool,
+  pub readonly bytes: [u8],
+}
+
+// Returns none unless the bytes are a run of whole sections.
+internal fn Record.parse(bytes: [u8], is_trimmed: Bool) -> Record? {
+  var rest = bytes
+  while not rest.is_empty() { rest = rest[try first_section_size(rest)..] }
+  Record { is_trimmed, bytes }
+}
+
+// The tag and the contents of each section, in the order that they were given to the packer.
+pub fn Record.sections(self) -> Sections { Sections { rest: @bytes } }
+
+// The contents of the first section with this tag.
+pub fn Record.get(self, tag: u8) -> [u8]? {
+  for (found, contents) in @sections() {
+    if found == tag { return contents }
+  }
+
+  none
+}
+
+pub type Sections { rest: [u8] }
+
+pub Sections is Iterator {
+  fn next(edit self) -> (u8, [u8])? {
+    size = try first_section_size(@rest)
+    section = @rest[..size]
+    @rest = @rest[size..]
+    (section[0], section[section_overhead..])
+  }
+}
+
+// Returns none unless the bytes begin with a whole section.
+fn first_section_size(bytes: [u8]) -> Size? {
+  size = section_overhead + Int(try bytes.le16(1))
+  if size <= bytes.size { size } else { none }
+}
