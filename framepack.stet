@@ -3,7 +3,9 @@
 
 pub module
 
+import ./fit
 import ./layout
+import ./packer
 import ./record
 
 pub type Span = layout.Span
@@ -14,3 +16,7 @@ pub type Need = record.Need
 pub type Section = record.Section
 pub type Record = record.Record
 pub type Sections = record.Sections
+
+pub type Packer = packer.Packer
+pub type Fitted = fit.Fitted
+pub type Refused = packer.Refused

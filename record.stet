@@ -33,6 +33,11 @@ pub type Record {
   pub readonly bytes: [u8],
 }
 
+// For bytes that `Section.write` has just written.
+internal fn Record.of_packed(bytes: [u8], is_trimmed: Bool) -> Record {
+  Record { is_trimmed, bytes }
+}
+
 // Returns none unless the bytes are a run of whole sections.
 internal fn Record.parse(bytes: [u8], is_trimmed: Bool) -> Record? {
   var rest = bytes

@@ -1,0 +1,119 @@
+// The sending end of a link.
+//
+// At any tick, `delay + 1` frames haven't left yet. This tick's record gets the header of the
+// newest, and begins right after the record before it, or at the start of the oldest if that record
+// has left. So the bytes in use are always at the front of those frames' bodies, and are kept as a
+// plain queue. All that's behind them is the reservoir.
+
+import ./fit { Fitted }
+import ./layout { Entry, Header, Layout, Span, header_size, no_record }
+import ./record { Record, Section }
+
+pub type Packer {
+  pub readonly layout: Layout,
+
+  // The current tick, which the next frame to leave will carry.
+  pub readonly now: u32,
+
+  // The queue is the `queued` bytes at `front`. The buffer holds two windows, so that a record can
+  // be written in one piece, and the queue seldom has to be moved.
+  buffer: List<u8>,
+  front: Span,
+  queued: Span,
+
+  // A ring with the header of each frame that hasn't left.
+  entries: List<Entry>,
+  newest: Span,
+  frame: List<u8>,
+}
+  where buffer.size == 2 * layout.window()
+    and front <= layout.window()
+    and queued <= layout.window()
+    and entries.size == layout.delay + 1
+    and newest <= layout.delay
+    and frame.size == layout.frame_size()
+
+// `too_large` has the room that there was.
+pub type Refused = too_large(Size) | tick_has_record
+
+Refused is Shown {
+  fn text(self) -> Text {
+    match self {
+      :too_large(room) => "the record's required sections don't fit in {room} bytes"
+      :tick_has_record => "a record has already been added at this tick"
+    }
+  }
+}
+
+// A receiver only accepts ticks that go forward. So take `first_tick` from a clock, or from
+// anything else that won't go back when the sender restarts.
+pub fn Packer.new(layout: Layout, first_tick: u32) -> Packer {
+  Packer {
+    layout,
+    now: first_tick,
+    buffer: List.filled(2 * layout.window(), u8(0)),
+    front: 0,
+    queued: 0,
+    entries: List.filled(layout.delay + 1, no_record),
+    newest: 0,
+    frame: List.filled(layout.frame_size(), u8(0)),
+  }
+}
+
+// The unused space in the frames that haven't left. At the start of a tick, it's the largest record
+// that can be added whole, and is at least one body.
+pub fn Packer.room(self) -> Size { @layout.window() - @queued }
+
+// Packs this tick's record. A refusal changes nothing, so the caller may try a smaller one.
+pub fn Packer.add(edit self, sections: [Section]) -> Fitted fails Refused {
+  if @entries[@newest].kind is not :idle { fail :tick_has_record }
+  room = @room()
+  start = @front + @queued
+  fitted = fit.write(sections, edit @buffer[start..start + room]) else fail :too_large(room)
+  @entries[@newest] = Entry {
+    kind: if fitted.is_trimmed { :trimmed } else { :whole },
+    back: @layout.max_back() - @queued,
+    size: fitted.size,
+  }
+
+  @queued += fitted.size
+  fitted
+}
+
+// This tick's record as the receiver will see it, which shows the sections that were kept.
+pub fn Packer.record(self) -> Record? {
+  entry = @entries[@newest]
+  if entry.kind is :idle { return none }
+  end = @front + @queued
+  Record.of_packed(@buffer[end - entry.size..end], entry.kind is :trimmed)
+}
+
+// Ends this tick, and returns the frame to send. Call it at every tick, with or without a record. A
+// record has left in full after `delay + 1` calls, counting the one at its own tick.
+pub fn Packer.tick(edit self) -> edit [u8] {
+  // The oldest frame leaves, and its place in the ring goes to the next tick's.
+  @newest = if @newest == @layout.delay { 0 } else { @newest + 1 }
+  Header { tick: @now, entry: replace(edit @entries[@newest], no_record) }.write(edit @frame)
+  @now +%= 1
+
+  used = min(@queued, @layout.body_size)
+  @frame[header_size..header_size + used].copy_from(@buffer[@front..@front + used])
+  @frame[header_size + used..].fill(0)
+  @dequeue(used)
+  @frame[..]
+}
+
+fn Packer.dequeue(edit self, count: Size) {
+  require count <= @queued
+
+  front = @front + count
+  @queued -= count
+  if @queued == 0 {
+    @front = 0
+  } else if front <= @layout.window() {
+    @front = front
+  } else {
+    @buffer.copy_items(front, 0, @queued)
+    @front = 0
+  }
+}

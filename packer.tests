@@ -1,0 +1,54 @@
+// Each body has 6 bytes.
+fn small_packer(delay: Int) -> Packer { Packer.new(Layout.new(header_size + 6, delay), 100) }
+
+fn required(bytes: [u8]) -> Section { Section { tag: 1, need: :required, bytes } }
+
+test "a large record starts in the room that a small one left, worked by hand" {
+  var packer = small_packer(1)
+  _ = packer.add([required("a")])
+  expect packer.tick() == [100, 0, 0, 0, 0, 0, 0, 0, 0, 1, 1, 0, 'a', 0, 0]
+  _ = packer.add([required("bcdef")])
+  expect packer.tick() == [101, 0, 0, 0, 6, 0, 4, 0, 1, 1, 5, 0, 'b', 'c', 'd']
+  _ = packer.add([required("ghijklm")])
+  expect packer.tick() == [102, 0, 0, 0, 6, 0, 8, 0, 1, 'e', 'f', 1, 7, 0, 'g']
+  expect packer.tick() == [103, 0, 0, 0, 4, 0, 10, 0, 1, 'h', 'i', 'j', 'k', 'l', 'm']
+  expect packer.tick() == [104, 0, 0, 0, 0, 0, 0, 0, 0, 0, 0, 0, 0, 0, 0]
+}
+
+test "with no delay, a record leaves at its own tick and borrows nothing" {
+  var packer = small_packer(0)
+  expect packer.add([required("abcd")]) fails :too_large(6)
+  _ = packer.add([required("abc")])
+  expect packer.tick() == [100, 0, 0, 0, 0, 0, 6, 0, 1, 1, 3, 0, 'a', 'b', 'c']
+}
+
+test "the reservoir refills by a body at each tick, but not from frames that have left" {
+  var packer = small_packer(2)
+  _ = packer.add([required("fifteen letters")])
+  expect packer.room() == 0
+  for room in [6, 12, 18, 18] {
+    _ = packer.tick()
+    expect packer.room() == room
+  }
+}
+
+test "the sender can see which sections were kept" {
+  var packer = small_packer(1)
+  expect packer.record() is none
+  fitted = packer.add([Section { tag: 2, need: :optional(1), bytes: "too long" }, required("a")])
+  expect fitted == Fitted { size: 4, is_trimmed: true }
+  record = try packer.record()
+  expect record.is_trimmed and record.get(1) == "a".bytes and record.get(2) is none
+}
+
+test "a refusal changes nothing" {
+  var packer = small_packer(1)
+  fresh = packer
+  expect packer.add([required("a"), required("too long")]) fails :too_large(12)
+  expect packer == fresh
+
+  _ = packer.add([])
+  with_record = packer
+  expect packer.add([required("a")]) fails :tick_has_record
+  expect packer == with_record
+}
