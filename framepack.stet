@@ -6,6 +6,7 @@ pub module
 import ./fit
 import ./layout
 import ./packer
+import ./receiver
 import ./record
 
 pub type Span = layout.Span
@@ -20,3 +21,8 @@ pub type Sections = record.Sections
 pub type Packer = packer.Packer
 pub type Fitted = fit.Fitted
 pub type Refused = packer.Refused
+
+pub type Receiver = receiver.Receiver
+pub type Receipt = receiver.Receipt
+pub type Outcome = receiver.Outcome
+pub type BadFrame = receiver.BadFrame

@@ -1,0 +1,116 @@
+import ./packer { Packer }
+import ./record { Section }
+
+// Each body has 6 bytes, and a record can begin up to three bodies back.
+fn small_layout() -> Layout { Layout.new(header_size + 6, 3) }
+
+// Sends each text as a record at a tick of its own, and returns all the frames that carry them.
+fn frames_for(texts: [Str], first_tick: u32 = 0) -> List<List<u8>> {
+  var packer = Packer.new(small_layout(), first_tick), frames = List<List<u8>>()
+  for tick in 0..texts.size + 3 {
+    if texts.get(tick) is some(text) {
+      _ = packer.add([Section { tag: 1, need: :required, bytes: text }])
+    }
+
+    frames.push(copy packer.tick())
+  }
+
+  frames
+}
+
+fn Receiver.texts_from(edit self, frames: [List<u8>], except: [Int] = []) -> List<Text> {
+  var texts = List<Text>()
+  for i, frame in frames {
+    if except.has(i) { continue }
+    _ = @receive(frame, (_, record) => {
+      for (_, contents) in record.sections() { texts.push(contents.utf8_lossy()) }
+    })
+  }
+
+  texts
+}
+
+fn Receiver.receipt_for(edit self, frame: [u8]) -> Receipt {
+  @receive(frame, (_, _) => {})
+}
+
+fn survivors(texts: [Str], lost: [Int]) -> List<Text> {
+  var receiver = Receiver.new(small_layout())
+  receiver.texts_from(frames_for(texts), except: lost)
+}
+
+test "a record that fills the window is one slice, wherever the ring wraps" {
+  before = List.filled(each(0..=4), "")
+  texts = before + ["twenty-one letters ok", "abc"]
+  expect survivors(texts, []).join("|") == texts.join("|")
+}
+
+test "a frame that's lost between a record and its header doesn't cost that record" {
+  // The bytes are in frame 0, and the header is in frame 3.
+  expect survivors(["abc"], [1, 2]) == ["abc"]
+  expect survivors(["abc"], [0]) == [] and survivors(["abc"], [3]) == []
+}
+
+test "a record that ends at a body's edge doesn't need the next frame" {
+  expect survivors(["abc"], [1]) == ["abc"] and survivors(["abcd"], [1]) == []
+}
+
+test "a body from before a gap isn't mistaken for a lost one" {
+  // Record n is in frame n, and its header is in frame n + 3.
+  texts = ["0", "1", "2", "3", "4", "5", "6", "7", "8", "9"]
+  expect survivors(texts, [4, 5, 6, 7]) == ["0", "8", "9"]
+  expect survivors(texts, [4]) == ["0", "2", "3", "5", "6", "7", "8", "9"]
+}
+
+test "a receiver that joins late gets the first record that it heard in full" {
+  expect survivors(["0", "1", "2", "3"], [0, 1]) == ["2", "3"]
+}
+
+test "receipts report gaps and lost records, across the wrap of the tick" {
+  frames = frames_for(["a", "b", "c"], 0xffff_ffff)
+  var receiver = Receiver.new(small_layout()), ticks = List<u32>()
+  receipts = [0, 2, 3, 4, 5].map(i => receiver.receive(frames[i], (tick, _) => ticks.push(tick)))
+  expect receipts.map(it => it.outcome) == [:idle, :idle, :delivered, :lost, :delivered]
+  expect receipts.map(it => it.missed_frames) == [0, 1, 0, 0, 0]
+  expect ticks == [0xffff_ffff, 1]
+}
+
+test "a sender that restarts at a later tick is picked up at once" {
+  var receiver = Receiver.new(small_layout())
+  expect receiver.texts_from(frames_for(["old", "cut"])[..4]) == ["old"]
+  expect receiver.texts_from(frames_for(["new"], each(4, 5, 1000, 0x8000_0002))) == ["new"]
+}
+
+test "a frame that's refused changes nothing" {
+  frames = frames_for(["a", "b"])
+  var receiver = Receiver.new(small_layout())
+  _ = receiver.texts_from(frames[..3])
+  before = receiver
+
+  var unknown_kind = copy frames[3]
+  unknown_kind[8] = 3
+  expect receiver.receipt_for(unknown_kind) fails :bad_header
+  expect receiver.receipt_for([]) fails :wrong_size
+  expect receiver.receipt_for(frames[3] + [0]) fails :wrong_size
+  expect receiver.receipt_for(frames[2]) fails :out_of_order
+  expect receiver.receipt_for(frames[1]) fails :out_of_order
+  expect receiver.receipt_for(frames_for([], 0x8000_0002)[0]) fails :out_of_order
+  expect receiver == before
+}
+
+test "bytes that aren't a run of sections are reported, and cost no other record" {
+  var frames = frames_for(["a", "b"]), receiver = Receiver.new(small_layout())
+  frames[0][header_size + 1] = 2
+  expect frames[..4].map(frame => receiver.receipt_for(frame).outcome).last() == :garbled
+  expect receiver.texts_from(frames[4..]) == ["b"]
+}
+
+data DiskFull {}
+
+test "the caller's failure passes through, and its frame still counts as received" {
+  frames = frames_for(["a", "b", "c", "d"])
+  var receiver = Receiver.new(small_layout())
+  _ = receiver.texts_from(frames[..3])
+  expect receiver.receive(frames[3], (_, _) => fail DiskFull {}) fails DiskFull {}
+  expect receiver.texts_from(frames[4..]) == ["b", "c", "d"]
+}
