@@ -1,0 +1,158 @@
+// Runs both ends of a link as a user would, and compares them with the plain version.
+import framepack { Layout, Outcome, Packer, Receiver, Section }
+import random
+import ./plain { Part, Placed }
+
+type Offers = List<List<Part>?>
+
+// Quiet spells fill the reservoir, and bursts empty it.
+fn draw_offers(edit rng: random.Rng, layout: Layout, count: Size) -> Offers {
+  var offers = Offers(), largest = 0
+  for _ in 0..count {
+    if rng.below(4) == 0 {
+      largest = [0, layout.body_size / 4, layout.body_size, layout.window() / 2][rng.below(4)]
+    }
+
+    parts = List.filled_by(rng.below(6), _ => Part {
+      tag: u8(rng.below(256)),
+      rank: [none, some(u8(0)), some(u8(1)), some(u8(255))][rng.below(4)],
+      bytes: rng.bytes(rng.between(0, largest)),
+    })
+
+    offers.push(if rng.below(8) == 0 { none } else { parts })
+  }
+
+  offers
+}
+
+fn section_of(part: Part) -> Section {
+  Section {
+    tag: part.tag,
+    need: if part.rank is some(rank) { :optional(rank) } else { :required },
+    bytes: part.bytes,
+  }
+}
+
+// Packs the offers, and expects just the frames that the plain version makes.
+fn send(layout: Layout, offers: Offers, first_tick: u32) -> (List<Placed?>, List<List<u8>>) {
+  placed = plain.place(offers, layout.body_size, layout.delay)
+  var packer = Packer.new(layout, first_tick), frames = List<List<u8>>()
+  for tick in 0..offers.size + layout.delay {
+    if tick < offers.size and offers[tick] is some(parts) {
+      sections = parts.map(part => section_of(part))
+      if placed[tick] is some(record) {
+        fitted = packer.add(sections)
+        expect fitted.size == record.end - record.start and fitted.is_trimmed == record.is_trimmed
+      } else {
+        expect packer.add(sections) fails :too_large(_)
+      }
+    }
+
+    frames.push(copy packer.tick())
+  }
+
+  expect frames.all(frame => frame.size == layout.frame_size())
+  expect frames == plain.frames(placed, layout.body_size, layout.delay, first_tick)
+  (placed, frames)
+}
+
+// Expects each record exactly `delay` ticks after it was added, unless a lost frame carried its
+// header or one of its bytes.
+fn receive(layout: Layout, placed: [Placed?], frames: [List<u8>], is_lost: [Bool]) {
+  var receiver = Receiver.new(layout)
+  for n, frame in frames {
+    if is_lost[n] { continue }
+    var got = List<(u32, Bool, List<(u8, List<u8>)>)>()
+    receipt = receiver.receive(frame, (tick, record) => {
+      got.push(
+        (tick, record.is_trimmed, record.sections().map(((tag, bytes)) => (tag, copy bytes)))
+      )
+    })
+
+    previous = is_lost[..n].find_last(false)
+    expect receipt.missed_frames == if previous is some(p) { n - p - 1 } else { 0 }
+
+    added_at = n - layout.delay
+    if added_at >= 0 and placed[added_at] is some(record) {
+      if lost_a_byte(record, layout, is_lost) {
+        expect receipt.outcome == :lost and got.is_empty()
+      } else {
+        sections = record.parts.map(part => (part.tag, part.bytes))
+        expect receipt.outcome == :delivered
+        expect got == [(frames[added_at].load_le32(0), record.is_trimmed, sections)]
+      }
+    } else {
+      expect receipt.outcome == :idle and got.is_empty()
+    }
+  }
+}
+
+fn lost_a_byte(record: Placed, layout: Layout, is_lost: [Bool]) -> Bool {
+  for at in record.start..record.end {
+    if is_lost[at / layout.body_size] { return true }
+  }
+
+  false
+}
+
+type BodySize = Int where 1 <= it <= 40
+type Delay = Int where 0 <= it <= 8
+type Percent = Int where 0 <= it <= 100
+
+test "a lossy link agrees with the plain version" (
+  seed: u64,
+  body_size: BodySize,
+  delay: Delay,
+  loss: Percent,
+  ticks_to_wrap: u8,
+) {
+  var rng = random.new(seed)
+  layout = Layout.new(9 + body_size, delay)
+  (placed, frames) = send(layout, draw_offers(edit rng, layout, 120), ~u32(ticks_to_wrap))
+  receive(layout, placed, frames, frames.map(_ => false))
+  receive(layout, placed, frames, frames.map(_ => rng.below(100) < loss))
+}
+
+test "every pattern of losses in a short run" {
+  var rng = random.new(each(0..3))
+  delay = each(0..=3)
+  layout = Layout.new(9 + 8, delay)
+  (placed, frames) = send(layout, draw_offers(edit rng, layout, 9 - delay), 0)
+  for pattern in 0..1 << 9 {
+    receive(layout, placed, frames, List.filled_by(9, n => (pattern >> n) & 1 == 1))
+  }
+}
+
+test "the largest record, in the layouts with the largest window" {
+  (body_size, delay) = each((65_535, 0), (21_845, 2), (255, 256), (1, 65_534))
+  layout = Layout.new(9 + body_size, delay)
+  var rng = random.new(1)
+  too_large = Part { tag: 1, rank: none, bytes: rng.bytes(65_533) }
+  largest = Part { tag: 2, rank: none, bytes: rng.bytes(65_532) }
+  offers: Offers = [some([too_large]), some([largest]), some([largest])]
+  (placed, frames) = send(layout, offers, 0)
+  expect placed.map(record => record is not none) == [false, true, delay == 0]
+  receive(layout, placed, frames, frames.map(_ => false))
+}
+
+// Random headers would nearly all be refused, so these are drawn near the layout's limits.
+test "forged frames never crash the receiver" (seed: u64, body_size: BodySize, delay: Delay) {
+  var rng = random.new(seed), tick: u32 = 0
+  layout = Layout.new(9 + body_size, delay)
+  var receiver = Receiver.new(layout)
+  for _ in 0..200 {
+    tick +%= if rng.below(4) == 0 { u32.wrap(rng.between(-2, 12)) } else { 1 }
+    var frame = List<u8>()
+    frame.put_le32(tick)
+    frame.put_le16(u16(rng.between(0, layout.max_back() + 1)))
+    frame.put_le16(u16(rng.between(0, layout.window() + 1)))
+    frame.push(u8(rng.below(4)))
+    for _ in 0..body_size { frame.push(u8(rng.below(5) / 4)) }
+
+    _ = receiver.receive(frame, (_, record) => {
+      expect record.sections().map(((_, bytes)) => 3 + bytes.size).sum() == frame.load_le16(6)
+    }) catch _ {
+      continue
+    }
+  }
+}
