@@ -1,0 +1,58 @@
+// Times a tick at each end of a link, on records that vary greatly in size.
+import framepack { Layout, Packer, Receiver, Section }
+import random
+
+const ticks = 10_000_000
+const contents = [u8(0x55); 0xffff]
+
+// Most records are small. One in eight also has two large sections, which don't always fit.
+fn draw_records(layout: Layout) -> List<List<Section>> {
+  var rng = random.new(1)
+  List.filled_by(4096, _ => {
+    var sections: List<Section> = [
+      Section { tag: 0, need: :required, bytes: contents[..rng.below(layout.body_size / 4)] },
+      Section { tag: 1, need: :optional(1), bytes: contents[..rng.below(layout.body_size / 2)] },
+    ]
+
+    if rng.below(8) == 0 {
+      for rank in [u8(3), 2] {
+        bytes = contents[..rng.below(layout.window() / 2)]
+        sections.push(Section { tag: rank, need: :optional(rank), bytes })
+      }
+    }
+
+    sections
+  })
+}
+
+// Runs the sender for all the ticks, and hands each frame to `radio`.
+fn run<E>(label: Str, layout: Layout, radio: fn([u8]) -> Int fails E) {
+  records = draw_records(layout)
+  var packer = Packer.new(layout, first_tick: 0), trimmed = 0, total = 0
+  start = Clock.monotonic()
+  for tick in 0..ticks {
+    trimmed += Int(packer.add(records[tick % records.size]).is_trimmed)
+    total += radio(packer.tick())
+  }
+
+  nanos = (Clock.monotonic() - start).micros() * 1000 / ticks
+  Console.print("  {label}: {nanos} ns a tick ({trimmed * 100 / ticks}% trimmed, check {total})")
+}
+
+fn main() {
+  for (frame_size, delay) in [(64, 4), (256, 8), (1500, 16)] {
+    layout = Layout.new(frame_size, delay)
+    Console.print("frames of {frame_size} bytes, with a delay of {delay}")
+    run("packing", layout, frame => Int(frame[frame.size - 1]))
+
+    var receiver = Receiver.new(layout)
+    run("packing and receiving", layout, frame => {
+      var size = 0
+      _ = receiver.receive(frame, (_, record) => {
+        for (_, bytes) in record.sections() { size += bytes.size }
+      })
+
+      size
+    })
+  }
+}
