@@ -10,6 +10,8 @@
 // Records lie in the stream of bodies, so neither number counts headers. A record begins at most
 // `delay` bodies back, and ends no later than the body of the frame that has its header.
 
+must not panic
+
 pub const header_size = 9
 
 // The most that the header's 16-bit numbers can describe.

@@ -4,6 +4,8 @@
 // frame arrived. So a gap costs just the records that touch it, even if it lies between a record
 // and its header.
 
+must not panic
+
 import ./layout { Entry, Header, Layout, Span, header_size }
 import ./record { Record }
 
@@ -72,6 +74,10 @@ pub fn Receiver.receive<E>(edit self, frame: [u8], deliver: fn(u32, Record) fail
 // Checks the frame and puts its body in the ring. Returns its header, and how many frames were
 // missed before it.
 fn Receiver.accept(edit self, frame: [u8]) -> (Header, Size) fails BadFrame {
+  claim if fails { identical(self, old self) }
+  claim never allocates
+  claim terminates
+
   if frame.size != @layout.frame_size() { fail :wrong_size }
   header = Header.read(frame, @layout) else fail :bad_header
   step = if @last_tick is some(last) { header.tick -% last } else { 1 }
@@ -99,6 +105,11 @@ fn Receiver.slot_after(self, slot: Span) -> Span {
 // Puts the newest frame's record in one piece, and returns where it starts in the buffer. Returns
 // none if any of its bytes didn't arrive.
 fn Receiver.gather(edit self, entry: Entry) -> Size? {
+  require entry.back <= @layout.max_back(), entry.size <= entry.back + @layout.body_size
+
+  claim never allocates
+  claim terminates
+
   // An empty record has no bytes to lose.
   if entry.size == 0 { return 0 }
 

@@ -4,6 +4,8 @@
 //   2 bytes   the size of its contents, little-endian
 //   the rest  its contents
 
+must not panic
+
 pub const section_overhead = 3
 
 // An optional section has a rank. When room is short, a lower number is served first.
@@ -40,6 +42,9 @@ internal fn Record.of_packed(bytes: [u8], is_trimmed: Bool) -> Record {
 
 // Returns none unless the bytes are a run of whole sections.
 internal fn Record.parse(bytes: [u8], is_trimmed: Bool) -> Record? {
+  claim never allocates
+  claim terminates
+
   var rest = bytes
   while not rest.is_empty() { rest = rest[try first_section_size(rest)..] }
   Record { is_trimmed, bytes }
