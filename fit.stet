@@ -15,6 +15,15 @@ pub data Fitted { size: Size, is_trimmed: Bool }
 pub fn write(sections: [Section], edit space: [u8]) -> Fitted? {
   require space.size <= 0xffff
 
+  claim (result is none) == (required_size(sections) > space.size)
+  claim if result is some(fitted) {
+    fitted.is_trimmed == (whole_size(sections) > space.size)
+      and fitted.size <= space.size
+      and (fitted.is_trimmed or fitted.size == whole_size(sections))
+  } else {
+    space == old space
+  }
+
   if room_after(sections, space.size, _ => true) is none { return trim(sections, edit space) }
   var size: Size = 0
   for section in sections { size = section.write(edit space, size) }
@@ -68,4 +77,12 @@ fn room_after(sections: [Section], room: Size, is_chosen: fn(Section) -> Bool) -
   }
 
   left
+}
+
+pub spec fn whole_size(sections: [Section]) -> Int {
+  sections.sum(section => 3 + section.bytes.size)
+}
+
+pub spec fn required_size(sections: [Section]) -> Int {
+  sections.sum(section => if section.need is :required { 3 + section.bytes.size } else { 0 })
 }

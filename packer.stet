@@ -64,9 +64,21 @@ pub fn Packer.new(layout: Layout, first_tick: u32) -> Packer {
 // that can be added whole, and is at least one body.
 pub fn Packer.room(self) -> Size { @layout.window() - @queued }
 
+fn Packer.has_record(self) -> Bool { @entries[@newest].kind is not :idle }
+
 // Packs this tick's record. A refusal changes nothing, so the caller may try a smaller one.
 pub fn Packer.add(edit self, sections: [Section]) -> Fitted fails Refused {
-  if @entries[@newest].kind is not :idle { fail :tick_has_record }
+  // A record is refused or trimmed only when it can't otherwise fit.
+  claim fails == ((old self).has_record() or fit.required_size(sections) > (old self).room())
+  claim if succeeds {
+    result.is_trimmed == (fit.whole_size(sections) > (old self).room())
+  }
+
+  claim if succeeds { @room() == (old self).room() - result.size }
+  claim if fails { identical(self, old self) }
+  claim never allocates
+
+  if @has_record() { fail :tick_has_record }
   room = @room()
   start = @front + @queued
   fitted = fit.write(sections, edit @buffer[start..start + room]) else fail :too_large(room)
@@ -91,6 +103,15 @@ pub fn Packer.record(self) -> Record? {
 // Ends this tick, and returns the frame to send. Call it at every tick, with or without a record. A
 // record has left in full after `delay + 1` calls, counting the one at its own tick.
 pub fn Packer.tick(edit self) -> edit [u8] {
+  @release_oldest_frame()
+  @frame[..]
+}
+
+fn Packer.release_oldest_frame(edit self) {
+  // Each frame that leaves gives the reservoir a whole body, up to the size of the window.
+  claim @room() == min((old self).room() + @layout.body_size, @layout.window())
+  claim @layout == old @layout and not @has_record()
+
   // The oldest frame leaves, and its place in the ring goes to the next tick's.
   @newest = if @newest == @layout.delay { 0 } else { @newest + 1 }
   Header { tick: @now, entry: replace(edit @entries[@newest], no_record) }.write(edit @frame)
@@ -100,7 +121,6 @@ pub fn Packer.tick(edit self) -> edit [u8] {
   @frame[header_size..header_size + used].copy_from(@buffer[@front..@front + used])
   @frame[header_size + used..].fill(0)
   @dequeue(used)
-  @frame[..]
 }
 
 fn Packer.dequeue(edit self, count: Size) {
