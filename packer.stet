@@ -75,6 +75,18 @@ pub fn Packer.add(edit self, sections: [Section]) -> Fitted fails Refused {
   }
 
   claim if succeeds { @room() == (old self).room() - result.size }
+
+  // The record goes behind the waiting ones, and disturbs neither their bytes nor their headers.
+  claim @layout == old @layout and @waiting().starts_with((old self).waiting())
+  claim every ticks in 0..@layout.delay { @entry_due(ticks) == (old self).entry_due(ticks) }
+
+  // Its header points at it.
+  claim if succeeds {
+    @entry_due(@layout.delay).back == @layout.max_back() - (old self).waiting().size
+      and @entry_due(@layout.delay).size == result.size
+      and @waiting().size == (old self).waiting().size + result.size
+  }
+
   claim if fails { identical(self, old self) }
   claim never allocates
 
@@ -136,4 +148,13 @@ fn Packer.dequeue(edit self, count: Size) {
     @buffer.copy_items(front, 0, @queued)
     @front = 0
   }
+}
+
+// The bytes of records that haven't left yet.
+internal spec fn Packer.waiting(self) -> [u8] { @buffer[@front..@front + @queued] }
+
+// What the header will say in the frame that leaves this many ticks from now, from 0 to the delay.
+internal spec fn Packer.entry_due(self, ticks: Int) -> Entry {
+  slot = @newest + 1 + ticks
+  @entries[if slot <= @layout.delay { slot } else { slot - @layout.delay - 1 }]
 }

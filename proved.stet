@@ -1,5 +1,7 @@
 // This file is only here for its proofs, and the package's users can't import it.
+import ./layout { header_size }
 import ./packer { Packer }
+import ./record { Section }
 
 // `tick` lends its frame, so it can't have claims of its own.
 pub fn size_of_next_frame(edit packer: Packer) -> Size {
@@ -8,4 +10,50 @@ pub fn size_of_next_frame(edit packer: Packer) -> Size {
   claim never allocates
 
   packer.tick().size
+}
+
+// Runs this tick and `delay` more, with any records at the later ones, and returns the bodies that
+// were sent. Every byte that was waiting is among them, in order.
+pub fn bodies_within_delay(edit packer: Packer, later: [List<Section>?]) -> List<u8> {
+  require later.size == packer.layout.delay
+
+  claim result.starts_with((old packer).waiting())
+
+  spec due = packer.waiting()
+  var sent = copy packer.tick()[header_size..]
+  for done, offer in later {
+    invariant packer.layout == (old packer).layout
+    invariant sent.size == (done + 1) * packer.layout.body_size
+    invariant (sent + packer.waiting()).starts_with(due)
+
+    if offer is some(sections) {
+      _ = packer.add(sections) catch _ {}
+    }
+
+    sent.extend(packer.tick()[header_size..])
+  }
+
+  sent
+}
+
+// The same for the header of this tick's record, which is in the last of those frames.
+pub fn frame_after_delay(edit packer: Packer, later: [List<Section>?]) -> List<u8> {
+  require later.size == packer.layout.delay
+
+  spec due = (old packer).entry_due(later.size)
+
+  claim result.le16(4) == u16(due.back) and result.le16(6) == u16(due.size)
+  claim result[8] == Int(due.kind)
+
+  for done, offer in later {
+    invariant packer.layout == (old packer).layout
+    invariant packer.entry_due(later.size - done) == due
+
+    _ = packer.tick()
+    if offer is some(sections) {
+      _ = packer.add(sections) catch _ {}
+    }
+  }
+
+  copy packer.tick()
 }
