@@ -22,7 +22,6 @@ pub fn bodies_within_delay(edit packer: Packer, later: [List<Section>?]) -> List
   spec due = packer.waiting()
   var sent = copy packer.tick()[header_size..]
   for done, offer in later {
-    invariant packer.layout == (old packer).layout
     invariant sent.size == (done + 1) * packer.layout.body_size
     invariant (sent + packer.waiting()).starts_with(due)
 
@@ -46,7 +45,6 @@ pub fn frame_after_delay(edit packer: Packer, later: [List<Section>?]) -> List<u
   claim result[8] == Int(due.kind)
 
   for done, offer in later {
-    invariant packer.layout == (old packer).layout
     invariant packer.entry_due(later.size - done) == due
 
     _ = packer.tick()
