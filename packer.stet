@@ -80,10 +80,11 @@ pub fn Packer.add(edit self, sections: [Section]) -> Fitted fails Refused {
   claim @layout == old @layout and @waiting().starts_with((old self).waiting())
   claim every ticks in 0..@layout.delay { @entry_due(ticks) == (old self).entry_due(ticks) }
 
-  // Its header points at it.
+  // Its header points at it, and says whether it was trimmed.
   claim if succeeds {
     @entry_due(@layout.delay).back == @layout.max_back() - (old self).waiting().size
       and @entry_due(@layout.delay).size == result.size
+      and @entry_due(@layout.delay).kind == (if result.is_trimmed { :trimmed } else { :whole })
       and @waiting().size == (old self).waiting().size + result.size
   }
 
