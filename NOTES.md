@@ -20,3 +20,18 @@
 4. A lost frame costs only the records whose bytes or headers it carried.
 5. A record that's delivered is the one that was packed, byte for byte, and comes only once.
 6. No frame, whatever its bytes, crashes the receiver or makes it use more memory.
+
+## Other rules
+- Of two optional sections with the same rank, the one that was listed first gets room first.
+- Sections arrive in the order that they were listed. A tag may repeat, and ranks aren't sent.
+- A record with no sections, or with all of them dropped, is still delivered. An idle tick isn't.
+- A new packer's first `delay` frames have no record of their own, so even the first record can use
+  the whole window.
+- A body's unused bytes are zero.
+- Ticks wrap at 2^32. A frame is accepted if its tick is 1 to 2^31 - 1 ahead of the last accepted
+  one. If a sender restarts at an earlier tick, its frames are refused until it catches up or the
+  caller makes a new receiver. A sender must never reuse a tick, or the receiver may join a new
+  header to old bytes.
+- A receiver doesn't count the frames before its first as missed.
+- Frames don't say which layout they have, so a receiver with the wrong delay isn't sure to notice.
+- If `deliver` fails, its frame still counts as received, and the record isn't offered again.

@@ -1,3 +1,89 @@
 # framepack
-Carries variable-length records in fixed-size frames. A large record can start in the room that
-earlier small ones left in frames that haven't been sent yet.
+Carries variable-length records over a link that sends one fixed-size frame per tick. Frames are
+held for a fixed delay, so a large record can start in the room that earlier small ones left. Each
+frame's header says how far back its record begins. If that room isn't enough, optional sections are
+dropped by rank. The receiver reads each record as a slice of a small ring.
+
+Add it to a project with `stet add PATH/TO/framepack local/framepack`.
+
+```stet
+import local/framepack { Layout, Packer, Receiver, Section }
+
+fn main() {
+  // Both ends need the same layout. A frame of 32 bytes has a body of 23.
+  layout = Layout.new(frame_size: 32, delay: 2)
+  var receiver = Receiver.new(layout)
+
+  // This link ticks once a second. Counting from the clock keeps its ticks going forward when the
+  // sender restarts.
+  var packer = Packer.new(layout, first_tick: u32.wrap(Clock.now().seconds()))
+
+  fitted = packer.add([
+    Section { tag: 1, need: :required, bytes: "turbine 7 is running" },
+    Section { tag: 2, need: :optional(1), bytes: "the gearbox oil is warm" },
+    Section { tag: 3, need: :optional(2), bytes: "a long vibration spectrum" },
+  ])
+
+  if fitted.is_trimmed { Console.print("not everything fit") }
+
+  for _ in 0..=layout.delay {
+    frame = packer.tick()  // Send this at every tick, whether or not a record was added.
+    receipt = receiver.receive(frame, (_added_at, record) => {
+      for (tag, bytes) in record.sections() { Console.print("{tag}: {bytes.utf8_lossy()}") }
+    }) catch refusal {
+      Log.line("ignored a frame: {refusal}")
+      continue
+    }
+
+    if receipt.missed_frames > 0 or receipt.outcome is :lost | :garbled {
+      Log.line("the link lost something")
+    }
+  }
+}
+```
+It prints:
+
+    not everything fit
+    1: turbine 7 is running
+    2: the gearbox oil is warm
+
+demo/main.stet has a longer run, with a refused record and a lost frame. Build it with
+`stet build demo/main.stet -o tmp/demo`.
+
+## Calls
+| Call | What it does |
+|-|-|
+| `Layout.new(frame_size, delay)` | Sets the frame's size, which includes a 9-byte header, and the delay in ticks. The *window* is `delay + 1` bodies. It's the largest record, and can be up to 65,535 bytes. |
+| `packer.add(sections)` | Packs this tick's one record. Each section takes 3 bytes more than its contents. It fails if the required sections don't fit, or the tick already has a record. |
+| `packer.room()` | Says how many bytes this tick's record may take. |
+| `packer.record()` | Shows this tick's record as it was packed, so you can see which sections were kept. |
+| `packer.tick()` | Ends the tick, and lends you the frame to send. To stop cleanly, call it `delay` more times after the last record's tick. |
+| `receiver.receive(frame, deliver)` | Calls `deliver` if the frame completes a record, and reports missed frames and lost records. It fails for a frame of the wrong size, an impossible header, or a repeated or late frame. |
+| `record.sections()`, `record.get(tag)` | Read the sections without copying them. `record.is_trimmed` says whether any were dropped. |
+
+Room goes to the required sections first, and then to the optional ones from rank 0 to rank 255.
+Frames have no checksum, so the link has to discard damaged ones. The format is described at the top
+of layout.stet and record.stet.
+
+Each end allocates its buffers once, when it's made. On a mix of record sizes, bench/main.stet took
+about 60 ns to pack and receive a frame of 64 bytes, and 180 ns for one of 1,500.
+
+## What's proved
+- Every frame has exactly the layout's size.
+- No record waits beyond the delay. The bytes that were packed at a tick, and the header that points
+  at them, have left `delay` ticks later, whatever is added meanwhile.
+- A record is marked as trimmed exactly when all of its sections together don't fit. It's refused
+  exactly when the required ones don't fit, or the tick already has a record.
+- A refused record or frame changes nothing.
+- No frame can make the receiver panic, and nor can reading a record's sections. `tick` can't panic.
+- `add` and `tick` don't allocate, and nor do the receiver's steps of storing a frame, finding its
+  record and checking the sections.
+
+## What's only tested
+These are compared with a plain version in tests/, on random traffic, on every pattern of losses in
+short runs, and at the largest window.
+- Which sections a trimmed record keeps: all the required ones, and by rank each other one that fits.
+- A lost frame costs only the records whose bytes or headers it carried.
+- A delivered record is the one that was added, byte for byte, and comes once.
+
+That a trimmed record's sections stay within its room is checked at run time, as each is written.
