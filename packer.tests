@@ -41,6 +41,23 @@ test "the sender can see which sections were kept" {
   expect record.is_trimmed and record.get(1) == "a".bytes and record.get(2) is none
 }
 
+test "the sender sees a whole record as whole, behind one that has partly left" {
+  var packer = small_packer(1)
+  _ = packer.add([required("abcde")])
+  _ = packer.tick()
+  _ = packer.add([required("fg")])
+  record = try packer.record()
+  expect not record.is_trimmed and record.bytes == [1, 2, 0, 'f', 'g']
+}
+
+test "a refusal gives the room that's left, and a record of that size is taken" {
+  var packer = small_packer(1)
+  _ = packer.add([required("abcde")])
+  _ = packer.tick()
+  expect packer.add([required("12345678")]) fails :too_large(10)
+  expect packer.add([required("1234567")]) == Fitted { size: 10, is_trimmed: false }
+}
+
 test "a refusal changes nothing" {
   var packer = small_packer(1)
   fresh = packer

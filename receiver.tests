@@ -75,6 +75,14 @@ test "receipts report gaps and lost records, across the wrap of the tick" {
   expect ticks == [0xffff_ffff, 1]
 }
 
+test "a long gap is counted in full, up to the longest that's accepted" {
+  gap: u32 = each(3, 4, 255, 256, 65_535, 65_536, 0x7fff_fffe)
+  first_tick: u32 = each(0, 0xffff_fff0)
+  var receiver = Receiver.new(small_layout())
+  _ = receiver.receipt_for(frames_for([], first_tick)[0])
+  expect receiver.receipt_for(frames_for([], first_tick +% gap +% 1)[0]).missed_frames == gap
+}
+
 test "a sender that restarts at a later tick is picked up at once" {
   var receiver = Receiver.new(small_layout())
   expect receiver.texts_from(frames_for(["old", "cut"])[..4]) == ["old"]

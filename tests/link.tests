@@ -1,5 +1,5 @@
 // Runs both ends of a link as a user would, and compares them with the plain version.
-import framepack { Layout, Outcome, Packer, Receiver, Section }
+import framepack { Layout, Outcome, Packer, Receiver, Record, Section }
 import random
 import ./plain { Part, Placed }
 
@@ -33,18 +33,32 @@ fn section_of(part: Part) -> Section {
   }
 }
 
-// Packs the offers, and expects just the frames that the plain version makes.
+fn contents_of(record: Record) -> List<(u8, List<u8>)> {
+  record.sections().map(((tag, bytes)) => (tag, copy bytes))
+}
+
+// Packs the offers, and expects just the answers and the frames that the plain version gives.
 fn send(layout: Layout, offers: Offers, first_tick: u32) -> (List<Placed?>, List<List<u8>>) {
   placed = plain.place(offers, layout.body_size, layout.delay)
-  var packer = Packer.new(layout, first_tick), frames = List<List<u8>>()
+  var packer = Packer.new(layout, first_tick), frames = List<List<u8>>(), used_to = 0
   for tick in 0..offers.size + layout.delay {
+    room = layout.window() - max(used_to - tick * layout.body_size, 0)
+    expect packer.room() == room and packer.record() is none
+
     if tick < offers.size and offers[tick] is some(parts) {
       sections = parts.map(part => section_of(part))
       if placed[tick] is some(record) {
         fitted = packer.add(sections)
         expect fitted.size == record.end - record.start and fitted.is_trimmed == record.is_trimmed
+        expect packer.add(sections) fails :tick_has_record
+
+        shown = packer.record() else panic("the packer doesn't show the record that it took")
+        expect shown.is_trimmed == record.is_trimmed
+        expect contents_of(shown) == record.parts.map(part => (part.tag, part.bytes))
+        used_to = record.end
       } else {
-        expect packer.add(sections) fails :too_large(_)
+        expect packer.add(sections) fails :too_large(room)
+        expect packer.record() is none
       }
     }
 
@@ -64,9 +78,7 @@ fn receive(layout: Layout, placed: [Placed?], frames: [List<u8>], is_lost: [Bool
     if is_lost[n] { continue }
     var got = List<(u32, Bool, List<(u8, List<u8>)>)>()
     receipt = receiver.receive(frame, (tick, record) => {
-      got.push(
-        (tick, record.is_trimmed, record.sections().map(((tag, bytes)) => (tag, copy bytes)))
-      )
+      got.push((tick, record.is_trimmed, contents_of(record)))
     })
 
     previous = is_lost[..n].find_last(false)
