@@ -6,6 +6,8 @@
 
 must not panic
 
+part proofs/record
+
 pub const section_overhead = 3
 
 // An optional section has a rank. When room is short, a lower number is served first.
@@ -20,6 +22,8 @@ pub fn Section.packed_size(self) -> Int { section_overhead + @bytes.size }
 // Writes the section at an offset, and returns where it ends.
 internal fn Section.write(self, edit space: [u8], at: Size) -> Size {
   require at + @packed_size() <= space.size, space.size <= 0xffff
+
+  claim result == at + @packed().size and space[..result] == (old space)[..at] + @packed()
 
   end = at + @packed_size()
   space[at] = @tag
@@ -42,11 +46,18 @@ internal fn Record.of_packed(bytes: [u8], is_trimmed: Bool) -> Record {
 
 // Returns none unless the bytes are a run of whole sections.
 internal fn Record.parse(bytes: [u8], is_trimmed: Bool) -> Record? {
+  claim (result is not none) == is_well_formed(bytes)
+  claim if result is some(record) { record.bytes == bytes and record.is_trimmed == is_trimmed }
   claim never allocates
   claim terminates
 
   var rest = bytes
-  while not rest.is_empty() { rest = rest[try first_section_size(rest)..] }
+  while not rest.is_empty() {
+    invariant is_well_formed(rest) == is_well_formed(bytes)
+
+    rest = rest[try first_section_size(rest)..]
+  }
+
   Record { is_trimmed, bytes }
 }
 
@@ -55,6 +66,10 @@ pub fn Record.sections(self) -> Sections { Sections { rest: @bytes } }
 
 // The contents of the first section with this tag.
 pub fn Record.get(self, tag: u8) -> [u8]? {
+  claim result == unpacked(@bytes).first_where(part => part.0 == tag).map(part => part.1)
+  claim never allocates
+  claim terminates
+
   for (found, contents) in @sections() {
     if found == tag { return contents }
   }
@@ -64,8 +79,18 @@ pub fn Record.get(self, tag: u8) -> [u8]? {
 
 pub type Sections { rest: [u8] }
 
+internal spec fn Sections.remaining(self) -> [(u8, [u8])] { unpacked(@rest) }
+
 pub Sections is Iterator {
   fn next(edit self) -> (u8, [u8])? {
+    claim if result is some(part) {
+      (old self).remaining() == [part] + @remaining() and @rest.size < old @rest.size
+    } else {
+      (old self).remaining().size == 0
+    }
+
+    claim never allocates
+
     size = try first_section_size(@rest)
     section = @rest[..size]
     @rest = @rest[size..]
@@ -75,6 +100,42 @@ pub Sections is Iterator {
 
 // Returns none unless the bytes begin with a whole section.
 fn first_section_size(bytes: [u8]) -> Size? {
+  claim if result is some(size) { size == leading_size(bytes) } else { leading_size(bytes) is none }
+
   size = section_overhead + Int(try bytes.le16(1))
   if size <= bytes.size { size } else { none }
+}
+
+// ## The format, as claims state it
+
+internal spec fn Section.packed(self) -> [u8] {
+  [@tag, u8(@bytes.size % 256), u8(@bytes.size / 256 % 256)] + @bytes
+}
+
+internal spec fn packed(sections: [Section]) -> [u8] {
+  claim result.size == sections.sum(section => 3 + section.bytes.size)
+
+  last = sections.last() else return []
+  packed(sections[..sections.size - 1]) + last.packed()
+}
+
+spec fn leading_size(bytes: [u8]) -> Int? {
+  if bytes.size < 3 { return none }
+  size = 3 + Int(bytes[1]) + 256 * Int(bytes[2])
+  if size <= bytes.size { size } else { none }
+}
+
+internal spec fn is_well_formed(bytes: [u8]) -> Bool {
+  decreases bytes.size
+
+  size = leading_size(bytes) else return bytes.size == 0
+  is_well_formed(bytes[size..])
+}
+
+// The tag and the contents of each section.
+internal spec fn unpacked(bytes: [u8]) -> [(u8, [u8])] {
+  decreases bytes.size
+
+  size = leading_size(bytes) else return []
+  [(bytes[0], bytes[3..size])] + unpacked(bytes[size..])
 }
