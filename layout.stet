@@ -62,6 +62,12 @@ pub data Entry { kind: Kind, back: Span, size: Span }
 
 pub const no_record = Entry { kind: :idle, back: 0, size: 0 }
 
+// Whether a packer with this layout could have written the entry.
+internal spec fn Entry.is_possible_in(self, layout: Layout) -> Bool {
+  if @kind is :idle { return @back == 0 and @size == 0 }
+  @back <= layout.delay * layout.body_size and @size <= @back + layout.body_size
+}
+
 pub data Header { tick: u32, entry: Entry }
 
 pub fn Header.write(self, edit frame: [u8]) {

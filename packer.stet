@@ -5,9 +5,11 @@
 // has left. So the bytes in use are always at the front of those frames' bodies, and are kept as a
 // plain queue. All that's behind them is the reservoir.
 
-import ./fit { Fitted }
+must not panic
+
+import ./fit { Fitted, kept_sections }
 import ./layout { Entry, Header, Layout, Span, header_size, no_record }
-import ./record { Record, Section }
+import ./record { Record, Section, packed }
 
 pub type Packer {
   pub readonly layout: Layout,
@@ -32,6 +34,14 @@ pub type Packer {
     and entries.size == layout.delay + 1
     and newest <= layout.delay
     and frame.size == layout.frame_size()
+  // This tick's record is at the end of the queue. Until there is one, the newest body is empty.
+  claim if @entries[@newest].kind is :idle {
+    @queued <= @layout.max_back()
+  } else {
+    @queued == @layout.max_back() - @entries[@newest].back + @entries[@newest].size
+  }
+
+  claim every entry in @entries { entry.is_possible_in(@layout) }
 
 // `too_large` has the room that there was.
 pub type Refused = too_large(Size) | tick_has_record
@@ -48,6 +58,9 @@ Refused is Shown {
 // A receiver only accepts ticks that go forward. So take `first_tick` from a clock, or from
 // anything else that won't go back when the sender restarts.
 pub fn Packer.new(layout: Layout, first_tick: u32) -> Packer {
+  claim result.layout == layout and result.now == first_tick and result.waiting().size == 0
+  claim every ticks in 0..=layout.delay { result.entry_due(ticks) == no_record }
+
   Packer {
     layout,
     now: first_tick,
@@ -62,7 +75,12 @@ pub fn Packer.new(layout: Layout, first_tick: u32) -> Packer {
 
 // The unused space in the frames that haven't left. At the start of a tick, it's the largest record
 // that can be added whole, and is at least one body.
-pub fn Packer.room(self) -> Size { @layout.window() - @queued }
+pub fn Packer.room(self) -> Size {
+  claim result == (@layout.delay + 1) * @layout.body_size - @waiting().size
+  claim @has_record() or result >= @layout.body_size
+
+  @layout.window() - @queued
+}
 
 fn Packer.has_record(self) -> Bool { @entries[@newest].kind is not :idle }
 
@@ -74,11 +92,18 @@ pub fn Packer.add(edit self, sections: [Section]) -> Fitted fails Refused {
     result.is_trimmed == (fit.whole_size(sections) > (old self).room())
   }
 
+  claim if fails :too_large(room) { room == (old self).room() and not (old self).has_record() }
+  claim if fails :tick_has_record { (old self).has_record() }
   claim if succeeds { @room() == (old self).room() - result.size }
 
   // The record goes behind the waiting ones, and disturbs neither their bytes nor their headers.
   claim @layout == old @layout and @waiting().starts_with((old self).waiting())
   claim every ticks in 0..@layout.delay { @entry_due(ticks) == (old self).entry_due(ticks) }
+
+  // Its bytes are the caller's sections, less any that had to be dropped.
+  claim if succeeds {
+    @waiting() == (old self).waiting() + packed(kept_sections(sections, (old self).room()))
+  }
 
   // Its header points at it, and says whether it was trimmed.
   claim if succeeds {
@@ -88,8 +113,10 @@ pub fn Packer.add(edit self, sections: [Section]) -> Fitted fails Refused {
       and @waiting().size == (old self).waiting().size + result.size
   }
 
+  claim @now == old @now
   claim if fails { identical(self, old self) }
   claim never allocates
+  claim terminates
 
   if @has_record() { fail :tick_has_record }
   room = @room()
@@ -107,6 +134,16 @@ pub fn Packer.add(edit self, sections: [Section]) -> Fitted fails Refused {
 
 // This tick's record as the receiver will see it, which shows the sections that were kept.
 pub fn Packer.record(self) -> Record? {
+  spec due = @entry_due(@layout.delay)
+
+  claim (result is none) == (due.kind is :idle)
+  claim if result is some(shown) {
+    shown.bytes == @waiting()[@layout.max_back() - due.back..]
+      and shown.is_trimmed == (due.kind is :trimmed)
+  }
+
+  claim never allocates
+
   entry = @entries[@newest]
   if entry.kind is :idle { return none }
   end = @front + @queued
@@ -133,14 +170,10 @@ fn Packer.release_oldest_frame(edit self) {
   used = min(@queued, @layout.body_size)
   @frame[header_size..header_size + used].copy_from(@buffer[@front..@front + used])
   @frame[header_size + used..].fill(0)
-  @dequeue(used)
-}
 
-fn Packer.dequeue(edit self, count: Size) {
-  require count <= @queued
-
-  front = @front + count
-  @queued -= count
+  // Those bytes leave the queue, which moves back if a whole window no longer fits at its front.
+  front = @front + used
+  @queued -= used
   if @queued == 0 {
     @front = 0
   } else if front <= @layout.window() {

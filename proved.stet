@@ -1,7 +1,8 @@
 // This file is only here for its proofs, and the package's users can't import it.
+import ./fit { kept_sections, required_size, whole_size }
 import ./layout { header_size }
 import ./packer { Packer }
-import ./record { Section }
+import ./record { Section, packed }
 
 // `tick` lends its frame, so it can't have claims of its own.
 pub fn size_of_next_frame(edit packer: Packer) -> Size {
@@ -10,6 +11,19 @@ pub fn size_of_next_frame(edit packer: Packer) -> Size {
   claim never allocates
 
   packer.tick().size
+}
+
+// The sender is shown the sections that were kept of the record that it just added.
+pub fn shows_what_was_added(edit packer: Packer, sections: [Section]) -> ProofOnly<Bool> {
+  claim if succeeds { result }
+
+  room = packer.room()
+  _ = packer.add(sections)
+  shown = packer.record() else return proof_only(false)
+  proof_only(
+    shown.bytes == packed(kept_sections(sections, room))
+      and shown.is_trimmed == (whole_size(sections) > room)
+  )
 }
 
 // Runs this tick and `delay` more, with any records at the later ones, and returns the bodies that
