@@ -84,11 +84,12 @@ internal spec fn Sections.remaining(self) -> [(u8, [u8])] { unpacked(@rest) }
 pub Sections is Iterator {
   fn next(edit self) -> (u8, [u8])? {
     claim if result is some(part) {
-      (old self).remaining() == [part] + @remaining() and @rest.size < old @rest.size
+      (old self).remaining() == [part] + @remaining()
     } else {
       (old self).remaining().size == 0
     }
 
+    claim if result is some(part) { @rest.size + 3 + part.1.size == old @rest.size }
     claim never allocates
 
     size = try first_section_size(@rest)
