@@ -70,8 +70,18 @@ internal spec fn Entry.is_possible_in(self, layout: Layout) -> Bool {
 
 pub data Header { tick: u32, entry: Entry }
 
+internal spec fn Header.is_at_start_of(self, frame: [u8]) -> Bool {
+  frame.size >= 9
+    and frame.load_le32(0) == @tick
+    and frame.load_le16(4) == @entry.back
+    and frame.load_le16(6) == @entry.size
+    and frame[8] == Int(@entry.kind)
+}
+
 pub fn Header.write(self, edit frame: [u8]) {
   require frame.size >= header_size
+
+  claim @is_at_start_of(frame) and frame[header_size..] == (old frame)[header_size..]
 
   frame.store_le32(0, @tick)
   frame.store_le16(4, u16(@entry.back))
@@ -82,6 +92,10 @@ pub fn Header.write(self, edit frame: [u8]) {
 // Returns none if no packer with this layout could have written the header.
 pub fn Header.read(frame: [u8], layout: Layout) -> Header? {
   require frame.size >= header_size
+
+  claim every header: Header {
+    (result == header) == (header.is_at_start_of(frame) and header.entry.is_possible_in(layout))
+  }
 
   entry = Entry {
     kind: try Kind.all.get(frame[8]),

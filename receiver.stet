@@ -25,6 +25,9 @@ pub type Receiver {
   where buffer.size == layout.window() + layout.max_back()
     and has_arrived.size == layout.delay + 1
     and newest <= layout.delay
+  claim if @last_tick is none {
+    every has_arrived in @has_arrived { not has_arrived }
+  }
 
 // What became of the record whose header was in a frame. It's `lost` if some of its bytes were in a
 // frame that didn't arrive, and `garbled` if they all arrived but aren't a run of sections.
@@ -48,6 +51,10 @@ BadFrame is Shown {
 
 // A receiver can join a link at any frame.
 pub fn Receiver.new(layout: Layout) -> Receiver {
+  claim result.layout == layout
+  claim every tick: u32 { result.gap_before(tick) == 0 }
+  claim every age in 0..=layout.delay { result.body(age) is none }
+
   Receiver {
     layout,
     buffer: List.filled(layout.window() + layout.max_back(), u8(0)),
@@ -74,6 +81,30 @@ pub fn Receiver.receive<E>(edit self, frame: [u8], deliver: fn(u32, Record) fail
 // Checks the frame and puts its body in the ring. Returns its header, and how many frames were
 // missed before it.
 fn Receiver.accept(edit self, frame: [u8]) -> (Header, Size) fails BadFrame {
+  claim @layout == old @layout
+
+  // Just these frames are refused.
+  claim if frame.size != @layout.frame_size() {
+    fails :wrong_size
+  } else if Header.read(frame, @layout) is some(found) {
+    if (old self).gap_before(found.tick) >= 0x7fff_ffff {
+      fails :out_of_order
+    } else {
+      succeeds and result.0 == found and result.1 == (old self).gap_before(found.tick)
+    }
+  } else {
+    fails :bad_header
+  }
+
+  // The frame becomes the newest. Those that were missed leave holes, and no other body is touched.
+  claim if succeeds {
+    @last_tick == result.0.tick and @body(0) == frame[header_size..]
+  }
+
+  claim if succeeds {
+    every age in 1..=@layout.delay { @body(age) == (old self).body(age - result.1 - 1) }
+  }
+
   claim if fails { identical(self, old self) }
   claim never allocates
   claim terminates
@@ -86,16 +117,35 @@ fn Receiver.accept(edit self, frame: [u8]) -> (Header, Size) fails BadFrame {
 
   // After `delay` missed frames and this one, nothing from before the gap is left in the ring.
   missed_frames = Int(step) - 1
-  for _ in 0..min(missed_frames, @layout.delay) { @advance(has_arrived: false) }
+  for done in 0..min(missed_frames, @layout.delay) {
+    invariant every age in 0..=@layout.delay { @body(age) == (old self).body(age - done) }
+
+    @advance(has_arrived: false)
+  }
+
   @advance(has_arrived: true)
-  at = @newest * @layout.body_size
-  @buffer[at..at + @layout.body_size].copy_from(frame[header_size..])
+  @store(frame[header_size..])
   (header, missed_frames)
 }
 
 fn Receiver.advance(edit self, has_arrived: Bool) {
+  proved require @last_tick is not none
+
+  claim (@body(0) is not none) == has_arrived
+  claim every age in 1..=@layout.delay { @body(age) == (old self).body(age - 1) }
+
   @newest = @slot_after(@newest)
   @has_arrived[@newest] = has_arrived
+}
+
+fn Receiver.store(edit self, body: [u8]) {
+  require body.size == @layout.body_size
+
+  claim if (old self).body(0) is not none { @body(0) == body }
+  claim every age in 1..=@layout.delay { @body(age) == (old self).body(age) }
+
+  at = @newest * @layout.body_size
+  @buffer[at..at + @layout.body_size].copy_from(body)
 }
 
 fn Receiver.slot_after(self, slot: Span) -> Span {
@@ -129,4 +179,19 @@ fn Receiver.gather(edit self, entry: Entry) -> Size? {
 
   if end > window { @buffer.copy_items(0, window, end - window) }
   start
+}
+
+// ## What the receiver holds, as claims state it
+
+// How many frames were sent between the last one that was accepted and the one with this tick.
+internal spec fn Receiver.gap_before(self, tick: u32) -> Int {
+  if @last_tick is some(last) { Int(tick -% last -% 1) } else { 0 }
+}
+
+// The body that was sent this many ticks before the newest frame, or none if it isn't in the ring.
+internal spec fn Receiver.body(self, age: Int) -> [u8]? {
+  if not (0 <= age <= @layout.delay) { return none }
+  slot = if age <= @newest { @newest - age } else { @newest - age + @layout.delay + 1 }
+  if not @has_arrived[slot] { return none }
+  @buffer[slot * @layout.body_size..slot * @layout.body_size + @layout.body_size]
 }
