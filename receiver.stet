@@ -9,6 +9,8 @@ must not panic
 import ./layout { Entry, Header, Layout, Span, header_size }
 import ./record { Record }
 
+part proofs/receiver
+
 // Ticks wrap around, so one counts as later than another if it's less than halfway around from it.
 const max_step: u32 = 0x7fff_ffff
 
@@ -157,6 +159,14 @@ fn Receiver.slot_after(self, slot: Span) -> Span {
 fn Receiver.gather(edit self, entry: Entry) -> Size? {
   require entry.back <= @layout.max_back(), entry.size <= entry.back + @layout.body_size
 
+  spec from = (old @layout).max_back() - entry.back
+
+  claim (result is not none) == (old self).has_all(from, entry.size)
+  claim if result is some(at) {
+    at + entry.size <= @buffer.size and (old self).holds(from, @buffer[at..at + entry.size])
+  }
+
+  claim every age in 0..=@layout.delay { @body(age) == (old self).body(age) }
   claim never allocates
   claim terminates
 
@@ -172,9 +182,21 @@ fn Receiver.gather(edit self, entry: Entry) -> Size? {
   var slot: Span = start / body_size
   var checked_to = slot * body_size
   while checked_to < end {
+    invariant slot <= @layout.delay and checked_to > start - body_size
+    invariant checked_to == slot * body_size or checked_to == slot * body_size + window
+    invariant @has_all(from, min(checked_to, end) - start)
+
+    proof slot_has_bytes(self, slot, from + checked_to - start, from, start)
+    prove (@byte(max(from + checked_to - start, from)) is not none) == @has_arrived[slot]
     if not @has_arrived[slot] { return none }
     slot = @slot_after(slot)
     checked_to += body_size
+  }
+
+  prove every i in 0..entry.size {
+    @byte(from + i) == @buffer[if start + i < window { start + i } else { start + i - window }]
+  } by {
+    byte_in_ring(self, from + i)
   }
 
   if end > window { @buffer.copy_items(0, window, end - window) }
@@ -194,4 +216,21 @@ internal spec fn Receiver.body(self, age: Int) -> [u8]? {
   slot = if age <= @newest { @newest - age } else { @newest - age + @layout.delay + 1 }
   if not @has_arrived[slot] { return none }
   @buffer[slot * @layout.body_size..slot * @layout.body_size + @layout.body_size]
+}
+
+// The byte at this position of those bodies, counting from the start of the oldest.
+internal spec fn Receiver.byte(self, at: Int) -> u8? {
+  opaque
+
+  if at < 0 { return none }
+  body = try @body(@layout.delay - at / @layout.body_size)
+  body[at % @layout.body_size]
+}
+
+internal spec fn Receiver.has_all(self, from: Int, size: Int) -> Bool {
+  every at in from..from + size { @byte(at) is not none }
+}
+
+internal spec fn Receiver.holds(self, from: Int, bytes: [u8]) -> Bool {
+  every at in from..from + bytes.size { @byte(at) == bytes[at - from] }
 }
