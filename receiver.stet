@@ -70,6 +70,27 @@ pub fn Receiver.new(layout: Layout) -> Receiver {
 // record was added, and the record as a slice of the ring. A frame that's refused changes nothing.
 pub fn Receiver.receive<E>(edit self, frame: [u8], deliver: fn(u32, Record) fails E) -> Receipt
     fails BadFrame | E {
+  claim @layout == old @layout
+  claim if fails BadFrame(_) { identical(self, old self) }
+
+  // Just these frames are refused. Any other is taken in, even if `deliver` then fails.
+  claim if frame.size != @layout.frame_size() {
+    fails :wrong_size
+  } else if Header.read(frame, @layout) is some(found) {
+    gap = (old self).gap_before(found.tick)
+    if gap >= 0x7fff_ffff {
+      fails :out_of_order
+    } else {
+      not fails BadFrame(_)
+        and (if succeeds { result.missed_frames == gap })
+        and @last_tick == found.tick
+        and @body(0) == frame[header_size..]
+        and every age in 1..=@layout.delay { @body(age) == (old self).body(age - gap - 1) }
+    }
+  } else {
+    fails :bad_header
+  }
+
   (header, missed_frames) = @accept(frame)
   entry = header.entry
   if entry.kind is :idle { return Receipt { outcome: :idle, missed_frames } }
@@ -83,30 +104,6 @@ pub fn Receiver.receive<E>(edit self, frame: [u8], deliver: fn(u32, Record) fail
 // Checks the frame and puts its body in the ring. Returns its header, and how many frames were
 // missed before it.
 fn Receiver.accept(edit self, frame: [u8]) -> (Header, Size) fails BadFrame {
-  claim @layout == old @layout
-
-  // Just these frames are refused.
-  claim if frame.size != @layout.frame_size() {
-    fails :wrong_size
-  } else if Header.read(frame, @layout) is some(found) {
-    if (old self).gap_before(found.tick) >= 0x7fff_ffff {
-      fails :out_of_order
-    } else {
-      succeeds and result.0 == found and result.1 == (old self).gap_before(found.tick)
-    }
-  } else {
-    fails :bad_header
-  }
-
-  // The frame becomes the newest. Those that were missed leave holes, and no other body is touched.
-  claim if succeeds {
-    @last_tick == result.0.tick and @body(0) == frame[header_size..]
-  }
-
-  claim if succeeds {
-    every age in 1..=@layout.delay { @body(age) == (old self).body(age - result.1 - 1) }
-  }
-
   claim if fails { identical(self, old self) }
   claim never allocates
   claim terminates
@@ -161,9 +158,9 @@ fn Receiver.gather(edit self, entry: Entry) -> Size? {
 
   spec from = (old @layout).max_back() - entry.back
 
-  claim (result is not none) == (old self).has_all(from, entry.size)
+  claim (result is not none) == @has_all(from, entry.size)
   claim if result is some(at) {
-    at + entry.size <= @buffer.size and (old self).holds(from, @buffer[at..at + entry.size])
+    at + entry.size <= @buffer.size and @buffer[at..at + entry.size] == @bytes(from, entry.size)
   }
 
   claim every age in 0..=@layout.delay { @body(age) == (old self).body(age) }
@@ -200,6 +197,7 @@ fn Receiver.gather(edit self, entry: Entry) -> Size? {
   }
 
   if end > window { @buffer.copy_items(0, window, end - window) }
+  proof same_bodies_have_same_bytes(self, old self)
   start
 }
 
@@ -231,6 +229,12 @@ internal spec fn Receiver.has_all(self, from: Int, size: Int) -> Bool {
   every at in from..from + size { @byte(at) is not none }
 }
 
-internal spec fn Receiver.holds(self, from: Int, bytes: [u8]) -> Bool {
-  every at in from..from + bytes.size { @byte(at) == bytes[at - from] }
+internal spec fn Receiver.bytes(self, from: Int, size: Int) -> [u8] {
+  require size >= 0, @has_all(from, size)
+  decreases size
+
+  claim result.size == size
+  claim every i in 0..size { @byte(from + i) == result[i] }
+
+  if size == 0 { [] } else { @bytes(from, size - 1) + [@byte(from + size - 1) else never] }
 }

@@ -57,3 +57,12 @@ proof fn slot_has_bytes(ring: Receiver, slot: Int, first: Int, from: Int, start:
     quotient_is(ring.index_of(at), ring.layout.body_size, slot)
   }
 }
+
+proof fn same_bodies_have_same_bytes(a: Receiver, b: Receiver) {
+  require a.layout == b.layout, every age in 0..=a.layout.delay { a.body(age) == b.body(age) }
+
+  claim every at in 0..a.layout.window() { a.byte(at) == b.byte(at) } by {
+    unfold a.byte(at)
+    unfold b.byte(at)
+  }
+}
