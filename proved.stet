@@ -1,6 +1,7 @@
 // This file is only here for its proofs, and the package's users can't import it.
 import ./fit { kept_sections, required_size, whole_size }
 import ./layout { Header, header_size }
+import ./link
 import ./packer { Packer }
 import ./receiver { Receipt, Receiver }
 import ./record { Record, Section, is_well_formed, packed, unpacked }
