@@ -207,6 +207,14 @@ pub proof fn drops_only_what_cannot_fit(sections: [Section], room: Int, at: Int)
   if sections[at].need is :optional(rank) { room_is_accounted_for(sections, room, rank, at) }
 }
 
+pub proof fn kept_sections_fit(sections: [Section], room: Int) {
+  require required_size(sections) <= room
+
+  claim whole_size(kept_sections(sections, room)) <= room
+
+  kept_fit(sections, room, sections.size)
+}
+
 // A record that fits loses nothing.
 pub proof fn keeps_all_that_fit(sections: [Section], room: Int) {
   require whole_size(sections) <= room

@@ -1,10 +1,11 @@
-// Runs a link from its first tick, with any records. This file is only here for its proofs, and the
-// package's users can't import it.
+// Runs a link from its first tick, with any records and any losses. This file is only here for its
+// proofs, and the package's users can't import it.
 
 import ./fit { kept_sections, required_size, whole_size }
 import ./layout { Entry, Header, Layout, header_size }
 import ./packer { Packer }
-import ./record { Section, packed }
+import ./receiver { Receipt, Receiver }
+import ./record { Record, Section, is_well_formed, packed, reads_back, unpacked }
 
 part proofs/link
 
@@ -135,4 +136,176 @@ fn next_frame(edit packer: Packer) -> List<u8> {
   claim packer.entry_due(layout.delay).kind is :idle
 
   copy packer.tick()
+}
+
+// ## What arrives
+
+// A copy of what `deliver` was given.
+pub data Delivery {
+  added_at: u32,
+  is_trimmed: Bool,
+  bytes: List<u8>,
+  sections: List<(u8, List<u8>)>,
+}
+
+pub data Received { receipt: Receipt, deliveries: List<Delivery> }
+
+fn Delivery.new(added_at: u32, record: Record) -> Delivery {
+  claim result.added_at == added_at and result.is_trimmed == record.is_trimmed
+  claim result.bytes == record.bytes and result.sections == unpacked(record.bytes)
+
+  sections = record.sections().map(((tag, contents)) => (tag, copy contents))
+  Delivery { added_at, is_trimmed: record.is_trimmed, bytes: copy record.bytes, sections }
+}
+
+// What any frame delivers, even a forged one: the bytes that its header points at, once, if they
+// all arrived and are a run of sections.
+pub fn receive_and_keep(edit receiver: Receiver, frame: [u8]) -> Received {
+  claim if succeeds {
+    result.deliveries.size == Int(result.receipt.outcome is :delivered)
+  }
+
+  claim if succeeds
+      and frame.size >= header_size
+      and Header.read(frame, receiver.layout) is some(header) {
+    entry = header.entry
+    from = receiver.layout.max_back() - entry.back
+    if entry.kind is :idle {
+      result.receipt.outcome is :idle
+    } else if not receiver.has_all(from, entry.size) {
+      result.receipt.outcome is :lost
+    } else if not is_well_formed(receiver.bytes(from, entry.size)) {
+      result.receipt.outcome is :garbled
+    } else {
+      result.deliveries is [got]
+        and got.added_at == header.tick -% u32(receiver.layout.delay)
+        and got.is_trimmed == (entry.kind is :trimmed)
+        and got.bytes == receiver.bytes(from, entry.size)
+        and got.sections == unpacked(got.bytes)
+    }
+  }
+
+  var deliveries = List<Delivery>()
+  receipt =
+    receiver.receive(frame, (added_at, record) => deliveries.push(Delivery.new(added_at, record)))
+  Received { receipt, deliveries }
+}
+
+// The number of frames in a row that were lost just before frame n, or none if no frame arrived.
+spec fn Run.gap(self, n: Int) -> Int? {
+  decreases n
+
+  claim if result is some(gap) { 0 <= gap < n }
+  claim every lost in n - (result else n)..n { not @has_arrived(lost) }
+
+  if n <= 0 { return none }
+  if @has_arrived(n - 1) { 0 } else { (try @gap(n - 1)) + 1 }
+}
+
+spec fn Run.has_arrived(self, n: Int) -> Bool { 0 <= n < @ticks.size and not @ticks[n].is_lost }
+
+spec fn Run.has_every_byte(self, tick: Int) -> Bool {
+  every at in @start(tick)..@start(tick) + @bytes(tick).size {
+    @has_arrived(at / @layout.body_size)
+  }
+}
+
+// Frame n has the header of the record that was added `delay` ticks earlier. It delivers that
+// record and no other, unless one of the record's own bytes was in a lost frame.
+spec fn Run.is_due(self, n: Int, received: Received) -> Bool {
+  tick = n - @layout.delay
+  outcome = received.receipt.outcome
+  if received.receipt.missed_frames != (@gap(n) else 0) { return false }
+  sections = @sections(tick) else return outcome is :idle and received.deliveries.size == 0
+  if not @has_every_byte(tick) { return outcome is :lost and received.deliveries.size == 0 }
+
+  outcome is :delivered
+    and received.deliveries is [got]
+    and got.added_at == (@first_tick + tick) % (1 << 32)
+    and got.is_trimmed == @is_trimmed(tick)
+    and got.bytes == packed(sections)
+    and got.sections == sections.map(section => (section.tag, section.bytes))
+}
+
+// These two don't depend on where a record is placed. No earlier traffic can crowd out a record
+// that fits in one body.
+pub proof fn small_record_is_sent_whole(run: Run, tick: Int, offer: [Section]) {
+  require 0 <= tick < run.ticks.size, run.ticks[tick].offer == offer
+  require whole_size(offer) <= run.layout.body_size
+
+  claim run.sections(tick) == offer and not run.is_trimmed(tick)
+
+  record_is_in_its_window(run, tick)
+  fit.keeps_all_that_fit(offer, run.room(tick))
+}
+
+// A loss can't cost a record that was added after it, or more than `delay` ticks before it.
+pub proof fn losses_do_not_spread(run: Run, tick: Int) {
+  require every n in tick..=tick + run.layout.delay { run.has_arrived(n) }
+
+  claim run.has_every_byte(tick)
+
+  prove run.has_arrived(tick)
+
+  record_is_in_its_window(run, tick)
+  prove every at in run.start(tick)..run.limit(tick) {
+    tick <= at / run.layout.body_size <= tick + run.layout.delay
+  }
+}
+
+// Runs both ends, and returns what the receiver made of each frame that wasn't lost.
+pub fn Run.arrivals(self) -> List<Received?> {
+  // After a longer gap, the next tick would look like an old one.
+  proved require every n in 0..@ticks.size { (@gap(n) else 0) < 0x7fff_ffff }
+
+  claim succeeds and result.size == @ticks.size
+  claim if succeeds {
+    every n, arrival in result {
+      if arrival is some(received) {
+        @has_arrived(n) and @is_due(n, received)
+      } else {
+        not @has_arrived(n)
+      }
+    }
+  }
+
+  var receiver = Receiver.new(@layout), arrivals = List<Received?>()
+  for n, frame in @frames() {
+    invariant @receiver_is_at(receiver, n)
+    invariant arrivals.size == n
+    invariant every i, arrival in arrivals {
+      if arrival is some(received) {
+        @has_arrived(i) and @is_due(i, received)
+      } else {
+        not @has_arrived(i)
+      }
+    }
+
+    if @ticks[n].is_lost {
+      proof loss_leaves_a_hole(self, receiver, n)
+      arrivals.push(none)
+    } else {
+      arrivals.push(@receive(edit receiver, n, frame))
+    }
+  }
+
+  arrivals
+}
+
+fn Run.receive(self, edit receiver: Receiver, n: Size, frame: [u8]) -> Received {
+  proved require @receiver_is_at(receiver, n), @has_frame(n, frame), @has_arrived(n)
+  proved require (@gap(n) else 0) < 0x7fff_ffff
+
+  claim succeeds and @is_due(n, result)
+  claim @receiver_is_at(receiver, n + 1)
+
+  prove receiver.gap_before(frame.load_le32(0)) == (@gap(n) else 0)
+  received = receive_and_keep(edit receiver, frame)
+  prove @receiver_is_at(receiver, n + 1)
+  proof if @sections(n - @layout.delay) is some(sections) {
+    ring_has_record(self, receiver, n - @layout.delay)
+    reads_back(sections)
+  }
+
+  received
 }

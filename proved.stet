@@ -72,57 +72,6 @@ pub fn frame_after_delay(edit packer: Packer, later: [List<Section>?]) -> List<u
   copy packer.tick()
 }
 
-// A copy of what `deliver` was given.
-pub data Delivery {
-  added_at: u32,
-  is_trimmed: Bool,
-  bytes: List<u8>,
-  sections: List<(u8, List<u8>)>,
-}
-
-pub data Received { receipt: Receipt, deliveries: List<Delivery> }
-
-fn Delivery.new(added_at: u32, record: Record) -> Delivery {
-  claim result.added_at == added_at and result.is_trimmed == record.is_trimmed
-  claim result.bytes == record.bytes and result.sections == unpacked(record.bytes)
-
-  sections = record.sections().map(((tag, contents)) => (tag, copy contents))
-  Delivery { added_at, is_trimmed: record.is_trimmed, bytes: copy record.bytes, sections }
-}
-
-// What any frame delivers, even a forged one: the bytes that its header points at, once, if they
-// all arrived and are a run of sections.
-pub fn receive_and_keep(edit receiver: Receiver, frame: [u8]) -> Received {
-  claim if succeeds {
-    result.deliveries.size == Int(result.receipt.outcome is :delivered)
-  }
-
-  claim if succeeds
-      and frame.size >= header_size
-      and Header.read(frame, receiver.layout) is some(header) {
-    entry = header.entry
-    from = receiver.layout.max_back() - entry.back
-    if entry.kind is :idle {
-      result.receipt.outcome is :idle
-    } else if not receiver.has_all(from, entry.size) {
-      result.receipt.outcome is :lost
-    } else if not is_well_formed(receiver.bytes(from, entry.size)) {
-      result.receipt.outcome is :garbled
-    } else {
-      result.deliveries is [got]
-        and got.added_at == header.tick -% u32(receiver.layout.delay)
-        and got.is_trimmed == (entry.kind is :trimmed)
-        and got.bytes == receiver.bytes(from, entry.size)
-        and got.sections == unpacked(got.bytes)
-    }
-  }
-
-  var deliveries = List<Delivery>()
-  receipt =
-    receiver.receive(frame, (added_at, record) => deliveries.push(Delivery.new(added_at, record)))
-  Received { receipt, deliveries }
-}
-
 // `receive` can't make these claims itself, since they'd cover each user's `deliver`.
 pub fn receive_without_heap(edit receiver: Receiver, frame: [u8], tag: u8) -> Receipt {
   claim never allocates

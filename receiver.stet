@@ -53,8 +53,7 @@ BadFrame is Shown {
 
 // A receiver can join a link at any frame.
 pub fn Receiver.new(layout: Layout) -> Receiver {
-  claim result.layout == layout
-  claim every tick: u32 { result.gap_before(tick) == 0 }
+  claim result.layout == layout and result.newest_tick() is none
   claim every age in 0..=layout.delay { result.body(age) is none }
 
   Receiver {
@@ -202,6 +201,8 @@ fn Receiver.gather(edit self, entry: Entry) -> Size? {
 }
 
 // ## What the receiver holds, as claims state it
+
+internal spec fn Receiver.newest_tick(self) -> u32? { @last_tick }
 
 // How many frames were sent between the last one that was accepted and the one with this tick.
 internal spec fn Receiver.gap_before(self, tick: u32) -> Int {
