@@ -81,6 +81,14 @@ fn receive(layout: Layout, placed: [Placed?], frames: [List<u8>], is_lost: [Bool
       got.push((tick, record.is_trimmed, contents_of(record)))
     })
 
+    // The radio may repeat a frame, or bring a lost one late.
+    for stale in max(n - 2, 0)..=n {
+      expect receiver.receive(
+        frames[stale],
+        (_, _) => panic("a stale frame delivered"),
+      ) fails :out_of_order
+    }
+
     previous = is_lost[..n].find_last(false)
     expect receipt.missed_frames == if previous is some(p) { n - p - 1 } else { 0 }
 
@@ -121,6 +129,34 @@ test "a lossy link agrees with the plain version" (
   var rng = random.new(seed)
   layout = Layout.new(9 + body_size, delay)
   (placed, frames) = send(layout, draw_offers(edit rng, layout, 120), ~u32(ticks_to_wrap))
+  receive(layout, placed, frames, frames.map(_ => false))
+  receive(layout, placed, frames, frames.map(_ => rng.below(100) < loss))
+}
+
+test "a restart costs only the records whose headers hadn't left" (
+  seed: u64,
+  body_size: BodySize,
+  delay: Delay,
+  loss: Percent,
+) {
+  var rng = random.new(seed)
+  layout = Layout.new(9 + body_size, delay)
+  var placed = List<Placed?>(), frames = List<List<u8>>()
+  for _ in 0..5 {
+    (its_placed, its_frames) = send(layout, draw_offers(edit rng, layout, 20), u32(frames.size))
+    lifetime = rng.between(1, 20)
+    offset = frames.size * body_size
+    for tick, entry in its_placed[..lifetime] {
+      if tick + delay < lifetime and entry is some(record) {
+        placed.push(Placed { ..record, start: record.start + offset, end: record.end + offset })
+      } else {
+        placed.push(none)
+      }
+    }
+
+    frames.extend(its_frames[..lifetime])
+  }
+
   receive(layout, placed, frames, frames.map(_ => false))
   receive(layout, placed, frames, frames.map(_ => rng.below(100) < loss))
 }
