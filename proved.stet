@@ -72,11 +72,14 @@ pub fn frame_after_delay(edit packer: Packer, later: [List<Section>?]) -> List<u
   copy packer.tick()
 }
 
-// `receive` can't make these claims itself, since they'd cover each user's `deliver`.
+pub data MissingTag {}
+
+// `receive` can't make these claims itself, since they'd cover each user's `deliver`. This
+// `deliver` can fail, so that `receive`'s own claims are proved for one that does.
 pub fn receive_without_heap(edit receiver: Receiver, frame: [u8], tag: u8) -> Receipt {
   claim never allocates
   claim never panics
   claim terminates
 
-  receiver.receive(frame, (_, record) => { _ = record.get(tag) })
+  receiver.receive(frame, (_, record) => { _ = record.get(tag) else fail MissingTag {} })
 }
