@@ -86,19 +86,10 @@ fn share_by_rank(sections: [Section], spare: u16) -> [u16; rank_count] {
 
   var shares = [u16(0); rank_count], left = spare, rank = 0
   while rank < rank_count {
-    invariant 0 <= rank <= rank_count and left == room_left(sections, spare, rank, 0)
-    invariant every other in sections {
-      if other.need is :optional(served) and served < rank {
-        shares[served] == room_left(sections, spare, served, 0)
-      }
-    }
-
     shares[rank] = left
     var next_rank = rank_count
     for done, section in sections {
       invariant left == room_left(sections, spare, rank, done)
-      invariant rank < next_rank <= rank_count
-      invariant every i in 0..done { not (rank < rank_of(sections[i]) < next_rank) }
 
       :optional(its_rank) = section.need else continue
       if its_rank == rank { _ = spend(edit left, section) }

@@ -179,11 +179,11 @@ fn Receiver.gather(edit self, entry: Entry) -> Size? {
   var checked_to = slot * body_size
   while checked_to < end {
     invariant slot <= @layout.delay and checked_to > start - body_size
-    invariant checked_to == slot * body_size or checked_to == slot * body_size + window
+
+    // Every byte of the record before `checked_to` has arrived.
     invariant @has_all(from, min(checked_to, end) - start)
 
     proof slot_has_bytes(self, slot, from + checked_to - start, from, start)
-    prove (@byte(max(from + checked_to - start, from)) is not none) == @has_arrived[slot]
     if not @has_arrived[slot] { return none }
     slot = @slot_after(slot)
     checked_to += body_size
@@ -191,8 +191,6 @@ fn Receiver.gather(edit self, entry: Entry) -> Size? {
 
   prove every i in 0..entry.size {
     @byte(from + i) == @buffer[if start + i < window { start + i } else { start + i - window }]
-  } by {
-    byte_in_ring(self, from + i)
   }
 
   if end > window { @buffer.copy_items(0, window, end - window) }

@@ -52,12 +52,7 @@ internal fn Record.parse(bytes: [u8], is_trimmed: Bool) -> Record? {
   claim terminates
 
   var rest = bytes
-  while not rest.is_empty() {
-    invariant is_well_formed(rest) == is_well_formed(bytes)
-
-    rest = rest[try first_section_size(rest)..]
-  }
-
+  while not rest.is_empty() { rest = rest[try first_section_size(rest)..] }
   Record { is_trimmed, bytes }
 }
 

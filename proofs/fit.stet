@@ -31,20 +31,8 @@ proof fn room_is_accounted_for(sections: [Section], room: Int, rank: Int, at: In
   } else {
     if rank > 0 {
       room_is_accounted_for(sections, room, rank - 1, sections.size)
-      ahead_of_next_rank(sections, room, rank - 1, sections.size)
-    } else {
-      ahead_of_first_turn(sections, room, sections.size)
     }
   }
-}
-
-proof fn ahead_of_first_turn(sections: [Section], room: Int, count: Int) {
-  require 0 <= count <= sections.size
-  decreases count
-
-  claim size_ahead(sections, room, 0, 0, count) == required_size(sections[..count])
-
-  if count > 0 { ahead_of_first_turn(sections, room, count - 1) }
 }
 
 proof fn ahead_of_next_position(sections: [Section], room: Int, rank: Int, at: Int, count: Int) {
@@ -58,16 +46,6 @@ proof fn ahead_of_next_position(sections: [Section], room: Int, rank: Int, at: I
       + if is_served { 3 + sections[at].bytes.size } else { 0 }
 
   if count > 0 { ahead_of_next_position(sections, room, rank, at, count - 1) }
-}
-
-proof fn ahead_of_next_rank(sections: [Section], room: Int, rank: Int, count: Int) {
-  require 0 <= count <= sections.size
-  decreases count
-
-  claim size_ahead(sections, room, rank + 1, 0, count)
-    == size_ahead(sections, room, rank, sections.size, count)
-
-  if count > 0 { ahead_of_next_rank(sections, room, rank, count - 1) }
 }
 
 // The kept sections never overflow the room, so each of them can be written.

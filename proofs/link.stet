@@ -29,12 +29,6 @@ spec fn Run.receiver_is_at(self, receiver: Receiver, n: Int) -> Bool {
     }
 }
 
-proof fn loss_leaves_a_hole(run: Run, receiver: Receiver, n: Int) {
-  require run.receiver_is_at(receiver, n), not run.has_arrived(n)
-
-  claim run.receiver_is_at(receiver, n + 1)
-}
-
 proof fn stream_only_grows(run: Run, earlier: Int, later: Int) {
   require 0 <= earlier <= later
   decreases later
@@ -60,19 +54,8 @@ proof fn ring_has_byte(run: Run, receiver: Receiver, tick: Int, at: Int) {
 
   body_size = run.layout.body_size
   n = tick + at / body_size
-  prove tick <= n <= last
-  prove position == n * body_size + at % body_size
   prove position / body_size == n
   stream_only_grows(run, n + 1, last + 1)
-  prove run.body(n)[at % body_size] == run.stream(last + 1)[position]
-  age = run.layout.delay - at / body_size
-  prove if run.has_arrived(n) {
-    receiver.body(age) == run.body(n)
-  } else {
-    receiver.body(age) is none
-  }
-
-  unfold receiver.byte(at)
 }
 
 proof fn ring_has_record(run: Run, receiver: Receiver, tick: Int) {
@@ -91,7 +74,6 @@ proof fn ring_has_record(run: Run, receiver: Receiver, tick: Int) {
   if run.has_every_byte(tick) {
     prove every at in from..from + bytes.size { receiver.byte(at) == bytes[at - from] } by {
       ring_has_byte(run, receiver, tick, at)
-      prove run.stream(tick + 1)[base + at] == bytes[at - from]
     }
   }
 

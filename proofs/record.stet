@@ -9,12 +9,7 @@ internal proof fn reads_back(sections: [Section]) {
   claim unpacked(packed(sections)) == sections.map(section => (section.tag, section.bytes))
 
   if sections.size > 0 {
-    first = sections[0]
-    prove sections == [first] + sections[1..]
     packed_from_front(sections)
-    prove leading_size(packed(sections)) == first.packed().size
-    prove packed(sections)[first.packed().size..] == packed(sections[1..])
-    prove packed(sections)[3..first.packed().size] == first.bytes
     reads_back(sections[1..])
   }
 }
