@@ -103,6 +103,11 @@ pub fn Receiver.receive<E>(edit self, frame: [u8], deliver: fn(u32, Record) fail
 // Checks the frame and puts its body in the ring. Returns its header, and how many frames were
 // missed before it.
 fn Receiver.accept(edit self, frame: [u8]) -> (Header, Size) fails BadFrame {
+  claim if succeeds { result.0.entry.back <= @layout.max_back() }
+  claim if succeeds {
+    result.0.entry.size <= result.0.entry.back + @layout.body_size
+  }
+
   claim if fails { identical(self, old self) }
   claim never allocates
   claim terminates
@@ -158,10 +163,8 @@ fn Receiver.gather(edit self, entry: Entry) -> Size? {
   spec from = (old @layout).max_back() - entry.back
 
   claim (result is not none) == @has_all(from, entry.size)
-  claim if result is some(at) {
-    at + entry.size <= @buffer.size and @buffer[at..at + entry.size] == @bytes(from, entry.size)
-  }
-
+  claim if result is some(at) { at + entry.size <= @buffer.size }
+  claim if result is some(at) { @buffer[at..at + entry.size] == @bytes(from, entry.size) }
   claim every age in 0..=@layout.delay { @body(age) == (old self).body(age) }
   claim never allocates
   claim terminates
