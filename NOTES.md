@@ -11,6 +11,9 @@
 - **Should small records start early too?** Here every record starts as early as it can, since that
   alone leaves the most room for the next one. The price is that a small record and its header
   travel in different frames, so on a quiet link one lost frame usually costs two records.
+- **Can an outage last 2^31 - 1 ticks or more?** That's 25 days at a tick a millisecond. The next
+  tick would look like an old one, so rules 4 and 5 only hold for shorter gaps. After a longer one,
+  the caller has to make a new receiver.
 
 ## Rules that must always hold
 1. Every tick gives one frame, and every frame has exactly the same size.

@@ -69,21 +69,42 @@ Each end allocates its buffers once, when it's made. On a mix of record sizes, b
 about 60 ns to pack and receive a frame of 64 bytes, and 180 ns for one of 1,500.
 
 ## What's proved
-- Every frame has exactly the layout's size.
-- No record waits beyond the delay. The bytes that were packed at a tick, and the header that points
-  at them, have left `delay` ticks later, whatever is added meanwhile.
+**A whole link** (link.stet). This is for a new packer and a new receiver with the same layout, any
+records and any pattern of lost frames. Frames that arrive do so in order and undamaged, and no gap
+between them reaches 2^31 - 1 frames.
+- Every tick gives a frame of exactly the layout's size. A body's unused bytes are zero.
+- A record that `add` takes is delivered by the frame that leaves `delay` ticks later, unless that
+  frame was lost, or one that carried some of its bytes. So a lost frame costs no other record.
+- It arrives once, with its tick and its kept sections in order, byte for byte. Nothing else is
+  delivered.
+- Each receipt has the exact number of missed frames, and says whether its frame's record was
+  delivered or lost.
+- A record that fits in one body is always sent whole, whatever came before it.
+
+**Trimming** (fit.stet and packer.stet).
+- A required section is never dropped. An optional one is dropped exactly when it doesn't fit beside
+  the more important ones that were kept. So a record that fits loses nothing.
 - A record is marked as trimmed exactly when all of its sections together don't fit. It's refused
-  exactly when the required ones don't fit, or the tick already has a record.
-- A refused record or frame changes nothing.
-- No frame can make the receiver panic, and nor can reading a record's sections. `tick` can't panic.
-- `add` and `tick` don't allocate, and nor do the receiver's steps of storing a frame, finding its
-  record and checking the sections.
+  exactly when the required ones don't fit, or the tick already has a record. The refusal says
+  which, and `too_large` has the room that there was.
+- After `add`, `packer.record()` shows just the kept sections, and whether any were dropped.
+
+**Any input, even a forged frame** (receiver.stet, record.stet and proved.stet).
+- A frame is refused exactly when its size is wrong, its header is impossible, or its tick isn't 1
+  to 2^31 - 1 ahead of the last accepted one. A refused record or frame changes nothing.
+- `record.get(tag)` finds the first section with that tag.
+- Nothing in the package can panic.
+- `add`, `receive` and `get` always end. They don't allocate, and nor do `tick`, `packer.record()`
+  and stepping through a record's sections.
+
+**Where the proofs stop.** They say nothing of what your own `deliver` does. `receive` is proved for
+the closures that this package passes it, of which one keeps every record and one can fail. A frame
+that's damaged but still well formed can deliver wrong bytes, and so can a sender that reuses a
+tick.
 
 ## What's only tested
-These are compared with a plain version in tests/, on random traffic, on every pattern of losses in
-short runs, and at the largest window.
-- Which sections a trimmed record keeps: all the required ones, and by rank each other one that fits.
-- A lost frame costs only the records whose bytes or headers it carried.
-- A delivered record is the one that was added, byte for byte, and comes once.
-
-That a trimmed record's sections stay within its room is checked at run time, as each is written.
+- A sender that restarts at a later tick costs only the records whose headers hadn't left.
+- The frames match those of a plain version in tests/, and some that were worked by hand. That
+  checks that the claims describe the right format.
+- `stet add` reports no unproved guard or loop, and the example above prints what's shown
+  (test/install.sh).
