@@ -18,10 +18,20 @@ fn frames_for(texts: [Str], first_tick: u32 = 0) -> List<List<u8>> {
   frames
 }
 
-fn Receiver.texts_from(edit self, frames: [List<u8>], except: [Int] = []) -> List<Text> {
+fn Receiver.texts_from(
+  edit self,
+  frames: [List<u8>],
+  except: [Int] = [],
+  refused: [Int] = [],
+) -> List<Text> {
   var texts = List<Text>()
   for i, frame in frames {
     if except.has(i) { continue }
+    if refused.has(i) {
+      expect @receipt_for(frame) fails BadFrame(_)
+      continue
+    }
+
     _ = @receive(frame, (_, record) => {
       for (_, contents) in record.sections() { texts.push(contents.utf8_lossy()) }
     })
@@ -87,6 +97,18 @@ test "a sender that restarts at a later tick is picked up at once" {
   var receiver = Receiver.new(small_layout())
   expect receiver.texts_from(frames_for(["old", "cut"])[..4]) == ["old"]
   expect receiver.texts_from(frames_for(["new"], each(4, 5, 1000, 0x8000_0002))) == ["new"]
+}
+
+test "a sender that reuses a tick doesn't get its record joined to the old sender's bytes" {
+  var receiver = Receiver.new(small_layout())
+  _ = receiver.texts_from(frames_for(["T7 is fine"])[..1])
+  expect receiver.texts_from(frames_for(["T9 on fire", "next"]), refused: [0]) == ["next"]
+}
+
+test "the unused bodies of a sender that stopped aren't read as the next one's sections" {
+  var receiver = Receiver.new(small_layout())
+  expect receiver.texts_from(frames_for(["old"])) == ["old"]
+  expect receiver.texts_from(frames_for(["new", "next"], 3), refused: [0]) == ["next"]
 }
 
 test "a frame that's refused changes nothing" {
