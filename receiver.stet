@@ -90,6 +90,14 @@ pub fn Receiver.receive<E>(edit self, frame: [u8], deliver: fn(u32, Record) fail
     fails :bad_header
   }
 
+  // Records are read from the ring. So whether or not a frame is refused, the ring is left with no
+  // other bytes for its tick, which its sender's later headers would point at.
+  claim if frame.size == @layout.frame_size()
+      and Header.read(frame, @layout) is some(found)
+      and @body_at(found.tick) is some(held) {
+    held == frame[header_size..]
+  }
+
   (header, missed_frames) = @accept(frame)
   entry = header.entry
   if entry.kind is :idle { return Receipt { outcome: :idle, missed_frames } }
@@ -217,6 +225,8 @@ internal spec fn Receiver.body(self, age: Int) -> [u8]? {
   if not @has_arrived[slot] { return none }
   @buffer[slot * @layout.body_size..slot * @layout.body_size + @layout.body_size]
 }
+
+spec fn Receiver.body_at(self, tick: u32) -> [u8]? { @body(Int((try @last_tick) -% tick)) }
 
 // The byte at this position of those bodies, counting from the start of the oldest.
 internal spec fn Receiver.byte(self, at: Int) -> u8? {

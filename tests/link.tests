@@ -1,5 +1,5 @@
 // Runs both ends of a link as a user would, and compares them with the plain version.
-import framepack { Layout, Outcome, Packer, Receiver, Record, Section }
+import framepack { BadFrame, Layout, Outcome, Packer, Receiver, Record, Section }
 import random
 import ./plain { Part, Placed }
 
@@ -159,6 +159,49 @@ test "a restart costs only the records whose headers hadn't left" (
 
   receive(layout, placed, frames, frames.map(_ => false))
   receive(layout, placed, frames, frames.map(_ => rng.below(100) < loss))
+}
+
+// Only frames with new ticks are lost here. If one with a reused tick is, nothing that arrives need
+// show that the sender changed.
+test "wherever its ticks restart, a sender's records arrive as packed or are reported lost" (
+  seed: u64,
+  body_size: BodySize,
+  delay: Delay,
+  loss: Percent,
+  ticks_to_wrap: u8,
+) {
+  var rng = random.new(seed), newest = Int.min_value(), first = 0
+  layout = Layout.new(9 + body_size, delay)
+  var receiver = Receiver.new(layout)
+  for _ in 0..8 {
+    offers = draw_offers(edit rng, layout, 20)
+    (placed, frames) = send(layout, offers, u32.wrap(first - ticks_to_wrap))
+    lifetime = rng.between(1, frames.size)
+    var is_missing = List.filled(lifetime, true)
+    for n, frame in frames[..lifetime] {
+      if first + n <= newest {
+        expect receiver.receive(frame, (_, _) => panic("an old tick delivered")) fails BadFrame(_)
+        continue
+      }
+
+      if rng.below(100) < loss { continue }
+      newest = first + n
+      is_missing[n] = false
+      var got = List<List<(u8, List<u8>)>>()
+      outcome = receiver.receive(frame, (_, record) => got.push(contents_of(record))).outcome
+      if n >= delay and placed[n - delay] is some(record) {
+        if outcome is :lost {
+          expect lost_a_byte(record, layout, is_missing) and got.is_empty()
+        } else {
+          expect got == [record.parts.map(part => (part.tag, part.bytes))]
+        }
+      } else {
+        expect outcome == :idle and got.is_empty()
+      }
+    }
+
+    first += lifetime + rng.between(-12, 2)
+  }
 }
 
 test "every pattern of losses in a short run" {
