@@ -14,6 +14,10 @@
 - **Can an outage last 2^31 - 1 ticks or more?** That's 25 days at a tick a millisecond. The next
   tick would look like an old one, so rules 4 and 5 only hold for shorter gaps. After a longer one,
   the caller has to make a new receiver.
+- **Should the header have a checksum of its record, or a number for each start of the sender?** It
+  has neither, so a sender must never reuse a tick. The receiver notices a reused tick if that frame
+  arrives. If it's lost, a new header can be joined to old bytes, which breaks rule 5. Either field
+  would stop that, but would change the format and take 2 to 4 bytes from every frame.
 
 ## Rules that must always hold
 1. Every tick gives one frame, and every frame has exactly the same size.
@@ -33,8 +37,8 @@
 - A body's unused bytes are zero.
 - Ticks wrap at 2^32. A frame is accepted if its tick is 1 to 2^31 - 1 ahead of the last accepted
   one. If a sender restarts at an earlier tick, its frames are refused until it catches up or the
-  caller makes a new receiver. A sender must never reuse a tick, or the receiver may join a new
-  header to old bytes.
+  caller makes a new receiver. A record that began in one of those frames is reported lost, unless
+  the ring has the very same bytes.
 - A receiver doesn't count the frames before its first as missed.
 - Frames don't say which layout they have, so a receiver with the wrong delay isn't sure to notice.
 - If `deliver` fails, its frame still counts as received, and the record isn't offered again.

@@ -58,7 +58,7 @@ demo/main.stet has a longer run, with a refused record and a lost frame. Build i
 | `packer.room()` | Says how many bytes this tick's record may take. |
 | `packer.record()` | Shows this tick's record as it was packed, so you can see which sections were kept. |
 | `packer.tick()` | Ends the tick, and lends you the frame to send. To stop cleanly, call it `delay` more times after the last record's tick. |
-| `receiver.receive(frame, deliver)` | Calls `deliver` if the frame completes a record, and reports missed frames and lost records. It fails for a frame of the wrong size, an impossible header, or a repeated or late frame. |
+| `receiver.receive(frame, deliver)` | Calls `deliver` if the frame completes a record, and reports missed frames and lost records. It fails for a frame of the wrong size, an impossible header, a repeated or late frame, or a tick that the sender has reused. |
 | `record.sections()`, `record.get(tag)` | Read the sections without copying them. `record.is_trimmed` says whether any were dropped. |
 
 Room goes to the required sections first, and then to the optional ones from rank 0 to rank 255.
@@ -91,7 +91,10 @@ between them reaches 2^31 - 1 frames.
 
 **Any input, even a forged frame** (receiver.stet, record.stet and proved.stet).
 - A frame is refused exactly when its size is wrong, its header is impossible, or its tick isn't 1
-  to 2^31 - 1 ahead of the last accepted one. A refused record or frame changes nothing.
+  to 2^31 - 1 ahead of the last accepted one.
+- A frame is refused as `reused_tick` exactly when the ring has a different body for its tick. That
+  empties the ring, so no record is read from those bytes. Any other refusal, of a record or a
+  frame, changes nothing.
 - `record.get(tag)` finds the first section with that tag.
 - Nothing in the package can panic.
 - `add`, `receive` and `get` always end. They don't allocate, and nor do `tick`, `packer.record()`
@@ -100,10 +103,12 @@ between them reaches 2^31 - 1 frames.
 **Where the proofs stop.** They say nothing of what your own `deliver` does. `receive` is proved for
 the closures that this package passes it, of which one keeps every record and one can fail. A frame
 that's damaged but still well formed can deliver wrong bytes, and so can a sender that reuses a
-tick.
+tick, if its frame with that tick is lost.
 
 ## What's only tested
 - A sender that restarts at a later tick costs only the records whose headers hadn't left.
+- After a restart at an earlier tick, each record whose header is accepted arrives as it was packed
+  or is reported lost, as long as the frames with reused ticks arrive.
 - The frames match those of a plain version in tests/, and some that were worked by hand. That
   checks that the claims describe the right format.
 - `stet add` reports no unproved guard or loop, and the example above prints what's shown

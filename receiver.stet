@@ -39,7 +39,9 @@ pub type Outcome = idle | delivered | lost | garbled
 // they carried are lost too.
 pub data Receipt { outcome: Outcome, missed_frames: Size }
 
-pub type BadFrame = wrong_size | bad_header | out_of_order
+// `reused_tick` means that the ring had another body for the frame's tick, so the sender has
+// restarted at a tick that it had already sent.
+pub type BadFrame = wrong_size | bad_header | out_of_order | reused_tick
 
 BadFrame is Shown {
   fn text(self) -> Text {
@@ -47,6 +49,7 @@ BadFrame is Shown {
       :wrong_size => "the frame isn't the size that the layout gives"
       :bad_header => "the frame's header is impossible in this layout"
       :out_of_order => "the frame's tick isn't later than the last one that was accepted"
+      :reused_tick => "a different frame with this tick has already been accepted"
     }
   }
 }
@@ -66,18 +69,25 @@ pub fn Receiver.new(layout: Layout) -> Receiver {
 }
 
 // Takes in a frame. If that completes a record, it calls `deliver` with the tick at which the
-// record was added, and the record as a slice of the ring. A frame that's refused changes nothing.
+// record was added, and the record as a slice of the ring. A frame that's refused changes nothing,
+// except that `reused_tick` empties the ring.
 pub fn Receiver.receive<E>(edit self, frame: [u8], deliver: fn(u32, Record) fails E) -> Receipt
     fails BadFrame | E {
   claim @layout == old @layout
-  claim if fails BadFrame(_) { identical(self, old self) }
+  claim if fails :reused_tick {
+    @last_tick == old @last_tick and every age in 0..=@layout.delay { @body(age) is none }
+  } else if fails BadFrame(_) {
+    identical(self, old self)
+  }
 
   // Just these frames are refused. Any other is taken in, even if `deliver` then fails.
   claim if frame.size != @layout.frame_size() {
     fails :wrong_size
   } else if Header.read(frame, @layout) is some(found) {
     gap = (old self).gap_before(found.tick)
-    if gap >= 0x7fff_ffff {
+    if (old self).body_at(found.tick) is some(held) and held != frame[header_size..] {
+      fails :reused_tick
+    } else if gap >= 0x7fff_ffff {
       fails :out_of_order
     } else {
       not fails BadFrame(_)
@@ -116,14 +126,21 @@ fn Receiver.accept(edit self, frame: [u8]) -> (Header, Size) fails BadFrame {
     result.0.entry.size <= result.0.entry.back + @layout.body_size
   }
 
-  claim if fails { identical(self, old self) }
+  claim if fails and not fails :reused_tick { identical(self, old self) }
   claim never allocates
   claim terminates
 
   if frame.size != @layout.frame_size() { fail :wrong_size }
   header = Header.read(frame, @layout) else fail :bad_header
   step = if @last_tick is some(last) { header.tick -% last } else { 1 }
-  if step == 0 or step > max_step { fail :out_of_order }
+  if step == 0 or step > max_step {
+    if not @has_other_body(age: 0 -% step, frame[header_size..]) { fail :out_of_order }
+
+    // The ring has an earlier sender's bytes, and this one's headers would point at them.
+    @has_arrived.fill(false)
+    fail :reused_tick
+  }
+
   @last_tick = header.tick
 
   // After `delay` missed frames and this one, nothing from before the gap is left in the ring.
@@ -137,6 +154,17 @@ fn Receiver.accept(edit self, frame: [u8]) -> (Header, Size) fails BadFrame {
   @advance(has_arrived: true)
   @store(frame[header_size..])
   (header, missed_frames)
+}
+
+// Whether the ring has a different body from this many ticks before the newest frame.
+fn Receiver.has_other_body(self, age: u32, body: [u8]) -> Bool {
+  claim result == (@body(age) is some(held) and held != body)
+
+  if age > @layout.delay { return false }
+  offset = @newest - age
+  slot = if offset < 0 { offset + @has_arrived.size } else { offset }
+  at = slot * @layout.body_size
+  @has_arrived[slot] and @buffer[at..at + @layout.body_size] != body
 }
 
 fn Receiver.advance(edit self, has_arrived: Bool) {

@@ -111,7 +111,20 @@ test "the unused bodies of a sender that stopped aren't read as the next one's s
   expect receiver.texts_from(frames_for(["new", "next"], 3), refused: [0]) == ["next"]
 }
 
-test "a frame that's refused changes nothing" {
+test "a reused tick is told from a repeated frame, anywhere in the ring" {
+  sent = frames_for(["0", "1", "2", "3", "4", "5"], 0xffff_fffc)
+  others = frames_for(["a", "b", "c", "d", "e", "f"], 0xffff_fffc)
+  var receiver = Receiver.new(small_layout())
+  _ = receiver.texts_from(sent[..6])
+  expect receiver.receipt_for(others[1]) fails :out_of_order
+
+  n = each(2..6)
+  expect receiver.receipt_for(sent[n]) fails :out_of_order
+  expect receiver.receipt_for(others[n]) fails :reused_tick
+  expect others[6..].map(frame => receiver.receipt_for(frame).outcome) == [:lost, :lost, :lost]
+}
+
+test "any other frame that's refused changes nothing" {
   frames = frames_for(["a", "b"])
   var receiver = Receiver.new(small_layout())
   _ = receiver.texts_from(frames[..3])
