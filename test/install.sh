@@ -17,3 +17,35 @@ sed -n '/^```stet$/,/^```$/p' "$package/README.md" | grep -v '^```' >src/main.st
 sed -n '/^It prints:$/,/^[^ ]/s/^    //p' "$package/README.md" >../expected
 stet run src/main.stet >../printed
 diff ../expected ../printed
+
+# Callers copy the example, so its sender has to be safe to restart. Here it prints each tick that
+# it sends, and runs in simulated time.
+sed -e 's/^fn main()/fn example()/' -e 's/packer\.tick()/send(edit packer)/' src/main.stet >../example
+cat ../example - >src/main.stet <<'END'
+
+fn main() { example() }
+
+fn send(edit packer: Packer) -> List<u8> {
+  Console.print("sent {packer.now}")
+  copy packer.tick()
+}
+END
+
+cat >src/main.tests <<'END'
+import system { FakeLog, FakeStdout }
+
+with Console = FakeStdout.new(), Log = FakeLog.new()
+
+fn expect_ticks_to_rise() {
+  ticks = Console.out.utf8_lossy().lines().filter_map(line => line.strip_prefix("sent ")?.to_int())
+  expect ticks.size >= 3 and ticks == Set.of(ticks).keys().sorted()
+}
+
+test "a clean stop and a quick restart reuse no tick" {
+  example()
+  example()
+  expect_ticks_to_rise()
+}
+END
+
+stet test
