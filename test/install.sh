@@ -33,6 +33,7 @@ END
 
 cat >src/main.tests <<'END'
 import system { FakeLog, FakeStdout }
+import tasks
 
 with Console = FakeStdout.new(), Log = FakeLog.new()
 
@@ -43,6 +44,18 @@ fn expect_ticks_to_rise() {
 
 test "a clean stop and a quick restart reuse no tick" {
   example()
+  example()
+  expect_ticks_to_rise()
+}
+
+type Millis = Int where 0 <= it <= 4000
+
+test "no tick is reused, whenever it's stopped and started" (lives: [(Millis, Millis); 4]) {
+  for (uptime, downtime) in lives {
+    _ = tasks.within(Duration.from_ms(uptime), () => example())
+    _ = tasks.sleep(Duration.from_ms(downtime))
+  }
+
   example()
   expect_ticks_to_rise()
 }
