@@ -7,6 +7,7 @@ dropped by rank. The receiver reads each record as a slice of a small ring.
 Add it to a project with `stet add PATH/TO/framepack local/framepack`.
 
 ```stet
+import clock
 import local/framepack { Layout, Packer, Receiver, Section }
 
 fn main() {
@@ -14,9 +15,10 @@ fn main() {
   layout = Layout.new(frame_size: 32, delay: 2)
   var receiver = Receiver.new(layout)
 
-  // This link ticks once a second. Counting from the clock keeps its ticks going forward when the
-  // sender restarts.
-  var packer = Packer.new(layout, first_tick: u32.wrap(Clock.now().seconds()))
+  // This link's ticks are the clock's seconds. It starts at the next one, and no frame leaves
+  // early, so a restart can't reuse a tick unless the clock is set back.
+  start = Clock.now().seconds() + 1
+  var packer = Packer.new(layout, first_tick: u32.wrap(start))
 
   fitted = packer.add([
     Section { tag: 1, need: :required, bytes: "turbine 7 is running" },
@@ -26,7 +28,8 @@ fn main() {
 
   if fitted.is_trimmed { Console.print("not everything fit") }
 
-  for _ in 0..=layout.delay {
+  for second in start..=start + layout.delay {
+    if clock.sleep_until(Moment.from_seconds(second)) is not :woke { return }
     frame = packer.tick()  // Send this at every tick, whether or not a record was added.
     receipt = receiver.receive(frame, (_added_at, record) => {
       for (tag, bytes) in record.sections() { Console.print("{tag}: {bytes.utf8_lossy()}") }
@@ -54,6 +57,7 @@ demo/main.stet has a longer run, with a refused record and a lost frame. Build i
 | Call | What it does |
 |-|-|
 | `Layout.new(frame_size, delay)` | Sets the frame's size, which includes a 9-byte header, and the delay in ticks. The *window* is `delay + 1` bodies. It's the largest record, and can be up to 65,535 bytes. |
+| `Packer.new(layout, first_tick)` | Starts a sender. After a restart, `first_tick` has to be later than every tick that was sent. |
 | `packer.add(sections)` | Packs this tick's one record. Each section takes 3 bytes more than its contents. It fails if the required sections don't fit, or the tick already has a record. |
 | `packer.room()` | Says how many bytes this tick's record may take. |
 | `packer.record()` | Shows this tick's record as it was packed, so you can see which sections were kept. |
@@ -111,5 +115,5 @@ tick, if its frame with that tick is lost.
   or is reported lost, as long as the frames with reused ticks arrive.
 - The frames match those of a plain version in tests/, and some that were worked by hand. That
   checks that the claims describe the right format.
-- `stet add` reports no unproved guard or loop, and the example above prints what's shown
-  (test/install.sh).
+- `stet add` reports no unproved guard or loop. The example above prints what's shown, and reuses no
+  tick when it's restarted (test/install.sh).

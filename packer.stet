@@ -55,8 +55,8 @@ Refused is Shown {
   }
 }
 
-// A receiver only accepts ticks that go forward. So take `first_tick` from a clock, or from
-// anything else that won't go back when the sender restarts.
+// After a restart, `first_tick` has to be later than every tick that was sent. If ticks come from a
+// clock, start at its next one, and never send a frame before its time.
 pub fn Packer.new(layout: Layout, first_tick: u32) -> Packer {
   claim result.layout == layout and result.now == first_tick and result.waiting().size == 0
   claim every ticks in 0..=layout.delay { result.entry_due(ticks) == no_record }
