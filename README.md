@@ -84,6 +84,8 @@ between them reaches 2^31 - 1 frames.
 - Each receipt has the exact number of missed frames, and says whether its frame's record was
   delivered or lost.
 - A record that fits in one body is always sent whole, whatever came before it.
+- If a frame does come late or a second time, up to 2^31 ticks behind the newest, it's refused as
+  `out_of_order` and changes nothing.
 
 **Trimming** (fit.stet and packer.stet).
 - A required section is never dropped. An optional one is dropped exactly when it doesn't fit beside

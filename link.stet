@@ -291,3 +291,14 @@ fn Run.receive(self, edit receiver: Receiver, n: Size, frame: [u8]) -> Received 
 
   received
 }
+
+// A frame of the same run that's repeated or late is never taken for a reused tick, so it costs no
+// record.
+pub fn Run.receive_stale(self, edit receiver: Receiver, newest: Size, n: Size, frame: [u8]) {
+  proved require @has_arrived(newest), @receiver_is_at(receiver, newest + 1)
+  proved require @has_frame(n, frame), 0 <= newest - n <= 0x8000_0000
+
+  claim fails :out_of_order and identical(receiver, old receiver)
+
+  _ = receive_and_keep(edit receiver, frame)
+}
