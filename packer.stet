@@ -82,7 +82,12 @@ pub fn Packer.room(self) -> Size {
   @layout.window() - @queued
 }
 
-fn Packer.has_record(self) -> Bool { @entries[@newest].kind is not :idle }
+fn Packer.has_record(self) -> Bool {
+  // Even an empty record has a header, which a second `add` would overwrite.
+  claim result == (@entry_due(@layout.delay) != no_record)
+
+  @entries[@newest].kind is not :idle
+}
 
 // Packs this tick's record. A refusal changes nothing, so the caller may try a smaller one.
 pub fn Packer.add(edit self, sections: [Section]) -> Fitted fails Refused {
