@@ -101,13 +101,14 @@ between them reaches 2^31 - 1 frames.
 - A frame is refused as `reused_tick` exactly when the ring has a different body for its tick. That
   empties the ring, so no record is read from those bytes. Any other refusal, of a record or a
   frame, changes nothing.
+- If `deliver` fails, it isn't called again, and `receive` fails with it.
 - `record.get(tag)` finds the first section with that tag.
 - Nothing in the package can panic.
 - `add`, `receive` and `get` always end. They don't allocate, and nor do `tick`, `packer.record()`
   and stepping through a record's sections.
 
 **Where the proofs stop.** They say nothing of what your own `deliver` does. `receive` is proved for
-the closures that this package passes it, of which one keeps every record and one can fail. A frame
+the closures that this package passes it, of which one keeps every record and two can fail. A frame
 that's damaged but still well formed can deliver wrong bytes, and so can a sender that reuses a
 tick, if its frame with that tick is lost.
 

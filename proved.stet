@@ -83,3 +83,17 @@ pub fn receive_without_heap(edit receiver: Receiver, frame: [u8], tag: u8) -> Re
 
   receiver.receive(frame, (_, record) => { _ = record.get(tag) else fail MissingTag {} })
 }
+
+// A `deliver` that fails isn't called again, and the caller gets its failure.
+pub fn receive_and_reject(
+  edit receiver: Receiver,
+  frame: [u8],
+  edit offered: List<u32>,
+) -> Receipt {
+  claim offered.size == old offered.size + Int(fails MissingTag(_))
+
+  receiver.receive(frame, (added_at, _) => {
+    offered.push(added_at)
+    fail MissingTag {}
+  })
+}
