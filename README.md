@@ -104,8 +104,8 @@ between them reaches 2^31 - 1 frames.
 - If `deliver` fails, it isn't called again, and `receive` fails with it.
 - `record.get(tag)` finds the first section with that tag.
 - Nothing in the package can panic.
-- `add`, `receive` and `get` always end. They don't allocate, and nor do `tick`, `packer.record()`
-  and stepping through a record's sections.
+- `add`, `tick`, `packer.record()`, `receive` and `get` always end. They don't allocate, and nor
+  does stepping through a record's sections.
 
 **Where the proofs stop.** They say nothing of what your own `deliver` does. `receive` is proved for
 the closures that this package passes it, of which one keeps every record and two can fail. A frame

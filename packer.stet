@@ -148,6 +148,7 @@ pub fn Packer.record(self) -> Record? {
   }
 
   claim never allocates
+  claim terminates
 
   entry = @entries[@newest]
   if entry.kind is :idle { return none }

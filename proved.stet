@@ -11,6 +11,7 @@ pub fn size_of_next_frame(edit packer: Packer) -> Size {
   claim result == (old packer).layout.frame_size() and packer.layout == (old packer).layout
   claim never panics
   claim never allocates
+  claim terminates
 
   packer.tick().size
 }
