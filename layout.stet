@@ -39,6 +39,9 @@ BadLayout is Shown {
 pub fn Layout.new(frame_size: Int, delay: Int) -> Layout fails BadLayout {
   claim succeeds == (frame_size > 9 and delay >= 0 and (delay + 1) * (frame_size - 9) <= 65_535)
   claim if succeeds { result.frame_size() == frame_size and result.delay == delay }
+  claim if fails :frame_too_small { frame_size <= 9 }
+  claim if fails :negative_delay { delay < 0 }
+  claim if fails :window_too_large { (delay + 1) * (frame_size - 9) > 65_535 }
 
   if frame_size <= header_size { fail :frame_too_small }
   if delay < 0 { fail :negative_delay }
@@ -75,7 +78,11 @@ internal spec fn Header.is_at_start_of(self, frame: [u8]) -> Bool {
     and frame.load_le32(0) == @tick
     and frame.load_le16(4) == @entry.back
     and frame.load_le16(6) == @entry.size
-    and frame[8] == Int(@entry.kind)
+    and frame[8] == match @entry.kind {
+      :idle => 0
+      :whole => 1
+      :trimmed => 2
+    }
 }
 
 pub fn Header.write(self, edit frame: [u8]) {
