@@ -6,18 +6,26 @@
   too would drop sections that fit, which the spec forbids.
 - **What if the required sections alone don't fit?** The record is refused whole, and the caller is
   told. Holding it for a later tick would break the fixed delay.
+- **May optional sections use up the room that a later record's required ones need?** Here they may,
+  since the spec keeps every section that fits. So only one body is sure to be free at each tick.
+  The alternative is a reserve that only required sections can use.
 - **Can the link damage or reorder frames?** The spec speaks only of lost ones. So frames have no
-  checksum, and the radio has to discard damaged ones. A repeated or late frame is refused.
+  checksum, and the radio has to discard damaged ones. A repeated or late frame is refused. If one
+  damaged or forged frame has a tick far ahead, every real frame is refused until the ticks catch up
+  or the caller makes a new receiver. A receiver that started over by itself could repeat records.
 - **Should small records start early too?** Here every record starts as early as it can, since that
   alone leaves the most room for the next one. The price is that a small record and its header
   travel in different frames, so on a quiet link one lost frame usually costs two records.
 - **Can an outage last 2^31 - 1 ticks or more?** That's 25 days at a tick a millisecond. The next
   tick would look like an old one, so rules 4 and 5 only hold for shorter gaps. After a longer one,
-  the caller has to make a new receiver.
+  the caller has to make a new receiver. One of about 2^32 ticks looks like no gap, and can join a
+  new header to old bytes.
 - **Should the header have a checksum of its record, or a number for each start of the sender?** It
   has neither, so a sender must never reuse a tick. The receiver notices a reused tick if that frame
   arrives. If it's lost, a new header can be joined to old bytes, which breaks rule 5. Either field
   would stop that, but would change the format and take 2 to 4 bytes from every frame.
+- **Should a gap still be reported when `deliver` fails?** Here that call has no receipt, so the
+  frames that were missed just before it are never counted. The next receipt could include them.
 
 ## Rules that must always hold
 1. Every tick gives one frame, and every frame has exactly the same size.
@@ -41,4 +49,5 @@
   the ring has the very same bytes.
 - A receiver doesn't count the frames before its first as missed.
 - Frames don't say which layout they have, so a receiver with the wrong delay isn't sure to notice.
+  One with a longer delay delivers each record with too early a tick.
 - If `deliver` fails, its frame still counts as received, and the record isn't offered again.

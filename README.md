@@ -98,7 +98,7 @@ between them reaches 2^31 - 1 frames.
 **Any input, even a forged frame** (receiver.stet, record.stet and proved.stet).
 - A frame is refused exactly when its size is wrong, its header is impossible, or its tick isn't 1
   to 2^31 - 1 ahead of the last accepted one.
-- A frame is refused as `reused_tick` exactly when the ring has a different body for its tick. That
+- An old tick is refused as `reused_tick` exactly when the ring has a different body for it. That
   empties the ring, so no record is read from those bytes. Any other refusal, of a record or a
   frame, changes nothing.
 - If `deliver` fails, it isn't called again, and `receive` fails with it.
@@ -107,10 +107,13 @@ between them reaches 2^31 - 1 frames.
 - `add`, `tick`, `packer.record()`, `receive` and `get` always end. They don't allocate, and nor
   does stepping through a record's sections.
 
-**Where the proofs stop.** They say nothing of what your own `deliver` does. `receive` is proved for
-the closures that this package passes it, of which one keeps every record and two can fail. A frame
-that's damaged but still well formed can deliver wrong bytes, and so can a sender that reuses a
-tick, if its frame with that tick is lost.
+**Where the proofs stop.**
+- They say nothing of what your own `deliver` does. `receive` is proved for the closures that this
+  package passes it, of which one keeps every record and two can fail. If yours passes on another
+  receiver's `BadFrame`, that looks like a refusal, but this receiver has taken the frame in.
+- A frame that's damaged but still well formed can deliver wrong bytes, or put the receiver's tick
+  so far ahead that it refuses the real frames.
+- A sender that reuses a tick can have wrong bytes delivered, if its frame with that tick is lost.
 
 ## What's only tested
 - A sender that restarts at a later tick costs only the records whose headers hadn't left.
