@@ -1,25 +1,6 @@
 # Notes
 
 ## Open questions about the spec
-- **May a small section stay when a more important one is dropped?** Here it may. Sections are
-  taken in order of importance, and one that doesn't fit is skipped. Dropping all the lesser ones
-  too would drop sections that fit, which the spec forbids.
-- **What if the required sections alone don't fit?** The record is refused whole, and the caller is
-  told. Holding it for a later tick would break the fixed delay.
-- **May optional sections use up the room that a later record's required ones need?** Here they may,
-  since the spec keeps every section that fits. So only one body is sure to be free at each tick.
-  The alternative is a reserve that only required sections can use.
-- **Can the link damage or reorder frames?** The spec speaks only of lost ones. So frames have no
-  checksum, and the radio has to discard damaged ones. A repeated or late frame is refused. If one
-  damaged or forged frame has a tick far ahead, every real frame is refused until the ticks catch up
-  or the caller makes a new receiver. A receiver that started over by itself could repeat records.
-- **Should small records start early too?** Here every record starts as early as it can, since that
-  alone leaves the most room for the next one. The price is that a small record and its header
-  travel in different frames, so on a quiet link one lost frame usually costs two records.
-- **Can an outage last 2^31 - 1 ticks or more?** That's 25 days at a tick a millisecond. The next
-  tick would look like an old one, so rules 4 and 5 only hold for shorter gaps. After a longer one,
-  the caller has to make a new receiver. One of about 2^32 ticks looks like no gap, and can join a
-  new header to old bytes.
 - **Should the header have a checksum of its record, or a number for each start of the sender?** It
   has neither, so a sender must never reuse a tick. The receiver notices a reused tick if that frame
   arrives. If it's lost, a new header can be joined to old bytes, which breaks rule 5. Either field
@@ -37,6 +18,12 @@
 6. No frame, whatever its bytes, crashes the receiver or makes it use more memory.
 
 ## Other rules
+- A small section may stay when a more important one is dropped. Sections are taken in order of
+  importance, and one that doesn't fit is skipped.
+- A record whose required sections don't fit is refused whole, and the caller is told.
+- Optional sections may use all the room there is, so only one body is sure to be free at each tick.
+- Every record starts as early as it can. So on a quiet link a record and its header travel in
+  different frames, and one lost frame usually costs two records.
 - Of two optional sections with the same rank, the one that was listed first gets room first.
 - Sections arrive in the order that they were listed. A tag may repeat, and ranks aren't sent.
 - A record with no sections, or with all of them dropped, is still delivered. An idle tick isn't.
@@ -47,6 +34,10 @@
   one. If a sender restarts at an earlier tick, its frames are refused until it catches up or the
   caller makes a new receiver. A record that began in one of those frames is reported lost, unless
   the ring has the very same bytes.
+- Discarding damaged frames is the radio's job. If a damaged or forged one has a tick far ahead,
+  every real frame is refused until the ticks catch up or the caller makes a new receiver.
+- After an outage of 2^31 - 1 ticks or more, the caller makes a new receiver, since the next tick
+  can look like an old one. The rules that must always hold are for shorter gaps.
 - A receiver doesn't count the frames before its first as missed.
 - Frames don't say which layout they have, so a receiver with the wrong delay isn't sure to notice.
   One with a longer delay delivers each record with too early a tick.
