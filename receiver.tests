@@ -5,9 +5,9 @@ import ./record { Section }
 fn small_layout() -> Layout { Layout.new(header_size + 6, 3) }
 
 // Sends each text as a record at a tick of its own, and returns all the frames that carry them.
-fn frames_for(texts: [Str], first_tick: u32 = 0) -> List<List<u8>> {
-  var packer = Packer.new(small_layout(), first_tick), frames = List<List<u8>>()
-  for tick in 0..texts.size + 3 {
+fn send(edit packer: Packer, texts: [Str]) -> List<List<u8>> {
+  var frames = List<List<u8>>()
+  for tick in 0..texts.size + packer.layout.delay {
     if texts.get(tick) is some(text) {
       _ = packer.add([Section { tag: 1, need: :required, bytes: text }])
     }
@@ -16,6 +16,11 @@ fn frames_for(texts: [Str], first_tick: u32 = 0) -> List<List<u8>> {
   }
 
   frames
+}
+
+fn frames_for(texts: [Str], first_tick: u32 = 0) -> List<List<u8>> {
+  var packer = Packer.new(small_layout(), first_tick)
+  send(edit packer, texts)
 }
 
 fn Receiver.texts_from(
@@ -42,6 +47,17 @@ fn Receiver.texts_from(
 
 fn Receiver.receipt_for(edit self, frame: [u8]) -> Receipt {
   @receive(frame, (_, _) => {})
+}
+
+// Takes in frames that have no gap. Returns their outcomes, and each delivery's tick and text.
+fn Receiver.play(edit self, frames: [List<u8>]) -> (List<Outcome>, List<(u32, Text)>) {
+  var got = List<(u32, Text)>()
+  receipts = frames.map(frame => @receive(frame, (added_at, record) => {
+    got.push((added_at, record.sections().map(((_, text)) => text.utf8_lossy()).join("")))
+  }))
+
+  expect receipts.all(receipt => receipt.missed_frames == 0)
+  (receipts.map(receipt => receipt.outcome), got)
 }
 
 fn survivors(texts: [Str], lost: [Int]) -> List<Text> {
@@ -103,6 +119,17 @@ test "a sender that reuses a tick doesn't get its record joined to the old sende
   var receiver = Receiver.new(small_layout())
   _ = receiver.texts_from(frames_for(["T7 is fine"])[..1])
   expect receiver.texts_from(frames_for(["T9 on fire", "next"]), refused: [0]) == ["next"]
+}
+
+test "a reused tick whose frame is lost garbles its record, and costs no other" {
+  layout = Layout.new(header_size + 5, 2)
+  var first = Packer.new(layout, 100), second = Packer.new(layout, 100)
+  frames = send(edit first, ["T7 is fine"])[..1] + send(edit second, ["T9 on fire"])[1..]
+
+  var receiver = Receiver.new(layout)
+  expect receiver.play(frames) == ([:idle, :idle, :garbled], [])
+  expect receiver.play(send(edit second, ["T9 is out"]))
+    == ([:idle, :idle, :delivered], [(103, "T9 is out")])
 }
 
 test "the unused bodies of a sender that stopped aren't read as the next one's sections" {
