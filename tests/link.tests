@@ -161,17 +161,16 @@ test "a restart costs only the records whose headers hadn't left" (
   receive(layout, placed, frames, frames.map(_ => rng.below(100) < loss))
 }
 
-// Only frames with new ticks are lost here. If one with a reused tick is, nothing that arrives need
-// show that the sender changed.
-test "wherever its ticks restart, a sender's records arrive as packed or are reported lost" (
+// Restarts a sender at earlier and later ticks. Each record has to arrive as it was packed, unless
+// it lost a byte. It may be garbled only if a frame with a reused tick can be lost.
+fn run_with_restarts(
   seed: u64,
-  body_size: BodySize,
-  delay: Delay,
+  layout: Layout,
   loss: Percent,
+  reused_tick_loss: Percent,
   ticks_to_wrap: u8,
 ) {
   var rng = random.new(seed), newest = Int.min_value(), first = 0
-  layout = Layout.new(9 + body_size, delay)
   var receiver = Receiver.new(layout)
   for _ in 0..8 {
     offers = draw_offers(edit rng, layout, 20)
@@ -180,6 +179,7 @@ test "wherever its ticks restart, a sender's records arrive as packed or are rep
     var is_missing = List.filled(lifetime, true)
     for n, frame in frames[..lifetime] {
       if first + n <= newest {
+        if rng.below(100) < reused_tick_loss { continue }
         expect receiver.receive(frame, (_, _) => panic("an old tick delivered")) fails BadFrame(_)
         continue
       }
@@ -187,13 +187,18 @@ test "wherever its ticks restart, a sender's records arrive as packed or are rep
       if rng.below(100) < loss { continue }
       newest = first + n
       is_missing[n] = false
-      var got = List<List<(u8, List<u8>)>>()
-      outcome = receiver.receive(frame, (_, record) => got.push(contents_of(record))).outcome
-      if n >= delay and placed[n - delay] is some(record) {
-        if outcome is :lost {
+      var got = List<(u32, Bool, List<(u8, List<u8>)>)>()
+      outcome = receiver.receive(frame, (tick, record) => {
+        got.push((tick, record.is_trimmed, contents_of(record)))
+      }).outcome
+
+      added_at = n - layout.delay
+      if added_at >= 0 and placed[added_at] is some(record) {
+        if outcome is :lost or (outcome is :garbled and reused_tick_loss > 0) {
           expect lost_a_byte(record, layout, is_missing) and got.is_empty()
         } else {
-          expect got == [record.parts.map(part => (part.tag, part.bytes))]
+          sections = record.parts.map(part => (part.tag, part.bytes))
+          expect got == [(frames[added_at].load_le32(0), record.is_trimmed, sections)]
         }
       } else {
         expect outcome == :idle and got.is_empty()
@@ -201,6 +206,30 @@ test "wherever its ticks restart, a sender's records arrive as packed or are rep
     }
 
     first += lifetime + rng.between(-12, 2)
+  }
+}
+
+test "wherever its ticks restart, a sender's records arrive as packed or are reported lost" (
+  seed: u64,
+  body_size: BodySize,
+  delay: Delay,
+  loss: Percent,
+  ticks_to_wrap: u8,
+) {
+  layout = Layout.new(9 + body_size, delay)
+  run_with_restarts(seed, layout, loss, reused_tick_loss: 0, ticks_to_wrap)
+}
+
+test "no wrong record is delivered, even if the frames that show a restart are lost" (
+  seed: u64,
+  body_size: BodySize,
+  delay: Delay,
+  loss: Percent,
+  ticks_to_wrap: u8,
+) {
+  layout = Layout.new(9 + body_size, delay)
+  for reused_tick_loss in [50, 100] {
+    run_with_restarts(seed, layout, loss, reused_tick_loss, ticks_to_wrap)
   }
 }
 
