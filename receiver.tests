@@ -175,6 +175,12 @@ test "bytes that aren't a run of sections are reported, and cost no other record
   expect receiver.texts_from(frames[4..]) == ["b"]
 }
 
+test "a receiver with too long a delay doesn't deliver a record under an earlier tick" {
+  var packer = Packer.new(Layout.new(header_size + 5, 2), 100)
+  var receiver = Receiver.new(Layout.new(header_size + 5, 4))
+  expect receiver.play(send(edit packer, ["T9 on fire"])) == ([:idle, :idle, :garbled], [])
+}
+
 data DiskFull {}
 
 test "the caller's failure passes through, and its frame still counts as received" {
