@@ -233,6 +233,30 @@ test "no wrong record is delivered, even if the frames that show a restart are l
   }
 }
 
+test "a receiver with any other delay than the sender's delivers nothing" (
+  seed: u64,
+  body_size: BodySize,
+  delay: Delay,
+  ticks_to_wrap: u8,
+) {
+  var rng = random.new(seed)
+  layout = Layout.new(9 + body_size, delay)
+  (_, frames) = send(layout, draw_offers(edit rng, layout, 40), ~u32(ticks_to_wrap))
+  for other_delay in 0..=10 {
+    if other_delay == delay { continue }
+    var receiver = Receiver.new(Layout.new(layout.frame_size(), other_delay)), ticks = List<u32>()
+    for frame in frames {
+      if frame.load_le16(4) > other_delay * body_size {
+        expect receiver.receive(frame, (tick, _) => ticks.push(tick)) fails :bad_header
+      } else {
+        expect receiver.receive(frame, (tick, _) => ticks.push(tick)).outcome != :delivered
+      }
+
+      expect ticks.is_empty()
+    }
+  }
+}
+
 test "every pattern of losses in a short run" {
   var rng = random.new(each(0..3))
   delay = each(0..=3)
