@@ -1,10 +1,6 @@
 # Notes
 
 ## Open questions about the spec
-- **Should the header have a checksum of its record, or a number for each start of the sender?** It
-  has neither, so a sender must never reuse a tick. The receiver notices a reused tick if that frame
-  arrives. If it's lost, a new header can be joined to old bytes, which breaks rule 5. Either field
-  would stop that, but would change the format and take 2 to 4 bytes from every frame.
 - **Should a gap still be reported when `deliver` fails?** Here that call has no receipt, so the
   frames that were missed just before it are never counted. The next receipt could include them.
 
@@ -16,6 +12,8 @@
 4. A lost frame costs only the records whose bytes or headers it carried.
 5. A record that's delivered is the one that was packed, byte for byte, and comes only once.
 6. No frame, whatever its bytes, crashes the receiver or makes it use more memory.
+7. No record is delivered unless its bytes, its tick and its trimmed mark match its checksum.
+8. On a link that only loses frames, no record is garbled.
 
 ## Other rules
 - A small section may stay when a more important one is dropped. Sections are taken in order of
@@ -39,6 +37,9 @@
 - After an outage of 2^31 - 1 ticks or more, the caller makes a new receiver, since the next tick
   can look like an old one. The rules that must always hold are for shorter gaps.
 - A receiver doesn't count the frames before its first as missed.
-- Frames don't say which layout they have, so a receiver with the wrong delay isn't sure to notice.
-  One with a longer delay delivers each record with too early a tick.
+- A record whose bytes all arrived but don't match its checksum is `garbled`. Its frame is still
+  taken in, and no other record suffers. A record with bytes missing is `lost`.
+- An idle header whose checksum isn't zero is refused as `bad_header`.
+- Frames don't say which layout they have. A receiver with the wrong delay reports each record as
+  garbled or lost, or refuses its header.
 - If `deliver` fails, its frame still counts as received, and the record isn't offered again.

@@ -11,7 +11,7 @@ import clock
 import local/framepack { Layout, Packer, Receiver, Section }
 
 fn main() {
-  // Both ends need the same layout. A frame of 32 bytes has a body of 23.
+  // Both ends need the same layout. A frame of 32 bytes has a body of 19.
   layout = Layout.new(frame_size: 32, delay: 2)
   var receiver = Receiver.new(layout)
 
@@ -56,18 +56,23 @@ demo/main.stet has a longer run, with a refused record and a lost frame. Build i
 ## Calls
 | Call | What it does |
 |-|-|
-| `Layout.new(frame_size, delay)` | Sets the frame's size, which includes a 9-byte header, and the delay in ticks. The *window* is `delay + 1` bodies. It's the largest record, and can be up to 65,535 bytes. |
+| `Layout.new(frame_size, delay)` | Sets the frame's size, which includes a 13-byte header, and the delay in ticks. The *window* is `delay + 1` bodies. It's the largest record, and can be up to 65,535 bytes. |
 | `Packer.new(layout, first_tick)` | Starts a sender. After a restart, `first_tick` has to be later than every tick that was sent. |
 | `packer.add(sections)` | Packs this tick's one record. Each section takes 3 bytes more than its contents. It fails if the required sections don't fit, or the tick already has a record. |
 | `packer.room()` | Says how many bytes this tick's record may take. |
 | `packer.record()` | Shows this tick's record as it was packed, so you can see which sections were kept. |
 | `packer.tick()` | Ends the tick, and lends you the frame to send. To stop cleanly, call it `delay` more times after the last record's tick. |
-| `receiver.receive(frame, deliver)` | Calls `deliver` if the frame completes a record, and reports missed frames and lost records. It fails for a frame of the wrong size, an impossible header, a repeated or late frame, or a tick that the sender has reused. |
+| `receiver.receive(frame, deliver)` | Calls `deliver` if the frame completes a record, and reports missed frames and lost or garbled records. It fails for a frame of the wrong size, an impossible header, a repeated or late frame, or a tick that the sender has reused. |
 | `record.sections()`, `record.get(tag)` | Read the sections without copying them. `record.is_trimmed` says whether any were dropped. |
 
 Room goes to the required sections first, and then to the optional ones from rank 0 to rank 255.
-Frames have no checksum, so the link has to discard damaged ones. The format is described at the top
-of layout.stet and record.stet.
+The format is described at the top of layout.stet and record.stet.
+
+Each header has a CRC-32 of its record's tick, trimmed mark and bytes. A record that doesn't match is
+reported as `garbled`, and isn't delivered. The checksum has limits:
+- It can match by chance, for about one wrong record in 2^32.
+- It doesn't stop a forger, since anyone can work it out.
+- It covers a record and not a frame, so the link still has to discard damaged frames.
 
 Each end allocates its buffers once, when it's made. On a mix of record sizes, bench/main.stet took
 about 60 ns to pack and receive a frame of 64 bytes, and 180 ns for one of 1,500.
@@ -80,7 +85,7 @@ between them reaches 2^31 - 1 frames.
 - A record that `add` takes is delivered by the frame that leaves `delay` ticks later, unless that
   frame was lost, or one that carried some of its bytes. So a lost frame costs no other record.
 - It arrives once, with its tick and its kept sections in order, byte for byte. Nothing else is
-  delivered.
+  delivered, and no record is garbled.
 - Each receipt has the exact number of missed frames, and says whether its frame's record was
   delivered or lost.
 - A record that fits in one body is always sent whole, whatever came before it.
@@ -95,7 +100,10 @@ between them reaches 2^31 - 1 frames.
   which, and `too_large` has the room that there was.
 - After `add`, `packer.record()` shows just the kept sections, and whether any were dropped.
 
-**Any input, even a forged frame** (receiver.stet, record.stet and proved.stet).
+**Any input, even a forged frame** (receiver.stet, record.stet, link.stet and proved.stet).
+- No record is delivered unless its bytes, its tick and its trimmed mark match its checksum. One
+  whose bytes all arrived is `garbled` exactly when they don't match, or aren't a run of sections.
+  Its frame is taken in like any other.
 - A frame is refused exactly when its size is wrong, its header is impossible, or its tick isn't 1
   to 2^31 - 1 ahead of the last accepted one.
 - An old tick is refused as `reused_tick` exactly when the ring has a different body for it. That
@@ -111,14 +119,16 @@ between them reaches 2^31 - 1 frames.
 - They say nothing of what your own `deliver` does. `receive` is proved for the closures that this
   package passes it, of which one keeps every record and two can fail. If yours passes on another
   receiver's `BadFrame`, that looks like a refusal, but this receiver has taken the frame in.
-- A frame that's damaged but still well formed can deliver wrong bytes, or put the receiver's tick
-  so far ahead that it refuses the real frames.
-- A sender that reuses a tick can have wrong bytes delivered, if its frame with that tick is lost.
+- A frame that's damaged but still well formed can put the receiver's tick so far ahead that it
+  refuses the real frames.
+- After damage, a reused tick or an outage of 2^32 ticks, wrong bytes are still delivered if they
+  match the checksum.
 
 ## What's only tested
 - A sender that restarts at a later tick costs only the records whose headers hadn't left.
 - After a restart at an earlier tick, each record whose header is accepted arrives as it was packed
-  or is reported lost, as long as the frames with reused ticks arrive.
+  or is reported lost. If a frame with a reused tick is lost too, it may be garbled instead.
+- A receiver whose delay isn't the sender's delivers nothing.
 - The frames match those of a plain version in tests/, and some that were worked by hand. That
   checks that the claims describe the right format.
 - `stet add` reports no unproved guard or loop. The example above prints what's shown, and reuses no

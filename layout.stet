@@ -5,14 +5,20 @@
 //   4 bytes  the tick at which the frame is sent, which wraps around
 //   2 bytes  back: how many body bytes before this frame's body its record begins
 //   2 bytes  the size of its record
-//   1 byte   0 if it has no record, 1 for a whole record, 2 for one that had sections dropped
+//   1 byte   kind: 0 if it has no record, 1 for a whole record, 2 for one that had sections dropped
+//   4 bytes  its record's checksum, or 0 if it has no record
 //
-// Records lie in the stream of bodies, so neither number counts headers. A record begins at most
-// `delay` bodies back, and ends no later than the body of the frame that has its header.
+// The checksum is gzip's CRC-32 of the tick at which the record was added (four bytes,
+// little-endian), then the kind byte above, and then the record's bytes.
+//
+// Records lie in the stream of bodies, so `back` and the size don't count headers. A record begins
+// at most `delay` bodies back, and ends no later than the body of the frame that has its header.
 
 must not panic
 
-pub const header_size = 9
+import crc
+
+pub const header_size = 13
 
 // The most that the header's 16-bit numbers can describe.
 pub const max_window = 0xffff
@@ -37,11 +43,11 @@ BadLayout is Shown {
 
 // Each record waits `delay` ticks, and so can borrow from that many earlier frames.
 pub fn Layout.new(frame_size: Int, delay: Int) -> Layout fails BadLayout {
-  claim succeeds == (frame_size > 9 and delay >= 0 and (delay + 1) * (frame_size - 9) <= 65_535)
+  claim succeeds == (frame_size > 13 and delay >= 0 and (delay + 1) * (frame_size - 13) <= 65_535)
   claim if succeeds { result.frame_size() == frame_size and result.delay == delay }
-  claim if fails :frame_too_small { frame_size <= 9 }
+  claim if fails :frame_too_small { frame_size <= 13 }
   claim if fails :negative_delay { delay < 0 }
-  claim if fails :window_too_large { (delay + 1) * (frame_size - 9) > 65_535 }
+  claim if fails :window_too_large { (delay + 1) * (frame_size - 13) > 65_535 }
 
   if frame_size <= header_size { fail :frame_too_small }
   if delay < 0 { fail :negative_delay }
@@ -60,29 +66,51 @@ pub fn Layout.window(self) -> Span { @max_back() + @body_size }
 
 pub type Kind = idle | whole | trimmed
 
-// What a header says about its record.
-pub data Entry { kind: Kind, back: Span, size: Span }
+internal spec fn Kind.byte(self) -> u8 {
+  match self {
+    :idle => 0
+    :whole => 1
+    :trimmed => 2
+  }
+}
 
-pub const no_record = Entry { kind: :idle, back: 0, size: 0 }
+internal spec fn checksum_of(added_at: u32, kind: Kind, bytes: [u8]) -> u32 {
+  opaque
+
+  crc.crc32_of(0, added_at.le_bytes() + [kind.byte()] + bytes)
+}
+
+// The tick is covered, though it isn't sent, so that a receiver with the wrong delay notices.
+pub fn checksum(added_at: u32, kind: Kind, bytes: [u8]) -> u32 {
+  claim result == checksum_of(added_at, kind, bytes)
+
+  var prefix = [u8(0); 5]
+  prefix.store_le32(0, added_at)
+  prefix[4] = u8(Int(kind))
+  proof crc.crc32_of_concatenation(0, prefix, bytes)
+  crc.crc32(crc.crc32(0, prefix), bytes)
+}
+
+// What a header says about its record.
+pub data Entry { kind: Kind, back: Span, size: Span, checksum: u32 }
+
+pub const no_record = Entry { kind: :idle, back: 0, size: 0, checksum: 0 }
 
 // Whether a packer with this layout could have written the entry.
 internal spec fn Entry.is_possible_in(self, layout: Layout) -> Bool {
-  if @kind is :idle { return @back == 0 and @size == 0 }
+  if @kind is :idle { return @back == 0 and @size == 0 and @checksum == 0 }
   @back <= layout.delay * layout.body_size and @size <= @back + layout.body_size
 }
 
 pub data Header { tick: u32, entry: Entry }
 
 internal spec fn Header.is_at_start_of(self, frame: [u8]) -> Bool {
-  frame.size >= 9
+  frame.size >= 13
     and frame.load_le32(0) == @tick
     and frame.load_le16(4) == @entry.back
     and frame.load_le16(6) == @entry.size
-    and frame[8] == match @entry.kind {
-      :idle => 0
-      :whole => 1
-      :trimmed => 2
-    }
+    and frame[8] == @entry.kind.byte()
+    and frame.load_le32(9) == @entry.checksum
 }
 
 pub fn Header.write(self, edit frame: [u8]) {
@@ -94,6 +122,7 @@ pub fn Header.write(self, edit frame: [u8]) {
   frame.store_le16(4, u16(@entry.back))
   frame.store_le16(6, u16(@entry.size))
   frame[8] = u8(Int(@entry.kind))
+  frame.store_le32(9, @entry.checksum)
 }
 
 // Returns none if no packer with this layout could have written the header.
@@ -108,6 +137,7 @@ pub fn Header.read(frame: [u8], layout: Layout) -> Header? {
     kind: try Kind.all.get(frame[8]),
     back: frame.load_le16(4),
     size: frame.load_le16(6),
+    checksum: frame.load_le32(9),
   }
 
   if entry.back > layout.max_back() or entry.size > entry.back + layout.body_size { return none }

@@ -2,7 +2,7 @@
 // proofs, and the package's users can't import it.
 
 import ./fit { kept_sections, required_size, whole_size }
-import ./layout { Entry, Header, Layout, header_size }
+import ./layout { Entry, Header, Layout, checksum_of, header_size }
 import ./packer { Packer }
 import ./receiver { Receipt, Receiver }
 import ./record { Record, Section, is_well_formed, packed, reads_back, unpacked }
@@ -73,6 +73,8 @@ spec fn Run.points_at(self, entry: Entry, tick: Int) -> Bool {
   entry.kind == (if @is_trimmed(tick) { :trimmed } else { :whole })
     and entry.back == @room(tick) - @layout.body_size
     and entry.size == @bytes(tick).size
+    and entry.checksum
+      == checksum_of(u32((@first_tick + tick) % (1 << 32)), entry.kind, @bytes(tick))
 }
 
 spec fn Run.has_frame(self, n: Int, frame: [u8]) -> Bool {
@@ -153,7 +155,7 @@ fn Delivery.new(added_at: u32, record: Record) -> Delivery {
 }
 
 // What any frame delivers, even a forged one: the bytes that its header points at, once, if they
-// all arrived and are a run of sections.
+// all arrived, match its checksum and are a run of sections.
 pub fn receive_and_keep(edit receiver: Receiver, frame: [u8]) -> Received {
   claim if succeeds {
     result.deliveries.size == Int(result.receipt.outcome is :delivered)
@@ -164,18 +166,30 @@ pub fn receive_and_keep(edit receiver: Receiver, frame: [u8]) -> Received {
       and Header.read(frame, receiver.layout) is some(header) {
     entry = header.entry
     from = receiver.layout.max_back() - entry.back
+    added_at = header.tick -% u32(receiver.layout.delay)
     if entry.kind is :idle {
       result.receipt.outcome is :idle
     } else if not receiver.has_all(from, entry.size) {
       result.receipt.outcome is :lost
+    } else if checksum_of(added_at, entry.kind, receiver.bytes(from, entry.size))
+        != entry.checksum {
+      result.receipt.outcome is :garbled
     } else if not is_well_formed(receiver.bytes(from, entry.size)) {
       result.receipt.outcome is :garbled
     } else {
       result.deliveries is [got]
-        and got.added_at == header.tick -% u32(receiver.layout.delay)
+        and got.added_at == added_at
         and got.is_trimmed == (entry.kind is :trimmed)
         and got.bytes == receiver.bytes(from, entry.size)
         and got.sections == unpacked(got.bytes)
+    }
+  }
+
+  // The tick, the trimmed mark and the bytes that `deliver` is given match the frame's checksum.
+  claim if succeeds {
+    every got in result.deliveries {
+      frame.le32(9)
+        == checksum_of(got.added_at, if got.is_trimmed { :trimmed } else { :whole }, got.bytes)
     }
   }
 

@@ -8,7 +8,7 @@
 must not panic
 
 import ./fit { Fitted, kept_sections }
-import ./layout { Entry, Header, Layout, Span, header_size, no_record }
+import ./layout { Entry, Header, Kind, Layout, Span, checksum, checksum_of, header_size, no_record }
 import ./record { Record, Section, packed }
 
 pub type Packer {
@@ -118,6 +118,12 @@ pub fn Packer.add(edit self, sections: [Section]) -> Fitted fails Refused {
       and @waiting().size == (old self).waiting().size + result.size
   }
 
+  // Its checksum is of this tick, that kind and those bytes.
+  claim if succeeds {
+    due = @entry_due(@layout.delay)
+    due.checksum == checksum_of(@now, due.kind, packed(kept_sections(sections, (old self).room())))
+  }
+
   claim @now == old @now
   claim if fails { identical(self, old self) }
   claim never allocates
@@ -127,10 +133,12 @@ pub fn Packer.add(edit self, sections: [Section]) -> Fitted fails Refused {
   room = @room()
   start = @front + @queued
   fitted = fit.write(sections, edit @buffer[start..start + room]) else fail :too_large(room)
+  kind: Kind = if fitted.is_trimmed { :trimmed } else { :whole }
   @entries[@newest] = Entry {
-    kind: if fitted.is_trimmed { :trimmed } else { :whole },
+    kind,
     back: @layout.max_back() - @queued,
     size: fitted.size,
+    checksum: checksum(@now, kind, @buffer[start..start + fitted.size]),
   }
 
   @queued += fitted.size

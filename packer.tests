@@ -3,23 +3,32 @@ fn small_packer(delay: Int) -> Packer { Packer.new(Layout.new(header_size + 6, d
 
 fn required(bytes: [u8]) -> Section { Section { tag: 1, need: :required, bytes } }
 
+// The checksums that are passed to this came from zlib.
+fn frame_of(header_start: [u8], sum: u32, body: [u8]) -> List<u8> {
+  concat([header_start, sum.le_bytes(), body])
+}
+
 test "a large record starts in the room that a small one left, worked by hand" {
   var packer = small_packer(1)
   _ = packer.add([required("a")])
-  expect packer.tick() == [100, 0, 0, 0, 0, 0, 0, 0, 0, 1, 1, 0, 'a', 0, 0]
+  expect packer.tick() == frame_of([100, 0, 0, 0, 0, 0, 0, 0, 0], 0, [1, 1, 0, 'a', 0, 0])
   _ = packer.add([required("bcdef")])
-  expect packer.tick() == [101, 0, 0, 0, 6, 0, 4, 0, 1, 1, 5, 0, 'b', 'c', 'd']
+  expect packer.tick()
+    == frame_of([101, 0, 0, 0, 6, 0, 4, 0, 1], 0x592d_b12a, [1, 5, 0, 'b', 'c', 'd'])
   _ = packer.add([required("ghijklm")])
-  expect packer.tick() == [102, 0, 0, 0, 6, 0, 8, 0, 1, 'e', 'f', 1, 7, 0, 'g']
-  expect packer.tick() == [103, 0, 0, 0, 4, 0, 10, 0, 1, 'h', 'i', 'j', 'k', 'l', 'm']
-  expect packer.tick() == [104, 0, 0, 0, 0, 0, 0, 0, 0, 0, 0, 0, 0, 0, 0]
+  expect packer.tick()
+    == frame_of([102, 0, 0, 0, 6, 0, 8, 0, 1], 0xaca5_5006, ['e', 'f', 1, 7, 0, 'g'])
+  expect packer.tick()
+    == frame_of([103, 0, 0, 0, 4, 0, 10, 0, 1], 0x29fc_ab49, ['h', 'i', 'j', 'k', 'l', 'm'])
+  expect packer.tick() == frame_of([104, 0, 0, 0, 0, 0, 0, 0, 0], 0, [0, 0, 0, 0, 0, 0])
 }
 
 test "with no delay, a record leaves at its own tick and borrows nothing" {
   var packer = small_packer(0)
   expect packer.add([required("abcd")]) fails :too_large(6)
   _ = packer.add([required("abc")])
-  expect packer.tick() == [100, 0, 0, 0, 0, 0, 6, 0, 1, 1, 3, 0, 'a', 'b', 'c']
+  expect packer.tick()
+    == frame_of([100, 0, 0, 0, 0, 0, 6, 0, 1], 0x6b64_6e47, [1, 3, 0, 'a', 'b', 'c'])
 }
 
 test "the reservoir refills by a body at each tick, but not from frames that have left" {

@@ -59,7 +59,7 @@ pub fn frame_after_delay(edit packer: Packer, later: [List<Section>?]) -> List<u
   spec due = (old packer).entry_due(later.size)
 
   claim result.le16(4) == u16(due.back) and result.le16(6) == u16(due.size)
-  claim result[8] == Int(due.kind)
+  claim result[8] == Int(due.kind) and result.le32(9) == due.checksum
 
   for done, offer in later {
     invariant packer.entry_due(later.size - done) == due

@@ -6,7 +6,7 @@
 
 must not panic
 
-import ./layout { Entry, Header, Layout, Span, header_size }
+import ./layout { Entry, Header, Layout, Span, checksum, header_size }
 import ./record { Record }
 
 part proofs/receiver
@@ -32,7 +32,8 @@ pub type Receiver {
   }
 
 // What became of the record whose header was in a frame. It's `lost` if some of its bytes were in a
-// frame that didn't arrive, and `garbled` if they all arrived but aren't a run of sections.
+// frame that didn't arrive, and `garbled` if they all arrived but don't match the header's
+// checksum, or aren't a run of sections.
 pub type Outcome = idle | delivered | lost | garbled
 
 // `missed_frames` counts those since the last frame that was accepted. Any records whose headers
@@ -112,9 +113,15 @@ pub fn Receiver.receive<E>(edit self, frame: [u8], deliver: fn(u32, Record) fail
   entry = header.entry
   if entry.kind is :idle { return Receipt { outcome: :idle, missed_frames } }
   start = @gather(entry) else return Receipt { outcome: :lost, missed_frames }
-  parsed = Record.parse(@buffer[start..start + entry.size], entry.kind is :trimmed)
+  bytes = @buffer[start..start + entry.size]
+  added_at = header.tick -% u32(@layout.delay)
+  if checksum(added_at, entry.kind, bytes) != entry.checksum {
+    return Receipt { outcome: :garbled, missed_frames }
+  }
+
+  parsed = Record.parse(bytes, entry.kind is :trimmed)
   record = parsed else return Receipt { outcome: :garbled, missed_frames }
-  deliver(header.tick -% u32(@layout.delay), record)
+  deliver(added_at, record)
   Receipt { outcome: :delivered, missed_frames }
 }
 

@@ -1,3 +1,4 @@
+import codec
 import ./packer { Packer }
 import ./record { Section }
 
@@ -171,6 +172,9 @@ test "any other frame that's refused changes nothing" {
 test "bytes that aren't a run of sections are reported, and cost no other record" {
   var frames = frames_for(["a", "b"]), receiver = Receiver.new(small_layout())
   frames[0][header_size + 1] = 2
+
+  // A forger would make the checksum match.
+  if each(false, true) { frames[3].store_le32(9, checksum(0, :whole, [1, 2, 0, 'a'])) }
   expect frames[..4].map(frame => receiver.receipt_for(frame).outcome).last() == :garbled
   expect receiver.texts_from(frames[4..]) == ["b"]
 }
@@ -179,6 +183,41 @@ test "a receiver with too long a delay doesn't deliver a record under an earlier
   var packer = Packer.new(Layout.new(header_size + 5, 2), 100)
   var receiver = Receiver.new(Layout.new(header_size + 5, 4))
   expect receiver.play(send(edit packer, ["T9 on fire"])) == ([:idle, :idle, :garbled], [])
+}
+
+// These are frames of 20 bytes with a delay of 1, for "ok" at tick 100.
+fn frames_for_ok() -> List<List<u8>> {
+  [
+    "64000000 0000 0000 00 00000000 0102006f6b0000",
+    "65000000 0700 0500 01 5a31b65f 00000000000000",
+  ].map(hex => codec.from_hex(hex.replace(" ", "")) else panic("it isn't hex"))
+}
+
+test "a record and its checksum, worked by hand" {
+  layout = Layout.new(20, 1)
+  var packer = Packer.new(layout, 100), receiver = Receiver.new(layout)
+  expect send(edit packer, ["ok"]) == frames_for_ok()
+  expect receiver.play(frames_for_ok()) == ([:idle, :delivered], [(100, "ok")])
+}
+
+test "a record is garbled if its bytes, its kind or its checksum change" {
+  var frames = frames_for_ok(), receiver = Receiver.new(Layout.new(20, 1))
+  (n, at, byte) = each((0, 17, u8('j')), (1, 8, 2), (1, 9, 0), (1, 12, 0))
+  frames[n][at] = byte
+  expect receiver.play(frames) == ([:idle, :garbled], [])
+}
+
+test "an idle frame with a checksum is refused, and the record that began in it is lost" {
+  var frames = frames_for_ok(), receiver = Receiver.new(Layout.new(20, 1))
+  frames[0][12] = 1
+  expect receiver.receipt_for(frames[0]) fails :bad_header
+  expect receiver.play(frames[1..]) == ([:lost], [])
+}
+
+test "the checksum doesn't cover a body's unused bytes" {
+  var frames = frames_for_ok(), receiver = Receiver.new(Layout.new(20, 1))
+  frames[0][19] = 1
+  expect receiver.play(frames) == ([:idle, :delivered], [(100, "ok")])
 }
 
 data DiskFull {}

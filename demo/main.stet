@@ -23,7 +23,7 @@ const reading = [u8(0x55); 200]
 const jammed_tick = 6
 
 fn main() {
-  layout = Layout.new(frame_size: 48, delay: 3)
+  layout = Layout.new(frame_size: 52, delay: 3)
   var packer = Packer.new(layout, first_tick: 0), receiver = Receiver.new(layout)
 
   // The extra ticks at the end let the last records leave.

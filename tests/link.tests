@@ -127,7 +127,7 @@ test "a lossy link agrees with the plain version" (
   ticks_to_wrap: u8,
 ) {
   var rng = random.new(seed)
-  layout = Layout.new(9 + body_size, delay)
+  layout = Layout.new(13 + body_size, delay)
   (placed, frames) = send(layout, draw_offers(edit rng, layout, 120), ~u32(ticks_to_wrap))
   receive(layout, placed, frames, frames.map(_ => false))
   receive(layout, placed, frames, frames.map(_ => rng.below(100) < loss))
@@ -140,7 +140,7 @@ test "a restart costs only the records whose headers hadn't left" (
   loss: Percent,
 ) {
   var rng = random.new(seed)
-  layout = Layout.new(9 + body_size, delay)
+  layout = Layout.new(13 + body_size, delay)
   var placed = List<Placed?>(), frames = List<List<u8>>()
   for _ in 0..5 {
     (its_placed, its_frames) = send(layout, draw_offers(edit rng, layout, 20), u32(frames.size))
@@ -216,7 +216,7 @@ test "wherever its ticks restart, a sender's records arrive as packed or are rep
   loss: Percent,
   ticks_to_wrap: u8,
 ) {
-  layout = Layout.new(9 + body_size, delay)
+  layout = Layout.new(13 + body_size, delay)
   run_with_restarts(seed, layout, loss, reused_tick_loss: 0, ticks_to_wrap)
 }
 
@@ -227,7 +227,7 @@ test "no wrong record is delivered, even if the frames that show a restart are l
   loss: Percent,
   ticks_to_wrap: u8,
 ) {
-  layout = Layout.new(9 + body_size, delay)
+  layout = Layout.new(13 + body_size, delay)
   for reused_tick_loss in [50, 100] {
     run_with_restarts(seed, layout, loss, reused_tick_loss, ticks_to_wrap)
   }
@@ -240,7 +240,7 @@ test "a receiver with any other delay than the sender's delivers nothing" (
   ticks_to_wrap: u8,
 ) {
   var rng = random.new(seed)
-  layout = Layout.new(9 + body_size, delay)
+  layout = Layout.new(13 + body_size, delay)
   (_, frames) = send(layout, draw_offers(edit rng, layout, 40), ~u32(ticks_to_wrap))
   for other_delay in 0..=10 {
     if other_delay == delay { continue }
@@ -260,7 +260,7 @@ test "a receiver with any other delay than the sender's delivers nothing" (
 test "every pattern of losses in a short run" {
   var rng = random.new(each(0..3))
   delay = each(0..=3)
-  layout = Layout.new(9 + 8, delay)
+  layout = Layout.new(13 + 8, delay)
   (placed, frames) = send(layout, draw_offers(edit rng, layout, 9 - delay), 0)
   for pattern in 0..1 << 9 {
     receive(layout, placed, frames, List.filled_by(9, n => (pattern >> n) & 1 == 1))
@@ -269,7 +269,7 @@ test "every pattern of losses in a short run" {
 
 test "the largest record, in the layouts with the largest window" {
   (body_size, delay) = each((65_535, 0), (21_845, 2), (255, 256), (1, 65_534))
-  layout = Layout.new(9 + body_size, delay)
+  layout = Layout.new(13 + body_size, delay)
   var rng = random.new(1)
   too_large = Part { tag: 1, rank: none, bytes: rng.bytes(65_533) }
   largest = Part { tag: 2, rank: none, bytes: rng.bytes(65_532) }
@@ -279,19 +279,29 @@ test "the largest record, in the layouts with the largest window" {
   receive(layout, placed, frames, frames.map(_ => false))
 }
 
-// Random headers would nearly all be refused, so these are drawn near the layout's limits.
+// Random headers would nearly all be refused, so these are drawn near the layout's limits. Their
+// checksums are right, since a forger can work those out.
 test "forged frames never crash the receiver" (seed: u64, body_size: BodySize, delay: Delay) {
   var rng = random.new(seed), tick: u32 = 0
-  layout = Layout.new(9 + body_size, delay)
-  var receiver = Receiver.new(layout)
+  layout = Layout.new(13 + body_size, delay)
+  var receiver = Receiver.new(layout), stream = List.filled(layout.window(), u8(0))
   for _ in 0..200 {
     tick +%= if rng.below(4) == 0 { u32.wrap(rng.between(-2, 12)) } else { 1 }
+    body = List.filled_by(body_size, _ => u8(rng.below(5) / 4))
+    back = rng.between(0, layout.max_back() + 1)
+    size = rng.between(0, layout.window() + 1)
+    kind = u8(rng.below(4))
+    start = stream.size - back
+    stream.extend(body)
+    covered = concat([(tick -% u32(delay)).le_bytes(), [kind], stream[start..].first_items(size)])
+
     var frame = List<u8>()
     frame.put_le32(tick)
-    frame.put_le16(u16(rng.between(0, layout.max_back() + 1)))
-    frame.put_le16(u16(rng.between(0, layout.window() + 1)))
-    frame.push(u8(rng.below(4)))
-    for _ in 0..body_size { frame.push(u8(rng.below(5) / 4)) }
+    frame.put_le16(u16(back))
+    frame.put_le16(u16(size))
+    frame.push(kind)
+    frame.put_le32(if kind == 0 { 0 } else { plain.crc32(covered) })
+    frame.extend(body)
 
     _ = receiver.receive(frame, (_, record) => {
       expect record.sections().map(((_, bytes)) => 3 + bytes.size).sum() == frame.load_le16(6)

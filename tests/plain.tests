@@ -40,17 +40,37 @@ fn choose(parts: [Part], room: Int) -> List<Part>? {
   kept.sorted().map(i => parts[i])
 }
 
+fn bytes_of(parts: [Part]) -> List<u8> {
+  var bytes = List<u8>()
+  for part in parts {
+    bytes.push(part.tag)
+    bytes.put_le16(u16(part.bytes.size))
+    bytes.extend(part.bytes)
+  }
+
+  bytes
+}
+
+// This is gzip's, a bit at a time.
+pub fn crc32(bytes: [u8]) -> u32 {
+  var register = ~u32(0)
+  for byte in bytes {
+    register ^= byte
+    for _ in 0..8 {
+      register = (register >> 1) ^ (if register & 1 == 1 { 0xedb8_8320 } else { 0 })
+    }
+  }
+
+  ~register
+}
+
 // Returns a frame for each tick, and `delay` more for the last records' headers.
 pub fn frames(placed: [Placed?], body_size: Int, delay: Int, first_tick: u32) -> List<List<u8>> {
   var stream = List<u8>()
   for entry in placed {
     record = entry else continue
     stream.grow_to(record.start, 0)
-    for part in record.parts {
-      stream.push(part.tag)
-      stream.put_le16(u16(part.bytes.size))
-      stream.extend(part.bytes)
-    }
+    stream.extend(bytes_of(record.parts))
   }
 
   count = placed.size + delay
@@ -61,9 +81,12 @@ pub fn frames(placed: [Placed?], body_size: Int, delay: Int, first_tick: u32) ->
     if n >= delay and placed[n - delay] is some(record) {
       frame.put_le16(u16(n * body_size - record.start))
       frame.put_le16(u16(record.end - record.start))
-      frame.push(if record.is_trimmed { 2 } else { 1 })
+      kind: u8 = if record.is_trimmed { 2 } else { 1 }
+      frame.push(kind)
+      added_at = u32.wrap(Int(first_tick) + n - delay)
+      frame.put_le32(crc32(concat([added_at.le_bytes(), [kind], bytes_of(record.parts)])))
     } else {
-      frame.grow_by(5, 0)
+      frame.grow_by(9, 0)
     }
 
     frame + stream[n * body_size..(n + 1) * body_size]
