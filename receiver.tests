@@ -229,3 +229,33 @@ test "the caller's failure passes through, and its frame still counts as receive
   expect receiver.receive(frames[3], (_, _) => fail DiskFull {}) fails DiskFull {}
   expect receiver.texts_from(frames[4..]) == ["b", "c", "d"]
 }
+
+// Each of these frames delivers a record.
+fn steady_frames() -> List<List<u8>> {
+  var packer = Packer.new(Layout.new(32, 0), 0)
+  send(edit packer, List.filled(11, "ok"))
+}
+
+fn Receiver.fail_to_deliver(edit self, frame: [u8]) {
+  expect @receive(frame, (_, _) => fail DiskFull {}) fails DiskFull {}
+}
+
+test "frames that were missed before a failed deliver are in the next receipt" {
+  frames = steady_frames()
+  var receiver = Receiver.new(Layout.new(32, 0))
+  expect receiver.receipt_for(frames[0]) == Receipt { outcome: :delivered, missed_frames: 0 }
+  receiver.fail_to_deliver(frames[4])
+  expect receiver.receipt_for(frames[5]) == Receipt { outcome: :delivered, missed_frames: 3 }
+  expect receiver.receipt_for(frames[6]) == Receipt { outcome: :delivered, missed_frames: 0 }
+}
+
+test "missed frames add up across failures and refusals" {
+  frames = steady_frames()
+  var receiver = Receiver.new(Layout.new(32, 0))
+  expect receiver.receipt_for(frames[0]) == Receipt { outcome: :delivered, missed_frames: 0 }
+  receiver.fail_to_deliver(frames[4])
+  expect receiver.receipt_for(frames[4]) fails :out_of_order
+  receiver.fail_to_deliver(frames[7])
+  expect receiver.receipt_for(frames[9]) == Receipt { outcome: :delivered, missed_frames: 6 }
+  expect receiver.receipt_for(frames[10]) == Receipt { outcome: :delivered, missed_frames: 0 }
+}
