@@ -257,6 +257,51 @@ test "a receiver with any other delay than the sender's delivers nothing" (
   }
 }
 
+data ShoreBusy {}
+
+// The radio loses, damages and repeats frames, there are long outages, and `deliver` often fails.
+test "at each receipt, the receipts so far have counted every missed frame once" (
+  seed: u64,
+  body_size: BodySize,
+  delay: Delay,
+  busy: Percent,
+) {
+  var rng = random.new(seed), first = 0, accepted = List<Int>(), counted = 0
+  layout = Layout.new(13 + body_size, delay)
+  var receiver = Receiver.new(layout)
+  for _ in 0..8 {
+    (_, frames) = send(layout, draw_offers(edit rng, layout, 20), u32.wrap(first))
+    for n, sent in frames {
+      // A burst's first frame arrives, so that two outages can't make one that's too long.
+      if n > 0 and rng.below(4) == 0 { continue }
+      frame = if rng.below(4) == 0 { damaged(sent, at: 13) } else { sent }
+      accepted.push(first + n)
+      receipt = some(receiver.receive(frame, (_, _) => {
+        if rng.below(100) < busy { fail ShoreBusy {} }
+      })) catch ShoreBusy(_) {
+        none
+      }
+
+      if receipt is some(given) {
+        counted += given.missed_frames
+        expect counted + accepted.size == first + n - accepted[0] + 1
+      }
+
+      if rng.below(4) == 0 {
+        refused = [frame, frame + [0], damaged(frame, at: 8), damaged(frame, at: 13)][rng.below(4)]
+        expect receiver.receive(refused, (_, _) => {}) fails BadFrame(_)
+      }
+    }
+
+    first += rng.between(frames.size, 0x7fff_ffff)
+  }
+}
+
+fn damaged(take frame: List<u8>, at: Size) -> List<u8> {
+  frame[at] ^= 0x80
+  frame
+}
+
 test "every pattern of losses in a short run" {
   var rng = random.new(each(0..3))
   delay = each(0..=3)
