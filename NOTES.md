@@ -1,8 +1,7 @@
 # Notes
 
 ## Open questions about the spec
-- **Should a gap still be reported when `deliver` fails?** Here that call has no receipt, so the
-  frames that were missed just before it are never counted. The next receipt could include them.
+None.
 
 ## Rules that must always hold
 1. Every tick gives one frame, and every frame has exactly the same size.
@@ -14,6 +13,7 @@
 6. No frame, whatever its bytes, crashes the receiver or makes it use more memory.
 7. No record is delivered unless its bytes, its tick and its trimmed mark match its checksum.
 8. On a link that only loses frames, no record is garbled.
+9. Each missed frame is counted in exactly one receipt, the first one after its gap.
 
 ## Other rules
 - A small section may stay when a more important one is dropped. Sections are taken in order of
@@ -43,3 +43,5 @@
 - Frames don't say which layout they have. A receiver with the wrong delay reports each record as
   garbled or lost, or refuses its header.
 - If `deliver` fails, its frame still counts as received, and the record isn't offered again.
+- A receipt counts all the missed frames that no earlier receipt has, however many calls failed or
+  were refused in between. The count stops rising at 2^62.

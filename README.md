@@ -68,6 +68,9 @@ demo/main.stet has a longer run, with a refused record and a lost frame. Build i
 Room goes to the required sections first, and then to the optional ones from rank 0 to rank 255.
 The format is described at the top of layout.stet and record.stet.
 
+A receipt counts all the missed frames that no earlier receipt has, up to 2^62. So if `deliver` fails,
+the gap before its frame is in the next receipt. The record that it failed on isn't offered again.
+
 Each header has a CRC-32 of its record's tick, trimmed mark and bytes. A record that doesn't match is
 reported as `garbled`, and isn't delivered. The checksum has limits:
 - It can match by chance, for about one wrong record in 2^32.

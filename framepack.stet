@@ -24,5 +24,6 @@ pub type Refused = packer.Refused
 
 pub type Receiver = receiver.Receiver
 pub type Receipt = receiver.Receipt
+pub type FrameCount = receiver.FrameCount
 pub type Outcome = receiver.Outcome
 pub type BadFrame = receiver.BadFrame

@@ -14,6 +14,11 @@ part proofs/receiver
 // Ticks wrap around, so one counts as later than another if it's less than halfway around from it.
 const max_step: u32 = 0x7fff_ffff
 
+const max_count = 1 << 62
+
+// A number of frames, which stops rising at 2^62.
+pub type FrameCount = Int where 0 <= it <= max_count
+
 pub type Receiver {
   pub readonly layout: Layout,
 
@@ -23,6 +28,9 @@ pub type Receiver {
   has_arrived: List<Bool>,
   newest: Span,
   last_tick: u32?,
+
+  // The missed frames that aren't in a receipt yet. They wait here when `deliver` fails.
+  uncounted: FrameCount,
 }
   where buffer.size == layout.window() + layout.max_back()
     and has_arrived.size == layout.delay + 1
@@ -36,9 +44,9 @@ pub type Receiver {
 // checksum, or aren't a run of sections.
 pub type Outcome = idle | delivered | lost | garbled
 
-// `missed_frames` counts those since the last frame that was accepted. Any records whose headers
+// `missed_frames` counts all those that no earlier receipt has counted. Any records whose headers
 // they carried are lost too.
-pub data Receipt { outcome: Outcome, missed_frames: Size }
+pub data Receipt { outcome: Outcome, missed_frames: FrameCount }
 
 // `reused_tick` means that the ring had another body for the frame's tick, so the sender has
 // restarted at a tick that it had already sent.
@@ -57,7 +65,7 @@ BadFrame is Shown {
 
 // A receiver can join a link at any frame.
 pub fn Receiver.new(layout: Layout) -> Receiver {
-  claim result.layout == layout and result.newest_tick() is none
+  claim result.layout == layout and result.newest_tick() is none and result.uncounted_frames() == 0
   claim every age in 0..=layout.delay { result.body(age) is none }
 
   Receiver {
@@ -66,17 +74,21 @@ pub fn Receiver.new(layout: Layout) -> Receiver {
     has_arrived: List.filled(layout.delay + 1, false),
     newest: 0,
     last_tick: none,
+    uncounted: 0,
   }
 }
 
 // Takes in a frame. If that completes a record, it calls `deliver` with the tick at which the
 // record was added, and the record as a slice of the ring. A frame that's refused changes nothing,
-// except that `reused_tick` empties the ring.
+// except that `reused_tick` empties the ring. If `deliver` fails, the next receipt counts the
+// frames that this one would have.
 pub fn Receiver.receive<E>(edit self, frame: [u8], deliver: fn(u32, Record) fails E) -> Receipt
     fails BadFrame | E {
   claim @layout == old @layout
   claim if fails :reused_tick {
-    @last_tick == old @last_tick and every age in 0..=@layout.delay { @body(age) is none }
+    @last_tick == old @last_tick
+      and @uncounted == old @uncounted
+      and every age in 0..=@layout.delay { @body(age) is none }
   } else if fails BadFrame(_) {
     identical(self, old self)
   }
@@ -86,13 +98,15 @@ pub fn Receiver.receive<E>(edit self, frame: [u8], deliver: fn(u32, Record) fail
     fails :wrong_size
   } else if Header.read(frame, @layout) is some(found) {
     gap = (old self).gap_before(found.tick)
+    missed = min(old @uncounted + gap, 1 << 62)
     if (old self).body_at(found.tick) is some(held) and held != frame[header_size..] {
       fails :reused_tick
     } else if gap >= 0x7fff_ffff {
       fails :out_of_order
     } else {
       not fails BadFrame(_)
-        and (if succeeds { result.missed_frames == gap })
+        and (if succeeds { result.missed_frames == missed })
+        and @uncounted == (if succeeds { 0 } else { missed })
         and @last_tick == found.tick
         and @body(0) == frame[header_size..]
         and every age in 1..=@layout.delay { @body(age) == (old self).body(age - gap - 1) }
@@ -109,29 +123,26 @@ pub fn Receiver.receive<E>(edit self, frame: [u8], deliver: fn(u32, Record) fail
     held == frame[header_size..]
   }
 
-  (header, missed_frames) = @accept(frame)
+  header = @accept(frame)
   entry = header.entry
-  if entry.kind is :idle { return Receipt { outcome: :idle, missed_frames } }
-  start = @gather(entry) else return Receipt { outcome: :lost, missed_frames }
+  if entry.kind is :idle { return @issue_receipt(:idle) }
+  start = @gather(entry) else return @issue_receipt(:lost)
   bytes = @buffer[start..start + entry.size]
   added_at = header.tick -% u32(@layout.delay)
-  if checksum(added_at, entry.kind, bytes) != entry.checksum {
-    return Receipt { outcome: :garbled, missed_frames }
-  }
-
-  parsed = Record.parse(bytes, entry.kind is :trimmed)
-  record = parsed else return Receipt { outcome: :garbled, missed_frames }
+  if checksum(added_at, entry.kind, bytes) != entry.checksum { return @issue_receipt(:garbled) }
+  record = Record.parse(bytes, entry.kind is :trimmed) else return @issue_receipt(:garbled)
   deliver(added_at, record)
-  Receipt { outcome: :delivered, missed_frames }
+  @issue_receipt(:delivered)
 }
 
-// Checks the frame and puts its body in the ring. Returns its header, and how many frames were
-// missed before it.
-fn Receiver.accept(edit self, frame: [u8]) -> (Header, Size) fails BadFrame {
-  claim if succeeds { result.0.entry.back <= @layout.max_back() }
-  claim if succeeds {
-    result.0.entry.size <= result.0.entry.back + @layout.body_size
-  }
+fn Receiver.issue_receipt(edit self, outcome: Outcome) -> Receipt {
+  Receipt { outcome, missed_frames: replace(edit @uncounted, 0) }
+}
+
+// Checks the frame, notes how many were missed before it, and puts its body in the ring.
+fn Receiver.accept(edit self, frame: [u8]) -> Header fails BadFrame {
+  claim if succeeds { result.entry.back <= @layout.max_back() }
+  claim if succeeds { result.entry.size <= result.entry.back + @layout.body_size }
 
   claim if fails and not fails :reused_tick { identical(self, old self) }
   claim never allocates
@@ -149,9 +160,10 @@ fn Receiver.accept(edit self, frame: [u8]) -> (Header, Size) fails BadFrame {
   }
 
   @last_tick = header.tick
+  missed_frames = Int(step) - 1
+  @uncounted = min(@uncounted + missed_frames, max_count)
 
   // After `delay` missed frames and this one, nothing from before the gap is left in the ring.
-  missed_frames = Int(step) - 1
   for done in 0..min(missed_frames, @layout.delay) {
     invariant every age in 0..=@layout.delay { @body(age) == (old self).body(age - done) }
 
@@ -160,7 +172,7 @@ fn Receiver.accept(edit self, frame: [u8]) -> (Header, Size) fails BadFrame {
 
   @advance(has_arrived: true)
   @store(frame[header_size..])
-  (header, missed_frames)
+  header
 }
 
 // Whether the ring has a different body from this many ticks before the newest frame.
@@ -247,6 +259,8 @@ fn Receiver.gather(edit self, entry: Entry) -> Size? {
 // ## What the receiver holds, as claims state it
 
 internal spec fn Receiver.newest_tick(self) -> u32? { @last_tick }
+
+internal spec fn Receiver.uncounted_frames(self) -> Int { @uncounted }
 
 // How many frames were sent between the last one that was accepted and the one with this tick.
 internal spec fn Receiver.gap_before(self, tick: u32) -> Int {

@@ -259,3 +259,15 @@ test "missed frames add up across failures and refusals" {
   expect receiver.receipt_for(frames[9]) == Receipt { outcome: :delivered, missed_frames: 6 }
   expect receiver.receipt_for(frames[10]) == Receipt { outcome: :delivered, missed_frames: 0 }
 }
+
+test "the count is exact up to 2^62, and stops there" {
+  frames = steady_frames()
+  limit = 1 << 62
+  (earlier, expected) = each((limit - 6, limit - 1), (limit - 5, limit), (limit - 1, limit))
+  var receiver = Receiver.new(Layout.new(32, 0))
+  receiver.fail_to_deliver(frames[0])
+  receiver.uncounted = earlier
+  receiver.fail_to_deliver(frames[4])
+  expect receiver.receipt_for(frames[7]).missed_frames == expected
+  expect receiver.receipt_for(frames[8]).missed_frames == 0
+}
