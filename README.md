@@ -103,6 +103,10 @@ between them reaches 2^31 - 1 frames.
   which, and `too_large` has the room that there was.
 - After `add`, `packer.record()` shows just the kept sections, and whether any were dropped.
 
+**The checksum** (layout.stet).
+- It's the CRC-32 of the tick, the kind byte and the record's bytes, in that order.
+- The same record never has the same checksum at two different ticks, even by chance.
+
 **Any input, even a forged frame** (receiver.stet, record.stet, link.stet and proved.stet).
 - No record is delivered unless its bytes, its tick and its trimmed mark match its checksum. One
   whose bytes all arrived is `garbled` exactly when they don't match, or aren't a run of sections.
@@ -113,6 +117,8 @@ between them reaches 2^31 - 1 frames.
   empties the ring, so no record is read from those bytes. Any other refusal, of a record or a
   frame, changes nothing.
 - If `deliver` fails, it isn't called again, and `receive` fails with it.
+- A receipt counts the frames that were missed since the last receipt, or since the first accepted
+  frame, up to 2^62. Calls that fail or are refused in between lose none of them.
 - `record.get(tag)` finds the first section with that tag.
 - Nothing in the package can panic.
 - `add`, `tick`, `packer.record()`, `receive` and `get` always end. They don't allocate, and nor

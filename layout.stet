@@ -18,6 +18,8 @@ must not panic
 
 import crc
 
+part proofs/layout
+
 pub const header_size = 13
 
 // The most that the header's 16-bit numbers can describe.
@@ -89,6 +91,15 @@ pub fn checksum(added_at: u32, kind: Kind, bytes: [u8]) -> u32 {
   prefix[4] = u8(Int(kind))
   proof crc.crc32_of_concatenation(0, prefix, bytes)
   crc.crc32(crc.crc32(0, prefix), bytes)
+}
+
+// A record's own bytes never match its checksum under another tick, even by chance.
+pub proof fn wrong_tick_never_matches(added_at: u32, other: u32, kind: Kind, bytes: [u8]) {
+  require other != added_at
+
+  claim checksum_of(other, kind, bytes) != checksum_of(added_at, kind, bytes)
+
+  ticks_stay_apart(added_at, other, [kind.byte()] + bytes, 5 + bytes.size)
 }
 
 // What a header says about its record.
