@@ -89,7 +89,6 @@ pub fn checksum(added_at: u32, kind: Kind, bytes: [u8]) -> u32 {
   var prefix = [u8(0); 5]
   prefix.store_le32(0, added_at)
   prefix[4] = u8(Int(kind))
-  proof crc.crc32_of_concatenation(0, prefix, bytes)
   crc.crc32(crc.crc32(0, prefix), bytes)
 }
 

@@ -236,6 +236,7 @@ fn Receiver.gather(edit self, entry: Entry) -> Size? {
   var slot: Span = start / body_size
   var checked_to = slot * body_size
   while checked_to < end {
+    // The check stays in the ring, and begins with the body that has the record's first byte.
     invariant slot <= @layout.delay and checked_to > start - body_size
 
     // Every byte of the record before `checked_to` has arrived.

@@ -25,10 +25,6 @@ proof fn one_shift_keeps_apart(a: u32, b: u32) {
 // Feeding in a word's low byte does to the register what shifting the whole word in would.
 proof fn low_byte_is_fed(register: u32, word: u32) {
   claim shifted(register ^ u32(u8.wrap(word)), 8) ^ (word >> 8) == shifted(register ^ word, 8)
-
-  crc.shift_byte_splits(register ^ word, polynomial)
-  crc.shift_byte_splits(register ^ u32(u8.wrap(word)), polynomial)
-  prove u8.wrap(register ^ word) == u8.wrap(register ^ u32(u8.wrap(word))) by bits
 }
 
 // What's left of the tick after its first n bytes.
@@ -72,9 +68,6 @@ proof fn tick_byte_is_fed(tick: u32, rest: [u8], n: Int) {
 
   claim register_after(tick, rest, n + 1) ^ unfed(tick, n + 1)
     == shifted(register_after(tick, rest, n) ^ unfed(tick, n), 8)
-
-  prove (tick.le_bytes() + rest)[n] == u8.wrap(unfed(tick, n)) by { cases n }
-  prove unfed(tick, n + 1) == unfed(tick, n) >> 8
 
   low_byte_is_fed(register_after(tick, rest, n), unfed(tick, n))
 }
