@@ -276,7 +276,7 @@ pub fn Run.arrivals(self) -> List<Received?> {
   for n, frame in @frames() {
     // The ring has just those of the latest bodies that arrived.
     invariant @receiver_is_at(receiver, n)
-    invariant arrivals.size == n
+    invariant arrivals.size == n and receiver.uncounted_frames() == 0
 
     if @ticks[n].is_lost {
       arrivals.push(none)
@@ -290,10 +290,10 @@ pub fn Run.arrivals(self) -> List<Received?> {
 
 fn Run.receive(self, edit receiver: Receiver, n: Size, frame: [u8]) -> Received {
   proved require @receiver_is_at(receiver, n), @has_frame(n, frame), @has_arrived(n)
-  proved require (@gap(n) else 0) < 0x7fff_ffff
+  proved require (@gap(n) else 0) < 0x7fff_ffff, receiver.uncounted_frames() == 0
 
   claim succeeds and @is_due(n, result)
-  claim @receiver_is_at(receiver, n + 1)
+  claim @receiver_is_at(receiver, n + 1) and receiver.uncounted_frames() == 0
 
   prove receiver.gap_before(frame.load_le32(0)) == (@gap(n) else 0)
   received = receive_and_keep(edit receiver, frame)

@@ -14,7 +14,7 @@ spec fn Run.packer_is_at(self, packer: Packer, n: Int) -> Bool {
 
 // What the receiver holds before frame n.
 spec fn Run.receiver_is_at(self, receiver: Receiver, n: Int) -> Bool {
-  if n < 0 or receiver.layout != @layout or receiver.uncounted_frames() != 0 { return false }
+  if n < 0 or receiver.layout != @layout { return false }
   gap = @gap(n) else return receiver.newest_tick() is none
   newest = n - gap - 1
   newest >= 0
