@@ -68,17 +68,20 @@ demo/main.stet has a longer run, with a refused record and a lost frame. Build i
 Room goes to the required sections first, and then to the optional ones from rank 0 to rank 255.
 The format is described at the top of layout.stet and record.stet.
 
-A receipt counts all the missed frames that no earlier receipt has, up to 2^62. So if `deliver` fails,
-the gap before its frame is in the next receipt. The record that it failed on isn't offered again.
+A receipt counts all the missed frames that no earlier receipt has, up to 2^62. So if `deliver`
+fails, the gap before its frame is in the next receipt. The record isn't offered again.
 
-Each header has a CRC-32 of its record's tick, trimmed mark and bytes. A record that doesn't match is
-reported as `garbled`, and isn't delivered. The checksum has limits:
+Each header has a CRC-32 of its record's tick, trimmed mark and bytes. A record that doesn't match
+is reported as `garbled`, and isn't delivered. The checksum has limits:
 - It can match by chance, for about one wrong record in 2^32.
 - It doesn't stop a forger, since anyone can work it out.
+- It can't tell apart two runs of bytes of the same size that each end in their own little-endian
+  CRC-32. So don't end a section with one, or an earlier sender's can pass for it at a reused tick.
 - It covers a record and not a frame, so the link still has to discard damaged frames.
 
 Each end allocates its buffers once, when it's made. On a mix of record sizes, bench/main.stet took
-about 60 ns to pack and receive a frame of 64 bytes, and 180 ns for one of 1,500.
+about 130 ns a tick to pack and receive frames of 64 bytes, 180 ns for frames of 256, and 350 ns for
+frames of 1,500.
 
 ## What's proved
 **A whole link** (link.stet). This is for a new packer and a new receiver with the same layout, any
