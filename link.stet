@@ -169,18 +169,18 @@ pub fn receive_and_keep(edit receiver: Receiver, frame: [u8]) -> Received {
     added_at = header.tick -% u32(receiver.layout.delay)
     if entry.kind is :idle {
       result.receipt.outcome is :idle
-    } else if not receiver.has_all(from, entry.size) {
+    } else if not receiver.ring.has_all(from, entry.size) {
       result.receipt.outcome is :lost
-    } else if checksum_of(added_at, entry.kind, receiver.bytes(from, entry.size))
+    } else if checksum_of(added_at, entry.kind, receiver.ring.bytes(from, entry.size))
         != entry.checksum {
       result.receipt.outcome is :garbled
-    } else if not is_well_formed(receiver.bytes(from, entry.size)) {
+    } else if not is_well_formed(receiver.ring.bytes(from, entry.size)) {
       result.receipt.outcome is :garbled
     } else {
       result.deliveries is [got]
         and got.added_at == added_at
         and got.is_trimmed == (entry.kind is :trimmed)
-        and got.bytes == receiver.bytes(from, entry.size)
+        and got.bytes == receiver.ring.bytes(from, entry.size)
         and got.sections == unpacked(got.bytes)
     }
   }

@@ -6,10 +6,9 @@
 
 must not panic
 
-import ./layout { Entry, Header, Layout, Span, checksum, header_size }
+import ./layout { Header, Layout, checksum, header_size }
 import ./record { Record }
-
-part proofs/receiver
+import ./ring { Ring }
 
 // Ticks wrap around, so one counts as later than another if it's less than halfway around from it.
 const max_step: u32 = 0x7fff_ffff
@@ -21,22 +20,14 @@ pub type FrameCount = Int where 0 <= it <= max_count
 
 pub type Receiver {
   pub readonly layout: Layout,
-
-  // The ring is the first window of this. When a record wraps around, its end is copied to just
-  // past the ring, so that it can be read as one slice.
-  buffer: List<u8>,
-  has_arrived: List<Bool>,
-  newest: Span,
+  internal readonly ring: Ring,
   last_tick: u32?,
 
   // The missed frames that aren't in a receipt yet. They wait here when `deliver` fails.
   uncounted: FrameCount,
-}
-  where buffer.size == layout.window() + layout.max_back()
-    and has_arrived.size == layout.delay + 1
-    and newest <= layout.delay
+} where ring.layout == layout
   claim if @last_tick is none {
-    every has_arrived in @has_arrived { not has_arrived }
+    every age in 0..=@layout.delay { @ring.body(age) is none }
   }
 
 // What became of the record whose header was in a frame. It's `lost` if some of its bytes were in a
@@ -66,16 +57,9 @@ BadFrame is Shown {
 // A receiver can join a link at any frame.
 pub fn Receiver.new(layout: Layout) -> Receiver {
   claim result.layout == layout and result.newest_tick() is none and result.uncounted_frames() == 0
-  claim every age in 0..=layout.delay { result.body(age) is none }
+  claim every age in 0..=layout.delay { result.ring.body(age) is none }
 
-  Receiver {
-    layout,
-    buffer: List.filled(layout.window() + layout.max_back(), u8(0)),
-    has_arrived: List.filled(layout.delay + 1, false),
-    newest: 0,
-    last_tick: none,
-    uncounted: 0,
-  }
+  Receiver { layout, ring: Ring.new(layout), last_tick: none, uncounted: 0 }
 }
 
 // Takes in a frame. If that completes a record, it calls `deliver` with the tick at which the
@@ -88,7 +72,7 @@ pub fn Receiver.receive<E>(edit self, frame: [u8], deliver: fn(u32, Record) fail
   claim if fails :reused_tick {
     @last_tick == old @last_tick
       and @uncounted == old @uncounted
-      and every age in 0..=@layout.delay { @body(age) is none }
+      and every age in 0..=@layout.delay { @ring.body(age) is none }
   } else if fails BadFrame(_) {
     identical(self, old self)
   }
@@ -108,8 +92,10 @@ pub fn Receiver.receive<E>(edit self, frame: [u8], deliver: fn(u32, Record) fail
         and (if succeeds { result.missed_frames == missed })
         and @uncounted == (if succeeds { 0 } else { missed })
         and @last_tick == found.tick
-        and @body(0) == frame[header_size..]
-        and every age in 1..=@layout.delay { @body(age) == (old self).body(age - gap - 1) }
+        and @ring.body(0) == frame[header_size..]
+        and every age in 1..=@layout.delay {
+          @ring.body(age) == (old self).ring.body(age - gap - 1)
+        }
     }
   } else {
     fails :bad_header
@@ -126,8 +112,8 @@ pub fn Receiver.receive<E>(edit self, frame: [u8], deliver: fn(u32, Record) fail
   header = @accept(frame)
   entry = header.entry
   if entry.kind is :idle { return @issue_receipt(:idle) }
-  start = @gather(entry) else return @issue_receipt(:lost)
-  bytes = @buffer[start..start + entry.size]
+  start = @ring.gather(entry) else return @issue_receipt(:lost)
+  bytes = @ring.buffer[start..start + entry.size]
   added_at = header.tick -% u32(@layout.delay)
   if checksum(added_at, entry.kind, bytes) != entry.checksum { return @issue_receipt(:garbled) }
   record = Record.parse(bytes, entry.kind is :trimmed) else return @issue_receipt(:garbled)
@@ -152,109 +138,18 @@ fn Receiver.accept(edit self, frame: [u8]) -> Header fails BadFrame {
   header = Header.read(frame, @layout) else fail :bad_header
   step = if @last_tick is some(last) { header.tick -% last } else { 1 }
   if step == 0 or step > max_step {
-    if not @has_other_body(age: 0 -% step, frame[header_size..]) { fail :out_of_order }
+    if not @ring.has_other_body(age: 0 -% step, frame[header_size..]) { fail :out_of_order }
 
     // The ring has an earlier sender's bytes, and this one's headers would point at them.
-    @has_arrived.fill(false)
+    @ring.clear()
     fail :reused_tick
   }
 
   @last_tick = header.tick
-  missed_frames = Int(step) - 1
+  missed_frames = step - 1
   @uncounted = min(@uncounted + missed_frames, max_count)
-
-  // After `delay` missed frames and this one, nothing from before the gap is left in the ring.
-  for done in 0..min(missed_frames, @layout.delay) {
-    invariant every age in 0..=@layout.delay { @body(age) == (old self).body(age - done) }
-
-    @advance(has_arrived: false)
-  }
-
-  @advance(has_arrived: true)
-  @store(frame[header_size..])
+  @ring.push(missed_frames, frame[header_size..])
   header
-}
-
-// Whether the ring has a different body from this many ticks before the newest frame.
-fn Receiver.has_other_body(self, age: u32, body: [u8]) -> Bool {
-  claim result == (@body(age) is some(held) and held != body)
-
-  if age > @layout.delay { return false }
-  offset = @newest - age
-  slot = if offset < 0 { offset + @has_arrived.size } else { offset }
-  at = slot * @layout.body_size
-  @has_arrived[slot] and @buffer[at..at + @layout.body_size] != body
-}
-
-fn Receiver.advance(edit self, has_arrived: Bool) {
-  proved require @last_tick is not none
-
-  claim (@body(0) is not none) == has_arrived
-  claim every age in 1..=@layout.delay { @body(age) == (old self).body(age - 1) }
-
-  @newest = @slot_after(@newest)
-  @has_arrived[@newest] = has_arrived
-}
-
-fn Receiver.store(edit self, body: [u8]) {
-  require body.size == @layout.body_size
-
-  claim if (old self).body(0) is not none { @body(0) == body }
-  claim every age in 1..=@layout.delay { @body(age) == (old self).body(age) }
-
-  at = @newest * @layout.body_size
-  @buffer[at..at + @layout.body_size].copy_from(body)
-}
-
-fn Receiver.slot_after(self, slot: Span) -> Span {
-  if slot < @layout.delay { slot + 1 } else { 0 }
-}
-
-// Puts the newest frame's record in one piece, and returns where it starts in the buffer. Returns
-// none if any of its bytes didn't arrive.
-fn Receiver.gather(edit self, entry: Entry) -> Size? {
-  require entry.back <= @layout.max_back(), entry.size <= entry.back + @layout.body_size
-
-  spec from = (old @layout).max_back() - entry.back
-
-  claim (result is not none) == @has_all(from, entry.size)
-  claim if result is some(at) { at + entry.size <= @buffer.size }
-  claim if result is some(at) { @buffer[at..at + entry.size] == @bytes(from, entry.size) }
-  claim every age in 0..=@layout.delay { @body(age) == (old self).body(age) }
-  claim never allocates
-  claim terminates
-
-  // An empty record has no bytes to lose.
-  if entry.size == 0 { return 0 }
-
-  body_size = @layout.body_size
-  window = @layout.window()
-  offset = @newest * body_size - entry.back
-  start = if offset < 0 { offset + window } else { offset }
-  end = start + entry.size
-
-  var slot: Span = start / body_size
-  var checked_to = slot * body_size
-  while checked_to < end {
-    // The check stays in the ring, and begins with the body that has the record's first byte.
-    invariant slot <= @layout.delay and checked_to > start - body_size
-
-    // Every byte of the record before `checked_to` has arrived.
-    invariant @has_all(from, min(checked_to, end) - start)
-
-    proof slot_has_bytes(self, slot, from + checked_to - start, from, start)
-    if not @has_arrived[slot] { return none }
-    slot = @slot_after(slot)
-    checked_to += body_size
-  }
-
-  prove every i in 0..entry.size {
-    @byte(from + i) == @buffer[if start + i < window { start + i } else { start + i - window }]
-  }
-
-  if end > window { @buffer.copy_items(0, window, end - window) }
-  proof same_bodies_have_same_bytes(self, old self)
-  start
 }
 
 // ## What the receiver holds, as claims state it
@@ -268,35 +163,4 @@ internal spec fn Receiver.gap_before(self, tick: u32) -> Int {
   if @last_tick is some(last) { Int(tick -% last -% 1) } else { 0 }
 }
 
-// The body that was sent this many ticks before the newest frame, or none if it isn't in the ring.
-internal spec fn Receiver.body(self, age: Int) -> [u8]? {
-  if not (0 <= age <= @layout.delay) { return none }
-  slot = if age <= @newest { @newest - age } else { @newest - age + @layout.delay + 1 }
-  if not @has_arrived[slot] { return none }
-  @buffer[slot * @layout.body_size..slot * @layout.body_size + @layout.body_size]
-}
-
-spec fn Receiver.body_at(self, tick: u32) -> [u8]? { @body(Int((try @last_tick) -% tick)) }
-
-// The byte at this position of those bodies, counting from the start of the oldest.
-internal spec fn Receiver.byte(self, at: Int) -> u8? {
-  opaque
-
-  if at < 0 { return none }
-  body = try @body(@layout.delay - at / @layout.body_size)
-  body[at % @layout.body_size]
-}
-
-internal spec fn Receiver.has_all(self, from: Int, size: Int) -> Bool {
-  every at in from..from + size { @byte(at) is not none }
-}
-
-internal spec fn Receiver.bytes(self, from: Int, size: Int) -> [u8] {
-  require size >= 0, @has_all(from, size)
-  decreases size
-
-  claim result.size == size
-  claim every i in 0..size { @byte(from + i) == result[i] }
-
-  if size == 0 { [] } else { @bytes(from, size - 1) + [@byte(from + size - 1) else never] }
-}
+spec fn Receiver.body_at(self, tick: u32) -> [u8]? { @ring.body(Int((try @last_tick) -% tick)) }

@@ -22,9 +22,9 @@ spec fn Run.receiver_is_at(self, receiver: Receiver, n: Int) -> Bool {
     and tick == (@first_tick + newest) % (1 << 32)
     and every age in 0..=@layout.delay {
       if @has_arrived(newest - age) {
-        receiver.body(age) == @body(newest - age)
+        receiver.ring.body(age) == @body(newest - age)
       } else {
-        receiver.body(age) is none
+        receiver.ring.body(age) is none
       }
     }
 }
@@ -47,9 +47,9 @@ proof fn ring_has_byte(run: Run, receiver: Receiver, tick: Int, at: Int) {
   require run.has_arrived(last), run.receiver_is_at(receiver, last + 1)
 
   claim if run.has_arrived(position / run.layout.body_size) {
-    receiver.byte(at) == run.stream(last + 1)[position]
+    receiver.ring.byte(at) == run.stream(last + 1)[position]
   } else {
-    receiver.byte(at) is none
+    receiver.ring.byte(at) is none
   }
 
   body_size = run.layout.body_size
@@ -67,17 +67,19 @@ proof fn ring_has_record(run: Run, receiver: Receiver, tick: Int) {
   require tick >= 0, bytes.size <= run.room(tick)
   require run.has_arrived(last), run.receiver_is_at(receiver, last + 1)
 
-  claim receiver.has_all(from, bytes.size) == run.has_every_byte(tick)
-  claim if receiver.has_all(from, bytes.size) { receiver.bytes(from, bytes.size) == bytes }
+  claim receiver.ring.has_all(from, bytes.size) == run.has_every_byte(tick)
+  claim if receiver.ring.has_all(from, bytes.size) {
+    receiver.ring.bytes(from, bytes.size) == bytes
+  }
 
   stream_only_grows(run, tick + 1, last + 1)
   if run.has_every_byte(tick) {
-    prove every at in from..from + bytes.size { receiver.byte(at) == bytes[at - from] } by {
+    prove every at in from..from + bytes.size { receiver.ring.byte(at) == bytes[at - from] } by {
       ring_has_byte(run, receiver, tick, at)
     }
   }
 
-  if receiver.has_all(from, bytes.size) {
+  if receiver.ring.has_all(from, bytes.size) {
     prove every position in run.start(tick)..run.start(tick) + bytes.size {
       run.has_arrived(position / run.layout.body_size)
     } by {

@@ -1,13 +1,13 @@
-part of receiver
+part of ring
 
 // Where the buffer has the byte at this position of the window.
-spec fn Receiver.index_of(self, at: Int) -> Int {
+spec fn Ring.index_of(self, at: Int) -> Int {
   index = @newest * @layout.body_size + @layout.body_size + at
   if index < @layout.window() { index } else { index - @layout.window() }
 }
 
 // The bytes of one slot have all arrived, or none has.
-proof fn slot_has_bytes(ring: Receiver, slot: Int, first: Int, from: Int, start: Int) {
+proof fn slot_has_bytes(ring: Ring, slot: Int, first: Int, from: Int, start: Int) {
   require 0 <= slot <= ring.layout.delay, 0 <= from < ring.layout.window()
   require start == ring.index_of(from), from - ring.layout.body_size < first
   require first - from + start == slot * ring.layout.body_size
@@ -18,7 +18,7 @@ proof fn slot_has_bytes(ring: Receiver, slot: Int, first: Int, from: Int, start:
   }
 }
 
-proof fn same_bodies_have_same_bytes(a: Receiver, b: Receiver) {
+proof fn same_bodies_have_same_bytes(a: Ring, b: Ring) {
   require a.layout == b.layout, every age in 0..=a.layout.delay { a.body(age) == b.body(age) }
 
   claim every at in 0..a.layout.window() { a.byte(at) == b.byte(at) }
