@@ -13,6 +13,16 @@
 //
 // Records lie in the stream of bodies, so `back` and the size don't count headers. A record begins
 // at most `delay` bodies back, and ends no later than the body of the frame that has its header.
+//
+// With repair, a body is `span` pieces of equal size, numbered from 1, and a frame is:
+//
+//   13 bytes  the header
+//   9 bytes   a notice of the record that was added at this frame's own tick. It's the last nine
+//             bytes of the header that will leave `delay` ticks later
+//   the body
+//   a piece   parity: in frame n, the XOR of piece 1 of body n - 1, piece 2 of body n - 2, and so on
+//             to `span`. Bodies before the sender's first count as zeros
+//   the rest  zeros, which the receiver ignores
 
 must not panic
 
@@ -21,6 +31,7 @@ import crc
 part proofs/layout
 
 pub const header_size = 13
+pub const notice_size = 9
 
 // The most that the header's 16-bit numbers can describe.
 pub const max_window = 0xffff
@@ -28,37 +39,80 @@ pub const max_window = 0xffff
 // A position or a size within a window.
 pub type Span = Int where 0 <= it <= max_window
 
-pub type Layout { pub readonly body_size: Span, pub readonly delay: Span }
-  where body_size >= 1 and delay * body_size + body_size <= max_window
+pub type Layout {
+  pub readonly body_size: Span,
+  pub readonly delay: Span,
 
-pub type BadLayout = frame_too_small | negative_delay | window_too_large
+  // How many bodies each parity covers. Without repair, this and `piece_size` are 0.
+  pub readonly span: Span,
+  pub readonly piece_size: Span,
+
+  // How many of a frame's bytes aren't its body.
+  pub readonly overhead: Span,
+}
+  where body_size >= 1
+    and delay * body_size + body_size <= max_window
+    and span <= delay
+    and if span == 0 {
+      piece_size == 0 and overhead == header_size
+    } else {
+      body_size == span * piece_size and overhead >= header_size + notice_size + piece_size
+    }
+
+pub type BadLayout = frame_too_small | negative_delay | window_too_large | bad_span
 
 BadLayout is Shown {
   fn text(self) -> Text {
     match self {
-      :frame_too_small => "a frame has to be larger than its header of {header_size} bytes"
+      :frame_too_small => "a frame has to be larger than its header of {header_size} bytes, "
+        + "or with repair, than {header_size + notice_size} bytes plus the span"
       :negative_delay => "the delay can't be negative"
       :window_too_large => "the bodies of delay + 1 frames can't exceed {max_window} bytes"
+      :bad_span => "the span has to be from 0 to the delay"
     }
   }
 }
 
-// Each record waits `delay` ticks, and so can borrow from that many earlier frames.
-pub fn Layout.new(frame_size: Int, delay: Int) -> Layout fails BadLayout {
-  claim succeeds == (frame_size > 13 and delay >= 0 and (delay + 1) * (frame_size - 13) <= 65_535)
-  claim if succeeds { result.frame_size() == frame_size and result.delay == delay }
-  claim if fails :frame_too_small { frame_size <= 13 }
-  claim if fails :negative_delay { delay < 0 }
-  claim if fails :window_too_large { (delay + 1) * (frame_size - 13) > 65_535 }
+// A record's header leaves `delay` ticks after it's added, so it can borrow from that many earlier
+// frames. With a span of 1 or more, that many frames after a lost one can rebuild its body.
+pub fn Layout.new(frame_size: Int, delay: Int, span: Int = 0) -> Layout fails BadLayout {
+  spec piece = if span > 0 { (frame_size - 22) / (span + 1) } else { 0 }
+  spec body = if span > 0 { span * piece } else { frame_size - 13 }
+
+  claim if frame_size <= 13 {
+    fails :frame_too_small
+  } else if delay < 0 {
+    fails :negative_delay
+  } else if span < 0 or span > delay {
+    fails :bad_span
+  } else if body < 1 {
+    fails :frame_too_small
+  } else if (delay + 1) * body > 65_535 {
+    fails :window_too_large
+  } else {
+    succeeds
+      and result.frame_size() == frame_size
+      and (result.delay == delay and result.span == span)
+      and (result.piece_size == piece and result.body_size == body)
+  }
 
   if frame_size <= header_size { fail :frame_too_small }
   if delay < 0 { fail :negative_delay }
-  body_size = frame_size - header_size
+  if span < 0 or span > delay { fail :bad_span }
+
+  var piece_size = 0, body_size = frame_size - header_size
+  if span > 0 {
+    room_for_pieces = frame_size - header_size - notice_size
+    if room_for_pieces <= span { fail :frame_too_small }
+    piece_size = room_for_pieces / (span + 1)
+    body_size = span * piece_size
+  }
+
   if delay >= max_window / body_size { fail :window_too_large }
-  Layout { body_size, delay }
+  Layout { body_size, delay, span, piece_size, overhead: frame_size - body_size }
 }
 
-pub fn Layout.frame_size(self) -> Size { header_size + @body_size }
+pub fn Layout.frame_size(self) -> Size { @overhead + @body_size }
 
 // The furthest that a record can begin before its own frame's body.
 pub fn Layout.max_back(self) -> Span { @delay * @body_size }
