@@ -114,6 +114,11 @@ pub fn Layout.new(frame_size: Int, delay: Int, span: Int = 0) -> Layout fails Ba
 
 pub fn Layout.frame_size(self) -> Size { @overhead + @body_size }
 
+// Where the body begins in a frame.
+internal fn Layout.body_start(self) -> Size {
+  if @span == 0 { header_size } else { header_size + notice_size }
+}
+
 // The furthest that a record can begin before its own frame's body.
 pub fn Layout.max_back(self) -> Span { @delay * @body_size }
 
@@ -166,6 +171,46 @@ internal spec fn Entry.is_possible_in(self, layout: Layout) -> Bool {
   @back <= layout.delay * layout.body_size and @size <= @back + layout.body_size
 }
 
+internal spec fn Entry.is_at(self, frame: [u8], at: Int) -> Bool {
+  0 <= at <= frame.size - 9
+    and frame.load_le16(at) == @back
+    and frame.load_le16(at + 2) == @size
+    and frame[at + 4] == @kind.byte()
+    and frame.load_le32(at + 5) == @checksum
+}
+
+pub fn Entry.write(self, edit frame: [u8], at: Size) {
+  require at + notice_size <= frame.size
+
+  claim @is_at(frame, at)
+  claim frame[..at] == (old frame)[..at] and frame[at + 9..] == (old frame)[at + 9..]
+
+  frame.store_le16(at, u16(@back))
+  frame.store_le16(at + 2, u16(@size))
+  frame[at + 4] = u8(Int(@kind))
+  frame.store_le32(at + 5, @checksum)
+}
+
+// Returns none if no packer with this layout could have written the entry.
+pub fn Entry.read(frame: [u8], at: Size, layout: Layout) -> Entry? {
+  require at + notice_size <= frame.size
+
+  claim every entry: Entry {
+    (result == entry) == (entry.is_at(frame, at) and entry.is_possible_in(layout))
+  }
+
+  entry = Entry {
+    kind: try Kind.all.get(frame[at + 4]),
+    back: frame.load_le16(at),
+    size: frame.load_le16(at + 2),
+    checksum: frame.load_le32(at + 5),
+  }
+
+  if entry.back > layout.max_back() or entry.size > entry.back + layout.body_size { return none }
+  if entry.kind is :idle and entry != no_record { return none }
+  entry
+}
+
 pub data Header { tick: u32, entry: Entry }
 
 internal spec fn Header.is_at_start_of(self, frame: [u8]) -> Bool {
@@ -183,10 +228,7 @@ pub fn Header.write(self, edit frame: [u8]) {
   claim @is_at_start_of(frame) and frame[header_size..] == (old frame)[header_size..]
 
   frame.store_le32(0, @tick)
-  frame.store_le16(4, u16(@entry.back))
-  frame.store_le16(6, u16(@entry.size))
-  frame[8] = u8(Int(@entry.kind))
-  frame.store_le32(9, @entry.checksum)
+  @entry.write(edit frame, at: 4)
 }
 
 // Returns none if no packer with this layout could have written the header.
@@ -197,14 +239,5 @@ pub fn Header.read(frame: [u8], layout: Layout) -> Header? {
     (result == header) == (header.is_at_start_of(frame) and header.entry.is_possible_in(layout))
   }
 
-  entry = Entry {
-    kind: try Kind.all.get(frame[8]),
-    back: frame.load_le16(4),
-    size: frame.load_le16(6),
-    checksum: frame.load_le32(9),
-  }
-
-  if entry.back > layout.max_back() or entry.size > entry.back + layout.body_size { return none }
-  if entry.kind is :idle and entry != no_record { return none }
-  Header { tick: frame.load_le32(0), entry }
+  Header { tick: frame.load_le32(0), entry: try Entry.read(frame, at: 4, layout) }
 }

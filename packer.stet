@@ -27,6 +27,10 @@ pub type Packer {
   entries: List<Entry>,
   newest: Span,
   frame: List<u8>,
+
+  // A piece for each of the next `span` frames, with what the bodies that have left give its
+  // parity.
+  parity: List<u8>,
 }
   where buffer.size == 2 * layout.window()
     and front <= layout.window()
@@ -34,6 +38,7 @@ pub type Packer {
     and entries.size == layout.delay + 1
     and newest <= layout.delay
     and frame.size == layout.frame_size()
+    and parity.size == layout.span * layout.piece_size
   // This tick's record is at the end of the queue. Until there is one, the newest body is empty.
   claim if @entries[@newest].kind is :idle {
     @queued <= @layout.max_back()
@@ -70,6 +75,7 @@ pub fn Packer.new(layout: Layout, first_tick: u32) -> Packer {
     entries: List.filled(layout.delay + 1, no_record),
     newest: 0,
     frame: List.filled(layout.frame_size(), u8(0)),
+    parity: List.filled(layout.span * layout.piece_size, u8(0)),
   }
 }
 
@@ -176,14 +182,22 @@ fn Packer.release_oldest_frame(edit self) {
   claim @room() == min((old self).room() + @layout.body_size, @layout.window())
   claim @layout == old @layout and not @has_record()
 
+  if @layout.span > 0 { @entries[@newest].write(edit @frame, at: header_size) }
+
   // The oldest frame leaves, and its place in the ring goes to the next tick's.
   @newest = if @newest == @layout.delay { 0 } else { @newest + 1 }
   Header { tick: @now, entry: replace(edit @entries[@newest], no_record) }.write(edit @frame)
   @now +%= 1
 
   used = min(@queued, @layout.body_size)
-  @frame[header_size..header_size + used].copy_from(@buffer[@front..@front + used])
-  @frame[header_size + used..].fill(0)
+  start = @layout.body_start()
+  @frame[start..start + used].copy_from(@buffer[@front..@front + used])
+  @frame[start + used..].fill(0)
+  if @layout.span > 0 {
+    end = start + @layout.body_size
+    @frame[end..end + @layout.piece_size].copy_from(@parity[..@layout.piece_size])
+    add_to_parity(edit @parity, @frame[start..end], @layout.piece_size)
+  }
 
   // Those bytes leave the queue, which moves back if a whole window no longer fits at its front.
   front = @front + used
@@ -196,6 +210,20 @@ fn Packer.release_oldest_frame(edit self) {
     @buffer.copy_items(front, 0, @queued)
     @front = 0
   }
+}
+
+// Drops the parity that has just left, and gives each of the later ones its piece of the body.
+fn add_to_parity(edit parity: [u8], body: [u8], piece_size: Size) {
+  require parity.size == body.size, piece_size <= body.size
+
+  claim every i, byte in body {
+    parity[i] == byte ^ ((old parity).get(i + piece_size) else 0)
+  }
+
+  kept = parity.size - piece_size
+  parity.copy_items(piece_size, 0, kept)
+  parity[kept..].fill(0)
+  for i, byte in body { parity[i] ^= byte }
 }
 
 // The bytes of records that haven't left yet.

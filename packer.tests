@@ -78,3 +78,24 @@ test "a refusal changes nothing" {
   expect packer.add([required("a")]) fails :tick_has_record
   expect packer == with_record
 }
+
+fn first_room(frame_size: Int, delay: Int, span: Int) -> Size {
+  Packer.new(Layout.new(frame_size, delay, span), 100).room()
+}
+
+test first_room {
+  25, 2, 2     => 6
+  65_557, 1, 1 => 65_534
+  128, 8, 4    => 756
+}
+
+test "a caller that writes over a lent frame doesn't change the next one's parity or zeros" {
+  var packer = Packer.new(Layout.new(33, 2, span: 2), 100)
+  _ = packer.add([required("fifteen letters")])
+  var untouched = copy packer
+  for _ in 0..6 {
+    edit frame = packer.tick()
+    expect frame == untouched.tick()
+    frame.fill(0xff)
+  }
+}

@@ -92,3 +92,21 @@ pub fn frames(placed: [Placed?], body_size: Int, delay: Int, first_tick: u32) ->
     frame + stream[n * body_size..(n + 1) * body_size]
   })
 }
+
+// Gives each of those frames its notice and its parity, and fills it with zeros.
+pub fn with_repair(bare: [List<u8>], frame_size: Int, delay: Int, span: Int) -> List<List<u8>> {
+  piece_size = (frame_size - 22) / (span + 1)
+  List.filled_by(bare.size, n => {
+    notice = if n + delay < bare.size { copy bare[n + delay][4..13] } else { List.filled(9, u8(0)) }
+    var parity = List.filled(piece_size, u8(0))
+    for piece in 1..=min(span, n) {
+      for i in 0..piece_size {
+        parity[i] ^= bare[n - piece][13 + (piece - 1) * piece_size + i]
+      }
+    }
+
+    var frame = concat([bare[n][..13], notice, bare[n][13..], parity])
+    frame.grow_to(frame_size, 0)
+    frame
+  })
+}

@@ -1,0 +1,77 @@
+// Draws records and packs them, for the tests of a whole link.
+import framepack { Layout, Packer, Record, Section }
+import random
+import ./plain { Part, Placed }
+
+pub type Offers = List<List<Part>?>
+
+// Quiet spells fill the reservoir, and bursts empty it.
+pub fn draw_offers(edit rng: random.Rng, layout: Layout, count: Size) -> Offers {
+  var offers = Offers(), largest = 0
+  for _ in 0..count {
+    if rng.below(4) == 0 {
+      largest = [0, layout.body_size / 4, layout.body_size, layout.window() / 2][rng.below(4)]
+    }
+
+    parts = List.filled_by(rng.below(6), _ => Part {
+      tag: u8(rng.below(256)),
+      rank: [none, some(u8(0)), some(u8(1)), some(u8(255))][rng.below(4)],
+      bytes: rng.bytes(rng.between(0, largest)),
+    })
+
+    offers.push(if rng.below(8) == 0 { none } else { parts })
+  }
+
+  offers
+}
+
+fn section_of(part: Part) -> Section {
+  Section {
+    tag: part.tag,
+    need: if part.rank is some(rank) { :optional(rank) } else { :required },
+    bytes: part.bytes,
+  }
+}
+
+pub fn contents_of(record: Record) -> List<(u8, List<u8>)> {
+  record.sections().map(((tag, bytes)) => (tag, copy bytes))
+}
+
+// Packs the offers, and expects just the answers and the frames that the plain version gives.
+pub fn send(layout: Layout, offers: Offers, first_tick: u32) -> (List<Placed?>, List<List<u8>>) {
+  placed = plain.place(offers, layout.body_size, layout.delay)
+  var packer = Packer.new(layout, first_tick), frames = List<List<u8>>(), used_to = 0
+  for tick in 0..offers.size + layout.delay {
+    room = layout.window() - max(used_to - tick * layout.body_size, 0)
+    expect packer.room() == room and packer.record() is none
+
+    if tick < offers.size and offers[tick] is some(parts) {
+      sections = parts.map(part => section_of(part))
+      if placed[tick] is some(record) {
+        fitted = packer.add(sections)
+        expect fitted.size == record.end - record.start and fitted.is_trimmed == record.is_trimmed
+        expect packer.add(sections) fails :tick_has_record
+
+        shown = packer.record() else panic("the packer doesn't show the record that it took")
+        expect shown.is_trimmed == record.is_trimmed
+        expect contents_of(shown) == record.parts.map(part => (part.tag, part.bytes))
+        used_to = record.end
+      } else {
+        expect packer.add(sections) fails :too_large(room)
+        expect packer.record() is none
+      }
+    }
+
+    frames.push(copy packer.tick())
+  }
+
+  expect frames.all(frame => frame.size == layout.frame_size())
+  bare = plain.frames(placed, layout.body_size, layout.delay, first_tick)
+  if layout.span == 0 {
+    expect frames == bare
+  } else {
+    expect frames == plain.with_repair(bare, layout.frame_size(), layout.delay, layout.span)
+  }
+
+  (placed, frames)
+}
