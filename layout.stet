@@ -119,6 +119,26 @@ internal fn Layout.body_start(self) -> Size {
   if @span == 0 { header_size } else { header_size + notice_size }
 }
 
+internal fn Layout.body_in(self, frame: [u8]) -> [u8] {
+  require frame.size == @frame_size()
+
+  frame[@body_start()..@body_start() + @body_size]
+}
+
+internal fn Layout.parity_in(self, frame: [u8]) -> [u8] {
+  require frame.size == @frame_size()
+
+  start = @body_start() + @body_size
+  frame[start..start + @piece_size]
+}
+
+// Returns none if the notice is impossible. Without repair, a frame gives notice of no record.
+internal fn Layout.notice_in(self, frame: [u8]) -> Entry? {
+  require frame.size == @frame_size()
+
+  if @span == 0 { no_record } else { Entry.read(frame, at: header_size, self) }
+}
+
 // The furthest that a record can begin before its own frame's body.
 pub fn Layout.max_back(self) -> Span { @delay * @body_size }
 

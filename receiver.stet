@@ -6,7 +6,7 @@
 
 must not panic
 
-import ./layout { Header, Layout, checksum, header_size }
+import ./layout { Header, Layout, checksum }
 import ./record { Record }
 import ./ring { Ring }
 
@@ -80,10 +80,10 @@ pub fn Receiver.receive<E>(edit self, frame: [u8], deliver: fn(u32, Record) fail
   // Just these frames are refused. Any other is taken in, even if `deliver` then fails.
   claim if frame.size != @layout.frame_size() {
     fails :wrong_size
-  } else if Header.read(frame, @layout) is some(found) {
+  } else if Header.read(frame, @layout) is some(found) and @layout.notice_in(frame) is not none {
     gap = (old self).gap_before(found.tick)
     missed = min(old @uncounted + gap, 1 << 62)
-    if (old self).body_at(found.tick) is some(held) and held != frame[header_size..] {
+    if (old self).body_at(found.tick) is some(held) and held != @layout.body_in(frame) {
       fails :reused_tick
     } else if gap >= 0x7fff_ffff {
       fails :out_of_order
@@ -92,7 +92,7 @@ pub fn Receiver.receive<E>(edit self, frame: [u8], deliver: fn(u32, Record) fail
         and (if succeeds { result.missed_frames == missed })
         and @uncounted == (if succeeds { 0 } else { missed })
         and @last_tick == found.tick
-        and @ring.body(0) == frame[header_size..]
+        and @ring.body(0) == @layout.body_in(frame)
         and every age in 1..=@layout.delay {
           @ring.body(age) == (old self).ring.body(age - gap - 1)
         }
@@ -106,13 +106,14 @@ pub fn Receiver.receive<E>(edit self, frame: [u8], deliver: fn(u32, Record) fail
   claim if frame.size == @layout.frame_size()
       and Header.read(frame, @layout) is some(found)
       and @body_at(found.tick) is some(held) {
-    held == frame[header_size..]
+    held == @layout.body_in(frame)
   }
 
   header = @accept(frame)
   entry = header.entry
   if entry.kind is :idle { return @issue_receipt(:idle) }
-  start = @ring.gather(entry) else return @issue_receipt(:lost)
+  start =
+    @ring.gather(@layout.max_back() - entry.back, entry.size) else return @issue_receipt(:lost)
   bytes = @ring.buffer[start..start + entry.size]
   added_at = header.tick -% u32(@layout.delay)
   if checksum(added_at, entry.kind, bytes) != entry.checksum { return @issue_receipt(:garbled) }
@@ -136,9 +137,10 @@ fn Receiver.accept(edit self, frame: [u8]) -> Header fails BadFrame {
 
   if frame.size != @layout.frame_size() { fail :wrong_size }
   header = Header.read(frame, @layout) else fail :bad_header
+  if @layout.notice_in(frame) is none { fail :bad_header }
   step = if @last_tick is some(last) { header.tick -% last } else { 1 }
   if step == 0 or step > max_step {
-    if not @ring.has_other_body(age: 0 -% step, frame[header_size..]) { fail :out_of_order }
+    if not @ring.has_other_body(age: 0 -% step, @layout.body_in(frame)) { fail :out_of_order }
 
     // The ring has an earlier sender's bytes, and this one's headers would point at them.
     @ring.clear()
@@ -148,7 +150,8 @@ fn Receiver.accept(edit self, frame: [u8]) -> Header fails BadFrame {
   @last_tick = header.tick
   missed_frames = step - 1
   @uncounted = min(@uncounted + missed_frames, max_count)
-  @ring.push(missed_frames, frame[header_size..])
+  @ring.push(missed_frames, @layout.body_in(frame))
+  if @layout.span > 0 { @ring.repair(@layout.parity_in(frame)) }
   header
 }
 

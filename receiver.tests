@@ -1,4 +1,5 @@
 import codec
+import ./layout { header_size }
 import ./packer { Packer }
 import ./record { Section }
 

@@ -1,9 +1,12 @@
 // The bodies of a receiver's last `delay + 1` ticks. A body's *age* is the number of ticks by which
 // its frame came before the newest one.
+//
+// Piece k of a body is in the parity of just one frame, which is k ticks later. So no other frame
+// can rebuild it, and a rebuilt piece never helps to rebuild another.
 
 must not panic
 
-import ./layout { Entry, Layout, Span }
+import ./layout { Layout, Span }
 
 part proofs/ring
 
@@ -14,10 +17,17 @@ pub type Ring {
   // past the ring, so that it can be read as one slice.
   pub readonly buffer: List<u8>,
   has_arrived: List<Bool>,
+
+  // The number of the piece that each slot's frame rebuilt in an earlier body, or 0.
+  rebuilt_piece: List<u16>,
   newest: Span,
+
+  // How many of the newest bodies have arrived without a gap.
+  unbroken: Span,
 }
   where buffer.size == layout.window() + layout.max_back()
     and has_arrived.size == layout.delay + 1
+    and rebuilt_piece.size == layout.delay + 1
     and newest <= layout.delay
 
 pub fn Ring.new(layout: Layout) -> Ring {
@@ -27,11 +37,17 @@ pub fn Ring.new(layout: Layout) -> Ring {
     layout,
     buffer: List.filled(layout.window() + layout.max_back(), u8(0)),
     has_arrived: List.filled(layout.delay + 1, false),
+    rebuilt_piece: List.filled(layout.delay + 1, u16(0)),
     newest: 0,
+    unbroken: 0,
   }
 }
 
-pub fn Ring.clear(edit self) { @has_arrived.fill(false) }
+pub fn Ring.clear(edit self) {
+  @has_arrived.fill(false)
+  @rebuilt_piece.fill(0)
+  @unbroken = 0
+}
 
 // Takes in the body of a frame that came after this many missed ones.
 pub fn Ring.push(edit self, missed_frames: u32, body: [u8]) {
@@ -51,13 +67,12 @@ pub fn Ring.push(edit self, missed_frames: u32, body: [u8]) {
   @store(body)
 }
 
-// Whether the ring has a different body from this many ticks before the newest frame.
+// Whether a different body really arrived this many ticks before the newest frame.
 pub fn Ring.has_other_body(self, age: u32, body: [u8]) -> Bool {
   claim result == (@body(age) is some(held) and held != body)
 
   if age > @layout.delay { return false }
-  offset = @newest - age
-  slot = if offset < 0 { offset + @has_arrived.size } else { offset }
+  slot = @slot_of(age)
   at = slot * @layout.body_size
   @has_arrived[slot] and @buffer[at..at + @layout.body_size] != body
 }
@@ -68,6 +83,8 @@ fn Ring.advance(edit self, has_arrived: Bool) {
 
   @newest = @slot_after(@newest)
   @has_arrived[@newest] = has_arrived
+  @rebuilt_piece[@newest] = 0
+  @unbroken = if has_arrived { min(@unbroken, @layout.delay) + 1 } else { 0 }
 }
 
 fn Ring.store(edit self, body: [u8]) {
@@ -84,28 +101,81 @@ fn Ring.slot_after(self, slot: Span) -> Span {
   if slot < @layout.delay { slot + 1 } else { 0 }
 }
 
-// Puts the newest frame's record in one piece, and returns where it starts in the buffer. Returns
-// none if any of its bytes didn't arrive.
-pub fn Ring.gather(edit self, entry: Entry) -> Size? {
-  require entry.back <= @layout.max_back(), entry.size <= entry.back + @layout.body_size
+fn Ring.slot_of(self, age: Span) -> Span {
+  require age <= @layout.delay
 
-  spec from = (old @layout).max_back() - entry.back
+  if age <= @newest { @newest - age } else { @newest - age + @layout.delay + 1 }
+}
 
-  claim (result is not none) == @has_all(from, entry.size)
-  claim if result is some(at) { at + entry.size <= @buffer.size }
-  claim if result is some(at) { @buffer[at..at + entry.size] == @bytes(from, entry.size) }
+// Takes the newest frame's parity. If the ring lacks just one of the pieces in it, rebuilds that.
+pub fn Ring.repair(edit self, parity: [u8]) {
+  require parity.size == @layout.piece_size
+
+  piece = @only_missing_age() else return
+  to = @start_of_piece(piece)
+  @buffer[to..to + parity.size].copy_from(parity)
+  for other in 1..=@layout.span {
+    if other == piece { continue }
+    from = @start_of_piece(other)
+    for i in 0..parity.size { @buffer[to + i] ^= @buffer[from + i] }
+  }
+
+  @rebuilt_piece[@newest] = u16(piece)
+}
+
+// Returns none unless just one of the `span` frames before the newest is missing.
+fn Ring.only_missing_age(self) -> Span? {
+  if @unbroken > @layout.span { return none }
+  var missing: Span? = none
+  for age in 1..=@layout.span {
+    if @has_arrived[@slot_of(age)] { continue }
+    if missing is not none { return none }
+    missing = age
+  }
+
+  missing
+}
+
+// Where the buffer has a piece of the newest frame's parity. Its number is also its body's age.
+fn Ring.start_of_piece(self, piece: Span) -> Size {
+  require 1 <= piece <= @layout.span
+
+  @slot_of(piece) * @layout.body_size + (piece - 1) * @layout.piece_size
+}
+
+// Whether the bytes from `first` through `last` of a slot's body have all been rebuilt.
+fn Ring.has_rebuilt(self, slot: Span, first: Span, last: Span) -> Bool {
+  require slot <= @layout.delay, first <= last < @layout.body_size
+
+  if @layout.span == 0 { return false }
+  age = if slot <= @newest { @newest - slot } else { @newest - slot + @layout.delay + 1 }
+  for piece in first / @layout.piece_size + 1..=last / @layout.piece_size + 1 {
+    if piece > age or @rebuilt_piece[@slot_of(age - piece)] != piece { return false }
+  }
+
+  true
+}
+
+// Makes one slice of some bytes, and returns where it starts in the buffer. `from` counts from the
+// start of the oldest body. Returns none unless each of them has arrived or been rebuilt.
+pub fn Ring.gather(edit self, from: Span, size: Span) -> Size? {
+  require from + size <= @layout.window()
+
+  claim (result is not none) == @has_all(from, size)
+  claim if result is some(at) { at + size <= @buffer.size }
+  claim if result is some(at) { @buffer[at..at + size] == @bytes(from, size) }
   claim every age in 0..=@layout.delay { @body(age) == (old self).body(age) }
   claim never allocates
   claim terminates
 
   // An empty record has no bytes to lose.
-  if entry.size == 0 { return 0 }
+  if size == 0 { return 0 }
 
   body_size = @layout.body_size
   window = @layout.window()
-  offset = @newest * body_size - entry.back
+  offset = @newest * body_size + from - @layout.max_back()
   start = if offset < 0 { offset + window } else { offset }
-  end = start + entry.size
+  end = start + size
 
   var slot: Span = start / body_size
   var checked_to = slot * body_size
@@ -117,12 +187,16 @@ pub fn Ring.gather(edit self, entry: Entry) -> Size? {
     invariant @has_all(from, min(checked_to, end) - start)
 
     proof slot_has_bytes(self, slot, from + checked_to - start, from, start)
-    if not @has_arrived[slot] { return none }
+    if not @has_arrived[slot] {
+      first = max(start - checked_to, 0)
+      if not @has_rebuilt(slot, first, last: min(end - checked_to, body_size) - 1) { return none }
+    }
+
     slot = @slot_after(slot)
     checked_to += body_size
   }
 
-  prove every i in 0..entry.size {
+  prove every i in 0..size {
     @byte(from + i) == @buffer[if start + i < window { start + i } else { start + i - window }]
   }
 
