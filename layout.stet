@@ -145,6 +145,24 @@ pub fn Layout.max_back(self) -> Span { @delay * @body_size }
 // The size of all the bodies that one record can use, and so of the largest record.
 pub fn Layout.window(self) -> Span { @max_back() + @body_size }
 
+// These go around a ring that has a slot for each of `delay + 1` ticks.
+internal fn Layout.slot_after(self, slot: Span) -> Span {
+  if slot < @delay { slot + 1 } else { 0 }
+}
+
+internal fn Layout.slot_before(self, slot: Span, steps: Span) -> Span {
+  require slot <= @delay, steps <= @delay
+
+  if steps <= slot { slot - steps } else { slot - steps + @delay + 1 }
+}
+
+// How many steps the slot is before the newest one.
+internal fn Layout.age_of(self, slot: Span, newest: Span) -> Span {
+  require slot <= @delay, newest <= @delay
+
+  @slot_before(newest, steps: slot)
+}
+
 pub type Kind = idle | whole | trimmed
 
 internal spec fn Kind.byte(self) -> u8 {
@@ -184,6 +202,16 @@ pub proof fn wrong_tick_never_matches(added_at: u32, other: u32, kind: Kind, byt
 pub data Entry { kind: Kind, back: Span, size: Span, checksum: u32 }
 
 pub const no_record = Entry { kind: :idle, back: 0, size: 0, checksum: 0 }
+
+// How many ticks after its record's own the frame with the last byte leaves. An empty record has
+// nothing to wait for.
+pub fn Entry.due_age(self, layout: Layout) -> Span {
+  proved require @is_possible_in(layout)
+
+  claim result <= layout.delay
+
+  if @size == 0 { 0 } else { (layout.max_back() - @back + @size - 1) / layout.body_size }
+}
 
 // Whether a packer with this layout could have written the entry.
 internal spec fn Entry.is_possible_in(self, layout: Layout) -> Bool {

@@ -81,7 +81,7 @@ fn Ring.advance(edit self, has_arrived: Bool) {
   claim (@body(0) is not none) == has_arrived
   claim every age in 1..=@layout.delay { @body(age) == (old self).body(age - 1) }
 
-  @newest = @slot_after(@newest)
+  @newest = @layout.slot_after(@newest)
   @has_arrived[@newest] = has_arrived
   @rebuilt_piece[@newest] = 0
   @unbroken = if has_arrived { min(@unbroken, @layout.delay) + 1 } else { 0 }
@@ -97,14 +97,10 @@ fn Ring.store(edit self, body: [u8]) {
   @buffer[at..at + @layout.body_size].copy_from(body)
 }
 
-fn Ring.slot_after(self, slot: Span) -> Span {
-  if slot < @layout.delay { slot + 1 } else { 0 }
-}
-
 fn Ring.slot_of(self, age: Span) -> Span {
   require age <= @layout.delay
 
-  if age <= @newest { @newest - age } else { @newest - age + @layout.delay + 1 }
+  @layout.slot_before(@newest, age)
 }
 
 // Takes the newest frame's parity. If the ring lacks just one of the pieces in it, rebuilds that.
@@ -148,7 +144,7 @@ fn Ring.has_rebuilt(self, slot: Span, first: Span, last: Span) -> Bool {
   require slot <= @layout.delay, first <= last < @layout.body_size
 
   if @layout.span == 0 { return false }
-  age = if slot <= @newest { @newest - slot } else { @newest - slot + @layout.delay + 1 }
+  age = @layout.age_of(slot, @newest)
   for piece in first / @layout.piece_size + 1..=last / @layout.piece_size + 1 {
     if piece > age or @rebuilt_piece[@slot_of(age - piece)] != piece { return false }
   }
@@ -192,7 +188,7 @@ pub fn Ring.gather(edit self, from: Span, size: Span) -> Size? {
       if not @has_rebuilt(slot, first, last: min(end - checked_to, body_size) - 1) { return none }
     }
 
-    slot = @slot_after(slot)
+    slot = @layout.slot_after(slot)
     checked_to += body_size
   }
 
