@@ -203,6 +203,13 @@ pub data Entry { kind: Kind, back: Span, size: Span, checksum: u32 }
 
 pub const no_record = Entry { kind: :idle, back: 0, size: 0, checksum: 0 }
 
+// Where the record begins in the last `delay + 1` bodies, this many ticks after it was added.
+pub fn Entry.position(self, age: Span, layout: Layout) -> Size {
+  require age <= layout.delay, @back <= layout.max_back()
+
+  (layout.delay - age) * layout.body_size + layout.max_back() - @back
+}
+
 // How many ticks after its record's own the frame with the last byte leaves. An empty record has
 // nothing to wait for.
 pub fn Entry.due_age(self, layout: Layout) -> Span {

@@ -39,7 +39,7 @@ pub type Record {
   pub readonly bytes: [u8],
 }
 
-// For bytes that `Section.write` has just written.
+// For bytes that `Section.write` has just written, or that `parse` has accepted.
 internal fn Record.of_packed(bytes: [u8], is_trimmed: Bool) -> Record {
   Record { is_trimmed, bytes }
 }

@@ -154,9 +154,7 @@ fn Ring.has_rebuilt(self, slot: Span, first: Span, last: Span) -> Bool {
 
 // Makes one slice of some bytes, and returns where it starts in the buffer. `from` counts from the
 // start of the oldest body. Returns none unless each of them has arrived or been rebuilt.
-pub fn Ring.gather(edit self, from: Span, size: Span) -> Size? {
-  require from + size <= @layout.window()
-
+pub fn Ring.gather(edit self, from: Size, size: Span) -> Size? {
   claim (result is not none) == @has_all(from, size)
   claim if result is some(at) { at + size <= @buffer.size }
   claim if result is some(at) { @buffer[at..at + size] == @bytes(from, size) }
@@ -169,6 +167,7 @@ pub fn Ring.gather(edit self, from: Span, size: Span) -> Size? {
 
   body_size = @layout.body_size
   window = @layout.window()
+  if from + size > window { return none }
   offset = @newest * body_size + from - @layout.max_back()
   start = if offset < 0 { offset + window } else { offset }
   end = start + size

@@ -22,8 +22,6 @@ fn is_promised(layout: Layout, tick: Int, record: Placed, is_lost: [Bool]) -> Bo
   carriers = List.filled_by(record.end - record.start, i => (record.start + i) / layout.body_size)
   if not is_lost[last] and carriers.all(n => not is_lost[n]) { return true }
 
-  // The receiver doesn't act on notices yet.
-  if is_lost[last] { return false }
   nearby = List.filled_by(layout.span + layout.delay + 1, age => last - age)
   nearby.count(n => n < 0 or is_lost[n]) <= 1 and carriers.all(n => n <= last - layout.span)
 }
