@@ -1,8 +1,9 @@
 // Runs links with repair, on drawn records and losses.
-import framepack { Layout, Receiver }
+import framepack { BadFrame, Layout, Receiver }
 import random
-import ./plain { Placed }
-import ./sender { contents_of, draw_offers, send }
+import ./plain { Part, Placed }
+import ./plain_receiver { Answer, Call, PlainReceiver }
+import ./sender { Offers, contents_of, draw_offers, send }
 
 fn draw_layout(edit rng: random.Rng) -> Layout {
   delay = rng.between(1, 9)
@@ -74,5 +75,112 @@ test "every pattern of losses in a short run with repair" {
   (placed, frames) = send(layout, draw_offers(edit rng, layout, 10 - delay), 0)
   for pattern in 0..1 << 10 {
     expect_rules_to_hold(layout, placed, frames, List.filled_by(10, n => (pattern >> n) & 1 == 1))
+  }
+}
+
+test "the largest record, and the largest that can be repaired, in the most extreme layouts" {
+  (frame_size, delay, span) = each((65_557, 1, 1), (24, 65_534, 1), (278, 256, 255), (94, 1000, 8))
+  layout = Layout.new(frame_size, delay, span)
+  var rng = random.new(1), offers: Offers = List.filled(span, none)
+  size = each(layout.window(), layout.window() - span * layout.body_size)
+  offers.push(some([Part { tag: 1, rank: none, bytes: rng.bytes(size - 3) }]))
+  (placed, frames) = send(layout, offers, 0)
+  expect placed[span] is not none
+  for lost in [-1, span, delay, span + delay] {
+    expect_rules_to_hold(layout, placed, frames, List.filled_by(frames.size, n => n == lost))
+  }
+}
+
+data ShoreBusy {}
+
+// The caller takes `patience` records, and fails on the next.
+fn call(edit receiver: Receiver, frame: [u8], patience: Int) -> Call {
+  var offers = List<(u32, Bool, List<u8>)>()
+  receipt = receiver.receive(frame, (added_at, record) => {
+    offers.push((added_at, record.is_trimmed, copy record.bytes))
+    if offers.size > patience { fail ShoreBusy {} }
+  }) catch failure {
+    name = if failure is BadFrame(refusal) { refusal.name } else { "caller_failed" }
+    return Call { answer: answer_named(name), offers }
+  }
+
+  Call { answer: answer_named(receipt.outcome.name), missed_frames: receipt.missed_frames, offers }
+}
+
+fn answer_named(name: Str) -> Answer { Answer.from_name(name) else panic("it isn't an answer") }
+
+// The sender restarts at earlier and later ticks. The radio loses, repeats and damages frames.
+fn draw_rough_frames(edit rng: random.Rng, layout: Layout, first_tick: u32) -> List<List<u8>> {
+  var arrivals = List<List<u8>>(), first = Int(first_tick)
+  for _ in 0..8 {
+    (_, frames) = send(layout, draw_offers(edit rng, layout, 30), u32.wrap(first))
+    lifetime = rng.between(1, frames.size)
+    trouble = [0, 3, 10, 30][rng.below(4)]
+    for n, sent in frames[..lifetime] {
+      var frame = copy sent
+      if rng.below(100) < trouble { frame[rng.between(4, frame.size - 1)] ^= 1 << rng.below(8) }
+      if rng.below(1000) < trouble { frame.push(0) }
+      if rng.below(100) >= trouble { arrivals.push(frame) }
+      if rng.below(300) < trouble { arrivals.push(frames[rng.between(max(n - 10, 0), n)]) }
+    }
+
+    first += lifetime + [0, 0, rng.between(-12, 12)][rng.below(3)]
+  }
+
+  arrivals
+}
+
+test "a receiver agrees with the plain version on a rough link, and offers no tick twice or late" (
+  seed: u64,
+  ticks_to_wrap: u8,
+) {
+  var rng = random.new(seed)
+  layout = draw_layout(edit rng)
+  frames = draw_rough_frames(edit rng, layout, ~u32(ticks_to_wrap))
+  for most_patience in [0, 2, 1000] {
+    var receiver = Receiver.new(layout), offered = Set<u32>()
+    var model = PlainReceiver {
+      frame_size: layout.frame_size(),
+      delay: layout.delay,
+      span: layout.span,
+    }
+
+    for frame in frames {
+      patience = rng.between(0, most_patience)
+      made = call(edit receiver, frame, patience)
+      expect made == model.receive(frame, patience)
+      for (added_at, _, _) in made.offers {
+        expect not offered.has(added_at) and frame.load_le32(0) -% added_at <= layout.delay
+        offered.add(added_at)
+      }
+    }
+  }
+}
+
+test "whatever the restarts and the receiver's delay, only what was packed is offered" (seed: u64) {
+  var rng = random.new(seed), first = 0, packed = Set<(u32, Bool, List<(u8, List<u8>)>)>()
+  layout = draw_layout(edit rng)
+  var receivers = List.filled_by(10 - layout.span, more => {
+    Receiver.new(Layout.new(layout.frame_size(), layout.span + more, layout.span))
+  })
+
+  for _ in 0..8 {
+    (placed, frames) = send(layout, draw_offers(edit rng, layout, 20), u32.wrap(first))
+    lifetime = rng.between(1, 20)
+    for n, frame in frames[..lifetime] {
+      if placed[n] is some(sent) {
+        sections = sent.parts.map(part => (part.tag, part.bytes))
+        packed.add((u32.wrap(first + n), sent.is_trimmed, sections))
+      }
+
+      if rng.below(8) == 0 { continue }
+      for edit receiver in receivers {
+        _ = receiver.receive(frame, (added_at, record) => {
+          expect packed.has((added_at, record.is_trimmed, contents_of(record)))
+        }) catch _ {}
+      }
+    }
+
+    first += lifetime + rng.between(-3, 2)
   }
 }
