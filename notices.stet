@@ -7,6 +7,7 @@
 
 must not panic
 
+import hint
 import ./layout { Entry, Layout, Span }
 import ./slot_set { SlotSet }
 
@@ -54,6 +55,7 @@ pub fn Notices.status(self, age: Span) -> Status {
 pub fn Notices.push(edit self, missed_frames: u32, notice: Entry) {
   proved require notice.is_possible_in(@layout)
 
+  hint.no_inline()
   for _ in 0..=min(Int(missed_frames), @layout.delay) { @advance() }
   if notice.kind is not :idle { @add(notice) }
 }
@@ -109,6 +111,7 @@ pub fn Notices.discard(edit self, age: Span) {
 }
 
 pub fn Notices.discard_all(edit self) {
+  hint.no_inline()
   for age in 0..=@layout.delay { @discard(age) }
   @first_due.fill(0)
 }

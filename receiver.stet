@@ -5,10 +5,11 @@
 // and its header.
 //
 // With repair, a notice says the same `delay` ticks sooner, so a record is offered as soon as it's
-// whole.
+// whole. What only repair needs is kept out of line, so that it doesn't slow a link without it.
 
 must not panic
 
+import hint
 import ./layout { Entry, Header, Layout, Span, checksum }
 import ./notices { Notices }
 import ./record { Record }
@@ -142,7 +143,7 @@ pub fn Receiver.receive<E>(edit self, frame: [u8], deliver: fn(u32, Record) fail
   }
 
   var below = @layout.delay
-  while @take_early_offer(header.tick, below) is some(offer) {
+  while @layout.span > 0 and @take_early_offer(header.tick, below) is some(offer) {
     deliver(offer.added_at, offer.record_in(@ring))
     below = offer.age
   }
@@ -151,18 +152,18 @@ pub fn Receiver.receive<E>(edit self, frame: [u8], deliver: fn(u32, Record) fail
 }
 
 // A record that has passed every check, and where it starts in the ring's buffer.
-data Offer { added_at: u32, age: Span, entry: Entry, start: Size }
+data Offer { added_at: u32, age: Span, is_trimmed: Bool, start: Size, size: Span }
 
 fn Offer.record_in(self, ring: Ring) -> Record {
-  require @start + @entry.size <= ring.buffer.size
+  require @start + @size <= ring.buffer.size
 
-  Record.of_packed(ring.buffer[@start..@start + @entry.size], @entry.kind is :trimmed)
+  Record.of_packed(ring.buffer[@start..@start + @size], @is_trimmed)
 }
 
 type Verdict = offer(Offer) | report(Outcome)
 
 // Decides about the record whose header is in the newest frame.
-fn Receiver.judge(edit self, header: Header) -> Verdict {
+inline fn Receiver.judge(edit self, header: Header) -> Verdict {
   if header.entry.kind is :idle { return :report(:idle) }
   if @notices is some(notices) and notices.status(@layout.delay) is :offered(notice) {
     return :report(if notice == header.entry { :delivered } else { :garbled })
@@ -175,6 +176,7 @@ fn Receiver.judge(edit self, header: Header) -> Verdict {
 fn Receiver.take_early_offer(edit self, now: u32, below: Span) -> Offer? {
   require below <= @layout.delay
 
+  hint.no_inline()
   edit notices = try @notices
   var age = below
   loop {
@@ -193,15 +195,16 @@ fn Receiver.take_early_offer(edit self, now: u32, below: Span) -> Offer? {
 }
 
 // Checks the record that was added `age` ticks before `now`, which is the newest frame's tick.
-fn look_for(entry: Entry, age: Span, now: u32, edit ring: Ring) -> Verdict {
+inline fn look_for(entry: Entry, age: Span, now: u32, edit ring: Ring) -> Verdict {
   require age <= ring.layout.delay, entry.back <= ring.layout.max_back()
 
   start = ring.gather(entry.position(age, ring.layout), entry.size) else return :report(:lost)
   bytes = ring.buffer[start..start + entry.size]
   added_at = now -% u32(age)
   if checksum(added_at, entry.kind, bytes) != entry.checksum { return :report(:garbled) }
-  if Record.parse(bytes, entry.kind is :trimmed) is none { return :report(:garbled) }
-  :offer(Offer { added_at, age, entry, start })
+  is_trimmed = entry.kind is :trimmed
+  if Record.parse(bytes, is_trimmed) is none { return :report(:garbled) }
+  :offer(Offer { added_at, age, is_trimmed, start, size: entry.size })
 }
 
 fn Receiver.issue_receipt(edit self, outcome: Outcome) -> Receipt {
@@ -209,7 +212,7 @@ fn Receiver.issue_receipt(edit self, outcome: Outcome) -> Receipt {
 }
 
 // Checks the frame, notes how many were missed before it, and keeps its body and its notice.
-fn Receiver.accept(edit self, frame: [u8]) -> Header fails BadFrame {
+inline fn Receiver.accept(edit self, frame: [u8]) -> Header fails BadFrame {
   claim if succeeds { result.entry.back <= @layout.max_back() }
   claim if succeeds { result.entry.size <= result.entry.back + @layout.body_size }
 

@@ -6,6 +6,7 @@
 
 must not panic
 
+import hint
 import ./layout { Layout, Span }
 
 part proofs/ring
@@ -22,7 +23,7 @@ pub type Ring {
   rebuilt_piece: List<u16>,
   newest: Span,
 
-  // How many of the newest bodies have arrived without a gap.
+  // How many of the newest bodies have arrived without a gap. It saves looking at each slot.
   unbroken: Span,
 }
   where buffer.size == layout.window() + layout.max_back()
@@ -107,6 +108,7 @@ fn Ring.slot_of(self, age: Span) -> Span {
 pub fn Ring.repair(edit self, parity: [u8]) {
   require parity.size == @layout.piece_size
 
+  hint.no_inline()
   piece = @only_missing_age() else return
   to = @start_of_piece(piece)
   @buffer[to..to + parity.size].copy_from(parity)
@@ -152,26 +154,14 @@ fn Ring.has_rebuilt(self, slot: Span, first: Span, last: Span) -> Bool {
   true
 }
 
-// Makes one slice of some bytes, and returns where it starts in the buffer. `from` counts from the
-// start of the oldest body. Returns none unless each of them has arrived or been rebuilt.
-pub fn Ring.gather(edit self, from: Size, size: Span) -> Size? {
-  claim (result is not none) == @has_all(from, size)
-  claim if result is some(at) { at + size <= @buffer.size }
-  claim if result is some(at) { @buffer[at..at + size] == @bytes(from, size) }
-  claim every age in 0..=@layout.delay { @body(age) == (old self).body(age) }
-  claim never allocates
-  claim terminates
+// Whether each of the bytes that begin at this index of the buffer has arrived or been rebuilt.
+fn Ring.has_each(self, start: Span, size: Span) -> Bool {
+  require start < @layout.window(), size > 0
 
-  // An empty record has no bytes to lose.
-  if size == 0 { return 0 }
+  spec from = @position_of(start)
 
   body_size = @layout.body_size
-  window = @layout.window()
-  if from + size > window { return none }
-  offset = @newest * body_size + from - @layout.max_back()
-  start = if offset < 0 { offset + window } else { offset }
   end = start + size
-
   var slot: Span = start / body_size
   var checked_to = slot * body_size
   while checked_to < end {
@@ -184,12 +174,35 @@ pub fn Ring.gather(edit self, from: Size, size: Span) -> Size? {
     proof slot_has_bytes(self, slot, from + checked_to - start, from, start)
     if not @has_arrived[slot] {
       first = max(start - checked_to, 0)
-      if not @has_rebuilt(slot, first, last: min(end - checked_to, body_size) - 1) { return none }
+      if not @has_rebuilt(slot, first, last: min(end - checked_to, body_size) - 1) { return false }
     }
 
     slot = @layout.slot_after(slot)
     checked_to += body_size
   }
+
+  true
+}
+
+// Makes one slice of some bytes, and returns where it starts in the buffer. `from` counts from the
+// start of the oldest body. Returns none unless each of them has arrived or been rebuilt.
+pub inline fn Ring.gather(edit self, from: Size, size: Span) -> Size? {
+  claim (result is not none) == @has_all(from, size)
+  claim if result is some(at) { at + size <= @buffer.size }
+  claim if result is some(at) { @buffer[at..at + size] == @bytes(from, size) }
+  claim every age in 0..=@layout.delay { @body(age) == (old self).body(age) }
+  claim never allocates
+  claim terminates
+
+  // An empty record has no bytes to lose.
+  if size == 0 { return 0 }
+
+  window = @layout.window()
+  if from + size > window { return none }
+  offset = @newest * @layout.body_size + from - @layout.max_back()
+  start = if offset < 0 { offset + window } else { offset }
+  end = start + size
+  if @unbroken <= @layout.delay and not @has_each(start, size) { return none }
 
   prove every i in 0..size {
     @byte(from + i) == @buffer[if start + i < window { start + i } else { start + i - window }]

@@ -6,6 +6,11 @@ spec fn Ring.index_of(self, at: Int) -> Int {
   if index < @layout.window() { index } else { index - @layout.window() }
 }
 
+spec fn Ring.position_of(self, index: Int) -> Int {
+  at = index - @newest * @layout.body_size - @layout.body_size
+  if at < 0 { at + @layout.window() } else { at }
+}
+
 // The bytes of one slot have all arrived, or none has.
 proof fn slot_has_bytes(ring: Ring, slot: Int, first: Int, from: Int, start: Int) {
   require 0 <= slot <= ring.layout.delay, 0 <= from < ring.layout.window()
