@@ -136,6 +136,8 @@ internal fn Layout.parity_in(self, frame: [u8]) -> [u8] {
 internal fn Layout.notice_in(self, frame: [u8]) -> Entry? {
   require frame.size == @frame_size()
 
+  claim if result is some(notice) { notice.fits(self) }
+
   if @span == 0 { no_record } else { Entry.read(frame, at: header_size, self) }
 }
 
@@ -144,6 +146,13 @@ pub fn Layout.max_back(self) -> Span { @delay * @body_size }
 
 // The size of all the bodies that one record can use, and so of the largest record.
 pub fn Layout.window(self) -> Span { @max_back() + @body_size }
+
+// The number of the piece that has this byte of a body.
+internal fn Layout.piece_at(self, offset: Span) -> Size {
+  require @span > 0
+
+  offset / @piece_size + 1
+}
 
 // These go around a ring that has a slot for each of `delay + 1` ticks.
 internal fn Layout.slot_after(self, slot: Span) -> Span {
@@ -203,19 +212,22 @@ pub data Entry { kind: Kind, back: Span, size: Span, checksum: u32 }
 
 pub const no_record = Entry { kind: :idle, back: 0, size: 0, checksum: 0 }
 
+// Whether the record lies within the window of its header's frame.
+pub fn Entry.fits(self, layout: Layout) -> Bool {
+  @back <= layout.max_back() and @size <= @back + layout.body_size
+}
+
 // Where the record begins in the last `delay + 1` bodies, this many ticks after it was added.
-pub fn Entry.position(self, age: Span, layout: Layout) -> Size {
-  require age <= layout.delay, @back <= layout.max_back()
+pub fn Entry.position(self, age: Span, layout: Layout) -> Int {
+  require age <= layout.delay
 
   (layout.delay - age) * layout.body_size + layout.max_back() - @back
 }
 
 // How many ticks after its record's own the frame with the last byte leaves. An empty record has
 // nothing to wait for.
-pub fn Entry.due_age(self, layout: Layout) -> Span {
-  proved require @is_possible_in(layout)
-
-  claim result <= layout.delay
+pub fn Entry.due_age(self, layout: Layout) -> Int {
+  claim if @fits(layout) { 0 <= result <= layout.delay }
 
   if @size == 0 { 0 } else { (layout.max_back() - @back + @size - 1) / layout.body_size }
 }
@@ -250,6 +262,7 @@ pub fn Entry.write(self, edit frame: [u8], at: Size) {
 pub fn Entry.read(frame: [u8], at: Size, layout: Layout) -> Entry? {
   require at + notice_size <= frame.size
 
+  claim if result is some(entry) { entry.fits(layout) }
   claim every entry: Entry {
     (result == entry) == (entry.is_at(frame, at) and entry.is_possible_in(layout))
   }
@@ -261,7 +274,7 @@ pub fn Entry.read(frame: [u8], at: Size, layout: Layout) -> Entry? {
     checksum: frame.load_le32(at + 5),
   }
 
-  if entry.back > layout.max_back() or entry.size > entry.back + layout.body_size { return none }
+  if not entry.fits(layout) { return none }
   if entry.kind is :idle and entry != no_record { return none }
   entry
 }

@@ -3,9 +3,11 @@
 
 import ./fit { kept_sections, required_size, whole_size }
 import ./layout { Entry, Header, Layout, checksum_of, header_size }
+import ./notices { Status }
 import ./packer { Packer }
-import ./receiver { Receipt, Receiver }
+import ./receiver { Arrival, Offered, Outcome, Receipt, Receiver, Sought, early_offer, settled }
 import ./record { Record, Section, is_well_formed, packed, reads_back, unpacked }
+import ./ring { Held }
 
 part proofs/link
 
@@ -68,6 +70,27 @@ spec fn Run.body(self, n: Int) -> [u8] {
   @stream(n + 1)[n * @layout.body_size..n * @layout.body_size + @layout.body_size]
 }
 
+// Bodies before the first count as zeros.
+spec fn Run.cell(self, n: Int, offset: Int) -> u8 {
+  opaque
+
+  if n >= 0 and 0 <= offset < @layout.body_size { @body(n)[offset] } else { 0 }
+}
+
+// The XOR of a byte of body n, the byte a piece further on in body n - 1, and so on.
+spec fn Run.diagonal(self, n: Int, offset: Int) -> u8 {
+  decreases @layout.body_size - offset
+
+  claim if n < 0 { result == 0 }
+
+  if @layout.span == 0 or not (0 <= offset < @layout.body_size) { return 0 }
+  @cell(n, offset) ^ @diagonal(n - 1, offset + @layout.piece_size)
+}
+
+spec fn Run.has_parity(self, n: Int, parity: [u8]) -> Bool {
+  parity.size == @layout.piece_size and every i, byte in parity { byte == @diagonal(n - 1, i) }
+}
+
 spec fn Run.points_at(self, entry: Entry, tick: Int) -> Bool {
   if @sections(tick) is none { return entry.kind is :idle }
   entry.kind == (if @is_trimmed(tick) { :trimmed } else { :whole })
@@ -83,10 +106,18 @@ spec fn Run.has_frame(self, n: Int, frame: [u8]) -> Bool {
     and Header.read(frame, @layout) is some(header)
     and header.tick == (@first_tick + n) % (1 << 32)
     and @points_at(header.entry, n - @layout.delay)
-    and frame[header_size..] == @body(n)
+    and @layout.body_in(frame) == @body(n)
+    and @layout.notice_in(frame) is some(notice)
+    and (@layout.span == 0 or @points_at(notice, n))
+    and @has_parity(n, @layout.parity_in(frame))
+    and ends_in_zeros(frame, @layout)
 }
 
-// Every frame of a run has just the header and the body that the format calls for.
+spec fn ends_in_zeros(frame: [u8], layout: Layout) -> Bool {
+  every at in 22 + layout.body_size + layout.piece_size..frame.size { frame[at] == 0 }
+}
+
+// Every frame of a run has just the header, notice, body and parity that the format calls for.
 pub fn Run.frames(self) -> List<List<u8>> {
   claim result.size == @ticks.size and every n, frame in result { @has_frame(n, frame) }
 
@@ -111,19 +142,36 @@ fn Run.send(self, edit packer: Packer, n: Size) -> List<u8> {
     @points_at(packer.entry_due(ticks), n - @layout.delay + ticks)
   }
 
-  next_frame(edit packer)
+  frame = next_frame(edit packer)
+  prove @layout.body_in(frame) == @body(n)
+  prove every at, byte in packer.partial_parity() { byte == @diagonal(n, at) } by {
+    prove @cell(n, at) == @body(n)[at]
+    unfold @diagonal(n, at)
+  }
+
+  frame
 }
 
 // `tick` lends its frame, so it can't have claims of its own.
 fn next_frame(edit packer: Packer) -> List<u8> {
   spec layout = (old packer).layout
   spec waiting = (old packer).waiting()
+  spec parity = (old packer).partial_parity()
   spec used = min(waiting.size, layout.body_size)
 
   claim result.size == layout.frame_size() and packer.layout == layout
   claim Header.read(result, layout)
     == Header { tick: (old packer).now, entry: (old packer).entry_due(0) }
-  claim result[header_size..] == waiting[..used] + repeated_byte(0, layout.body_size - used)
+  claim layout.body_in(result) == waiting[..used] + repeated_byte(0, layout.body_size - used)
+  claim if layout.span > 0 {
+    layout.notice_in(result) == (old packer).entry_due(layout.delay)
+  }
+
+  claim layout.parity_in(result) == parity[..layout.piece_size] and ends_in_zeros(result, layout)
+  claim every at, byte in packer.partial_parity() {
+    byte == layout.body_in(result)[at] ^ (parity.get(at + layout.piece_size) else 0)
+  }
+
   claim packer.waiting() == waiting[used..] and packer.now == (old packer).now +% 1
   claim every ticks in 0..layout.delay {
     packer.entry_due(ticks) == (old packer).entry_due(ticks + 1)
@@ -154,9 +202,51 @@ fn Delivery.new(added_at: u32, record: Record) -> Delivery {
   Delivery { added_at, is_trimmed: record.is_trimmed, bytes: copy record.bytes, sections }
 }
 
-// What any frame delivers, even a forged one: the bytes that its header points at, once, if they
-// all arrived, match its checksum and are a run of sections.
+spec fn Delivery.is_copy_of(self, offered: Offered) -> Bool {
+  @added_at == offered.added_at
+    and @is_trimmed == offered.is_trimmed
+    and @bytes == offered.bytes
+    and @sections == unpacked(@bytes)
+}
+
+// What any frame delivers, even a forged one.
 pub fn receive_and_keep(edit receiver: Receiver, frame: [u8]) -> Received {
+  // `deliver` is given just what the claims of `receive` say is offered.
+  claim if succeeds { result.deliveries.size == receiver.offered().size }
+  claim if succeeds {
+    every i, got in result.deliveries { got.is_copy_of(receiver.offered()[i]) }
+  }
+
+  // The tick, the trimmed mark and the bytes that it's given match the checksum in the frame's
+  // header, or before that header is due, in the notice that came with that tick.
+  claim if succeeds {
+    every got in result.deliveries {
+      age = Int(frame.load_le32(0) -% got.added_at)
+      sum = checksum_of(got.added_at, if got.is_trimmed { :trimmed } else { :whole }, got.bytes)
+      if age == receiver.layout.delay {
+        frame.le32(9) == sum
+      } else {
+        (old receiver).status_on(frame, age) is :awaited(notice) and notice.checksum == sum
+      }
+    }
+  }
+
+  var deliveries = List<Delivery>()
+  receipt =
+    receiver.receive(frame, (added_at, record) => deliveries.push(Delivery.new(added_at, record)))
+  spec arrival = Arrival { before: old receiver, frame, held: receiver.held() }
+  prove every offered in receiver.offered() { matches_its_checksum(offered, arrival) } by {
+    offer_matches_its_checksum(arrival, offered)
+  }
+
+  Received { receipt, deliveries }
+}
+
+// Without repair, that's the bytes that its header points at, once, if they all arrived, match its
+// checksum and are a run of sections.
+pub fn receive_without_repair(edit receiver: Receiver, frame: [u8]) -> Received {
+  require receiver.layout.span == 0
+
   claim if succeeds {
     result.deliveries.size == Int(result.receipt.outcome is :delivered)
   }
@@ -169,18 +259,18 @@ pub fn receive_and_keep(edit receiver: Receiver, frame: [u8]) -> Received {
     added_at = header.tick -% u32(receiver.layout.delay)
     if entry.kind is :idle {
       result.receipt.outcome is :idle
-    } else if not receiver.ring.has_all(from, entry.size) {
+    } else if not receiver.held().has_all(from, entry.size) {
       result.receipt.outcome is :lost
-    } else if checksum_of(added_at, entry.kind, receiver.ring.bytes(from, entry.size))
+    } else if checksum_of(added_at, entry.kind, receiver.held().bytes(from, entry.size))
         != entry.checksum {
       result.receipt.outcome is :garbled
-    } else if not is_well_formed(receiver.ring.bytes(from, entry.size)) {
+    } else if not is_well_formed(receiver.held().bytes(from, entry.size)) {
       result.receipt.outcome is :garbled
     } else {
       result.deliveries is [got]
         and got.added_at == added_at
         and got.is_trimmed == (entry.kind is :trimmed)
-        and got.bytes == receiver.ring.bytes(from, entry.size)
+        and got.bytes == receiver.held().bytes(from, entry.size)
         and got.sections == unpacked(got.bytes)
     }
   }
@@ -193,10 +283,7 @@ pub fn receive_and_keep(edit receiver: Receiver, frame: [u8]) -> Received {
     }
   }
 
-  var deliveries = List<Delivery>()
-  receipt =
-    receiver.receive(frame, (added_at, record) => deliveries.push(Delivery.new(added_at, record)))
-  Received { receipt, deliveries }
+  receive_and_keep(edit receiver, frame)
 }
 
 // The number of frames in a row that were lost just before frame n, or none if no frame arrived.
@@ -218,21 +305,105 @@ spec fn Run.has_every_byte(self, tick: Int) -> Bool {
   }
 }
 
-// Frame n has the header of the record that was added `delay` ticks earlier. It delivers that
-// record and no other, unless one of the record's own bytes was in a lost frame.
-spec fn Run.is_due(self, n: Int, received: Received) -> Bool {
-  tick = n - @layout.delay
-  outcome = received.receipt.outcome
-  if received.receipt.missed_frames != (@gap(n) else 0) { return false }
-  sections = @sections(tick) else return outcome is :idle and received.deliveries.size == 0
-  if not @has_every_byte(tick) { return outcome is :lost and received.deliveries.size == 0 }
+// Whether frame n arrived, and so did each other frame that its parity covers besides this one.
+spec fn Run.can_rebuild(self, n: Int, missing: Int) -> Bool {
+  @has_arrived(n) and every other in n - @layout.span..n { other == missing or @has_arrived(other) }
+}
 
-  outcome is :delivered
-    and received.deliveries is [got]
+// Whether a byte of this frame's body has arrived or been rebuilt, by the time of frame n.
+spec fn Run.has_cell(self, frame: Int, offset: Int, n: Int) -> Bool {
+  opaque
+
+  if @has_arrived(frame) { return frame <= n }
+  if @layout.span == 0 { return false }
+  with_parity = frame + offset / @layout.piece_size + 1
+  with_parity <= n and @can_rebuild(with_parity, frame)
+}
+
+spec fn Run.has_byte(self, at: Int, n: Int) -> Bool {
+  opaque
+
+  @has_cell(at / @layout.body_size, at % @layout.body_size, n)
+}
+
+spec fn Run.has_bytes(self, tick: Int, n: Int) -> Bool {
+  opaque
+
+  every at in @start(tick)..@start(tick) + @bytes(tick).size { @has_byte(at, n) }
+}
+
+// Whether, by the time of frame n, the receiver has the record's notice or header and all its
+// bytes.
+spec fn Run.is_whole(self, tick: Int, n: Int) -> Bool {
+  has_notice = @layout.span > 0 and tick <= n and @has_arrived(tick)
+  has_header = tick + @layout.delay <= n and @has_arrived(tick + @layout.delay)
+  @sections(tick) is not none and (has_notice or has_header) and @has_bytes(tick, n)
+}
+
+spec fn Run.is_offered_by(self, tick: Int, n: Int) -> Bool {
+  n <= tick + @layout.delay and @is_whole(tick, n) and not @is_whole(tick, n - 1)
+}
+
+spec fn Run.is_record_of(self, got: Delivery, tick: Int) -> Bool {
+  opaque
+
+  @sections(tick) is some(sections)
     and got.added_at == (@first_tick + tick) % (1 << 32)
     and got.is_trimmed == @is_trimmed(tick)
     and got.bytes == packed(sections)
     and got.sections == sections.map(section => (section.tag, section.bytes))
+}
+
+// The latest tick up to n that has this number on the wire.
+spec fn Run.tick_of(self, added_at: u32, n: Int) -> Int {
+  opaque
+
+  n - (@first_tick + n - added_at).floor_mod(1 << 32)
+}
+
+// Frame n delivers just the records that it makes whole in time, oldest first.
+spec fn Run.are_deliveries_of(self, deliveries: [Delivery], n: Int) -> Bool {
+  opaque
+
+  (every got in deliveries {
+    tick = @tick_of(got.added_at, n)
+    @is_offered_by(tick, n) and @is_record_of(got, tick)
+  })
+    and (every tick in n - @layout.delay..=n {
+      if @is_offered_by(tick, n) {
+        any got in deliveries { @tick_of(got.added_at, n) == tick }
+      }
+    })
+    and every j in 0..deliveries.size {
+      every i in 0..j {
+        @tick_of(deliveries[i].added_at, n) < @tick_of(deliveries[j].added_at, n)
+      }
+    }
+}
+
+// The receipt is about the record whose header is in the frame, which is never garbled.
+spec fn Run.outcome(self, n: Int) -> Outcome {
+  tick = n - @layout.delay
+  if @sections(tick) is none { :idle } else if @has_bytes(tick, n) { :delivered } else { :lost }
+}
+
+spec fn Run.is_answer_to(self, n: Int, received: Received) -> Bool {
+  received.receipt.missed_frames == (@gap(n) else 0)
+    and received.receipt.outcome == @outcome(n)
+    and @are_deliveries_of(received.deliveries, n)
+    and if @layout.span == 0 { @is_due(n, received) }
+}
+
+// Frame n has the header of the record that was added `delay` ticks earlier. Without repair, it
+// delivers that record and no other, unless one of the record's own bytes was in a lost frame.
+spec fn Run.is_due(self, n: Int, received: Received) -> Bool {
+  tick = n - @layout.delay
+  outcome = received.receipt.outcome
+  if received.receipt.missed_frames != (@gap(n) else 0) { return false }
+  if @sections(tick) is none { return outcome is :idle and received.deliveries.size == 0 }
+  if not @has_every_byte(tick) { return outcome is :lost and received.deliveries.size == 0 }
+
+  outcome is :delivered and received.deliveries is [got] and @is_record_of(got, tick)
 }
 
 // These two don't depend on where a record is placed. No earlier traffic can crowd out a record
@@ -256,6 +427,50 @@ pub proof fn losses_do_not_spread(run: Run, tick: Int) {
   record_is_in_its_window(run, tick)
 }
 
+// With or without repair, a lost frame costs only the records whose bytes or headers it carried.
+pub proof fn untouched_record_is_offered(run: Run, tick: Int) {
+  spec last = tick + run.layout.delay
+
+  require run.sections(tick) is not none, run.has_arrived(last), run.has_every_byte(tick)
+
+  claim any n in tick..=last { run.has_arrived(n) and run.is_offered_by(tick, n) }
+
+  prove every at in run.start(tick)..run.start(tick) + run.bytes(tick).size {
+    run.has_byte(at, last)
+  } by {
+    byte_is_in_its_window(run, tick, at)
+  }
+
+  whole_record_is_offered(run, tick, last)
+}
+
+// With repair, a record survives the loss of any one frame, even its header's.
+pub proof fn one_loss_is_repaired(run: Run, tick: Int, missing: Int) {
+  spec last = tick + run.layout.delay
+  spec end = run.start(tick) + run.bytes(tick).size
+
+  require run.layout.span > 0, run.sections(tick) is not none
+  require every n in tick - run.layout.span..=last { n == missing or run.has_arrived(n) }
+  require every at in run.start(tick)..end { at / run.layout.body_size <= last - run.layout.span }
+
+  claim any n in tick..=last { run.has_arrived(n) and run.is_offered_by(tick, n) }
+
+  prove every at in run.start(tick)..end { run.has_byte(at, last) } by {
+    byte_is_in_its_window(run, tick, at)
+    piece_is_in_span(run.layout, at % run.layout.body_size)
+  }
+
+  whole_record_is_offered(run, tick, last)
+}
+
+pub proof fn no_record_is_offered_twice(run: Run, tick: Int, n: Int, later: Int) {
+  require run.is_offered_by(tick, n), later > n
+
+  claim not run.is_offered_by(tick, later)
+
+  bytes_stay(run, tick, n, later - 1)
+}
+
 // Runs both ends, and returns what the receiver made of each frame that wasn't lost.
 pub fn Run.arrivals(self) -> List<Received?> {
   // After a longer gap, the next tick would look like an old one.
@@ -265,7 +480,7 @@ pub fn Run.arrivals(self) -> List<Received?> {
   claim if succeeds {
     every n, arrival in result {
       if arrival is some(received) {
-        @has_arrived(n) and @is_due(n, received)
+        @has_arrived(n) and @is_answer_to(n, received)
       } else {
         not @has_arrived(n)
       }
@@ -292,15 +507,18 @@ fn Run.receive(self, edit receiver: Receiver, n: Size, frame: [u8]) -> Received 
   proved require @receiver_is_at(receiver, n), @has_frame(n, frame), @has_arrived(n)
   proved require (@gap(n) else 0) < 0x7fff_ffff, receiver.uncounted_frames() == 0
 
-  claim succeeds and @is_due(n, result)
+  claim succeeds and @is_answer_to(n, result)
   claim @receiver_is_at(receiver, n + 1) and receiver.uncounted_frames() == 0
 
   prove receiver.gap_before(frame.load_le32(0)) == (@gap(n) else 0)
   received = receive_and_keep(edit receiver, frame)
-  prove @receiver_is_at(receiver, n + 1)
-  proof if @sections(n - @layout.delay) is some(sections) {
-    ring_has_record(self, receiver, n - @layout.delay)
-    reads_back(sections)
+  spec arrival = Arrival { before: old receiver, frame, held: receiver.held() }
+  proof {
+    frame_arrives(self, arrival, n)
+    receiver_moves_on(self, arrival, n, receiver)
+    outcome_is_right(self, arrival, n)
+    deliveries_are_right(self, arrival, n, receiver, received.deliveries)
+    if @layout.span == 0 { answer_without_repair(self, n, received) }
   }
 
   received

@@ -66,6 +66,7 @@ Refused is Shown {
 pub fn Packer.new(layout: Layout, first_tick: u32) -> Packer {
   claim result.layout == layout and result.now == first_tick and result.waiting().size == 0
   claim every ticks in 0..=layout.delay { result.entry_due(ticks) == no_record }
+  claim every byte in result.partial_parity() { byte == 0 }
 
   Packer {
     layout,
@@ -236,3 +237,5 @@ internal spec fn Packer.entry_due(self, ticks: Int) -> Entry {
   slot = @newest + 1 + ticks
   @entries[if slot <= @layout.delay { slot } else { slot - @layout.delay - 1 }]
 }
+
+internal spec fn Packer.partial_parity(self) -> [u8] { @parity }

@@ -1,10 +1,12 @@
 // This file is only here for its proofs, and the package's users can't import it.
 import ./fit { kept_sections, required_size, whole_size }
-import ./layout { Header, header_size }
+import ./layout { Header, Layout }
 import ./link
 import ./packer { Packer }
-import ./receiver { Receipt, Receiver }
+import ./receiver { Arrival, BadFrame, Receipt, Receiver }
 import ./record { Record, Section, is_well_formed, packed, unpacked }
+
+part proofs/proved
 
 // `tick` lends its frame, so it can't have claims of its own.
 pub fn size_of_next_frame(edit packer: Packer) -> Size {
@@ -37,7 +39,8 @@ pub fn bodies_within_delay(edit packer: Packer, later: [List<Section>?]) -> List
   claim result.starts_with((old packer).waiting())
 
   spec due = packer.waiting()
-  var sent = copy packer.tick()[header_size..]
+  layout = packer.layout
+  var sent = copy layout.body_in(packer.tick())
   for done, offer in later {
     invariant sent.size == (done + 1) * packer.layout.body_size
     invariant (sent + packer.waiting()).starts_with(due)
@@ -46,7 +49,7 @@ pub fn bodies_within_delay(edit packer: Packer, later: [List<Section>?]) -> List
       _ = packer.add(sections) catch _ {}
     }
 
-    sent.extend(packer.tick()[header_size..])
+    sent.extend(layout.body_in(packer.tick()))
   }
 
   sent
@@ -97,4 +100,81 @@ pub fn receive_and_reject(
     offered.push(added_at)
     fail MissingTag {}
   })
+}
+
+// Takes in any frame, with a `deliver` that fails on each record that lacks the tag. Returns the
+// ticks that `deliver` was given, or none if the frame was refused.
+fn ticks_offered_by(edit receiver: Receiver, frame: [u8], tag: u8) -> List<u32>? {
+  spec delay = (old receiver).layout.delay
+
+  claim receiver.layout == (old receiver).layout
+  claim if result is some(ticks) {
+    ticks.size == receiver.offered().size
+      and (every i, tick in ticks { tick == receiver.offered()[i].added_at })
+      and closes_what_it_offers(old receiver, receiver, frame.load_le32(0))
+  } else {
+    every age in 0..delay { is_closed(receiver, age) == is_closed(old receiver, age) }
+  }
+
+  var ticks = List<u32>()
+  _ = receiver.receive(frame, (added_at, record) => {
+    ticks.push(added_at)
+    _ = record.get(tag) else fail MissingTag {}
+  }) catch failure {
+    if failure is BadFrame(_) {
+      // A frame that's refused offers nothing.
+      prove ticks.size == 0
+      return none
+    }
+  }
+
+  prove ticks.size == receiver.offered().size
+  prove every i, tick in ticks { tick == receiver.offered()[i].added_at }
+  proof {
+    arrival = Arrival { before: old receiver, frame, held: receiver.held() }
+    down_to = if receiver.has_offered(arrival, 0) {
+      0
+    } else {
+      receiver.offered().last()?.age else 0
+    }
+
+    offers_close_their_ticks(receiver, arrival, down_to)
+  }
+
+  ticks
+}
+
+// These ticks count from the first accepted frame, and don't wrap.
+pub spec data Timing { added_at: Int, offered_at: Int }
+
+// Whatever frames come, and whichever records `deliver` fails on, no tick's record is offered twice
+// or after its header's tick.
+pub fn timings_of_offers(layout: Layout, frames: [List<u8>], tag: u8) -> ProofOnly<List<Timing>> {
+  claim every timing in result { timing.offered_at <= timing.added_at + layout.delay }
+  claim every j, later in result {
+    every i in 0..j { result[i].added_at != later.added_at }
+  }
+
+  var receiver = Receiver.new(layout)
+  spec var timings: List<Timing> = []
+  spec var now = -1
+  for frame in frames {
+    invariant receiver.layout == layout
+    invariant every timing in timings {
+      timing.offered_at <= timing.added_at + layout.delay
+        and is_closed(receiver, now - timing.added_at)
+    }
+
+    invariant every j, later in timings {
+      every i in 0..j { timings[i].added_at != later.added_at }
+    }
+
+    spec before = receiver
+    ticks = ticks_offered_by(edit receiver, frame, tag) else continue
+    spec sent_at = frame.load_le32(0)
+    spec now += before.gap_before(sent_at) + 1
+    spec timings += ticks.map(tick => Timing { added_at: now - (sent_at -% tick), offered_at: now })
+  }
+
+  proof_only(timings)
 }

@@ -10,10 +10,12 @@
 must not panic
 
 import hint
-import ./layout { Entry, Header, Layout, Span, checksum }
-import ./notices { Notices }
-import ./record { Record }
-import ./ring { Ring }
+import ./layout { Entry, Header, Layout, Span, checksum, checksum_of }
+import ./notices { Notices, Status }
+import ./record { Record, is_well_formed }
+import ./ring { Held, Ring }
+
+part proofs/receiver
 
 // Ticks wrap around, so one counts as later than another if it's less than halfway around from it.
 const max_step: u32 = 0x7fff_ffff
@@ -25,7 +27,7 @@ pub type FrameCount = Int where 0 <= it <= max_count
 
 pub type Receiver {
   pub readonly layout: Layout,
-  internal readonly ring: Ring,
+  ring: Ring,
 
   // This is none without repair.
   notices: Notices?,
@@ -33,6 +35,7 @@ pub type Receiver {
 
   // The missed frames that aren't in a receipt yet. They wait here when `deliver` fails.
   uncounted: FrameCount,
+  last_call: CallLog,
 }
   where ring.layout == layout
     and if notices is some(kept) {
@@ -40,9 +43,8 @@ pub type Receiver {
     } else {
       layout.span == 0
     }
-  claim if @last_tick is none {
-    every age in 0..=@layout.delay { @ring.body(age) is none }
-  }
+  claim if @last_tick is none { @ring.held().is_empty() }
+  claim if @notices is some(kept) { kept.is_valid() }
 
 // What became of the record whose header was in a frame. It's `lost` if some of its bytes were in a
 // frame that didn't arrive, and `garbled` if they all arrived but don't match the header's
@@ -72,7 +74,7 @@ BadFrame is Shown {
 // A receiver can join a link at any frame.
 pub fn Receiver.new(layout: Layout) -> Receiver {
   claim result.layout == layout and result.newest_tick() is none and result.uncounted_frames() == 0
-  claim every age in 0..=layout.delay { result.ring.body(age) is none }
+  claim result.held().is_empty() and every age: Int { result.status(age) is :blank }
 
   Receiver {
     layout,
@@ -80,6 +82,7 @@ pub fn Receiver.new(layout: Layout) -> Receiver {
     notices: if layout.span > 0 { Notices.new(layout) } else { none },
     last_tick: none,
     uncounted: 0,
+    last_call: CallLog { offered: proof_only([]) },
   }
 }
 
@@ -96,7 +99,8 @@ pub fn Receiver.receive<E>(edit self, frame: [u8], deliver: fn(u32, Record) fail
   claim if fails :reused_tick {
     @last_tick == old @last_tick
       and @uncounted == old @uncounted
-      and every age in 0..=@layout.delay { @ring.body(age) is none }
+      and @held().is_empty()
+      and @remembers_only_offers_of(old self)
   } else if fails BadFrame(_) {
     identical(self, old self)
   }
@@ -116,10 +120,7 @@ pub fn Receiver.receive<E>(edit self, frame: [u8], deliver: fn(u32, Record) fail
         and (if succeeds { result.missed_frames == missed })
         and @uncounted == (if succeeds { 0 } else { missed })
         and @last_tick == found.tick
-        and @ring.body(0) == @layout.body_in(frame)
-        and every age in 1..=@layout.delay {
-          @ring.body(age) == (old self).ring.body(age - gap - 1)
-        }
+        and @has_taken_in(frame, old self)
     }
   } else {
     fails :bad_header
@@ -129,33 +130,56 @@ pub fn Receiver.receive<E>(edit self, frame: [u8], deliver: fn(u32, Record) fail
   // other bytes for its tick, which its sender's later headers would point at.
   claim if frame.size == @layout.frame_size()
       and Header.read(frame, @layout) is some(found)
+      and @layout.notice_in(frame) is not none
       and @body_at(found.tick) is some(held) {
     held == @layout.body_in(frame)
   }
 
+  // Just these records are offered. If `deliver` fails, the younger ones are left as they were.
+  claim if not fails BadFrame(_) {
+    arrival = Arrival { before: old self, frame, held: @held() }
+    if succeeds {
+      @has_offered(arrival, down_to: 0) and result.outcome == arrival.outcome()
+    } else {
+      @offered().last() is some(last) and @has_offered(arrival, down_to: last.age)
+    }
+  }
+
   header = @accept(frame)
+  spec arrival = Arrival { before: old self, frame, held: @held() }
   outcome: Outcome = match @judge(header) {
     :offer(offer) => {
+      prove offer.age == @layout.delay and @has_offered(arrival, down_to: offer.age)
       deliver(offer.added_at, offer.record_in(@ring))
       :delivered
     }
     :report(other) => other
   }
 
+  prove outcome == arrival.outcome()
   var below = @layout.delay
-  while @layout.span > 0 and @take_early_offer(header.tick, below) is some(offer) {
+  while @layout.span > 0 {
+    invariant below <= @layout.delay
+    invariant @held() == arrival.held and @has_offered(arrival, down_to: below)
+    decreases below
+
+    offer = @take_early_offer(header.tick, below) else break
+    prove @has_offered(arrival, down_to: offer.age)
     deliver(offer.added_at, offer.record_in(@ring))
     below = offer.age
   }
 
+  prove @held() == arrival.held and @has_offered(arrival, down_to: 0)
   @issue_receipt(outcome)
 }
 
 // A record that has passed every check, and where it starts in the ring's buffer.
 data Offer { added_at: u32, age: Span, is_trimmed: Bool, start: Size, size: Span }
 
+fn Offer.is_inside(self, ring: Ring) -> Bool { @start + @size <= ring.buffer.size }
+
 fn Offer.record_in(self, ring: Ring) -> Record {
-  require @start + @size <= ring.buffer.size
+  require @is_inside(ring)
 
   Record.of_packed(ring.buffer[@start..@start + @size], @is_trimmed)
 }
@@ -164,31 +188,121 @@ type Verdict = offer(Offer) | report(Outcome)
 
 // Decides about the record whose header is in the newest frame.
 inline fn Receiver.judge(edit self, header: Header) -> Verdict {
+  proved require header.entry.is_possible_in(@layout)
+
+  spec sought = Sought { entry: header.entry, age: (old @layout).delay, now: header.tick }
+  spec status = (old self).status(sought.age)
+
+  claim @held() == (old self).held()
+  claim if result is :offer(offer) { offer.is_inside(@ring) }
+  claim if header.entry.kind is :idle {
+    result == :report(:idle)
+  } else if status is :offered(notice) {
+    result == :report(if notice == header.entry { :delivered } else { :garbled })
+  } else {
+    result.is_about(sought, @ring)
+  }
+
+  claim @offered() == if result is :offer(offer) { [offer.logged(@ring)] } else { [] }
+
+  @last_call.offered = proof_only([])
   if header.entry.kind is :idle { return :report(:idle) }
   if @notices is some(notices) and notices.status(@layout.delay) is :offered(notice) {
     return :report(if notice == header.entry { :delivered } else { :garbled })
   }
 
-  look_for(header.entry, age: @layout.delay, header.tick, edit @ring)
+  verdict = look_for(header.entry, age: @layout.delay, header.tick, edit @ring)
+  if verdict is :offer(offer) { @last_call.offered = proof_only([offer.logged(@ring)]) }
+  verdict
 }
 
-// Finds the oldest record below this age that's whole under its notice, and marks it as offered.
 fn Receiver.take_early_offer(edit self, now: u32, below: Span) -> Offer? {
   require below <= @layout.delay
 
-  hint.no_inline()
+  spec held = (old self).held()
+
+  claim @held() == held
+
+  // Bounds have lines of their own, so that `stet add` can use them without proving the rest.
+  claim if result is some(offer) { offer.age < below }
+  claim if result is some(offer) { offer.is_inside(@ring) }
+  claim if result is some(offer) {
+    early_offer((old self).status(offer.age), offer.age, now, held) == offer.logged(@ring)
+      and @offered() == (old self).offered() + [offer.logged(@ring)]
+  } else {
+    @offered() == (old self).offered()
+  }
+
+  claim every age in (result?.age else -1) + 1..below {
+    early_offer((old self).status(age), age, now, held) is none
+  }
+
+  claim every age: Int {
+    status = (old self).status(age)
+    @status(age)
+      == if (result?.age else 0) <= age < below { settled(status, age, now, held) } else { status }
+  }
+
   edit notices = try @notices
+  offer = try take_oldest_whole(edit notices, edit @ring, now, below)
+  @last_call.offered = proof_only(@last_call.offered + [offer.logged(@ring)])
+  offer
+}
+
+// Finds the oldest record below this age that's whole under its notice, and marks it as offered.
+fn take_oldest_whole(edit notices: Notices, edit ring: Ring, now: u32, below: Span) -> Offer? {
+  require below <= ring.layout.delay, notices.layout == ring.layout
+  proved require notices.is_valid()
+
+  spec held = (old ring).held()
+
+  claim ring.held() == held and notices.is_valid() and notices.layout == ring.layout
+  claim if result is some(offer) { offer.age < below }
+  claim if result is some(offer) { offer.is_inside(ring) }
+  claim if result is some(offer) {
+    early_offer((old notices).at(offer.age), offer.age, now, held) == offer.logged(ring)
+  }
+
+  claim every age in (result?.age else -1) + 1..below {
+    early_offer((old notices).at(age), age, now, held) is none
+  }
+
+  claim every age: Int {
+    status = (old notices).at(age)
+    notices.at(age)
+      == if (result?.age else 0) <= age < below { settled(status, age, now, held) } else { status }
+  }
+
+  hint.no_inline()
   var age = below
   loop {
+    invariant age <= below
+    invariant ring.held() == held and notices.is_valid() and notices.layout == ring.layout
+    invariant every other in age..below {
+      early_offer((old notices).at(other), other, now, held) is none
+    }
+
+    invariant every other: Int {
+      status = (old notices).at(other)
+      notices.at(other)
+        == if age <= other < below { settled(status, other, now, held) } else { status }
+    }
+
+    decreases age
+
+    proof only_due_notices_matter(notices, now, held)
     age = try notices.oldest_due(below: age)
+
+    // This never skips one. With `else never`, each user's build would have to prove that again.
+    prove notices.at(age) is :awaited(_)
     :awaited(notice) = notices.status(age) else continue
-    match look_for(notice, age, now, edit @ring) {
+    match look_for(notice, age, now, edit ring) {
       :offer(offer) => {
         notices.mark_offered(age, notice)
         return offer
       }
       // It stays due while a later frame could still rebuild one of its pieces.
-      :report(:lost) if age < notice.due_age(@layout) + @layout.span => {}
+      :report(:lost) if age < notice.due_age(ring.layout) + ring.layout.span => {}
       :report(_) => notices.discard(age)
     }
   }
@@ -196,7 +310,11 @@ fn Receiver.take_early_offer(edit self, now: u32, below: Span) -> Offer? {
 
 // Checks the record that was added `age` ticks before `now`, which is the newest frame's tick.
 inline fn look_for(entry: Entry, age: Span, now: u32, edit ring: Ring) -> Verdict {
-  require age <= ring.layout.delay, entry.back <= ring.layout.max_back()
+  require age <= ring.layout.delay
+
+  claim if result is :offer(offer) { offer.age == age }
+  claim if result is :offer(offer) { offer.is_inside(ring) }
+  claim ring.held() == (old ring).held() and result.is_about(Sought { entry, age, now }, ring)
 
   start = ring.gather(entry.position(age, ring.layout), entry.size) else return :report(:lost)
   bytes = ring.buffer[start..start + entry.size]
@@ -216,6 +334,15 @@ inline fn Receiver.accept(edit self, frame: [u8]) -> Header fails BadFrame {
   claim if succeeds { result.entry.back <= @layout.max_back() }
   claim if succeeds { result.entry.size <= result.entry.back + @layout.body_size }
 
+  claim if succeeds {
+    Header.read(frame, @layout) == result and @has_taken_in(frame, old self)
+  }
+
+  claim if succeeds {
+    every age in 0..=@layout.delay { @status(age) == (old self).status_on(frame, age) }
+  }
+
+  claim if fails :reused_tick { @held().is_empty() and @remembers_only_offers_of(old self) }
   claim if fails and not fails :reused_tick { identical(self, old self) }
   claim never allocates
   claim terminates
@@ -256,4 +383,179 @@ internal spec fn Receiver.gap_before(self, tick: u32) -> Int {
   if @last_tick is some(last) { Int(tick -% last -% 1) } else { 0 }
 }
 
-spec fn Receiver.body_at(self, tick: u32) -> [u8]? { @ring.body(Int((try @last_tick) -% tick)) }
+spec fn Receiver.body_at(self, tick: u32) -> [u8]? { @held().body(Int((try @last_tick) -% tick)) }
+
+internal spec fn Receiver.held(self) -> Held { @ring.held() }
+
+internal spec fn Receiver.status(self, age: Int) -> Status {
+  if @notices is some(notices) { notices.at(age) } else { :blank }
+}
+
+// What a tick's status will be once this frame is taken in, and before anything is offered.
+internal spec fn Receiver.status_on(self, frame: [u8], age: Int) -> Status {
+  opaque
+
+  if frame.size != @layout.frame_size() { return :blank }
+  if age != 0 { return @status(age - @gap_before(frame.load_le32(0)) - 1) }
+  if @layout.notice_in(frame) is some(notice) and notice.kind is not :idle {
+    :awaited(notice)
+  } else {
+    :blank
+  }
+}
+
+internal spec fn Receiver.has_taken_in(self, frame: [u8], before: Receiver) -> Bool {
+  frame.size == @layout.frame_size()
+    and @held().follows(
+      before.held(),
+      before.gap_before(frame.load_le32(0)) + 1,
+      @layout.body_in(frame),
+      @layout.parity_in(frame),
+    )
+}
+
+spec fn Receiver.remembers_only_offers_of(self, before: Receiver) -> Bool {
+  every age: Int {
+    @status(age) == if before.status(age) is :awaited(_) { :blank } else { before.status(age) }
+  }
+}
+
+// ## What it offers, as claims state it
+
+// What `deliver` is given, and the age of that tick.
+internal spec data Offered { age: Int, added_at: u32, is_trimmed: Bool, bytes: List<u8> }
+
+// A claim can't name the calls of a closure, so the last accepted frame's offers are noted here.
+// This takes no memory, and link.stet proves that they're just what `deliver` was given.
+type CallLog { offered: ProofOnly<List<Offered>> }
+
+CallLog is Equal {
+  fn equals(self, _other: CallLog) -> Bool { true }
+}
+
+internal spec fn Receiver.offered(self) -> [Offered] { @last_call.offered }
+
+spec fn Offer.logged(self, ring: Ring) -> Offered {
+  bytes = ring.buffer.slice(@start, @start + @size) else []
+  Offered { age: @age, added_at: @added_at, is_trimmed: @is_trimmed, bytes }
+}
+
+// The record that an entry describes, `age` ticks after it was added. `now` is the newest tick.
+internal spec data Sought { entry: Entry, age: Int, now: u32 }
+
+internal spec fn Sought.added_at(self) -> u32 { u32((@now - @age).floor_mod(1 << 32)) }
+
+internal spec fn Sought.bytes_in(self, held: Held) -> [u8]? {
+  opaque
+
+  from = (held.layout.delay - @age) * held.layout.body_size + held.layout.max_back() - @entry.back
+  if held.has_all(from, @entry.size) { held.bytes(from, @entry.size) } else { none }
+}
+
+// None unless its bytes are all there, match the checksum and are a run of sections.
+internal spec fn Sought.whole_in(self, held: Held) -> Offered? {
+  bytes = try @bytes_in(held)
+  if checksum_of(@added_at(), @entry.kind, bytes) != @entry.checksum or not is_well_formed(bytes) {
+    return none
+  }
+
+  Offered { age: @age, added_at: @added_at(), is_trimmed: @entry.kind is :trimmed, bytes }
+}
+
+internal spec fn Sought.outcome_in(self, held: Held) -> Outcome {
+  if @bytes_in(held) is none {
+    :lost
+  } else if @whole_in(held) is none {
+    :garbled
+  } else {
+    :delivered
+  }
+}
+
+spec fn Verdict.is_about(self, sought: Sought, ring: Ring) -> Bool {
+  match self {
+    :offer(offer) => sought.whole_in(ring.held()) == offer.logged(ring)
+    :report(outcome) => outcome == sought.outcome_in(ring.held()) and outcome is not :delivered
+  }
+}
+
+internal spec fn early_offer(status: Status, age: Int, now: u32, held: Held) -> Offered? {
+  opaque
+
+  claim if result is some(offered) { offered.age == age and status is :awaited(_) }
+
+  :awaited(entry) = status else return none
+  Sought { entry, age, now }.whole_in(held)
+}
+
+// A tick's status once its record has been looked for. A notice is kept while it may yet be whole.
+internal spec fn settled(status: Status, age: Int, now: u32, held: Held) -> Status {
+  opaque
+
+  :awaited(entry) = status else return status
+  match (Sought { entry, age, now }).outcome_in(held) {
+    :delivered => :offered(entry)
+    :lost if age < entry.due_age(held.layout) + held.layout.span => status
+    else => :blank
+  }
+}
+
+// An accepted frame, the receiver that it came to, and the bytes that are held after it.
+internal spec data Arrival { before: Receiver, frame: List<u8>, held: Held }
+
+internal spec fn Arrival.header(self) -> Header {
+  opaque
+
+  found = if @frame.size == @before.layout.frame_size() {
+    Header.read(@frame, @before.layout)
+  } else {
+    none
+  }
+
+  found else Header { tick: 0, entry: layout.no_record }
+}
+
+internal spec fn Arrival.status(self, age: Int) -> Status { @before.status_on(@frame, age) }
+
+internal spec fn Arrival.offer(self, age: Int) -> Offered? {
+  opaque
+
+  Header { tick, entry } = @header()
+  if age != @before.layout.delay { return early_offer(@status(age), age, tick, @held) }
+  if entry.kind is :idle or @status(age) is :offered(_) { return none }
+  Sought { entry, age, now: tick }.whole_in(@held)
+}
+
+internal spec fn Arrival.outcome(self) -> Outcome {
+  Header { tick, entry } = @header()
+  age = @before.layout.delay
+  if entry.kind is :idle { return :idle }
+  if @status(age) is :offered(notice) {
+    return if notice == entry { :delivered } else { :garbled }
+  }
+
+  Sought { entry, age, now: tick }.outcome_in(@held)
+}
+
+// Whether it has dealt with each tick from the header's down to this age, and with no other.
+internal spec fn Receiver.has_offered(self, arrival: Arrival, down_to: Int) -> Bool {
+  offered = @offered()
+  (every item in offered {
+    down_to <= item.age <= @layout.delay and arrival.offer(item.age) == item
+  })
+    and (every j in 0..offered.size {
+      every i in 0..j { offered[i].age > offered[j].age }
+    })
+    and (every age in down_to..=@layout.delay {
+      if arrival.offer(age) is some(item) { offered.has(item) }
+    })
+    and every age in 0..@layout.delay {
+      status = arrival.status(age)
+      @status(age)
+        == if age < down_to {
+          status
+        } else {
+          settled(status, age, arrival.header().tick, arrival.held)
+        }
+    }
+}

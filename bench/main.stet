@@ -42,12 +42,12 @@ fn run<E>(label: Str, layout: Layout, records: [List<Section>], radio: fn([u8]) 
 fn run_both_ends(label: Str, layout: Layout, records: [List<Section>]) {
   var receiver = Receiver.new(layout)
   run(label, layout, records, frame => {
-    var size = 0
+    var check = 0
     _ = receiver.receive(frame, (_, record) => {
-      for (_, bytes) in record.sections() { size += bytes.size }
+      for (_, bytes) in record.sections() { check +%= bytes.size }
     })
 
-    size
+    check
   })
 }
 
