@@ -455,10 +455,7 @@ pub proof fn one_loss_is_repaired(run: Run, tick: Int, missing: Int) {
 
   claim any n in tick..=last { run.has_arrived(n) and run.is_offered_by(tick, n) }
 
-  prove every at in run.start(tick)..end { run.has_byte(at, last) } by {
-    byte_is_in_its_window(run, tick, at)
-    piece_is_in_span(run.layout, at % run.layout.body_size)
-  }
+  prove every at in run.start(tick)..end { run.has_byte(at, last) }
 
   whole_record_is_offered(run, tick, last)
 }

@@ -72,7 +72,6 @@ pub fn Notices.push(edit self, missed_frames: u32, notice: Entry) {
 
   hint.no_inline()
   for done in 0..min(Int(missed_frames), @layout.delay) + 1 {
-    invariant @is_valid() and @layout == old @layout
     invariant every age in 0..=@layout.delay { @at(age) == (old self).at(age - done) }
 
     @advance()
@@ -89,7 +88,6 @@ fn Notices.advance(edit self) {
   claim every age in 0..=@layout.delay { @at(age) == (old self).at(age - 1) }
   claim terminates
 
-  proof unfold @is_valid()
   prove if @layout.delay > 0 { @leads_to(@first_link(1), 1, 0) }
   @newest = @layout.slot_after(@newest)
   @statuses[@newest] = :blank
@@ -155,7 +153,6 @@ fn Notices.add(edit self, notice: Entry) {
   }
 
   prove if due_age > 0 { @next_link(0) == (old self).first_link(due_age) }
-  prove every age in 1..=@layout.delay { @next_link(age) == (old self).next_link(age) }
 }
 
 // The age of the oldest notice that's due, among those below this age.

@@ -128,6 +128,7 @@ fn ticks_offered_by(edit receiver: Receiver, frame: [u8], tag: u8) -> List<u32>?
     }
   }
 
+  // `deliver` was given just the ticks that the receiver noted, even if it failed.
   prove ticks.size == receiver.offered().size
   prove every i, tick in ticks { tick == receiver.offered()[i].added_at }
   proof {

@@ -172,13 +172,7 @@ fn xor_within(edit bytes: [u8], from: Size, to: Size, size: Size) {
     bytes[at] == if to <= at < to + size { byte ^ (old bytes)[at - to + from] } else { byte }
   }
 
-  for i in 0..size {
-    invariant every at, byte in old bytes {
-      bytes[at] == if to <= at < to + i { byte ^ (old bytes)[at - to + from] } else { byte }
-    }
-
-    bytes[to + i] ^= bytes[from + i]
-  }
+  for i in 0..size { bytes[to + i] ^= bytes[from + i] }
 }
 
 // Returns none unless just one of the `span` frames before the newest is missing.
@@ -221,7 +215,6 @@ fn Ring.has_rebuilt(self, age: Span, first: Span, last: Span) -> Bool {
 
   claim result == every offset in first..=last { @held().is_rebuilt(age, offset) }
 
-  prove if @layout.span == 0 { not @held().is_rebuilt(age, first) }
   if @layout.span == 0 { return false }
   for piece in @layout.piece_at(first)..@layout.piece_at(last) + 1 {
     invariant every offset in first..=last {
@@ -229,7 +222,6 @@ fn Ring.has_rebuilt(self, age: Span, first: Span, last: Span) -> Bool {
     }
 
     spec sample = max(first, (piece - 1) * @layout.piece_size)
-    prove sample <= last and @layout.piece_at(sample) == piece
     prove @held().is_rebuilt(age, sample) == (@held().piece_rebuilt_by(age - piece) == piece)
     if piece > age or @rebuilt_piece[@slot_of(age - piece)] != piece { return false }
   }
@@ -296,13 +288,7 @@ pub inline fn Ring.gather(edit self, from: Int, size: Span) -> Size? {
     byte_is_in_buffer(@held(), at)
   }
 
-  prove every i in 0..size {
-    @held().byte(from + i)
-      == @buffer[if start + i < window { start + i } else { start + i - window }]
-  }
-
   if end > window { @buffer.copy_items(0, window, end - window) }
-  prove @held() == (old self).held()
   start
 }
 

@@ -116,20 +116,12 @@ proof fn bytes_stay(run: Run, tick: Int, n: Int, later: Int) {
   require n <= later
 
   claim if run.has_bytes(tick, n) { run.has_bytes(tick, later) }
-
-  prove every at in run.start(tick)..run.start(tick) + run.bytes(tick).size {
-    if run.has_byte(at, n) { run.has_byte(at, later) }
-  }
 }
 
 proof fn lost_frames_bring_nothing(run: Run, tick: Int, n: Int, later: Int) {
   require n <= later, every lost in n + 1..=later { not run.has_arrived(lost) }
 
   claim run.has_bytes(tick, later) == run.has_bytes(tick, n)
-
-  prove every at in run.start(tick)..run.start(tick) + run.bytes(tick).size {
-    run.has_byte(at, n) == run.has_byte(at, later)
-  }
 }
 
 // No frame brings anything more than `span` ticks after the record's last byte.
@@ -142,9 +134,7 @@ proof fn late_frames_bring_nothing(run: Run, entry: Entry, tick: Int, n: Int, la
   prove every at in run.start(tick)..run.start(tick) + run.bytes(tick).size {
     if run.has_byte(at, later) { run.has_byte(at, n) }
   } by {
-    prove at < (tick + entry.due_age(run.layout) + 1) * run.layout.body_size
     prove at / run.layout.body_size <= tick + entry.due_age(run.layout)
-    piece_is_in_span(run.layout, at % run.layout.body_size)
   }
 }
 
@@ -158,7 +148,6 @@ proof fn whole_record_is_offered(run: Run, tick: Int, last: Int) {
     whole_record_is_offered(run, tick, last - 1)
   } else {
     if not run.has_arrived(last) { lost_frames_bring_nothing(run, tick, last - 1, last) }
-    prove run.has_arrived(last) and run.is_offered_by(tick, last)
   }
 }
 
@@ -196,20 +185,8 @@ proof fn parity_rebuilds_cell(run: Run, held: Held, n: Int, parity: [u8], age: I
 
   if run.layout.span == 0 { return }
   i = offset - (age - 1) * run.layout.piece_size
-  piece_is_in_span(run.layout, offset)
   prove (offset / run.layout.piece_size + 1 == age) == (0 <= i < parity.size)
   if not (0 <= i < parity.size) { return }
-  prove every other in n - run.layout.span..n {
-    run.has_arrived(other) == held.has_body(n - other)
-  } by {
-    prove (held.body(n - other) is not none) == run.has_arrived(other)
-  }
-
-  prove every other in 1..=run.layout.span {
-    held.has_body(other) == run.has_arrived(n - other)
-  } by {
-    prove (held.body(other) is not none) == run.has_arrived(n - other)
-  }
 
   prove held.lacks_only(age) == (not run.has_arrived(n - age) and run.can_rebuild(n, n - age))
   if held.lacks_only(age) { parity_leaves_piece(run, held, n, age, 1, i) }
@@ -260,11 +237,8 @@ proof fn ring_has_byte(run: Run, held: Held, n: Int, at: Int) {
   frame = at / body_size
   prove (at - base) / body_size == frame - (n - run.layout.delay)
   prove (at - base) % body_size == at % body_size
-  prove held.byte(at - base) == held.cell(n - frame, at % body_size)
-  if run.layout.span > 0 { piece_is_in_span(run.layout, at % body_size) }
   if frame <= n {
     stream_only_grows(run, frame + 1, n + 1)
-    prove run.stream(n + 1).get(at) == run.cell(frame, at % body_size)
     prove held.cell(n - frame, at % body_size) == run.cell_by(frame, at % body_size, n)
   }
 }
@@ -284,18 +258,11 @@ proof fn ring_has_record(run: Run, held: Held, n: Int, sought: Sought) {
   base = (n - run.layout.delay) * run.layout.body_size
   from = run.start(tick) - base
   bytes = run.bytes(tick)
-  prove from >= 0
-    and from
-      == (run.layout.delay - sought.age) * run.layout.body_size
-        + run.layout.max_back()
-        - sought.entry.back
   stream_only_grows(run, tick + 1, n + 1)
   if run.has_bytes(tick, n) {
     prove every at in from..from + bytes.size { held.byte(at) == bytes[at - from] } by {
       ring_has_byte(run, held, n, base + at)
     }
-
-    prove held.bytes(from, bytes.size) == bytes
   }
 
   if held.has_all(from, bytes.size) {
@@ -385,8 +352,6 @@ proof fn record_is_found(run: Run, held: Held, n: Int, sought: Sought) {
 
   ring_has_record(run, held, n, sought)
   reads_back(run.sections(tick) else [])
-  prove sought.added_at() == (run.first_tick + tick) % (1 << 32)
-  prove run.tick_of(sought.added_at(), n) == tick
 }
 
 proof fn offer_is_right(run: Run, arrival: Arrival, n: Int, age: Int) {
@@ -398,7 +363,6 @@ proof fn offer_is_right(run: Run, arrival: Arrival, n: Int, age: Int) {
   tick = n - age
   now = arrival.header().tick
   prove run.is_status_of(arrival.status(age), tick, n - 1)
-  bytes_stay(run, tick, n - 1, n)
   bytes_stay(run, tick, n, tick + run.layout.delay)
   if run.sections(tick) is none { return }
   if age == run.layout.delay {
@@ -522,6 +486,4 @@ proof fn answer_without_repair(run: Run, n: Int, received: Received) {
   } by {
     byte_is_in_its_window(run, tick, at)
   }
-
-  prove run.has_bytes(tick, n) == run.has_every_byte(tick)
 }

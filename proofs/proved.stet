@@ -39,10 +39,4 @@ proof fn offers_close_their_ticks(receiver: Receiver, arrival: Arrival, down_to:
   } by {
     prove item.age == 0 or arrival.status(item.age) == arrival.before.status(item.age - step)
   }
-
-  prove every age in 0..receiver.layout.delay {
-    if is_closed(arrival.before, age) { is_closed(receiver, age + step) }
-  } by {
-    prove arrival.status(age + step) == arrival.before.status(age)
-  }
 }

@@ -20,8 +20,4 @@ proof fn not_whole_until_due(sought: Sought, held: Held) {
     0 <= sought.age < sought.entry.due_age(held.layout)
 
   claim sought.bytes_in(held) is none
-
-  last = held.layout.max_back() - sought.entry.back + sought.entry.size - 1
-  prove last >= (sought.age + 1) * held.layout.body_size
-  prove held.byte((held.layout.delay - sought.age) * held.layout.body_size + last) is none
 }

@@ -16,9 +16,6 @@ proof fn byte_is_in_buffer(held: Held, at: Int) {
 
   claim held.byte(at) == held.buffer[held.index_of(at)]
     or (held.byte(at) is none and held.has_arrived.has(false))
-
-  age = held.layout.delay - at / held.layout.body_size
-  prove held.index(age, at % held.layout.body_size) == held.index_of(at)
 }
 
 proof fn byte_is_cell(held: Held, age: Int, offset: Int) {
@@ -38,12 +35,6 @@ proof fn body_has_bytes(held: Held, age: Int, first: Int, last: Int) {
 
   claim held.has_all(base + first, last + 1 - first) == has_them
   claim held.has_body(age) == held.has_arrived[held.layout.slot_before(held.newest, age)]
-
-  if has_them {
-    prove every at in base + first..=base + last { held.byte(at) is not none } by {
-      byte_is_cell(held, age, at - base)
-    }
-  }
 
   if held.has_all(base + first, last + 1 - first) and not held.has_body(age) {
     prove every offset in first..=last { held.is_rebuilt(age, offset) } by {
@@ -89,7 +80,6 @@ proof fn parity_takes_piece(held: Held, piece: Int) {
         ^ (if held.has_body(piece) { held.buffer[start + i] } else { 0 })
   } by {
     offset = (piece - 1) * held.layout.piece_size + i
-    prove 0 <= offset < held.layout.body_size
     byte = if held.has_body(piece) { held.buffer[start + i] } else { 0 }
     prove held.diagonal(piece, offset)
       == byte ^ held.diagonal(piece + 1, piece * held.layout.piece_size + i)
