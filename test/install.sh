@@ -18,6 +18,9 @@ sed -n '/^It prints:$/,/^[^ ]/s/^    //p' "$package/README.md" >../expected
 stet run src/main.stet >../printed
 diff ../expected ../printed
 
+# A user's proof takes in some of the package's claims, without the proofs that are saved here.
+stet prove
+
 # Callers copy the example, so its sender has to be safe to restart. Here it prints each tick that
 # it sends, and runs in simulated time.
 sed -e 's/^fn main()/fn example()/' -e 's/packer\.tick()/send(edit packer)/' src/main.stet >../example

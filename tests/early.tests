@@ -176,3 +176,29 @@ test reuse_tick {
   "T7 is running", "T9 is burning" => ([], :lost)
   "T7 fine", "T9 fire"             => ([100], :garbled)
 }
+
+test "with a span of 1, a new receiver rebuilds the body before its first frame" {
+  link = Link.new([(100, "ok")], Layout.new(37, 3, span: 1))
+  expect link.run(lost: [100]).offers == [(103, 100)]
+
+  // With a longer span, it also lacks a piece from before the sender started.
+  expect Link.new([(100, "ok")]).run(lost: [100]).outcome(103) == :lost
+}
+
+test "a different frame for a tick whose body was rebuilt is only out of order" {
+  var receiver = Receiver.new(usual_layout())
+  _ = steady_link().play(edit receiver, [100, 101, 103, 104])
+  expect Link.new([(102, "T9 fire")]).play(edit receiver, [102]) fails :out_of_order
+  expect steady_link().play(edit receiver, [105]).offers == [(105, 102), (105, 105)]
+}
+
+test "a record that a failed call left over isn't offered after its header's tick" {
+  link = busy_link()
+  var receiver = Receiver.new(link.layout)
+  _ = link.play(edit receiver, [100, 101, 102])
+  expect receiver.receive(link.frames[3], (added_at, _) => fail ShoreBusy {
+    added_at,
+  }) fails ShoreBusy { added_at: 101 }
+
+  expect link.play(edit receiver, ticks_from(106)).offers == []
+}

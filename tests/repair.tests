@@ -1,5 +1,5 @@
 // Runs links with repair, on drawn records and losses.
-import framepack { BadFrame, Layout, Receiver }
+import framepack { BadFrame, Layout, Packer, Receiver, Section }
 import random
 import ./plain { Part, Placed }
 import ./plain_receiver { Answer, Call, PlainReceiver }
@@ -183,4 +183,21 @@ test "whatever the restarts and the receiver's delay, only what was packed is of
 
     first += lifetime + rng.between(-3, 2)
   }
+}
+
+// A receiver that looked at every waiting notice at every frame would run out of time here.
+test "the longest delay, with tens of thousands of notices waiting for their bytes" {
+  layout = Layout.new(24, 65_534, span: 1)
+  var packer = Packer.new(layout, 0), receiver = Receiver.new(layout), added = 0, offered = 0
+  for tick in 0..3 * layout.delay {
+    if tick < 2 * layout.delay {
+      // Once the window is full, most of these are trimmed to nothing, and overtake the rest.
+      _ = packer.add([Section { tag: 1, need: :optional(0), bytes: "" }])
+      added += 1
+    }
+
+    _ = receiver.receive(packer.tick(), (_, _) => { offered += 1 })
+  }
+
+  expect offered == added
 }
