@@ -1,9 +1,9 @@
 # Notes
 
 ## Open questions about the spec
-- **Does any program match on every case of `BadLayout`, with no `else`?** The ticket adds the
-  refusal `bad_span`, and also says that existing programs build unchanged. Such a match can't do
-  both, and needs one more arm.
+- **Does any program match on every case of `BadLayout` with no `else`, or take a `Layout` apart
+  with no `..`?** The ticket adds `bad_span` and the span, and also says that existing programs
+  build unchanged. Those two patterns can't, and need one more arm or a `..`.
 
 ## Rules that must always hold
 Rules 1 to 9 hold with or without repair.
@@ -14,7 +14,8 @@ Rules 1 to 9 hold with or without repair.
    for a less important one. A required section is never dropped.
 4. A lost frame costs only the records whose bytes or headers it carried.
 5. A record that's delivered is the one that was packed, byte for byte, and comes only once.
-   After damage or a reused tick, that rests on the checksum, whose limits are in README.md.
+   After damage, a reused tick or, with repair, any restart, that rests on the checksum, whose limits
+   are in README.md.
 6. No frame, whatever its bytes, crashes the receiver or makes it use more memory.
 7. No record is delivered unless its bytes, its tick and its trimmed mark match its checksum.
 8. On a link that only loses frames, no record is garbled.

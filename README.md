@@ -2,7 +2,8 @@
 Carries variable-length records over a link that sends one fixed-size frame per tick. Frames are
 held for a fixed delay, so a large record can start in the room that earlier small ones left. Each
 frame's header says how far back its record begins. If that room isn't enough, optional sections are
-dropped by rank. The receiver reads each record as a slice of a small ring.
+dropped by rank. The receiver reads each record as a slice of a small ring. With
+[repair](#repair), it also rebuilds lost frames, and gets each record as soon as it's whole.
 
 Add it to a project with `stet add PATH/TO/framepack local/framepack`.
 
@@ -56,13 +57,13 @@ demo/main.stet has a longer run, with a refused record and a lost frame. Build i
 ## Calls
 | Call | What it does |
 |-|-|
-| `Layout.new(frame_size, delay)` | Sets the frame's size, which includes a 13-byte header, and the delay in ticks. The *window* is `delay + 1` bodies. It's the largest record, and can be up to 65,535 bytes. |
+| `Layout.new(frame_size, delay, span)` | Sets the frame's size, which includes a 13-byte header, the delay in ticks, and the repair span. Leave that out, or pass 0, for no repair. The *window* is `delay + 1` bodies. It's the largest record, and can be up to 65,535 bytes. |
 | `Packer.new(layout, first_tick)` | Starts a sender. After a restart, `first_tick` has to be later than every tick that was sent. |
 | `packer.add(sections)` | Packs this tick's one record. Each section takes 3 bytes more than its contents. It fails if the required sections don't fit, or the tick already has a record. |
 | `packer.room()` | Says how many bytes this tick's record may take. |
 | `packer.record()` | Shows this tick's record as it was packed, so you can see which sections were kept. |
 | `packer.tick()` | Ends the tick, and lends you the frame to send. To stop cleanly, call it `delay` more times after the last record's tick. |
-| `receiver.receive(frame, deliver)` | Calls `deliver` if the frame completes a record, and reports missed frames and lost or garbled records. It fails for a frame of the wrong size, an impossible header, a repeated or late frame, or a tick that the sender has reused. |
+| `receiver.receive(frame, deliver)` | Calls `deliver` for each record that the frame completes, and reports missed frames and lost or garbled records. It fails for a frame of the wrong size, an impossible header or notice, a repeated or late frame, or a tick that the sender has reused. |
 | `record.sections()`, `record.get(tag)` | Read the sections without copying them. `record.is_trimmed` says whether any were dropped. |
 
 Room goes to the required sections first, and then to the optional ones from rank 0 to rank 255.
@@ -77,21 +78,76 @@ is reported as `garbled`, and isn't delivered. The checksum has limits:
 - It doesn't stop a forger, since anyone can work it out.
 - It can't tell apart two runs of bytes of the same size that each end in their own little-endian
   CRC-32. So don't end a section with one, or an earlier sender's can pass for it at a reused tick.
+  With repair, one such section can pass for another near any restart.
 - It covers a record and not a frame, so the link still has to discard damaged frames.
 
-Each end allocates its buffers once, when it's made. On a mix of record sizes, bench/main.stet took
-about 130 ns a tick to pack and receive frames of 64 bytes, 180 ns for frames of 256, and 350 ns for
-frames of 1,500.
+Each end allocates its buffers once, when it's made.
+
+## Repair
+Give both ends a span from 1 to the delay, as in `Layout.new(frame_size: 128, delay: 8, span: 4)`.
+Each frame then also has a *notice* of the record that was added at its tick, and a *piece* of
+parity. A body is `span` pieces, and each of the `span` frames after a lost one rebuilds one of them.
+
+**Records can come out of order.** Each is offered as soon as the receiver has its notice or header
+and all its bytes, and none waits for an older one. That happens even with no losses, since an empty
+record overtakes any whose bytes are still queued. So go by the tick that `deliver` is given, and
+don't let an older status replace a newer one.
+- One frame may offer several records, oldest first. If `deliver` fails, the call stops, and the
+  next accepted frame offers the rest, if they're still in time.
+- A record's last chance is its header's tick, which is `delay` ticks after its own.
+- A receipt's outcome is still about the record whose header is in the frame. `delivered` means that
+  it was offered then or earlier, and a frame that's `idle` may have offered others.
+
+### Choosing a span
+Use the smallest span that leaves enough room for your records.
+- **Room.** A piece is (frame size - 22) / (span + 1) bytes, rounded down. So parity takes half of
+  the space at span 1, and a fifth at span 4. Up to `span` more bytes are left over. Your average
+  record has to fit in one body, and your largest in the window.
+- **Losses.** A lost body is rebuilt in full if the `span` frames on each side of it arrive. A short
+  span suits frequent losses. No span repairs all of two frames that are lost in a row.
+- **Waiting.** With no loss, a record comes with its last byte. A lost piece takes up to `span` ticks
+  to rebuild, and a record whose notice was lost waits for its header.
+- **Delay.** Bytes in the last `span` frames up to a record's header may be rebuilt too late. So make
+  the delay `span` ticks longer than borrowing needs. Optional sections use all the room there is,
+  so keep a record within `packer.room() - span * layout.body_size` if it has to be repairable.
+
+These are for frames of 128 bytes with a delay of 8. The last column was measured with a record of
+50 bytes at each tick, and 2% of frames lost at random.
+
+| Span | Body | Window | Records lost |
+|-|-|-|-|
+| 0 | 115 | 1,035 | 3.97% |
+| 1 | 53 | 477 | 0.08% |
+| 2 | 70 | 630 | 0.16% |
+| 4 | 84 | 756 | 0.27% |
+| 8 | 88 | 792 | 0.46% |
+
+### Time
+On a mix of record sizes, bench/main.stet took about this long a tick to pack and receive.
+
+| Frame | Delay | No repair | A span of half the delay |
+|-|-|-|-|
+| 64 | 4 | 55 ns | 100 ns |
+| 256 | 8 | 90 ns | 125 ns |
+| 1,500 | 16 | 190 ns | 245 ns |
+
+The time doesn't grow with the delay. With a full window, frames of 37 bytes took about 55 ns at
+each delay from 6 to 6,000.
 
 ## What's proved
 **A whole link** (link.stet). This is for a new packer and a new receiver with the same layout, any
-records and any pattern of lost frames. Frames that arrive do so in order and undamaged, and no gap
-between them reaches 2^31 - 1 frames.
+records, any pattern of lost frames, and a `deliver` that doesn't fail. Frames that arrive do so in
+order and undamaged, and no gap between them reaches 2^31 - 1 frames.
 - Every tick gives a frame of exactly the layout's size. A body's unused bytes are zero.
-- A record that `add` takes is delivered by the frame that leaves `delay` ticks later, unless that
-  frame was lost, or one that carried some of its bytes. So a lost frame costs no other record.
-- It arrives once, with its tick and its kept sections in order, byte for byte. Nothing else is
-  delivered, and no record is garbled.
+- A record that `add` takes is delivered within `delay` ticks, unless its header's frame was lost,
+  or one that carried some of its bytes. So a lost frame costs no other record.
+- Without repair, it's the header's frame that delivers it. With repair, it's the first frame after
+  which its notice or header has arrived, and each of its bytes has arrived or been rebuilt.
+- With repair, a record is delivered if at most one frame is missing, from `span` ticks before its
+  own tick through its header's, and none of its bytes is in the last `span` of those frames. Frames
+  from before the link began count as missing.
+- A record arrives once, with its tick and its kept sections in order, byte for byte. Nothing else
+  is delivered, and no record is garbled.
 - Each receipt has the exact number of missed frames, and says whether its frame's record was
   delivered or lost.
 - A record that fits in one body is always sent whole, whatever came before it.
@@ -112,14 +168,19 @@ between them reaches 2^31 - 1 frames.
 
 **Any input, even a forged frame** (receiver.stet, record.stet, link.stet and proved.stet).
 - No record is delivered unless its bytes, its tick and its trimmed mark match its checksum. One
-  whose bytes all arrived is `garbled` exactly when they don't match, or aren't a run of sections.
-  Its frame is taken in like any other.
-- A frame is refused exactly when its size is wrong, its header is impossible, or its tick isn't 1
-  to 2^31 - 1 ahead of the last accepted one.
-- An old tick is refused as `reused_tick` exactly when the ring has a different body for it. That
-  empties the ring, so no record is read from those bytes. Any other refusal, of a record or a
-  frame, changes nothing.
-- If `deliver` fails, it isn't called again, and `receive` fails with it.
+  whose bytes are all there at its header's frame is `garbled` exactly when they don't match, or
+  aren't a run of sections. If its tick's record was offered earlier, it's `garbled` exactly when
+  that was under a different notice. Its frame is taken in like any other.
+- No tick's record is offered twice, or after its header's tick, whichever calls fail or are refused.
+- An accepted frame offers each record that's whole and in time, oldest first, among those whose
+  header it has or whose notice the receiver has kept. A notice is kept until its bytes prove wrong
+  or `span` ticks after its last byte's frame, unless a tick is reused.
+- A frame is refused exactly when its size is wrong, its header or notice is impossible, or its tick
+  isn't 1 to 2^31 - 1 ahead of the last accepted one.
+- An old tick is refused as `reused_tick` exactly when the ring has a different body that arrived
+  for it. That discards the ring's bytes and the notices, but not what has been offered. Any other
+  refusal, of a record or a frame, changes nothing.
+- If `deliver` fails, that call of `receive` offers nothing more, and fails with it.
 - A receipt counts the frames that were missed since the last receipt, or since the first accepted
   frame, up to 2^62. Calls that fail or are refused in between lose none of them.
 - `record.get(tag)` finds the first section with that tag.
@@ -129,18 +190,22 @@ between them reaches 2^31 - 1 frames.
 
 **Where the proofs stop.**
 - They say nothing of what your own `deliver` does. `receive` is proved for the closures that this
-  package passes it, of which one keeps every record and two can fail. If yours passes on another
+  package passes it, of which one keeps every record and three can fail. If yours passes on another
   receiver's `BadFrame`, that looks like a refusal, but this receiver has taken the frame in.
 - A frame that's damaged but still well formed can put the receiver's tick so far ahead that it
   refuses the real frames.
-- After damage, a reused tick or an outage of 2^32 ticks, wrong bytes are still delivered if they
-  match the checksum.
+- After damage, a reused tick, an outage of 2^32 ticks or, with repair, any restart, wrong bytes are
+  still delivered if they match the checksum.
 
 ## What's only tested
-- A sender that restarts at a later tick costs only the records whose headers hadn't left.
-- After a restart at an earlier tick, each record whose header is accepted arrives as it was packed
-  or is reported lost. If a frame with a reused tick is lost too, it may be garbled instead.
-- A receiver whose delay isn't the sender's delivers nothing.
+- Without repair, a sender that restarts at a later tick costs only the records whose headers hadn't
+  left. After a restart at an earlier tick, each record whose header is accepted arrives as it was
+  packed or is reported lost. If a frame with a reused tick is lost too, it may be garbled instead.
+- Without repair, a receiver whose delay isn't the sender's delivers nothing.
+- With repair, whole runs with restarts, damage and a `deliver` that fails give the same offers and
+  receipts as a plain receiver in tests/. Whatever the restarts or the receiver's delay, each record
+  that's offered was packed at that tick.
+- The time that a frame takes is only measured.
 - The frames match those of a plain version in tests/, and some that were worked by hand. That
   checks that the claims describe the right format.
 - `stet add` reports no unproved guard or loop. The example above prints what's shown, and reuses no
