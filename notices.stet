@@ -7,7 +7,6 @@
 
 must not panic
 
-import hint
 import ./layout { Entry, Layout, Span, max_window }
 import ./slot_set { SlotSet }
 
@@ -70,7 +69,6 @@ pub fn Notices.push(edit self, missed_frames: u32, notice: Entry) {
   claim @at(0) == if notice.kind is :idle { :blank } else { :awaited(notice) }
   claim every age in 1..=@layout.delay { @at(age) == (old self).at(age - missed_frames - 1) }
 
-  hint.no_inline()
   for done in 0..min(Int(missed_frames), @layout.delay) + 1 {
     invariant every age in 0..=@layout.delay { @at(age) == (old self).at(age - done) }
 
@@ -216,7 +214,6 @@ pub fn Notices.discard_all(edit self) {
     @at(age) == if (old self).at(age) is :awaited(_) { :blank } else { (old self).at(age) }
   }
 
-  hint.no_inline()
   for slot in 0..@statuses.size {
     invariant every other, status in old @statuses {
       @statuses[other] == if other < slot and status is :awaited(_) { :blank } else { status }

@@ -7,7 +7,6 @@
 
 must not panic
 
-import hint
 import ./fit { Fitted, kept_sections }
 import ./layout { Entry, Header, Kind, Layout, Span, checksum, checksum_of, header_size, no_record }
 import ./record { Record, Section, packed }
@@ -222,7 +221,6 @@ fn add_to_parity(edit parity: [u8], body: [u8], piece_size: Size) {
     parity[i] == byte ^ ((old parity).get(i + piece_size) else 0)
   }
 
-  hint.no_inline()
   kept = parity.size - piece_size
   parity.copy_items(piece_size, 0, kept)
   parity[kept..].fill(0)

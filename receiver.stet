@@ -5,11 +5,10 @@
 // and its header.
 //
 // With repair, a notice says the same `delay` ticks sooner, so a record is offered as soon as it's
-// whole. What only repair needs is kept out of line, so that it doesn't slow a link without it.
+// whole. `receive` and its helpers are inline, or a link without repair would be a tenth slower.
 
 must not panic
 
-import hint
 import ./layout { Entry, Header, Layout, Span, checksum, checksum_of }
 import ./notices { Notices, Status }
 import ./record { Record, is_well_formed }
@@ -93,8 +92,11 @@ pub fn Receiver.new(layout: Layout) -> Receiver {
 // A frame that's refused changes nothing, except that `reused_tick` discards the ring's bodies and
 // the notices. If `deliver` fails, the call stops. The next accepted frame then offers the rest, if
 // they're still in time, and the next receipt counts the frames that this one would have.
-pub fn Receiver.receive<E>(edit self, frame: [u8], deliver: fn(u32, Record) fails E) -> Receipt
-    fails BadFrame | E {
+pub inline fn Receiver.receive<E>(
+  edit self,
+  frame: [u8],
+  deliver: fn(u32, Record) fails E,
+) -> Receipt fails BadFrame | E {
   claim @layout == old @layout
   claim if fails :reused_tick {
     @last_tick == old @last_tick
@@ -273,7 +275,6 @@ fn take_oldest_whole(edit notices: Notices, edit ring: Ring, now: u32, below: Sp
       == if (result?.age else 0) <= age < below { settled(status, age, now, held) } else { status }
   }
 
-  hint.no_inline()
   var age = below
   loop {
     invariant age <= below

@@ -6,7 +6,6 @@
 
 must not panic
 
-import hint
 import ./layout { Layout, Span }
 
 part proofs/ring
@@ -124,7 +123,6 @@ pub fn Ring.repair(edit self, parity: [u8]) {
     }
   }
 
-  hint.no_inline()
   piece = @only_missing_age() else return
   @solve_for(piece, parity)
   @rebuilt_piece[@newest] = u16(piece)
