@@ -14,8 +14,8 @@ Rules 1 to 9 hold with or without repair.
    for a less important one. A required section is never dropped.
 4. A lost frame costs only the records whose bytes or headers it carried.
 5. A record that's delivered is the one that was packed, byte for byte, and comes only once.
-   After damage, a reused tick or, with repair, any restart, that rests on the checksum, whose limits
-   are in README.md.
+   After damage, a reused tick or, with repair, any restart, that rests on the checksum, whose
+   limits are in README.md.
 6. No frame, whatever its bytes, crashes the receiver or makes it use more memory.
 7. No record is delivered unless its bytes, its tick and its trimmed mark match its checksum.
 8. On a link that only loses frames, no record is garbled.

@@ -86,7 +86,8 @@ Each end allocates its buffers once, when it's made.
 ## Repair
 Give both ends a span from 1 to the delay, as in `Layout.new(frame_size: 128, delay: 8, span: 4)`.
 Each frame then also has a *notice* of the record that was added at its tick, and a *piece* of
-parity. A body is `span` pieces, and each of the `span` frames after a lost one rebuilds one of them.
+parity. A body is `span` pieces, and each of the `span` frames after a lost one rebuilds one of
+them.
 
 **Records can come out of order.** Each is offered as soon as the receiver has its notice or header
 and all its bytes, and none waits for an older one. That happens even with no losses, since an empty
@@ -105,11 +106,11 @@ Use the smallest span that leaves enough room for your records.
   record has to fit in one body, and your largest in the window.
 - **Losses.** A lost body is rebuilt in full if the `span` frames on each side of it arrive. A short
   span suits frequent losses. No span repairs all of two frames that are lost in a row.
-- **Waiting.** With no loss, a record comes with its last byte. A lost piece takes up to `span` ticks
-  to rebuild, and a record whose notice was lost waits for its header.
-- **Delay.** Bytes in the last `span` frames up to a record's header may be rebuilt too late. So make
-  the delay `span` ticks longer than borrowing needs. Optional sections use all the room there is,
-  so keep a record within `packer.room() - span * layout.body_size` if it has to be repairable.
+- **Waiting.** With no loss, a record comes with its last byte. A lost piece takes up to `span`
+  ticks to rebuild, and a record whose notice was lost waits for its header.
+- **Delay.** Bytes in the last `span` frames up to a record's header may be rebuilt too late. So
+  make the delay `span` ticks longer than borrowing needs. Optional sections use all the room there
+  is, so keep a record within `packer.room() - span * layout.body_size` if it has to be repairable.
 
 These are for frames of 128 bytes with a delay of 8. The last column was measured with a record of
 50 bytes at each tick, and 2% of frames lost at random.
@@ -127,11 +128,11 @@ On a mix of record sizes, bench/main.stet took about this long a tick to pack an
 
 | Frame | Delay | No repair | A span of half the delay |
 |-|-|-|-|
-| 64 | 4 | 55 ns | 100 ns |
-| 256 | 8 | 90 ns | 125 ns |
+| 64 | 4 | 55 ns | 90 ns |
+| 256 | 8 | 90 ns | 120 ns |
 | 1,500 | 16 | 190 ns | 245 ns |
 
-The time doesn't grow with the delay. With a full window, frames of 37 bytes took about 55 ns at
+The time doesn't grow with the delay. With a full window, frames of 37 bytes took about 50 ns at
 each delay from 6 to 6,000.
 
 ## What's proved
@@ -171,7 +172,8 @@ order and undamaged, and no gap between them reaches 2^31 - 1 frames.
   whose bytes are all there at its header's frame is `garbled` exactly when they don't match, or
   aren't a run of sections. If its tick's record was offered earlier, it's `garbled` exactly when
   that was under a different notice. Its frame is taken in like any other.
-- No tick's record is offered twice, or after its header's tick, whichever calls fail or are refused.
+- No tick's record is offered twice, or after its header's tick, whichever calls fail or are
+  refused.
 - An accepted frame offers each record that's whole and in time, oldest first, among those whose
   header it has or whose notice the receiver has kept. A notice is kept until its bytes prove wrong
   or `span` ticks after its last byte's frame, unless a tick is reused.

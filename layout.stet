@@ -122,11 +122,15 @@ internal fn Layout.body_start(self) -> Size {
 internal fn Layout.body_in(self, frame: [u8]) -> [u8] {
   require frame.size == @frame_size()
 
+  claim result == if @span == 0 { frame[13..] } else { frame[22..22 + @body_size] }
+
   frame[@body_start()..@body_start() + @body_size]
 }
 
 internal fn Layout.parity_in(self, frame: [u8]) -> [u8] {
   require frame.size == @frame_size()
+
+  claim if @span > 0 { result == frame[22 + @body_size..][..@piece_size] }
 
   start = @body_start() + @body_size
   frame[start..start + @piece_size]
@@ -137,6 +141,7 @@ internal fn Layout.notice_in(self, frame: [u8]) -> Entry? {
   require frame.size == @frame_size()
 
   claim if result is some(notice) { notice.fits(self) }
+  claim if @span > 0 { result == Entry.read(frame, at: 13, self) }
 
   if @span == 0 { no_record } else { Entry.read(frame, at: header_size, self) }
 }
