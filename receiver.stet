@@ -190,8 +190,6 @@ type Verdict = offer(Offer) | report(Outcome)
 
 // Decides about the record whose header is in the newest frame.
 inline fn Receiver.judge(edit self, header: Header) -> Verdict {
-  proved require header.entry.is_possible_in(@layout)
-
   spec sought = Sought { entry: header.entry, age: (old @layout).delay, now: header.tick }
   spec status = (old self).status(sought.age)
 
