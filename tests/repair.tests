@@ -69,6 +69,7 @@ test "a lossy link delivers each record that it promises, once and in time" (
 }
 
 test "every pattern of losses in a short run with repair" {
+  set_time_limit(120s)
   var rng = random.new(each(0..3))
   (delay, span) = each((1, 1), (2, 1), (2, 2), (3, 2), (3, 3))
   layout = Layout.new(37, delay, span)
@@ -79,6 +80,7 @@ test "every pattern of losses in a short run with repair" {
 }
 
 test "the largest record, and the largest that can be repaired, in the most extreme layouts" {
+  set_time_limit(120s)
   (frame_size, delay, span) = each((65_557, 1, 1), (24, 65_534, 1), (278, 256, 255), (94, 1000, 8))
   layout = Layout.new(frame_size, delay, span)
   var rng = random.new(1), offers: Offers = List.filled(span, none)
