@@ -1,12 +1,18 @@
 # Notes
 
 ## Open questions about the spec
-- **Does any program match on every case of `BadLayout` with no `else`, or take a `Layout` apart
-  with no `..`?** The ticket adds `bad_span` and the span, and also says that existing programs
-  build unchanged. Those two patterns can't, and need one more arm or a `..`.
+- **May a tick's record be offered again after a step back?** The ticket has the receiver go on as a
+  new one would, and a new one would repeat records: after three repeated frames, after a restart at
+  an earlier tick, and with repair even after one damaged tick, if an empty record's header is still
+  to come. Rules 5 and 11 forbid that, and the ticket doesn't name them. So the receiver steps back
+  just as the ticket says, but withholds those records.
+- **Should three repeated or late frames in a row cause a step back at all?** By the ticket they do.
+  That costs the records that were on their way, and the next fresh frame counts every tick since
+  the third as missed, though those arrived or were counted before. The ticket's case 4 counts ticks
+  again in the same way, so rule 9 now says how a step back counts.
 
 ## Rules that must always hold
-Rules 1 to 9 hold with or without repair.
+All but rule 10 hold with or without repair.
 
 1. Every tick gives one frame, and every frame has exactly the same size.
 2. No record waits beyond the fixed delay.
@@ -19,12 +25,16 @@ Rules 1 to 9 hold with or without repair.
 6. No frame, whatever its bytes, crashes the receiver or makes it use more memory.
 7. No record is delivered unless its bytes, its tick and its trimmed mark match its checksum.
 8. On a link that only loses frames, no record is garbled.
-9. Each missed frame is counted in exactly one receipt, the first one after its gap.
+9. Each missed frame is counted in exactly one receipt, the first one after its gap. A step back
+   has no gap, and the next gap is measured from its tick, whatever was counted before.
 10. With repair, on a link that only loses frames, a record is delivered if at most one frame is
     missing, from `span` ticks before its own tick through its header's, and none of its bytes is in
     the last `span` of those frames. Frames before the receiver's first count as missing, even those
     from before the sender started.
 11. No tick's record is offered twice, or after its header's tick.
+12. On a link that's otherwise sound, one frame with a damaged tick costs no record that was added
+    four or more ticks after it.
+13. On a link that only loses frames, the receiver never steps back or withholds a record.
 
 ## Other rules
 - A small section may stay when a more important one is dropped. Sections are taken in order of
@@ -40,13 +50,12 @@ Rules 1 to 9 hold with or without repair.
   the whole window.
 - A body's unused bytes are zero.
 - Ticks wrap at 2^32. A frame is accepted if its tick is 1 to 2^31 - 1 ahead of the last accepted
-  one. If a sender restarts at an earlier tick, its frames are refused until it catches up or the
-  caller makes a new receiver. A record that began in one of those frames is reported lost or
+  one, or the receiver steps back to it. A record that began in a refused frame is reported lost or
   garbled, unless the ring has or rebuilds the very same bytes.
-- Discarding damaged frames is the radio's job. If a damaged or forged one has a tick far ahead,
-  every real frame is refused until the ticks catch up or the caller makes a new receiver.
+- Discarding damaged frames is the radio's job. One whose tick is too far ahead is accepted, and its
+  receipt counts the ticks that it skipped as missed.
 - After an outage of 2^31 - 1 ticks or more, the caller makes a new receiver, since the next tick
-  can look like an old one. Rules 4, 5 and 8 to 11 are for shorter gaps.
+  can look like an old one. Rules 4, 5 and 8 to 13 are for shorter gaps.
 - A receiver doesn't count the frames before its first as missed.
 - A record whose bytes all arrived but don't match its checksum is `garbled`. Its frame is still
   taken in, and no other record suffers. A record with bytes missing is `lost`.
@@ -58,6 +67,20 @@ Rules 1 to 9 hold with or without repair.
 - A receipt counts all the missed frames that no earlier receipt has, however many calls failed or
   were refused in between. The count stops rising at 2^62.
 - The checksum is gzip's CRC-32, though it can't tell apart sections that end in their own.
+
+## Other rules, for stepping back
+- The receiver steps back at the third frame in a row that would be `out_of_order`, if each one's
+  tick is one more than the last one's. It takes that frame as a new receiver takes its first.
+- Any other frame breaks the row, even a `reused_tick`. An `out_of_order` frame whose tick doesn't
+  follow begins a new row.
+- A step back stands even if `deliver` fails. Missed frames that an earlier failure left uncounted
+  are still in the next receipt.
+- After a step back, a record is withheld if its tick's was offered before. If it's whole at its
+  header, it's `delivered` when the receiver remembers offering that checksum, and otherwise `lost`.
+- The receiver remembers each offered tick and checksum until it offers a tick that's a multiple of
+  `delay + 1` away. It then keeps just the tick, in one of eight stretches. When it needs a ninth,
+  it joins the two that are closest, and the ticks between them count as offered.
+- A record that was offered before a step back is `lost` at its header, if its bytes are gone.
 
 ## Other rules, for repair
 - A layout's span is from 0 to the delay, and 0 means no repair. A layout is refused for the first
