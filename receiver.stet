@@ -6,10 +6,14 @@
 //
 // With repair, a notice says the same `delay` ticks sooner, so a record is offered as soon as it's
 // whole. `receive` and its helpers are inline, or a link without repair would be a tenth slower.
+//
+// A damaged tick can put the receiver far ahead of its sender, so it steps back to a row of three
+// old frames. Those could also be repeats, so it then withholds the ticks that it has offered.
 
 must not panic
 
-import ./layout { Entry, Header, Layout, Span, checksum, checksum_of }
+import ./history { History }
+import ./layout { Entry, Header, Layout, Span, checksum, checksum_of, no_record }
 import ./notices { Notices, Status }
 import ./record { Record, is_well_formed }
 import ./ring { Held, Ring }
@@ -24,6 +28,14 @@ const max_count = 1 << 62
 // A number of frames, which stops rising at 2^62.
 pub type FrameCount = Int where 0 <= it <= max_count
 
+// How many old frames in a row make the receiver step back.
+const full_row = 3
+
+// The `out_of_order` frames that have just come, each with a tick one more than the last one's.
+data Row { length: Int where 0 <= it < full_row, last_tick: u32 }
+
+const no_row = Row { length: 0, last_tick: 0 }
+
 pub type Receiver {
   pub readonly layout: Layout,
   ring: Ring,
@@ -31,6 +43,11 @@ pub type Receiver {
   // This is none without repair.
   notices: Notices?,
   last_tick: u32?,
+  row: Row,
+
+  // Until it has, no tick can come twice, so the history is only written.
+  has_stepped_back: Bool,
+  history: History,
 
   // The missed frames that aren't in a receipt yet. They wait here when `deliver` fails.
   uncounted: FrameCount,
@@ -49,6 +66,7 @@ pub type Receiver {
 // frame that didn't arrive, and `garbled` if they all arrived but don't match the header's
 // checksum, or aren't a run of sections. With repair, rebuilt bytes count as arrived. A record that
 // an earlier frame offered is `delivered`, or `garbled` if its notice differed from this header.
+// One that's withheld after a step back is `lost`, unless the receiver remembers offering it.
 pub type Outcome = idle | delivered | lost | garbled
 
 // `missed_frames` counts all those that no earlier receipt has counted. Any records whose headers
@@ -80,6 +98,9 @@ pub fn Receiver.new(layout: Layout) -> Receiver {
     ring: Ring.new(layout),
     notices: if layout.span > 0 { Notices.new(layout) } else { none },
     last_tick: none,
+    row: no_row,
+    has_stepped_back: false,
+    history: History.new(layout),
     uncounted: 0,
     last_call: CallLog { offered: proof_only([]) },
   }
@@ -89,9 +110,13 @@ pub fn Receiver.new(layout: Layout) -> Receiver {
 // tick at which the record was added, and the record as a slice of the ring. Without repair, that
 // can only be the one whose header is in the frame.
 //
-// A frame that's refused changes nothing, except that `reused_tick` discards the ring's bodies and
-// the notices. If `deliver` fails, the call stops. The next accepted frame then offers the rest, if
-// they're still in time, and the next receipt counts the frames that this one would have.
+// It steps back to the third of three frames in a row that would be `out_of_order`, if their ticks
+// are consecutive. It takes that one as a new receiver would, but offers no tick a second time.
+//
+// A frame that's refused changes only that row, except that `reused_tick` discards the ring's
+// bodies and the notices. If `deliver` fails, the call stops. The next accepted frame then offers
+// the rest, if they're still in time, and the next receipt counts the frames that this one would
+// have.
 pub inline fn Receiver.receive<E>(
   edit self,
   frame: [u8],
@@ -176,7 +201,7 @@ pub inline fn Receiver.receive<E>(
 }
 
 // A record that has passed every check, and where it starts in the ring's buffer.
-data Offer { added_at: u32, age: Span, is_trimmed: Bool, start: Size, size: Span }
+data Offer { added_at: u32, age: Span, is_trimmed: Bool, checksum: u32, start: Size, size: Span }
 
 fn Offer.is_inside(self, ring: Ring) -> Bool { @start + @size <= ring.buffer.size }
 
@@ -212,8 +237,19 @@ inline fn Receiver.judge(edit self, header: Header) -> Verdict {
   }
 
   verdict = look_for(header.entry, age: @layout.delay, header.tick, edit @ring)
-  if verdict is :offer(offer) { @last_call.offered = proof_only([offer.logged(@ring)]) }
+  :offer(offer) = verdict else return verdict
+  if @withholds(offer.age) {
+    is_repeat = @history.checksum_at(offer.age) == offer.checksum
+    return :report(if is_repeat { :delivered } else { :lost })
+  }
+
+  @history.add(offer.age, offer.checksum)
+  @last_call.offered = proof_only([offer.logged(@ring)])
   verdict
+}
+
+fn Receiver.withholds(self, age: Span) -> Bool {
+  @has_stepped_back and @history.may_have_offered(age)
 }
 
 fn Receiver.take_early_offer(edit self, now: u32, below: Span) -> Offer? {
@@ -245,6 +281,7 @@ fn Receiver.take_early_offer(edit self, now: u32, below: Span) -> Offer? {
 
   edit notices = try @notices
   offer = try take_oldest_whole(edit notices, edit @ring, now, below)
+  @history.add(offer.age, offer.checksum)
   @last_call.offered = proof_only(@last_call.offered + [offer.logged(@ring)])
   offer
 }
@@ -321,7 +358,7 @@ inline fn look_for(entry: Entry, age: Span, now: u32, edit ring: Ring) -> Verdic
   if checksum(added_at, entry.kind, bytes) != entry.checksum { return :report(:garbled) }
   is_trimmed = entry.kind is :trimmed
   if Record.parse(bytes, is_trimmed) is none { return :report(:garbled) }
-  :offer(Offer { added_at, age, is_trimmed, start, size: entry.size })
+  :offer(Offer { added_at, age, is_trimmed, checksum: entry.checksum, start, size: entry.size })
 }
 
 fn Receiver.issue_receipt(edit self, outcome: Outcome) -> Receipt {
@@ -346,25 +383,39 @@ inline fn Receiver.accept(edit self, frame: [u8]) -> Header fails BadFrame {
   claim never allocates
   claim terminates
 
+  row = replace(edit @row, no_row)
   if frame.size != @layout.frame_size() { fail :wrong_size }
   header = Header.read(frame, @layout) else fail :bad_header
   notice = @layout.notice_in(frame) else fail :bad_header
   step = if @last_tick is some(last) { header.tick -% last } else { 1 }
-  if step == 0 or step > max_step {
-    if not @ring.has_other_body(age: 0 -% step, @layout.body_in(frame)) { fail :out_of_order }
-
+  if 1 <= step <= max_step {
+    @uncounted = min(@uncounted + (step - 1), max_count)
+  } else if @ring.has_other_body(age: 0 -% step, @layout.body_in(frame)) {
     // The ring has an earlier sender's bytes, and this one's headers would point at them.
     @ring.clear()
     if edit @notices is some(notices) { notices.discard_all() }
     fail :reused_tick
+  } else {
+    length = if header.tick == row.last_tick +% 1 { row.length + 1 } else { 1 }
+    if length < full_row {
+      @row = Row { length, last_tick: header.tick }
+      fail :out_of_order
+    }
+
+    @has_stepped_back = true
   }
 
   @last_tick = header.tick
-  missed_frames = step - 1
-  @uncounted = min(@uncounted + missed_frames, max_count)
-  @ring.push(missed_frames, @layout.body_in(frame))
+  @history.move_by(i32.wrap(step))
+
+  // To the ring and the notices, a step back is a gap of over halfway around, which empties them.
+  gap = step -% 1
+  @ring.push(gap, @layout.body_in(frame))
+
+  // A record can only be offered early under its notice.
+  kept_notice = if @withholds(age: 0) { no_record } else { notice }
   if edit @notices is some(notices) {
-    notices.push(missed_frames, notice)
+    notices.push(gap, kept_notice)
     @ring.repair(@layout.parity_in(frame))
   }
 
@@ -511,7 +562,7 @@ internal spec fn Arrival.header(self) -> Header {
     none
   }
 
-  found else Header { tick: 0, entry: layout.no_record }
+  found else Header { tick: 0, entry: no_record }
 }
 
 internal spec fn Arrival.status(self, age: Int) -> Status { @before.status_on(@frame, age) }

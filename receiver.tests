@@ -153,7 +153,7 @@ test "a reused tick is told from a repeated frame, anywhere in the ring" {
   expect others[6..].map(frame => receiver.receipt_for(frame).outcome) == [:lost, :lost, :lost]
 }
 
-test "any other frame that's refused changes nothing" {
+test "any other frame that's refused changes nothing but the row" {
   frames = frames_for(["a", "b"])
   var receiver = Receiver.new(small_layout())
   _ = receiver.texts_from(frames[..3])
@@ -167,7 +167,7 @@ test "any other frame that's refused changes nothing" {
   expect receiver.receipt_for(frames[2]) fails :out_of_order
   expect receiver.receipt_for(frames[1]) fails :out_of_order
   expect receiver.receipt_for(frames_for([], 0x8000_0002)[0]) fails :out_of_order
-  expect receiver == before
+  expect receiver == Receiver { ..before, row: Row { length: 1, last_tick: 0x8000_0002 } }
 }
 
 test "bytes that aren't a run of sections are reported, and cost no other record" {

@@ -4,19 +4,22 @@ import random
 import ./plain { Part, Placed }
 import ./sender { Offers, contents_of, draw_offers, send }
 
+// A record's tick, whether it was trimmed, and its sections.
+type Contents = (u32, Bool, List<(u8, List<u8>)>)
+
 // Expects each record exactly `delay` ticks after it was added, unless a lost frame carried its
 // header or one of its bytes.
 fn receive(layout: Layout, placed: [Placed?], frames: [List<u8>], is_lost: [Bool]) {
   var receiver = Receiver.new(layout)
   for n, frame in frames {
     if is_lost[n] { continue }
-    var got = List<(u32, Bool, List<(u8, List<u8>)>)>()
+    var got = List<Contents>()
     receipt = receiver.receive(frame, (tick, record) => {
       got.push((tick, record.is_trimmed, contents_of(record)))
     })
 
-    // The radio may repeat a frame, or bring a lost one late.
-    for stale in max(n - 2, 0)..=n {
+    // The radio may repeat a frame, or bring a lost one late. Oldest first, these would be a row.
+    for stale in reverse max(n - 2, 0)..n + 1 {
       expect receiver.receive(
         frames[stale],
         (_, _) => panic("a stale frame delivered"),
@@ -96,7 +99,7 @@ test "a restart costs only the records whose headers hadn't left" (
 }
 
 // Restarts a sender at earlier and later ticks. Each record has to arrive as it was packed, unless
-// it lost a byte. It may be garbled only if a frame with a reused tick can be lost.
+// it lost a byte or is withheld. It may be garbled only if a frame with a reused tick can be lost.
 fn run_with_restarts(
   seed: u64,
   layout: Layout,
@@ -105,34 +108,49 @@ fn run_with_restarts(
   ticks_to_wrap: u8,
 ) {
   var rng = random.new(seed), newest = Int.min_value(), first = 0
-  var receiver = Receiver.new(layout)
+  var receiver = Receiver.new(layout), row = List<Int>(), offered = Map<Int, Contents>()
   for _ in 0..8 {
     offers = draw_offers(edit rng, layout, 20)
     (placed, frames) = send(layout, offers, u32.wrap(first - ticks_to_wrap))
     lifetime = rng.between(1, frames.size)
     var is_missing = List.filled(lifetime, true)
     for n, frame in frames[..lifetime] {
-      if first + n <= newest {
-        if rng.below(100) < reused_tick_loss { continue }
-        expect receiver.receive(frame, (_, _) => panic("an old tick delivered")) fails BadFrame(_)
+      is_old = first + n <= newest
+      if rng.below(100) < (if is_old { reused_tick_loss } else { loss }) { continue }
+      ends_row = row.last_items(2) == [first + n - 2, first + n - 1]
+      var got = List<Contents>()
+      receipt = receiver.receive(frame, (tick, record) => {
+        got.push((tick, record.is_trimmed, contents_of(record)))
+      }) catch refusal {
+        expect is_old and got.is_empty()
+        expect refusal == :reused_tick or (refusal == :out_of_order and not ends_row)
+        row = if refusal is :out_of_order { row + [first + n] } else { [] }
         continue
       }
 
-      if rng.below(100) < loss { continue }
+      expect ends_row or not is_old
+      row.clear()
       newest = first + n
       is_missing[n] = false
-      var got = List<(u32, Bool, List<(u8, List<u8>)>)>()
-      outcome = receiver.receive(frame, (tick, record) => {
-        got.push((tick, record.is_trimmed, contents_of(record)))
-      }).outcome
-
+      outcome = receipt.outcome
       added_at = n - layout.delay
       if added_at >= 0 and placed[added_at] is some(record) {
-        if outcome is :lost or (outcome is :garbled and reused_tick_loss > 0) {
-          expect lost_a_byte(record, layout, is_missing) and got.is_empty()
+        tick = first + added_at
+        sections = record.parts.map(part => (part.tag, part.bytes))
+        packed: Contents = (frames[added_at].load_le32(0), record.is_trimmed, sections)
+        if not got.is_empty() {
+          expect outcome == :delivered and got == [packed] and not offered.has(tick)
+          offered[tick] = packed
+        } else if outcome is :delivered {
+          expect offered.get(tick) == packed
+        } else if outcome is :lost {
+          // Only a tick among those that were offered can be withheld.
+          is_among =
+            offered.any((other, _) => other <= tick) and offered.any((other, _) => other >= tick)
+          expect lost_a_byte(record, layout, is_missing) or is_among
         } else {
-          sections = record.parts.map(part => (part.tag, part.bytes))
-          expect got == [(frames[added_at].load_le32(0), record.is_trimmed, sections)]
+          expect outcome == :garbled and reused_tick_loss > 0
+          expect lost_a_byte(record, layout, is_missing)
         }
       } else {
         expect outcome == :idle and got.is_empty()

@@ -30,6 +30,36 @@ pub data PlainReceiver {
   pieces: Map<(Int, Int), List<u8>> = Map(),
   notices: Map<Int, Notice> = Map(),
   offered: Map<Int, Notice> = Map(),
+
+  // The ticks of the `out_of_order` frames that have just come.
+  row: List<u32> = [],
+
+  // A step back doesn't clear this.
+  past: Past = Past {},
+}
+
+// The ticks that were offered. Those in `older` have lost their checksums, and it has the ticks
+// between any stretches that were joined.
+pub data Past { checksums: Map<Int, u32> = Map(), older: Set<Int> = Set() }
+
+fn Past.has(self, tick: Int) -> Bool { @checksums.has(tick) or @older.has(tick) }
+
+fn Past.add(edit self, tick: Int, checksum: u32, delay: Int) {
+  if @checksums.keys().first_where(other => (tick - other) % (delay + 1) == 0) is some(other) {
+    _ = @checksums.swap_remove(other)
+    @older.add(other)
+  }
+
+  @checksums[tick] = checksum
+  ticks = @older.keys().sorted()
+  var gaps = List<(Int, Int)>()
+  for i in 1..ticks.size {
+    if ticks[i] > ticks[i - 1] + 1 { gaps.push((ticks[i - 1], ticks[i])) }
+  }
+
+  if gaps.size >= 8 and gaps.min_by(((from, to)) => to - from) is some((from, to)) {
+    for between in from..to { @older.add(between) }
+  }
 }
 
 fn PlainReceiver.piece_size(self) -> Int { (@frame_size - 22) / (@span + 1) }
@@ -38,6 +68,7 @@ fn PlainReceiver.body_size(self) -> Int { @span * @piece_size() }
 
 // The caller takes `patience` records, and fails on the next.
 pub fn PlainReceiver.receive(edit self, frame: [u8], patience: Int) -> Call {
+  row = replace(edit @row, [])
   if frame.size != @frame_size { return Call { answer: :wrong_size } }
   header = @read(frame[4..13]) else return Call { answer: :bad_header }
   notice = @read(frame[13..22]) else return Call { answer: :bad_header }
@@ -53,15 +84,29 @@ pub fn PlainReceiver.receive(edit self, frame: [u8], patience: Int) -> Call {
       return Call { answer: :reused_tick }
     }
 
-    return Call { answer: :out_of_order }
+    @row = row + [u32.wrap(now)]
+    if @row.last_items(3) != [u32.wrap(now - 2), u32.wrap(now - 1), u32.wrap(now)] {
+      return Call { answer: :out_of_order }
+    }
+
+    self = PlainReceiver {
+      frame_size: @frame_size,
+      delay: @delay,
+      span: @span,
+      uncounted: @uncounted,
+      past: @past,
+    }
+  } else {
+    @uncounted += now - last - 1
   }
 
   @now = now
-  @uncounted += now - last - 1
   @bodies[now] = body
   for i, piece in body.chunks(@piece_size()).list() { @pieces[(now, i + 1)] = piece }
-  @notices[now] = notice
-  @notices[now - @delay] = header
+  for (tick, known) in [(now, notice), (now - @delay, header)] {
+    if @past.has(tick) { _ = @notices.swap_remove(tick) } else { @notices[tick] = known }
+  }
+
   @rebuild(now, frame[22 + @body_size()..][..@piece_size()])
 
   var offers = List<(u32, Bool, List<u8>)>()
@@ -70,6 +115,7 @@ pub fn PlainReceiver.receive(edit self, frame: [u8], patience: Int) -> Call {
     bytes = @bytes_of(tick, known) else continue
     if @offered.has(tick) or not is_sound(tick, known, bytes) { continue }
     @offered[tick] = known
+    @past.add(tick, known.checksum, @delay)
     offers.push((u32.wrap(tick), known.kind == 2, bytes))
     if offers.size > patience { return Call { answer: :caller_failed, offers } }
   }
@@ -132,5 +178,9 @@ fn PlainReceiver.outcome(self, tick: Int, header: Notice) -> Answer {
     return if notice == header { :delivered } else { :garbled }
   }
 
-  if @bytes_of(tick, header) is none { :lost } else { :garbled }
+  bytes = @bytes_of(tick, header) else return :lost
+  if not is_sound(tick, header, bytes) { return :garbled }
+
+  // It was withheld.
+  if @past.checksums.get(tick) == header.checksum { :delivered } else { :lost }
 }

@@ -1,0 +1,170 @@
+// Short runs in which the receiver steps back, worked by hand.
+import framepack { BadFrame, Layout, Packer, Receiver, Section }
+
+fn without_repair() -> Layout { Layout.new(frame_size: 32, delay: 2) }
+
+fn with_repair() -> Layout { Layout.new(frame_size: 37, delay: 3, span: 2) }
+
+// Sixteen frames, with a record at each tick.
+fn send(layout: Layout, first_tick: u32 = 100, text: Str = "T7 fine") -> List<List<u8>> {
+  var packer = Packer.new(layout, first_tick)
+  List.filled_by(16, _ => {
+    _ = packer.add([Section { tag: 1, need: :required, bytes: text }])
+    copy packer.tick()
+  })
+}
+
+// Frame 103 arrives with a tick of 65,639.
+fn damaged_run(layout: Layout) -> List<List<u8>> {
+  var frames = send(layout)
+  frames[3].store_le32(0, 65_639)
+  frames
+}
+
+data ShoreBusy {}
+
+// Says what came of each frame, and then which records it offered.
+fn play(layout: Layout, frames: [List<u8>], fails_on: u32? = none) -> List<Text> {
+  var receiver = Receiver.new(layout)
+  frames.map(frame => {
+    var offers = ""
+    receipt = receiver.receive(frame, (added_at, _) => {
+      offers.add(" {added_at}")
+      if added_at == fails_on { fail ShoreBusy {} }
+    }) catch failure {
+      return "{if failure is BadFrame(refusal) { refusal.name } else { "failed" }}{offers}"
+    }
+
+    missed = if receipt.missed_frames > 0 { ", missed {receipt.missed_frames}" } else { "" }
+    "{receipt.outcome.name}{offers}{missed}"
+  })
+}
+
+fn delivered(first: Int, last: Int) -> List<Text> {
+  List.filled_by(last + 1 - first, i => "delivered {first + i}")
+}
+
+fn times(count: Size, answer: Str) -> List<Text> { List.filled(count, copy answer) }
+
+// Frames 100 to 103 of a damaged run without repair.
+const jump: List<Text> = ["idle", "idle", "delivered 100", "lost, missed 65536"]
+
+// A row of three without repair, and the frame after it.
+const recovery: List<Text> = ["out_of_order", "out_of_order", "lost", "lost"]
+
+test "it steps back to the third frame after a damaged tick" {
+  expect play(without_repair(), damaged_run(without_repair()))
+    == jump + recovery + delivered(106, 113)
+}
+
+test "a frame whose tick doesn't follow begins a new row" {
+  frames = damaged_run(without_repair())
+  expect play(without_repair(), frames[..5] + frames[6..])
+    == jump + times(1, "out_of_order") + recovery + delivered(108, 113)
+}
+
+test "a frame that's refused for another reason breaks the row" {
+  var frames = damaged_run(without_repair()), other = copy frames[4]
+  refusal: Text = each("wrong_size", "bad_header")
+  if refusal == "wrong_size" { other.truncate(31) } else { other[8] = 3 }
+  frames.insert(5, other)
+  expect play(without_repair(), frames)
+    == jump + ["out_of_order", refusal] + recovery + delivered(107, 113)
+}
+
+test "it steps back a second time" {
+  var frames = damaged_run(without_repair())
+  frames[9].store_le32(0, 65_645)
+  expect play(without_repair(), frames)
+    == jump + recovery + ["delivered 106", "lost, missed 65536"] + recovery + delivered(112, 113)
+}
+
+test "a row goes on across the wrap of the tick" {
+  var frames = send(without_repair(), first_tick: 4_294_967_291)
+  frames[3].store_le32(0, 1000)
+  expect play(without_repair(), frames)[3..]
+    == times(1, "lost, missed 1002") + recovery + delivered(1, 8)
+}
+
+test "with repair, the frame that it steps back to offers its own record" {
+  answers = play(with_repair(), damaged_run(with_repair()))
+  expect answers[..4] == ["idle 100", "idle 101", "idle 102", "lost, missed 65536"]
+  expect answers[4..9] == ["out_of_order", "out_of_order", "lost 106", "lost 107", "lost 108"]
+  expect answers[9..] == delivered(109, 115)
+}
+
+test "it has stepped back even if the caller fails on that frame's record" {
+  expect play(with_repair(), damaged_run(with_repair()), fails_on: 106)[6..]
+    == ["failed 106", "lost 107", "lost 108"] + delivered(109, 115)
+}
+
+test "repeated frames cause a step back, but no record comes twice" {
+  frames = send(without_repair())
+  answers = play(without_repair(), frames[..10] + frames[2..])
+  expect answers[..10] == times(2, "idle") + delivered(100, 107)
+
+  // It no longer has 104's checksum, but it knows that 105 to 107 are the ones that it offered.
+  expect answers[10..] == recovery + ["lost"] + times(3, "delivered") + delivered(108, 113)
+}
+
+test "a restarted sender's records are lost at the ticks that were offered, and at no others" {
+  layout = without_repair()
+  frames = send(layout)[..6] + send(layout, first_tick: 94, "T9 fire")
+  expect play(layout, frames)[6..]
+    == recovery + delivered(96, 99) + times(4, "lost") + delivered(104, 107)
+}
+
+test "with repair, a tick that was offered isn't offered again under a notice" {
+  layout = with_repair()
+  frames = send(layout)[..4] + send(layout, first_tick: 95, "T9 fire")[..13]
+  expect play(layout, frames)[6..]
+    == ["idle 97", "lost 98", "lost 99"]
+      + times(3, "delivered")
+      + ["lost", "lost 104", "lost 105", "lost 106", "delivered 107"]
+}
+
+test "a sound frame from far ahead doesn't make it withhold the ticks in between" {
+  layout = with_repair()
+  var frames = send(layout)
+  frames[3] = send(layout, first_tick: 65_639)[0]
+  answers = play(layout, frames)
+  expect answers[3] == "idle 65639, missed 65536"
+  expect answers[4..] == play(layout, damaged_run(layout))[4..]
+}
+
+test "an empty record isn't offered again at its header, and one that it overtook still comes" {
+  // 100 fills frames 100 to 105, so 101 is all in frame 106.
+  layout = Layout.new(37, delay: 6, span: 2)
+  var packer = Packer.new(layout, 100), frames = List<List<u8>>()
+  for n in 0..9 {
+    if n < 2 {
+      _ = packer.add([Section { tag: 1, need: :required, bytes: "x".repeat([57, 7][n]) }])
+    }
+
+    if n == 2 { _ = packer.add([]) }
+    frames.push(copy packer.tick())
+  }
+
+  frames[3].store_le32(0, 65_639)
+  answers = play(layout, frames)
+  expect answers[2] == "idle 102" and answers[6..] == ["lost", "delivered 101", "delivered"]
+}
+
+test "a reused tick breaks the row" {
+  layout = without_repair()
+  frames = send(layout)[..8] + send(layout, first_tick: 103, "T9 fire")[..4]
+  expect play(layout, frames)[8..]
+    == ["out_of_order", "out_of_order", "reused_tick", "out_of_order"]
+}
+
+test "an accepted frame breaks the row" {
+  frames = send(without_repair())
+  expect play(without_repair(), [5, 0, 1, 6, 2].map(n => frames[n]))
+    == ["lost", "out_of_order", "out_of_order", "lost", "out_of_order"]
+}
+
+test "frames that a failed call left uncounted are in the step back's receipt" {
+  frames = send(with_repair())
+  expect play(with_repair(), [0, 8, 4, 5, 6].map(n => frames[n]), fails_on: 108)
+    == ["idle 100", "failed 108", "out_of_order", "out_of_order", "lost 106, missed 7"]
+}
