@@ -77,9 +77,10 @@ All but rule 10 hold with or without repair.
   are still in the next receipt.
 - After a step back, a record is withheld if its tick's was offered before. If it's whole at its
   header, it's `delivered` when the receiver remembers offering that checksum, and otherwise `lost`.
-- The receiver remembers each offered tick and checksum until it offers a tick that's a multiple of
-  `delay + 1` away. It then keeps just the tick, in one of eight stretches. When it needs a ninth,
-  it joins the two that are closest, and the ticks between them count as offered.
+- The receiver keeps the offered ticks as eight stretches. When it needs a ninth, it joins the two
+  that are closest, and the ticks between them count as offered at the next step back.
+- Among ticks that are a multiple of `delay + 1` apart, it remembers the latest that it offered, and
+  its checksum. No later one is withheld, even in a joined stretch.
 - A record that was offered before a step back is `lost` at its header, if its bytes are gone.
 
 ## Other rules, for repair

@@ -13,59 +13,98 @@ data Mark { tick: u64, checksum: u32 }
 
 pub type History {
   now: u64,
+  offered: Stretches,
 
-  // With repair, records come out of order, so the last `delay + 1` ticks have to be known exactly.
-  // A tick stays in its slot until another one needs that.
-  recent: List<Mark?>,
-  older: Stretches,
-} where recent.size > 0
+  // What `offered` was at the last step back. No tick comes twice without another, so the gaps that
+  // are given up in the meantime cost nothing.
+  barred: Stretches,
+
+  // The latest tick that was offered, of those that share each of `delay + 1` slots. With repair,
+  // records come out of order, and this tells which of the last few are still to come.
+  latest: List<Mark>,
+} where latest.size > 0
 
 pub fn History.new(layout: Layout) -> History {
-  claim every age: Int { not result.has(age) }
+  claim result.bars_nothing()
 
-  // It starts halfway around, since `older` takes the ticks on each side of a wrap to be far apart.
-  History { now: 1 << 63, recent: List.filled(layout.delay + 1, none), older: Stretches.new() }
+  History {
+    // Halfway around, since the ticks on each side of a wrap would seem to be far apart.
+    now: 1 << 63,
+    offered: Stretches.new(),
+    barred: Stretches.new(),
+    latest: List.filled(layout.delay + 1, Mark { tick: 0, checksum: 0 }),
+  }
 }
 
-// Moves to the tick of a frame that's this much later than the last, or earlier if it's negative.
+// Moves to the tick of a frame that's this much later than the last. At 0 or less, it steps back.
 pub fn History.move_by(edit self, ticks: i32) {
   claim every age: Int { @has(age) == (old self).has(age - ticks) }
+  claim every age: Int { @bars(age) == (old self).bars_after(ticks, age) }
 
   @now +%= u64.wrap(ticks)
+  if ticks <= 0 { @barred = @offered }
 }
 
 pub fn History.add(edit self, age: Span, checksum: u32) {
-  claim every other: Int {
-    if other == age or (old self).has(other) { @has(other) }
-  }
+  claim @has(age) and @keeps_all_of(old self)
 
   tick = @now -% u64(age)
-  slot = @slot_of(tick)
-  if @recent[slot] is some(mark) { @older.add(mark.tick) }
-  @recent[slot] = Mark { tick, checksum }
+  @offered.add(tick)
+  edit mark = @latest[@slot_of(tick)]
+  if tick > mark.tick { mark = Mark { tick, checksum } }
 }
 
-// It's true of every tick that was added, and of those in a gap that `older` has given up.
-pub fn History.may_have_offered(self, age: Span) -> Bool {
-  claim result == @has(age)
+// Whether this tick's record may have been offered before the last step back.
+pub fn History.withholds(self, age: Span) -> Bool {
+  claim result == @bars(age)
 
-  @checksum_at(age) is not none or @older.has(@now -% u64(age))
+  @is_among(@barred, @now -% u64(age))
 }
 
-// The checksum of the record that was offered for this tick, if that's still remembered.
-pub fn History.checksum_at(self, age: Span) -> u32? {
+// Whether it remembers offering this tick's record under this checksum.
+pub fn History.remembers(self, age: Span, checksum: u32) -> Bool {
   tick = @now -% u64(age)
-  mark = try @recent[@slot_of(tick)]
-  if mark.tick == tick { mark.checksum } else { none }
+  @latest[@slot_of(tick)] == Mark { tick, checksum }
 }
 
-fn History.slot_of(self, tick: u64) -> Size { Size(tick % u64(@recent.size)) }
+fn History.is_among(self, stretches: Stretches, tick: u64) -> Bool {
+  stretches.has(tick) and tick <= @latest[@slot_of(tick)].tick
+}
+
+fn History.slot_of(self, tick: u64) -> Size { Size(tick % u64(@latest.size)) }
 
 // ## What it holds, as claims state it
 
+spec fn History.tick_at(self, age: Int) -> u64 { u64((@now - age).floor_mod(1 << 64)) }
+
+// It's true of every tick that was added, and may be of one in a gap that was given up.
 pub spec fn History.has(self, age: Int) -> Bool {
   opaque
 
-  tick = u64((@now - age).floor_mod(1 << 64))
-  @recent[@slot_of(tick)]?.tick == tick or @older.has(tick)
+  @is_among(@offered, @tick_at(age))
+}
+
+pub spec fn History.bars(self, age: Int) -> Bool {
+  opaque
+
+  @is_among(@barred, @tick_at(age))
+}
+
+// Whether it will bar the tick of this age once it has moved by this much.
+pub spec fn History.bars_after(self, ticks: Int, age: Int) -> Bool {
+  if ticks <= 0 { @has(age - ticks) } else { @bars(age - ticks) }
+}
+
+pub spec fn History.bars_nothing(self) -> Bool {
+  every tick: u64 { not @barred.has(tick) }
+}
+
+pub spec fn History.keeps_all_of(self, before: History) -> Bool {
+  (every age: Int {
+    if before.has(age) { @has(age) }
+  })
+    and (every age: Int {
+      if before.bars(age) { @bars(age) }
+    })
+    and @bars_nothing() == before.bars_nothing()
 }

@@ -44,9 +44,6 @@ pub type Receiver {
   notices: Notices?,
   last_tick: u32?,
   row: Row,
-
-  // Until it has, no tick can come twice, so the history is only written.
-  has_stepped_back: Bool,
   history: History,
 
   // The missed frames that aren't in a receipt yet. They wait here when `deliver` fails.
@@ -99,7 +96,6 @@ pub fn Receiver.new(layout: Layout) -> Receiver {
     notices: if layout.span > 0 { Notices.new(layout) } else { none },
     last_tick: none,
     row: no_row,
-    has_stepped_back: false,
     history: History.new(layout),
     uncounted: 0,
     last_call: CallLog { offered: proof_only([]) },
@@ -238,18 +234,13 @@ inline fn Receiver.judge(edit self, header: Header) -> Verdict {
 
   verdict = look_for(header.entry, age: @layout.delay, header.tick, edit @ring)
   :offer(offer) = verdict else return verdict
-  if @withholds(offer.age) {
-    is_repeat = @history.checksum_at(offer.age) == offer.checksum
-    return :report(if is_repeat { :delivered } else { :lost })
+  if @history.withholds(offer.age) {
+    return :report(if @history.remembers(offer.age, offer.checksum) { :delivered } else { :lost })
   }
 
   @history.add(offer.age, offer.checksum)
   @last_call.offered = proof_only([offer.logged(@ring)])
   verdict
-}
-
-fn Receiver.withholds(self, age: Span) -> Bool {
-  @has_stepped_back and @history.may_have_offered(age)
 }
 
 fn Receiver.take_early_offer(edit self, now: u32, below: Span) -> Offer? {
@@ -401,8 +392,6 @@ inline fn Receiver.accept(edit self, frame: [u8]) -> Header fails BadFrame {
       @row = Row { length, last_tick: header.tick }
       fail :out_of_order
     }
-
-    @has_stepped_back = true
   }
 
   @last_tick = header.tick
@@ -413,7 +402,7 @@ inline fn Receiver.accept(edit self, frame: [u8]) -> Header fails BadFrame {
   @ring.push(gap, @layout.body_in(frame))
 
   // A record can only be offered early under its notice.
-  kept_notice = if @withholds(age: 0) { no_record } else { notice }
+  kept_notice = if @history.withholds(age: 0) { no_record } else { notice }
   if edit @notices is some(notices) {
     notices.push(gap, kept_notice)
     @ring.repair(@layout.parity_in(frame))

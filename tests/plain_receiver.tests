@@ -38,27 +38,33 @@ pub data PlainReceiver {
   past: Past = Past {},
 }
 
-// The ticks that were offered. Those in `older` have lost their checksums, and it has the ticks
-// between any stretches that were joined.
-pub data Past { checksums: Map<Int, u32> = Map(), older: Set<Int> = Set() }
+// `ticks` has those that were offered, and those between any stretches that were joined.
+pub data Past {
+  ticks: Set<Int> = Set(),
+  at_step_back: Set<Int> = Set(),
+  checksums: Map<Int, u32> = Map(),
+}
 
-fn Past.has(self, tick: Int) -> Bool { @checksums.has(tick) or @older.has(tick) }
+// The latest tick that was offered, of those that are a multiple of `delay + 1` from this one.
+fn Past.latest_like(self, tick: Int, delay: Int) -> Int? {
+  @checksums.keys().filter(other => (tick - other) % (delay + 1) == 0).max()
+}
 
-fn Past.add(edit self, tick: Int, checksum: u32, delay: Int) {
-  if @checksums.keys().first_where(other => (tick - other) % (delay + 1) == 0) is some(other) {
-    _ = @checksums.swap_remove(other)
-    @older.add(other)
-  }
+fn Past.withholds(self, tick: Int, delay: Int) -> Bool {
+  @at_step_back.has(tick) and @latest_like(tick, delay) is some(latest) and tick <= latest
+}
 
+fn Past.add(edit self, tick: Int, checksum: u32) {
   @checksums[tick] = checksum
-  ticks = @older.keys().sorted()
+  @ticks.add(tick)
+  ticks = @ticks.keys().sorted()
   var gaps = List<(Int, Int)>()
   for i in 1..ticks.size {
     if ticks[i] > ticks[i - 1] + 1 { gaps.push((ticks[i - 1], ticks[i])) }
   }
 
-  if gaps.size >= 8 and gaps.min_by(((from, to)) => to - from) is some((from, to)) {
-    for between in from..to { @older.add(between) }
+  if gaps.size >= 8 and gaps.reversed().min_by(((from, to)) => to - from) is some((from, to)) {
+    for between in from..to { @ticks.add(between) }
   }
 }
 
@@ -94,7 +100,7 @@ pub fn PlainReceiver.receive(edit self, frame: [u8], patience: Int) -> Call {
       delay: @delay,
       span: @span,
       uncounted: @uncounted,
-      past: @past,
+      past: Past { ..@past, at_step_back: @past.ticks },
     }
   } else {
     @uncounted += now - last - 1
@@ -104,7 +110,11 @@ pub fn PlainReceiver.receive(edit self, frame: [u8], patience: Int) -> Call {
   @bodies[now] = body
   for i, piece in body.chunks(@piece_size()).list() { @pieces[(now, i + 1)] = piece }
   for (tick, known) in [(now, notice), (now - @delay, header)] {
-    if @past.has(tick) { _ = @notices.swap_remove(tick) } else { @notices[tick] = known }
+    if @past.withholds(tick, @delay) {
+      _ = @notices.swap_remove(tick)
+    } else {
+      @notices[tick] = known
+    }
   }
 
   @rebuild(now, frame[22 + @body_size()..][..@piece_size()])
@@ -115,7 +125,7 @@ pub fn PlainReceiver.receive(edit self, frame: [u8], patience: Int) -> Call {
     bytes = @bytes_of(tick, known) else continue
     if @offered.has(tick) or not is_sound(tick, known, bytes) { continue }
     @offered[tick] = known
-    @past.add(tick, known.checksum, @delay)
+    @past.add(tick, known.checksum)
     offers.push((u32.wrap(tick), known.kind == 2, bytes))
     if offers.size > patience { return Call { answer: :caller_failed, offers } }
   }
@@ -182,5 +192,6 @@ fn PlainReceiver.outcome(self, tick: Int, header: Notice) -> Answer {
   if not is_sound(tick, header, bytes) { return :garbled }
 
   // It was withheld.
-  if @past.checksums.get(tick) == header.checksum { :delivered } else { :lost }
+  is_remembered = @past.latest_like(tick, @delay) == tick
+  if is_remembered and @past.checksums[tick] == header.checksum { :delivered } else { :lost }
 }
