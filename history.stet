@@ -38,8 +38,7 @@ pub fn History.new(layout: Layout) -> History {
 
 // Moves to the tick of a frame that's this much later than the last. At 0 or less, it steps back.
 pub fn History.move_by(edit self, ticks: i32) {
-  claim every age: Int { @has(age) == (old self).has(age - ticks) }
-  claim every age: Int { @bars(age) == (old self).bars_after(ticks, age) }
+  claim @is_moved_from(old self, ticks)
 
   @now +%= u64.wrap(ticks)
   if ticks <= 0 { @barred = @offered }
@@ -63,6 +62,8 @@ pub fn History.withholds(self, age: Span) -> Bool {
 
 // Whether it remembers offering this tick's record under this checksum.
 pub fn History.remembers(self, age: Span, checksum: u32) -> Bool {
+  claim result == (@checksum_at(age) == checksum)
+
   tick = @now -% u64(age)
   @latest[@slot_of(tick)] == Mark { tick, checksum }
 }
@@ -74,6 +75,7 @@ fn History.is_among(self, stretches: Stretches, tick: u64) -> Bool {
 fn History.slot_of(self, tick: u64) -> Size { Size(tick % u64(@latest.size)) }
 
 // ## What it holds, as claims state it
+// These range over an i128, since the steps of a long run can add up to more than an Int holds.
 
 spec fn History.tick_at(self, age: Int) -> u64 { u64((@now - age).floor_mod(1 << 64)) }
 
@@ -90,20 +92,40 @@ pub spec fn History.bars(self, age: Int) -> Bool {
   @is_among(@barred, @tick_at(age))
 }
 
+pub spec fn History.checksum_at(self, age: Int) -> u32? {
+  opaque
+
+  mark = @latest[@slot_of(@tick_at(age))]
+  if mark.tick == @tick_at(age) { mark.checksum } else { none }
+}
+
 // Whether it will bar the tick of this age once it has moved by this much.
 pub spec fn History.bars_after(self, ticks: Int, age: Int) -> Bool {
   if ticks <= 0 { @has(age - ticks) } else { @bars(age - ticks) }
 }
 
 pub spec fn History.bars_nothing(self) -> Bool {
+  opaque
+
+  claim if result {
+    every age: i128 { not @bars(age) }
+  }
+
   every tick: u64 { not @barred.has(tick) }
 }
 
+pub spec fn History.is_moved_from(self, before: History, ticks: Int) -> Bool {
+  (every age: i128 { @has(age) == before.has(age - ticks) })
+    and (every age: i128 { @bars(age) == before.bars_after(ticks, age) })
+    and (every age: i128 { @checksum_at(age) == before.checksum_at(age - ticks) })
+    and if ticks > 0 and before.bars_nothing() { @bars_nothing() }
+}
+
 pub spec fn History.keeps_all_of(self, before: History) -> Bool {
-  (every age: Int {
+  (every age: i128 {
     if before.has(age) { @has(age) }
   })
-    and (every age: Int {
+    and (every age: i128 {
       if before.bars(age) { @bars(age) }
     })
     and @bars_nothing() == before.bars_nothing()

@@ -243,11 +243,11 @@ pub fn receive_and_keep(edit receiver: Receiver, frame: [u8]) -> Received {
 }
 
 // Without repair, that's the bytes that its header points at, once, if they all arrived, match its
-// checksum and are a run of sections.
+// checksum and are a run of sections, and its tick isn't withheld.
 pub fn receive_without_repair(edit receiver: Receiver, frame: [u8]) -> Received {
   require receiver.layout.span == 0
 
-  claim if succeeds {
+  claim if succeeds and not (old receiver).withholds_at(frame.load_le32(0), receiver.layout.delay) {
     result.deliveries.size == Int(result.receipt.outcome is :delivered)
   }
 
@@ -266,6 +266,8 @@ pub fn receive_without_repair(edit receiver: Receiver, frame: [u8]) -> Received 
       result.receipt.outcome is :garbled
     } else if not is_well_formed(receiver.held().bytes(from, entry.size)) {
       result.receipt.outcome is :garbled
+    } else if (old receiver).withholds_at(header.tick, receiver.layout.delay) {
+      result.deliveries.size == 0 and result.receipt.outcome is :delivered | :lost
     } else {
       result.deliveries is [got]
         and got.added_at == added_at
@@ -522,12 +524,16 @@ fn Run.receive(self, edit receiver: Receiver, n: Size, frame: [u8]) -> Received 
 }
 
 // A frame of the same run that's repeated or late is never taken for a reused tick, so it costs no
-// record.
+// record unless it's the third of a row.
 pub fn Run.receive_stale(self, edit receiver: Receiver, newest: Size, n: Size, frame: [u8]) {
   proved require @has_arrived(newest), @receiver_is_at(receiver, newest + 1)
   proved require @has_frame(n, frame), 0 <= newest - n <= 0x8000_0000
 
-  claim fails :out_of_order and identical(receiver, old receiver)
+  claim if (old receiver).row_length_with(frame.load_le32(0)) < 3 {
+    fails :out_of_order and receiver.differs_only_in_row_from(old receiver)
+  } else {
+    succeeds
+  }
 
   _ = receive_and_keep(edit receiver, frame)
 }

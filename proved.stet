@@ -105,15 +105,15 @@ pub fn receive_and_reject(
 // Takes in any frame, with a `deliver` that fails on each record that lacks the tag. Returns the
 // ticks that `deliver` was given, or none if the frame was refused.
 fn ticks_offered_by(edit receiver: Receiver, frame: [u8], tag: u8) -> List<u32>? {
-  spec delay = (old receiver).layout.delay
-
   claim receiver.layout == (old receiver).layout
   claim if result is some(ticks) {
     ticks.size == receiver.offered().size
       and (every i, tick in ticks { tick == receiver.offered()[i].added_at })
       and closes_what_it_offers(old receiver, receiver, frame.load_le32(0))
   } else {
-    every age in 0..delay { is_closed(receiver, age) == is_closed(old receiver, age) }
+    every age: i128 {
+      if is_closed(old receiver, age) { is_closed(receiver, age) }
+    }
   }
 
   var ticks = List<u32>()
@@ -145,7 +145,7 @@ fn ticks_offered_by(edit receiver: Receiver, frame: [u8], tag: u8) -> List<u32>?
   ticks
 }
 
-// These ticks count from the first accepted frame, and don't wrap.
+// These ticks count from the first accepted frame, and don't wrap. They fall at a step back.
 pub spec data Timing { added_at: Int, offered_at: Int }
 
 // Whatever frames come, and whichever records `deliver` fails on, no tick's record is offered twice
@@ -159,8 +159,9 @@ pub fn timings_of_offers(layout: Layout, frames: [List<u8>], tag: u8) -> ProofOn
   var receiver = Receiver.new(layout)
   spec var timings: List<Timing> = []
   spec var now = -1
-  for frame in frames {
+  for done, frame in frames {
     invariant receiver.layout == layout
+    invariant every timing in timings { (now - timing.added_at).abs() <= done * (1 << 31) }
     invariant every timing in timings {
       timing.offered_at <= timing.added_at + layout.delay
         and is_closed(receiver, now - timing.added_at)
@@ -173,7 +174,12 @@ pub fn timings_of_offers(layout: Layout, frames: [List<u8>], tag: u8) -> ProofOn
     spec before = receiver
     ticks = ticks_offered_by(edit receiver, frame, tag) else continue
     spec sent_at = frame.load_le32(0)
-    spec now += before.gap_before(sent_at) + 1
+    spec step = before.step_to(sent_at)
+    prove every timing in timings { is_closed(receiver, now - timing.added_at + step) } by {
+      closed_tick_stays_closed(before, receiver, sent_at, now - timing.added_at)
+    }
+
+    spec now += step
     spec timings += ticks.map(tick => Timing { added_at: now - (sent_at -% tick), offered_at: now })
   }
 

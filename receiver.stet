@@ -89,6 +89,7 @@ BadFrame is Shown {
 pub fn Receiver.new(layout: Layout) -> Receiver {
   claim result.layout == layout and result.newest_tick() is none and result.uncounted_frames() == 0
   claim result.held().is_empty() and every age: Int { result.status(age) is :blank }
+  claim result.row_length() == 0 and result.withholds_nothing()
 
   Receiver {
     layout,
@@ -122,10 +123,18 @@ pub inline fn Receiver.receive<E>(
   claim if fails :reused_tick {
     @last_tick == old @last_tick
       and @uncounted == old @uncounted
+      and identical(@history, old @history)
       and @held().is_empty()
       and @remembers_only_offers_of(old self)
   } else if fails BadFrame(_) {
-    identical(self, old self)
+    @differs_only_in_row_from(old self)
+  }
+
+  // An `out_of_order` frame lengthens the row or begins a new one, and any other frame breaks it.
+  claim if fails :out_of_order {
+    @row.last_tick == frame.le32(0) and @row.length == (old self).row_length_with(@row.last_tick)
+  } else {
+    @row.length == 0
   }
 
   // Just these frames are refused. Any other is taken in, even if `deliver` then fails.
@@ -133,10 +142,11 @@ pub inline fn Receiver.receive<E>(
     fails :wrong_size
   } else if Header.read(frame, @layout) is some(found) and @layout.notice_in(frame) is not none {
     gap = (old self).gap_before(found.tick)
-    missed = min(old @uncounted + gap, 1 << 62)
+    is_old = gap >= 0x7fff_ffff
+    missed = min(old @uncounted + (if is_old { 0 } else { gap }), 1 << 62)
     if (old self).body_at(found.tick) is some(held) and held != @layout.body_in(frame) {
       fails :reused_tick
-    } else if gap >= 0x7fff_ffff {
+    } else if is_old and (old self).row_length_with(found.tick) < 3 {
       fails :out_of_order
     } else {
       not fails BadFrame(_)
@@ -168,6 +178,8 @@ pub inline fn Receiver.receive<E>(
     }
   }
 
+  claim if not fails BadFrame(_) { @has_noted_offers(old self, frame) }
+
   header = @accept(frame)
   spec arrival = Arrival { before: old self, frame, held: @held() }
   outcome: Outcome = match @judge(header) {
@@ -184,6 +196,7 @@ pub inline fn Receiver.receive<E>(
   while @layout.span > 0 {
     invariant below <= @layout.delay
     invariant @held() == arrival.held and @has_offered(arrival, down_to: below)
+    invariant @has_noted_offers(old self, frame)
     decreases below
 
     offer = @take_early_offer(header.tick, below) else break
@@ -220,9 +233,15 @@ inline fn Receiver.judge(edit self, header: Header) -> Verdict {
     result == :report(:idle)
   } else if status is :offered(notice) {
     result == :report(if notice == header.entry { :delivered } else { :garbled })
+  } else if (old @history).bars(sought.age) and sought.whole_in(@held()) is not none {
+    is_repeat = (old @history).checksum_at(sought.age) == header.entry.checksum
+    result == :report(if is_repeat { :delivered } else { :lost })
   } else {
     result.is_about(sought, @ring)
   }
+
+  claim @history.keeps_all_of(old @history)
+  claim if result is :offer(offer) { @history.has(offer.age) }
 
   claim @offered() == if result is :offer(offer) { [offer.logged(@ring)] } else { [] }
 
@@ -248,7 +267,8 @@ fn Receiver.take_early_offer(edit self, now: u32, below: Span) -> Offer? {
 
   spec held = (old self).held()
 
-  claim @held() == held
+  claim @held() == held and @history.keeps_all_of(old @history)
+  claim if result is some(offer) { @history.has(offer.age) }
 
   // Bounds have lines of their own, so that `stet add` can use them without proving the rest.
   claim if result is some(offer) { offer.age < below }
@@ -369,8 +389,12 @@ inline fn Receiver.accept(edit self, frame: [u8]) -> Header fails BadFrame {
     every age in 0..=@layout.delay { @status(age) == (old self).status_on(frame, age) }
   }
 
+  claim if succeeds {
+    @history.is_moved_from(old @history, (old self).step_to(result.tick))
+  }
+
   claim if fails :reused_tick { @held().is_empty() and @remembers_only_offers_of(old self) }
-  claim if fails and not fails :reused_tick { identical(self, old self) }
+  claim if fails and not fails :reused_tick { @differs_only_in_row_from(old self) }
   claim never allocates
   claim terminates
 
@@ -422,6 +446,46 @@ internal spec fn Receiver.gap_before(self, tick: u32) -> Int {
   if @last_tick is some(last) { Int(tick -% last -% 1) } else { 0 }
 }
 
+// How much later this tick is than the last one that was accepted. It's 0 or less for an old one.
+internal spec fn Receiver.step_to(self, tick: u32) -> Int {
+  gap = @gap_before(tick)
+  if gap < 0x7fff_ffff { gap + 1 } else { gap + 1 - (1 << 32) }
+}
+
+internal spec fn Receiver.row_length(self) -> Int { @row.length }
+
+// How long the row is if a frame with this tick is `out_of_order`.
+internal spec fn Receiver.row_length_with(self, tick: u32) -> Int {
+  if tick -% @row.last_tick == 1 { @row.length + 1 } else { 1 }
+}
+
+internal spec fn Receiver.differs_only_in_row_from(self, before: Receiver) -> Bool {
+  identical(self, Receiver { ..before, row: @row })
+}
+
+internal spec fn Receiver.past(self) -> History { @history }
+
+internal spec fn Receiver.withholds_nothing(self) -> Bool { @history.bars_nothing() }
+
+// Whether the tick of this age is withheld once a frame with tick `now` is taken in.
+internal spec fn Receiver.withholds_at(self, now: u32, age: Int) -> Bool {
+  @history.bars_after(@step_to(now), age)
+}
+
+// Whether its history has all that it had before this frame, and the frame's offers.
+internal spec fn Receiver.has_noted_offers(self, before: Receiver, frame: [u8]) -> Bool {
+  now = frame.le32(0) else return false
+  step = before.step_to(now)
+  (every item in @offered() { @history.has(item.age) })
+    and (every age: i128 {
+      if before.history.has(age - step) { @history.has(age) }
+    })
+    and (every age: i128 {
+      if before.withholds_at(now, age) { @history.bars(age) }
+    })
+    and if step > 0 and before.withholds_nothing() { @withholds_nothing() }
+}
+
 spec fn Receiver.body_at(self, tick: u32) -> [u8]? { @held().body(Int((try @last_tick) -% tick)) }
 
 internal spec fn Receiver.held(self) -> Held { @ring.held() }
@@ -436,6 +500,7 @@ internal spec fn Receiver.status_on(self, frame: [u8], age: Int) -> Status {
 
   if frame.size != @layout.frame_size() { return :blank }
   if age != 0 { return @status(age - @gap_before(frame.load_le32(0)) - 1) }
+  if @withholds_at(frame.load_le32(0), age: 0) { return :blank }
   if @layout.notice_in(frame) is some(notice) and notice.kind is not :idle {
     :awaited(notice)
   } else {
@@ -562,6 +627,7 @@ internal spec fn Arrival.offer(self, age: Int) -> Offered? {
   Header { tick, entry } = @header()
   if age != @before.layout.delay { return early_offer(@status(age), age, tick, @held) }
   if entry.kind is :idle or @status(age) is :offered(_) { return none }
+  if @before.withholds_at(tick, age) { return none }
   Sought { entry, age, now: tick }.whole_in(@held)
 }
 
@@ -573,7 +639,10 @@ internal spec fn Arrival.outcome(self) -> Outcome {
     return if notice == entry { :delivered } else { :garbled }
   }
 
-  Sought { entry, age, now: tick }.outcome_in(@held)
+  outcome = Sought { entry, age, now: tick }.outcome_in(@held)
+  if outcome is not :delivered or not @before.withholds_at(tick, age) { return outcome }
+  remembered = @before.history.checksum_at(age - @before.step_to(tick))
+  if remembered == entry.checksum { :delivered } else { :lost }
 }
 
 // Whether it has dealt with each tick from the header's down to this age, and with no other.

@@ -51,7 +51,7 @@ spec fn Run.is_status_of(self, status: Status, tick: Int, n: Int) -> Bool {
 
 // What the receiver holds before frame n.
 spec fn Run.receiver_is_at(self, receiver: Receiver, n: Int) -> Bool {
-  if n < 0 or receiver.layout != @layout { return false }
+  if n < 0 or receiver.layout != @layout or not receiver.withholds_nothing() { return false }
   gap = @gap(n)
     else return receiver.newest_tick() is none and every age: Int { receiver.status(age) is :blank }
 
@@ -67,6 +67,7 @@ spec fn Run.receiver_is_at(self, receiver: Receiver, n: Int) -> Bool {
 spec fn Run.is_arrival_of(self, arrival: Arrival, n: Int) -> Bool {
   @has_arrived(n)
     and arrival.before.layout == @layout
+    and not arrival.before.withholds_at(arrival.header().tick, @layout.delay)
     and arrival.header().tick == (@first_tick + n) % (1 << 32)
     and @points_at(arrival.header().entry, n - @layout.delay)
     and @ring_is_at(arrival.held, n)
@@ -313,7 +314,7 @@ proof fn frame_arrives(run: Run, arrival: Arrival, n: Int) {
   spec gap = run.gap(n) else 0
 
   require run.receiver_is_at(before, n), run.has_frame(n, arrival.frame), run.has_arrived(n)
-  require before.gap_before(arrival.frame.load_le32(0)) == gap
+  require before.gap_before(arrival.frame.load_le32(0)) == gap, gap < 0x7fff_ffff
   require arrival.held.follows(
     before.held(),
     gap + 1,
@@ -407,6 +408,7 @@ proof fn status_is_settled(run: Run, arrival: Arrival, n: Int, age: Int) {
 proof fn receiver_moves_on(run: Run, arrival: Arrival, n: Int, receiver: Receiver) {
   require run.is_arrival_of(arrival, n), receiver.has_offered(arrival, down_to: 0)
   require receiver.held() == arrival.held, receiver.newest_tick() == arrival.header().tick
+  require receiver.withholds_nothing()
 
   claim run.receiver_is_at(receiver, n + 1)
 
