@@ -185,3 +185,51 @@ pub fn timings_of_offers(layout: Layout, frames: [List<u8>], tag: u8) -> ProofOn
 
   proof_only(timings)
 }
+
+// Whatever came before, the receiver catches up with a sound sender, and stays with it. Returns the
+// refusals, which are of the first few frames.
+pub fn refusals_of_sound_frames(
+  edit receiver: Receiver,
+  frames: [List<u8>],
+  first_tick: u32,
+  tag: u8,
+) -> List<BadFrame> {
+  proved require every n, frame in frames {
+    is_sound(frame, receiver.layout) and frame.le32(0) == first_tick +% u32.wrap(n)
+  }
+
+  claim result.size <= (if result.has(:reused_tick) { 5 } else { 2 })
+
+  var refusals = List<BadFrame>()
+  for n, frame in frames {
+    invariant receiver.layout == (old receiver).layout
+    invariant refusals.size <= (if refusals.has(:reused_tick) { 5 } else { 2 })
+    invariant if refusals.size < n {
+      receiver.newest_tick() == first_tick +% u32.wrap(n - 1)
+    } else if refusals.has(:reused_tick) {
+      receiver.held().is_empty() and receiver.row_length_with(first_tick +% u32.wrap(n)) > n - 3
+    } else {
+      receiver.row_length_with(first_tick +% u32.wrap(n)) > n
+    }
+
+    invariant refusals.size <= n
+
+    _ = receiver.receive(frame, (_, record) => {
+      _ = record.get(tag) else fail MissingTag {}
+    }) catch failure {
+      if failure is BadFrame(refusal) {
+        // Once it has accepted one frame, it refuses no more.
+        prove refusals.size == n
+        refusals.push(refusal)
+      }
+    }
+  }
+
+  refusals
+}
+
+spec fn is_sound(frame: [u8], layout: Layout) -> Bool {
+  frame.size == layout.frame_size()
+    and Header.read(frame, layout) is not none
+    and layout.notice_in(frame) is not none
+}
