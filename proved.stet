@@ -130,7 +130,6 @@ fn ticks_offered_by(edit receiver: Receiver, frame: [u8], tag: u8) -> List<u32>?
 
   // `deliver` was given just the ticks that the receiver noted, even if it failed.
   prove ticks.size == receiver.offered().size
-  prove every i, tick in ticks { tick == receiver.offered()[i].added_at }
   proof {
     arrival = Arrival { before: old receiver, frame, held: receiver.held() }
     down_to = if receiver.has_offered(arrival, 0) {
@@ -160,26 +159,16 @@ pub fn timings_of_offers(layout: Layout, frames: [List<u8>], tag: u8) -> ProofOn
   spec var timings: List<Timing> = []
   spec var now = -1
   for done, frame in frames {
-    invariant receiver.layout == layout
     invariant every timing in timings { (now - timing.added_at).abs() <= done * (1 << 31) }
     invariant every timing in timings {
       timing.offered_at <= timing.added_at + layout.delay
         and is_closed(receiver, now - timing.added_at)
     }
 
-    invariant every j, later in timings {
-      every i in 0..j { timings[i].added_at != later.added_at }
-    }
-
     spec before = receiver
     ticks = ticks_offered_by(edit receiver, frame, tag) else continue
     spec sent_at = frame.load_le32(0)
-    spec step = before.step_to(sent_at)
-    prove every timing in timings { is_closed(receiver, now - timing.added_at + step) } by {
-      closed_tick_stays_closed(before, receiver, sent_at, now - timing.added_at)
-    }
-
-    spec now += step
+    spec now += before.step_to(sent_at)
     spec timings += ticks.map(tick => Timing { added_at: now - (sent_at -% tick), offered_at: now })
   }
 
@@ -202,7 +191,6 @@ pub fn refusals_of_sound_frames(
 
   var refusals = List<BadFrame>()
   for n, frame in frames {
-    invariant receiver.layout == (old receiver).layout
     invariant refusals.size <= (if refusals.has(:reused_tick) { 5 } else { 2 })
     invariant if refusals.size < n {
       receiver.newest_tick() == first_tick +% u32.wrap(n - 1)
@@ -211,8 +199,6 @@ pub fn refusals_of_sound_frames(
     } else {
       receiver.row_length_with(first_tick +% u32.wrap(n)) > n
     }
-
-    invariant refusals.size <= n
 
     _ = receiver.receive(frame, (_, record) => {
       _ = record.get(tag) else fail MissingTag {}

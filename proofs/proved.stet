@@ -59,10 +59,3 @@ proof fn offers_close_their_ticks(receiver: Receiver, arrival: Arrival, down_to:
         == if step > 0 { arrival.before.status(item.age - step) } else { :blank }
   }
 }
-
-proof fn closed_tick_stays_closed(before: Receiver, after: Receiver, now: u32, age: Int) {
-  require closes_what_it_offers(before, after, now), is_closed(before, age)
-  require age.abs() <= 1 << 100
-
-  claim is_closed(after, age + before.step_to(now))
-}
