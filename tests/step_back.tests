@@ -168,3 +168,9 @@ test "frames that a failed call left uncounted are in the step back's receipt" {
   expect play(with_repair(), [0, 8, 4, 5, 6].map(n => frames[n]), fails_on: 108)
     == ["idle 100", "failed 108", "out_of_order", "out_of_order", "lost 106, missed 7"]
 }
+
+test "late frames can offer a record that never came, and the next fresh one counts a gap" {
+  frames = send(with_repair())
+  expect play(with_repair(), [0, 4, 5, 1, 2, 3, 6].map(n => frames[n]))[3..]
+    == ["out_of_order", "out_of_order", "lost 103", "delivered 106, missed 2"]
+}
