@@ -10,6 +10,10 @@
   That costs the records that were on their way, and the next fresh frame counts every tick since
   the third as missed, though those arrived or were counted before. The ticket's case 4 counts ticks
   again in the same way, so rule 9 now says how a step back counts.
+- **Is a record "after its header's tick" if the frame that offers it is late?** Rule 11 goes by
+  that frame's own tick, as its test always has. So a step back to late frames may offer a record
+  that never came, after newer ones. Going by the newest offer would let one sound frame from far
+  ahead silence the link, which is what the ticket is meant to stop.
 
 ## Rules that must always hold
 All but rule 10 hold with or without repair.
@@ -100,6 +104,6 @@ All but rule 10 hold with or without repair.
 - If `deliver` fails, the call stops. The next accepted frame offers the rest, if still in time.
 - An outcome is about the record whose header is in the frame. It's `delivered` if that was offered
   then or earlier, even if `deliver` failed on it. A header that isn't idle is `garbled` if its
-  tick's record was offered under a different notice.
+  tick's record was offered under a different notice. A step back forgets both, as above.
 - `reused_tick` compares only bodies that really arrived, and not notices, parity or rebuilt pieces.
   It discards notices and rebuilt pieces too, but the receiver remembers what it has offered.

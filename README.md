@@ -63,7 +63,7 @@ demo/main.stet has a longer run, with a refused record and a lost frame. Build i
 | `packer.room()` | Says how many bytes this tick's record may take. |
 | `packer.record()` | Shows this tick's record as it was packed, so you can see which sections were kept. |
 | `packer.tick()` | Ends the tick, and lends you the frame to send. To stop cleanly, call it `delay` more times after the last record's tick. |
-| `receiver.receive(frame, deliver)` | Calls `deliver` for each record that the frame completes, and reports missed frames and lost or garbled records. It fails for a frame of the wrong size, an impossible header or notice, a repeated or late frame, or a tick that the sender has reused. |
+| `receiver.receive(frame, deliver)` | Calls `deliver` for each record that the frame completes, and reports missed frames and lost or garbled records. It fails for a frame of the wrong size, an impossible header or notice, a repeated or late frame, or a tick that the sender has reused. At three old frames in a row, it [steps back](#stepping-back). |
 | `record.sections()`, `record.get(tag)` | Read the sections without copying them. `record.is_trimmed` says whether any were dropped. |
 
 Room goes to the required sections first, and then to the optional ones from rank 0 to rank 255.
@@ -82,6 +82,32 @@ is reported as `garbled`, and isn't delivered. The checksum has limits:
 - It covers a record and not a frame, so the link still has to discard damaged frames.
 
 Each end allocates its buffers once, when it's made.
+
+## Stepping back
+A frame with a damaged tick can put the receiver far ahead of its sender. It recovers by itself,
+with or without repair. When three frames in a row would be `out_of_order`, and each one's tick is
+one more than the last one's, it refuses the first two and *steps back* to the third. It takes that
+one as a new receiver takes its first, and goes on from there. Any other frame breaks the row.
+
+On a link that's otherwise sound, a damaged tick costs no record that was added four or more ticks
+after it. These are the costs:
+- **Records on their way.** The receiver drops the bytes and notices that it held, so a record that
+  began before the third frame is usually `lost`. With repair, its header is reported as `lost` even
+  if the record was offered early.
+- **The count of missed frames.** The damaged frame's receipt counts every tick that it skipped, and
+  that's never taken back. The step back counts none, and later gaps are measured from its tick.
+- **Repeats look the same.** Three repeated or late frames in a row cause a step back too. That
+  costs the records on their way, and the next fresh frame counts the ticks in between as missed. A
+  late frame can also offer a record that never came, after newer ones, even without repair.
+- **No tick is offered twice.** Unlike a new receiver, this one withholds a record if its tick's was
+  offered before. It reports `delivered` if it remembers offering that very record, and otherwise
+  `lost`. So a sender that restarts at an earlier tick is accepted, but loses its records at the
+  ticks that were used. To get those, make a new receiver.
+- **Its memory of those ticks is fixed.** It keeps them as eight stretches, and joins the closest
+  two when it needs another. So it may also withhold an unused tick between two that were offered.
+- **Time.** Noting the ticks adds 2 to 6 ns to each frame that offers a record, and 16 bytes for
+  each tick of the delay. A step back allocates nothing, and takes as long as any gap that empties
+  the ring. A jump and its step back took under a millisecond together at the longest delay.
 
 ## Repair
 Give both ends a span from 1 to the delay, as in `Layout.new(frame_size: 128, delay: 8, span: 4)`.
@@ -132,7 +158,7 @@ On a mix of record sizes, bench/main.stet took about this long a tick to pack an
 | 256 | 8 | 90 ns | 120 ns |
 | 1,500 | 16 | 190 ns | 245 ns |
 
-The time doesn't grow with the delay. With a full window, frames of 37 bytes took about 50 ns at
+The time doesn't grow with the delay. With a full window, frames of 37 bytes took about 55 ns at
 each delay from 6 to 6,000.
 
 ## What's proved
@@ -152,8 +178,9 @@ order and undamaged, and no gap between them reaches 2^31 - 1 frames.
 - Each receipt has the exact number of missed frames, and says whether its frame's record was
   delivered or lost.
 - A record that fits in one body is always sent whole, whatever came before it.
+- The receiver never steps back or withholds a record.
 - If a frame does come late or a second time, up to 2^31 ticks behind the newest, it's refused as
-  `out_of_order` and changes nothing.
+  `out_of_order` and changes nothing but the row, unless it's the third of one.
 
 **Trimming** (fit.stet and packer.stet).
 - A required section is never dropped. An optional one is dropped exactly when it doesn't fit beside
@@ -167,21 +194,28 @@ order and undamaged, and no gap between them reaches 2^31 - 1 frames.
 - It's the CRC-32 of the tick, the kind byte and the record's bytes, in that order.
 - The same record never has the same checksum at two different ticks, even by chance.
 
-**Any input, even a forged frame** (receiver.stet, record.stet, link.stet and proved.stet).
+**Any input, even a forged frame** (receiver.stet, history.stet, record.stet, link.stet and
+proved.stet).
 - No record is delivered unless its bytes, its tick and its trimmed mark match its checksum. One
   whose bytes are all there at its header's frame is `garbled` exactly when they don't match, or
-  aren't a run of sections. If its tick's record was offered earlier, it's `garbled` exactly when
-  that was under a different notice. Its frame is taken in like any other.
-- No tick's record is offered twice, or after its header's tick, whichever calls fail or are
-  refused.
-- An accepted frame offers each record that's whole and in time, oldest first, among those whose
-  header it has or whose notice the receiver has kept. A notice is kept until its bytes prove wrong
-  or `span` ticks after its last byte's frame, unless a tick is reused.
+  aren't a run of sections. If its tick's record was offered earlier, and since any step back, it's
+  `garbled` exactly when that was under a different notice. Its frame is taken in like any other.
+- No tick's record is offered twice, or by a frame after its header's, whichever calls fail or are
+  refused, and however often the receiver steps back.
+- An accepted frame offers each record that's whole, in time and not withheld, oldest first, among
+  those whose header it has or whose notice the receiver has kept. A notice is kept until its bytes
+  prove wrong or `span` ticks after its last byte's frame, unless a tick is reused or the receiver
+  steps back.
 - A frame is refused exactly when its size is wrong, its header or notice is impossible, or its tick
-  isn't 1 to 2^31 - 1 ahead of the last accepted one.
+  is old and it doesn't cause a step back. A tick is old unless it's 1 to 2^31 - 1 ahead of the last
+  accepted one.
 - An old tick is refused as `reused_tick` exactly when the ring has a different body that arrived
   for it. That discards the ring's bytes and the notices, but not what has been offered. Any other
-  refusal, of a record or a frame, changes nothing.
+  refusal, of a record or a frame, changes nothing but the row.
+- The receiver steps back exactly at the third frame of a row, even if `deliver` then fails. It
+  keeps no bytes or notices from before, and counts no more frames as missed.
+- Whatever came before, a run of well-formed frames with consecutive ticks is accepted from its
+  third frame on, or from its sixth if one of them is a `reused_tick`.
 - If `deliver` fails, that call of `receive` offers nothing more, and fails with it.
 - A receipt counts the frames that were missed since the last receipt, or since the first accepted
   frame, up to 2^62. Calls that fail or are refused in between lose none of them.
@@ -192,21 +226,24 @@ order and undamaged, and no gap between them reaches 2^31 - 1 frames.
 
 **Where the proofs stop.**
 - They say nothing of what your own `deliver` does. `receive` is proved for the closures that this
-  package passes it, of which one keeps every record and three can fail. If yours passes on another
+  package passes it, of which one keeps every record and four can fail. If yours passes on another
   receiver's `BadFrame`, that looks like a refusal, but this receiver has taken the frame in.
-- A frame that's damaged but still well formed can put the receiver's tick so far ahead that it
-  refuses the real frames.
+- They say that a step back withholds every tick that was offered, but not which others it does.
 - After damage, a reused tick, an outage of 2^32 ticks or, with repair, any restart, wrong bytes are
   still delivered if they match the checksum.
 
 ## What's only tested
+- One damaged tick costs no record that was added four or more ticks after it. That's tried on drawn
+  links, with each one-bit error, and each that lands near the ring or near halfway around.
+- Which ticks are withheld besides those that were offered, and which checksums are remembered.
 - Without repair, a sender that restarts at a later tick costs only the records whose headers hadn't
   left. After a restart at an earlier tick, each record whose header is accepted arrives as it was
-  packed or is reported lost. If a frame with a reused tick is lost too, it may be garbled instead.
+  packed, is reported lost, or is the same as one that was offered for its tick. If a frame with a
+  reused tick is lost too, it may be garbled instead.
 - Without repair, a receiver whose delay isn't the sender's delivers nothing.
-- With repair, whole runs with restarts, damage and a `deliver` that fails give the same offers and
-  receipts as a plain receiver in tests/. Whatever the restarts or the receiver's delay, each record
-  that's offered was packed at that tick.
+- With repair, whole runs with restarts, step backs, damage and a `deliver` that fails give the same
+  offers and receipts as a plain receiver in tests/. Whatever the restarts or the receiver's delay,
+  each record that's offered was packed at that tick.
 - The time that a frame takes is only measured.
 - The frames match those of a plain version in tests/, and some that were worked by hand. That
   checks that the claims describe the right format.
