@@ -78,7 +78,7 @@ is reported as `garbled`, and isn't delivered. The checksum has limits:
 - It doesn't stop a forger, since anyone can work it out.
 - It can't tell apart two runs of bytes of the same size that each end in their own little-endian
   CRC-32. So don't end a section with one, or an earlier sender's can pass for it at a reused tick.
-  With repair, one such section can pass for another near any restart.
+  One such section can also pass for another after a damaged tick or, with repair, near any restart.
 - It covers a record and not a frame, so the link still has to discard damaged frames.
 
 Each end allocates its buffers once, when it's made.
@@ -102,7 +102,8 @@ after it. These are the costs:
 - **No tick is offered twice.** Unlike a new receiver, this one withholds a record if its tick's was
   offered before. It reports `delivered` if it remembers offering that very record, and otherwise
   `lost`. So a sender that restarts at an earlier tick is accepted, but loses its records at the
-  ticks that were used. To get those, make a new receiver.
+  ticks that were used. To get those, make a new receiver. Damaged ticks can still
+  [cause a repeat](#where-the-proofs-stop).
 - **Its memory of those ticks is fixed.** It keeps them as eight stretches, and joins the closest
   two when it needs another. So it may also withhold an unused tick between two that were offered.
 - **Time.** Noting the ticks adds 2 to 6 ns to each frame that offers a record, and 16 bytes for
@@ -180,7 +181,8 @@ order and undamaged, and no gap between them reaches 2^31 - 1 frames.
 - A record that fits in one body is always sent whole, whatever came before it.
 - The receiver never steps back or withholds a record.
 - If a frame does come late or a second time, up to 2^31 ticks behind the newest, it's refused as
-  `out_of_order` and changes nothing but the row, unless it's the third of one.
+  `out_of_order` and costs no record. The exception is the third of three with consecutive ticks,
+  which causes a [step back](#stepping-back). The rules above don't cover the link after that.
 
 **Trimming** (fit.stet and packer.stet).
 - A required section is never dropped. An optional one is dropped exactly when it doesn't fit beside
@@ -198,10 +200,11 @@ order and undamaged, and no gap between them reaches 2^31 - 1 frames.
 proved.stet).
 - No record is delivered unless its bytes, its tick and its trimmed mark match its checksum. One
   whose bytes are all there at its header's frame is `garbled` exactly when they don't match, or
-  aren't a run of sections. If its tick's record was offered earlier, and since any step back, it's
-  `garbled` exactly when that was under a different notice. Its frame is taken in like any other.
+  aren't a run of sections. If it was offered early, with no step back since, it's `garbled` exactly
+  when its header differs from its notice. Its frame is taken in like any other.
 - No tick's record is offered twice, or by a frame after its header's, whichever calls fail or are
-  refused, and however often the receiver steps back.
+  refused, and however often the receiver steps back. "Twice" is proved only within one *lap* of
+  2^32 ticks, and damage can [put the receiver a lap out](#where-the-proofs-stop).
 - An accepted frame offers each record that's whole, in time and not withheld, oldest first, among
   those whose header it has or whose notice the receiver has kept. A notice is kept until its bytes
   prove wrong or `span` ticks after its last byte's frame, unless a tick is reused or the receiver
@@ -211,24 +214,32 @@ proved.stet).
   accepted one.
 - An old tick is refused as `reused_tick` exactly when the ring has a different body that arrived
   for it. That discards the ring's bytes and the notices, but not what has been offered. Any other
-  refusal, of a record or a frame, changes nothing but the row.
-- The receiver steps back exactly at the third frame of a row, even if `deliver` then fails. It
-  keeps no bytes or notices from before, and counts no more frames as missed.
+  refusal, of a record or a frame, changes nothing but the count of old frames in a row.
+- The receiver steps back exactly at the third old frame in a row with consecutive ticks, even if
+  `deliver` then fails. A `reused_tick` doesn't count as one. It keeps no bytes or notices from
+  before, and counts no more frames as missed.
 - Whatever came before, a run of well-formed frames with consecutive ticks is accepted from its
-  third frame on, or from its sixth if one of them is a `reused_tick`.
+  third frame on, or from its sixth if one of them is a `reused_tick`. Their records may still be
+  withheld.
 - If `deliver` fails, that call of `receive` offers nothing more, and fails with it.
-- A receipt counts the frames that were missed since the last receipt, or since the first accepted
-  frame, up to 2^62. Calls that fail or are refused in between lose none of them.
+- A receipt counts as missed the ticks that were skipped since the last receipt, or since the first
+  accepted frame, up to 2^62. Calls that fail or are refused in between lose none of them.
 - `record.get(tag)` finds the first section with that tag.
 - Nothing in the package can panic.
 - `add`, `tick`, `packer.record()`, `receive` and `get` always end. They don't allocate, and nor
   does stepping through a record's sections.
 
-**Where the proofs stop.**
+### Where the proofs stop
 - They say nothing of what your own `deliver` does. `receive` is proved for the closures that this
   package passes it, of which one keeps every record and four can fail. If yours passes on another
   receiver's `BadFrame`, that looks like a refusal, but this receiver has taken the frame in.
-- They say that a step back withholds every tick that was offered, but not which others it does.
+- They don't say that records come again after a step back, since they put no limit on which ticks
+  are withheld. Recovery from one damaged tick is only tested. After several stray frames from far
+  ahead, a receiver can accept a sound sender's frames and report all their records as `lost`.
+- The receiver tells one lap of ticks from the next by adding up its steps, and the proofs trust
+  that sum. Damage can put it a whole lap out, as when two ticks in a row are far off, or three have
+  their top bit flipped. It can then offer a record twice or, once it has run for 2^32 ticks,
+  withhold every new one. REVIEWS.md has the cases.
 - After damage, a reused tick, an outage of 2^32 ticks or, with repair, any restart, wrong bytes are
   still delivered if they match the checksum.
 
