@@ -57,3 +57,51 @@ README.md or NOTES.md names each of these, but they could hurt a user.
    `Layout.new(32, 2)`, each section is "fine", a space, its tick, and the little-endian CRC-32 of
    those. Frame 103 arrives with a tick of 104, and frame 104 is lost. Record 103's bytes were
    offered as record 104. The warning about such sections named only restarts.
+
+## 2027-01-08, at 76bae87
+This looked where the review above didn't, and found no new bug. The code is the same, so its two
+bugs are still open. I called the package from programs that aren't committed.
+- **The sender.** On 1,500 drawn senders, each answer and frame matched a version that I wrote in
+  Python from the documents. They had tied ranks, bodies of one byte, the same record at every tick,
+  contents that look like padding or like sections, and a caller that overwrites each lent frame.
+- **The receiver.** On 90,000 links with losses, doubled frames and a `deliver` that fails, each
+  offer and receipt matched that version too. On 130,000 with one damaged tick, which could be the
+  first frame's, no record was wrong or repeated, and rule 12 held. No wrong span gave a wrong
+  record.
+- **The limits.** Layouts at the ends of Int, records of the whole window and one byte more,
+  sections of over 65,535 bytes, and 100,000 sections in a record all gave the right answer.
+  README.md's table of lost records is close to what I measured.
+- **A user's project.** It ran and passed `stet prove` with one link inside another, a relay, a
+  `deliver` that waits and saves files, and one whose own failure is named `out_of_order`.
+
+### For the owner to decide
+Each of these follows from the ticket, README.md or NOTES.md, but could hurt a user. The first tick
+is 100, and each record is one required section with tag 1. It's "T7 fine" at every tick, unless the
+case says otherwise.
+1. **A caller that follows the advice on CRCs can still get a wrong record.** README.md says not to
+   *end* a section with its own CRC-32, but one in the middle does the same harm. With
+   `Layout.new(37, 3, span: 2)`, let each section be a text, its little-endian CRC-32 and a newline.
+   Add "T7 is fine.." at 100 and 101, and stop after frame 101. Restart at 102, as README.md allows,
+   and add "T7 on fire!!". No frame is lost or damaged, but frame 103 offered "T7 on fire!!" as both
+   101 and 102. A section in gzip at level 0 also passed for another, at a reused tick whose frame
+   was lost. Should the advice cover a CRC anywhere in a record, or should the checksum change?
+2. **One damaged tick still silences a link that never has three consecutive frames in a row.** With
+   `Layout.new(32, 2)`, pass each frame twice, as two antennas would. Every record comes. Now change
+   the tick of the first copy of 103 to 65,639. None of the records from 101 to 65,638 came, since
+   each second copy begins a new row. With `Layout.new(42, 3, span: 1)` and every third frame lost,
+   the same damage caused as long a silence. That's the ticket's rule, but it's also the fault that
+   the ticket set out to end. Should an exact repeat leave the row alone?
+3. **A restart can lose a record with no sign.** With `Layout.new(37, 3, span: 2)`, add "T7 on fire,
+   stop" at 105, stop after frame 105, and restart at 106. That record never came. Its header's
+   frame, 108, was `idle`, and no receipt had a missed frame or a `lost` record, though the receiver
+   had the record's notice. Should that frame be `lost`?
+4. **After a very long outage, the link can seem to recover and then go silent.** With
+   `Layout.new(32, 2)`, pass 86,400 frames, and resume at tick 2^32 - 900, which is 50 days later at
+   a tick a millisecond. The receiver stepped back, counted no missed frames, and offered 998
+   records. Then it offered none for 86,398 ticks, though it accepted every frame. NOTES.md tells
+   the caller to make a new receiver after such an outage, but README.md doesn't.
+5. **Forged notices can hold up the receiver for two seconds.** With
+   `Layout.new(24, 65_534, span: 1)`, send 65,535 frames with idle headers and bodies of zero. The
+   nth, from 0, has a notice of a whole record with a back of 65,534, a size of 65,534 - n and a
+   checksum of 7. The last three calls took 2 s, where all the others took 0.25 s. A real packer
+   can't send these, so it matters only if the link can be forged.
