@@ -1,50 +1,13 @@
 // Short runs in which the receiver steps back, worked by hand.
-import framepack { BadFrame, Layout, Packer, Receiver, Section }
-
-fn without_repair() -> Layout { Layout.new(frame_size: 32, delay: 2) }
-
-fn with_repair() -> Layout { Layout.new(frame_size: 37, delay: 3, span: 2) }
-
-// Sixteen frames, with a record at each tick.
-fn send(layout: Layout, first_tick: u32 = 100, text: Str = "T7 fine") -> List<List<u8>> {
-  var packer = Packer.new(layout, first_tick)
-  List.filled_by(16, _ => {
-    _ = packer.add([Section { tag: 1, need: :required, bytes: text }])
-    copy packer.tick()
-  })
-}
+import framepack { Layout, Packer, Section }
+import ./turbine { delivered, play, send, times, with_repair, with_tick, without_repair }
 
 // Frame 103 arrives with a tick of 65,639.
 fn damaged_run(layout: Layout) -> List<List<u8>> {
   var frames = send(layout)
-  frames[3].store_le32(0, 65_639)
+  frames[3] = with_tick(frames[3], 65_639)
   frames
 }
-
-data ShoreBusy {}
-
-// Says what came of each frame, and then which records it offered.
-fn play(layout: Layout, frames: [List<u8>], fails_on: u32? = none) -> List<Text> {
-  var receiver = Receiver.new(layout)
-  frames.map(frame => {
-    var offers = ""
-    receipt = receiver.receive(frame, (added_at, _) => {
-      offers.add(" {added_at}")
-      if added_at == fails_on { fail ShoreBusy {} }
-    }) catch failure {
-      return "{if failure is BadFrame(refusal) { refusal.name } else { "failed" }}{offers}"
-    }
-
-    missed = if receipt.missed_frames > 0 { ", missed {receipt.missed_frames}" } else { "" }
-    "{receipt.outcome.name}{offers}{missed}"
-  })
-}
-
-fn delivered(first: Int, last: Int) -> List<Text> {
-  List.filled_by(last + 1 - first, i => "delivered {first + i}")
-}
-
-fn times(count: Size, answer: Str) -> List<Text> { List.filled(count, copy answer) }
 
 // Frames 100 to 103 of a damaged run without repair.
 const jump: List<Text> = ["idle", "idle", "delivered 100", "lost, missed 65536"]

@@ -1,0 +1,50 @@
+// Sends the same status at each tick, for the runs that are worked by hand.
+import framepack { BadFrame, Layout, Packer, Receiver, Section }
+
+pub fn without_repair() -> Layout { Layout.new(frame_size: 32, delay: 2) }
+
+pub fn with_repair() -> Layout { Layout.new(frame_size: 37, delay: 3, span: 2) }
+
+// The frames of a new sender, with a record at each tick.
+pub fn send(
+  layout: Layout,
+  first_tick: u32 = 100,
+  text: Str = "T7 fine",
+  count: Size = 16,
+) -> List<List<u8>> {
+  var packer = Packer.new(layout, first_tick)
+  List.filled_by(count, _ => {
+    _ = packer.add([Section { tag: 1, need: :required, bytes: text }])
+    copy packer.tick()
+  })
+}
+
+pub fn with_tick(take frame: List<u8>, tick: u32) -> List<u8> {
+  frame.store_le32(0, tick)
+  frame
+}
+
+data ShoreBusy {}
+
+// Says what came of each frame, and then which records it offered.
+pub fn play(layout: Layout, frames: [List<u8>], fails_on: u32? = none) -> List<Text> {
+  var receiver = Receiver.new(layout)
+  frames.map(frame => {
+    var offers = ""
+    receipt = receiver.receive(frame, (added_at, _) => {
+      offers.add(" {added_at}")
+      if added_at == fails_on { fail ShoreBusy {} }
+    }) catch failure {
+      return "{if failure is BadFrame(refusal) { refusal.name } else { "failed" }}{offers}"
+    }
+
+    missed = if receipt.missed_frames > 0 { ", missed {receipt.missed_frames}" } else { "" }
+    "{receipt.outcome.name}{offers}{missed}"
+  })
+}
+
+pub fn delivered(first: Int, last: Int) -> List<Text> {
+  List.filled_by(last + 1 - first, i => "delivered {first + i}")
+}
+
+pub fn times(count: Size, answer: Str) -> List<Text> { List.filled(count, copy answer) }
