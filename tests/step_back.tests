@@ -137,3 +137,12 @@ test "late frames can offer a record that never came, and the next fresh one cou
   expect play(with_repair(), [0, 4, 5, 1, 2, 3, 6].map(n => frames[n]))[3..]
     == ["out_of_order", "out_of_order", "lost 103", "delivered 106, missed 2"]
 }
+
+test "it steps back on a link where each frame comes twice" {
+  var frames = send(without_repair(), count: 21).flat_map(frame => [frame, frame])
+  frames[6] = with_tick(frames[6], 65_639)
+  answers = play(without_repair(), frames)
+  expect answers[6..10] == times(1, "lost, missed 65536") + times(3, "out_of_order")
+  expect answers[10..]
+    == (times(2, "lost") + delivered(105, 118)).flat_map(first => [first, "out_of_order"])
+}
