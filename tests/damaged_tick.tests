@@ -1,32 +1,44 @@
-// Changes one frame's tick on a link that's otherwise sound, with and without repair.
+// Changes one frame's tick on a link that's otherwise sound, or on which each frame comes twice
+// running, with and without repair.
 import framepack { BadFrame, Layout, Receiver }
 import random
 import ./plain { Part, Placed }
 import ./sender { Offers, contents_of, draw_offers, send }
+import ./turbine { with_tick }
 
-// Expects every record from four ticks after the damage, and no record that's wrong, late or a
-// repeat. This knows nothing of rows or of stepping back.
-fn expect_recovery(layout: Layout, placed: [Placed?], frames: [List<u8>], at: Size, error: u32) {
+// Each frame comes `copies` times running, and arrival `at` is damaged. Expects every record from
+// four ticks after the damage, and no record that's wrong, late or a repeat. This knows nothing of
+// rows or of stepping back.
+fn expect_recovery(
+  layout: Layout,
+  placed: [Placed?],
+  frames: [List<u8>],
+  at: Size,
+  error: u32,
+  copies: Size = 1,
+) {
   var receiver = Receiver.new(layout), is_offered = placed.map(_ => false)
-  var damaged = copy frames[at]
-  damaged.store_le32(0, damaged.load_le32(0) +% error)
-  for n, frame in frames {
-    receipt = receiver.receive(if n == at { damaged } else { frame }, (added_at, record) => {
+  hit = at / copies
+  damaged = with_tick(frames[hit], frames[hit].load_le32(0) +% error)
+  for arrival in 0..frames.size * copies {
+    n = arrival / copies
+    frame = if arrival == at { damaged } else { frames[n] }
+    receipt = receiver.receive(frame, (added_at, record) => {
       tick = Int(added_at -% frames[0].load_le32(0))
       sent = placed[tick] else panic("nobody sent this record")
       expect tick <= n <= tick + layout.delay and not is_offered[tick]
       expect contents_of(record) == sent.parts.map(part => (part.tag, part.bytes))
       is_offered[tick] = true
     }) catch BadFrame(_) {
-      expect at <= n <= at + 3
+      expect arrival % copies > 0 or hit <= n <= hit + 3
       continue
     }
 
-    if n > at + 3 { expect receipt.missed_frames == 0 }
+    if n > hit + 3 { expect receipt.missed_frames == 0 }
   }
 
   for tick, sent in placed {
-    if tick >= at + 4 { expect is_offered[tick] == (sent is not none) }
+    if tick >= hit + 4 { expect is_offered[tick] == (sent is not none) }
   }
 }
 
@@ -49,7 +61,10 @@ test "a damaged tick costs no record that was added four or more ticks after it"
   layout = Layout.new(22 + rng.between(span + 1, 60), delay, span)
   (placed, frames) = send(layout, draw_offers(edit rng, layout, 50), ~u32(ticks_to_wrap))
   at = if rng.below(8) == 0 { 0 } else { rng.below(40) }
-  for error in errors_for(layout) { expect_recovery(layout, placed, frames, at, error) }
+  for error in errors_for(layout) {
+    expect_recovery(layout, placed, frames, at, error)
+    expect_recovery(layout, placed, frames, 2 * at + rng.below(2), error, copies: 2)
+  }
 }
 
 test "three ticks ahead is the worst case, since the third real frame looks like a reused tick" {
