@@ -36,8 +36,8 @@ All but rule 10 hold with or without repair.
     the last `span` of those frames. Frames before the receiver's first count as missing, even those
     from before the sender started.
 11. No tick's record is offered twice, or after its header's tick.
-12. On a link that's otherwise sound, one frame with a damaged tick costs no record that was added
-    four or more ticks after it.
+12. On a link that's otherwise sound, or on which each frame comes twice running, one frame with a
+    damaged tick costs no record that was added four or more ticks after it.
 13. On a link that only loses frames, the receiver never steps back or withholds a record.
 
 ## Other rules
@@ -75,8 +75,8 @@ All but rule 10 hold with or without repair.
 ## Other rules, for stepping back
 - The receiver steps back at the third frame in a row that would be `out_of_order`, if each one's
   tick is one more than the last one's. It takes that frame as a new receiver takes its first.
-- Any other frame breaks the row, even a `reused_tick`. An `out_of_order` frame whose tick doesn't
-  follow begins a new row.
+- Any other frame breaks the row, even a `reused_tick`. An `out_of_order` frame with the row's last
+  tick leaves it as it is, and one with any other tick that doesn't follow begins a new row.
 - A step back stands even if `deliver` fails. Missed frames that an earlier failure left uncounted
   are still in the next receipt.
 - After a step back, a record is withheld if its tick's was offered before. If it's whole at its

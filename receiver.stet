@@ -130,7 +130,8 @@ pub inline fn Receiver.receive<E>(
     @differs_only_in_row_from(old self)
   }
 
-  // An `out_of_order` frame lengthens the row or begins a new one, and any other frame breaks it.
+  // An `out_of_order` frame lengthens the row or begins a new one, unless it has the row's last
+  // tick. Any other frame breaks the row.
   claim if fails :out_of_order {
     @row.last_tick == frame.le32(0) and @row.length == (old self).row_length_with(@row.last_tick)
   } else {
@@ -411,7 +412,12 @@ inline fn Receiver.accept(edit self, frame: [u8]) -> Header fails BadFrame {
     if edit @notices is some(notices) { notices.discard_all() }
     fail :reused_tick
   } else {
-    length = if header.tick == row.last_tick +% 1 { row.length + 1 } else { 1 }
+    length = match header.tick -% row.last_tick {
+      0 => max(row.length, 1)
+      1 => row.length + 1
+      else => 1
+    }
+
     if length < full_row {
       @row = Row { length, last_tick: header.tick }
       fail :out_of_order
@@ -456,6 +462,7 @@ internal spec fn Receiver.row_length(self) -> Int { @row.length }
 
 // How long the row is if a frame with this tick is `out_of_order`.
 internal spec fn Receiver.row_length_with(self, tick: u32) -> Int {
+  if @row.length > 0 and tick == @row.last_tick { return @row.length }
   if tick -% @row.last_tick == 1 { @row.length + 1 } else { 1 }
 }
 

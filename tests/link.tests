@@ -125,6 +125,7 @@ fn run_with_restarts(
         expect is_old and got.is_empty()
         expect refusal == :reused_tick or (refusal == :out_of_order and not ends_row)
         row = if refusal is :out_of_order { row + [first + n] } else { [] }
+        row.dedup()
         continue
       }
 
