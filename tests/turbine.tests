@@ -48,3 +48,17 @@ pub fn delivered(first: Int, last: Int) -> List<Text> {
 }
 
 pub fn times(count: Size, answer: Str) -> List<Text> { List.filled(count, copy answer) }
+
+// The ticks of the records that a new receiver offers, in the order that they come.
+pub fn offered_by(layout: Layout, frames: [List<u8>]) -> List<u32> {
+  var receiver = Receiver.new(layout), offered = List<u32>()
+  for frame in frames {
+    _ = receiver.receive(frame, (added_at, _) => offered.push(added_at)) catch _ {}
+  }
+
+  offered
+}
+
+pub fn ticks(first: u32, last: u32) -> List<u32> {
+  List.filled_by(last + 1 - first, i => first + u32(i))
+}
