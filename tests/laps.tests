@@ -1,6 +1,8 @@
 // Ticks come around again after a lap of 2^32. Damage mustn't make the receiver take an old tick
 // for the next lap's, or a new one for the last lap's.
 import framepack { Layout, Packer, Section }
+import random
+import ./sender { draw_offers }
 import ./turbine { offered_by, send, ticks, with_tick, without_repair }
 
 fn with_top_bit_flipped(frame: [u8]) -> List<u8> {
@@ -35,4 +37,50 @@ test "a damaged copy among repeated frames doesn't make a record come twice" {
   frames = send(without_repair(), count: 21)
   arrivals = frames[..6] + [with_top_bit_flipped(frames[4])] + frames[1..]
   expect offered_by(without_repair(), arrivals) == ticks(100, 118)
+}
+
+fn draw_layout(edit rng: random.Rng) -> Layout {
+  delay = rng.between(0, 9)
+  span = rng.between(0, delay)
+  Layout.new(22 + rng.between(span + 1, 60), delay, span)
+}
+
+// It's near a whole lap or half of one, one bit, or anything at all.
+fn draw_error(edit rng: random.Rng) -> u32 {
+  near = rng.between(-12, 12)
+  u32.wrap([near, (1 << 31) + near, 1 << rng.below(32), rng.below(1 << 32)][rng.below(4)])
+}
+
+test "no record comes twice, whichever ticks are damaged and whichever frames come again" (
+  seed: u64,
+  ticks_to_wrap: u8,
+) {
+  var rng = random.new(seed)
+  layout = draw_layout(edit rng)
+  (_, frames) = sender.send(layout, draw_offers(edit rng, layout, 80), ~u32(ticks_to_wrap))
+  for damage in [5, 30, 70] {
+    var arrivals = List<List<u8>>(), n = 0, error: u32 = 0
+    while n < frames.size and arrivals.size < 400 {
+      if rng.below(3) == 0 {
+        error = if rng.below(100) < damage { draw_error(edit rng) } else { 0 }
+      }
+
+      arrivals.push(with_tick(frames[n], frames[n].load_le32(0) +% error))
+      n = if rng.below(12) == 0 { max(n + rng.between(-12, 3), 0) } else { n + 1 }
+    }
+
+    offered = offered_by(layout, arrivals)
+    expect Set.of(offered).size == offered.size
+  }
+}
+
+test "no record comes twice, however many steps the damage takes to go around" {
+  step: u32 = each(1 << 16, 1 << 24, 1 << 30)
+  laps = each(1, 3)
+  frames = send(without_repair())
+  damaged = List.filled_by((laps << 32) / step - 1, n => {
+    with_tick(frames[9], 109 +% u32.wrap(n + 1) *% step)
+  })
+
+  expect offered_by(without_repair(), frames[..10] + damaged + frames) == ticks(100, 113)
 }
