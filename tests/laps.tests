@@ -84,3 +84,18 @@ test "no record comes twice, however many steps the damage takes to go around" {
 
   expect offered_by(without_repair(), frames[..10] + damaged + frames) == ticks(100, 113)
 }
+
+// This many frames from tick 100, and a few from each restart on the way around.
+fn first_lap(layout: Layout, count: Size) -> List<List<u8>> {
+  restarts: List<u32> = [1 << 30, 2 << 30, 3 << 30]
+  send(layout, count: count) + restarts.flat_map(tick => send(layout, tick, count: 10))
+}
+
+test "three ticks with the top bit flipped don't silence a receiver on its second lap" {
+  layout = without_repair()
+  earlier = first_lap(layout, count: 6000)
+  var frames = send(layout, first_tick: 1000, count: 3000)
+  for n in 100..=102 { frames[n] = with_top_bit_flipped(frames[n]) }
+  expect offered_by(layout, earlier + frames)
+    == offered_by(layout, earlier) + ticks(1000, 1097) + ticks(1105, 3997)
+}
