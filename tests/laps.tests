@@ -99,3 +99,30 @@ test "three ticks with the top bit flipped don't silence a receiver on its secon
   expect offered_by(layout, earlier + frames)
     == offered_by(layout, earlier) + ticks(1000, 1097) + ticks(1105, 3997)
 }
+
+test "on any lap, records come again soon after a few ticks with the same damage" (seed: u64) {
+  var rng = random.new(seed)
+  layout = draw_layout(edit rng)
+  (placed, frames) = sender.send(layout, draw_offers(edit rng, layout, 50), 100)
+
+  // Each lap uses the ticks that the last will, and restarts on its way around.
+  var lap = copy frames
+  for quarter in 1..=3 {
+    var packer = Packer.new(layout, u32(quarter << 30))
+    _ = packer.add([])
+    for _ in 0..=layout.delay { lap.push(copy packer.tick()) }
+  }
+
+  for laps in 0..=2 {
+    earlier = List.filled(laps, lap).flat_map(it => it)
+    first = rng.below(20)
+    count = rng.between(1, 6)
+    error = draw_error(edit rng)
+    var arrivals = copy frames
+    for n in first..first + count { arrivals[n] = with_tick(frames[n], u32(100 + n) +% error) }
+    offered = offered_by(layout, earlier + arrivals)[offered_by(layout, earlier).size..]
+    for tick in first + 2 * count + 2..placed.size {
+      expect offered.has(u32(100 + tick)) == (placed[tick] is not none)
+    }
+  }
+}
