@@ -56,6 +56,10 @@ All but rule 10 hold with or without repair.
 - Ticks wrap at 2^32. A frame is accepted if its tick is 1 to 2^31 - 1 ahead of the last accepted
   one, or the receiver steps back to it. A record that began in a refused frame is reported lost or
   garbled, unless the ring has or rebuilds the very same bytes.
+- A tick is taken to be on the lap of 2^32 that's nearest to the *anchor*. That's the last frame to
+  offer a record, or the first frame until one does. Each accepted frame that's ahead of the anchor
+  moves it on by one tick. If that puts an accepted frame a lap back, records are withheld as after
+  a step back, and the notices are discarded if one of the last `delay + 1` ticks is withheld.
 - Discarding damaged frames is the radio's job. One whose tick is too far ahead is accepted, and its
   receipt counts the ticks that it skipped as missed.
 - After an outage of 2^31 - 1 ticks or more, the caller makes a new receiver, since the next tick

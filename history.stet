@@ -7,12 +7,13 @@
 must not panic
 
 import ./layout { Layout, Span }
+import ./position { Position }
 import ./stretches { Stretches }
 
 data Mark { tick: u64, checksum: u32 }
 
 pub type History {
-  now: u64,
+  pub readonly position: Position,
   offered: Stretches,
 
   // What `offered` was at the last step back. No tick comes twice without another, so the gaps that
@@ -28,26 +29,27 @@ pub fn History.new(layout: Layout) -> History {
   claim result.bars_nothing()
 
   History {
-    // Halfway around, since the ticks on each side of a wrap would seem to be far apart.
-    now: 1 << 63,
+    position: Position.new(),
     offered: Stretches.new(),
     barred: Stretches.new(),
     latest: List.filled(layout.delay + 1, Mark { tick: 0, checksum: 0 }),
   }
 }
 
-// Moves to the tick of a frame that's this much later than the last. At 0 or less, it steps back.
-pub fn History.move_by(edit self, ticks: i32) {
-  claim @is_moved_from(old self, ticks)
+// Moves to a frame whose tick is this much later than the last. At 0 or less, it steps back. It
+// also does if the frame turns out to be on the lap before.
+pub fn History.move_by(edit self, step: i32) {
+  claim @is_moved_from(old self, step)
 
-  @now +%= u64.wrap(ticks)
-  if ticks <= 0 { @barred = @offered }
+  if step <= 0 or @position.distance(step) <= 0 { @barred = @offered }
+  @position.move_by(step)
 }
 
 pub fn History.add(edit self, age: Span, checksum: u32) {
   claim @has(age) and @keeps_all_of(old self)
 
-  tick = @now -% u64(age)
+  @position.anchor_here()
+  tick = @position.now -% u64(age)
   @offered.add(tick)
   edit mark = @latest[@slot_of(tick)]
   if tick > mark.tick { mark = Mark { tick, checksum } }
@@ -57,14 +59,23 @@ pub fn History.add(edit self, age: Span, checksum: u32) {
 pub fn History.withholds(self, age: Span) -> Bool {
   claim result == @bars(age)
 
-  @is_among(@barred, @now -% u64(age))
+  @is_among(@barred, @position.now -% u64(age))
+}
+
+// Whether it withholds any of the last `delay + 1` ticks.
+pub fn History.withholds_any(self, delay: Span) -> Bool {
+  for age in 0..delay + 1 {
+    if @withholds(age) { return true }
+  }
+
+  false
 }
 
 // Whether it remembers offering this tick's record under this checksum.
 pub fn History.remembers(self, age: Span, checksum: u32) -> Bool {
   claim result == (@checksum_at(age) == checksum)
 
-  tick = @now -% u64(age)
+  tick = @position.now -% u64(age)
   @latest[@slot_of(tick)] == Mark { tick, checksum }
 }
 
@@ -77,7 +88,7 @@ fn History.slot_of(self, tick: u64) -> Size { Size(tick % u64(@latest.size)) }
 // ## What it holds, as claims state it
 // These range over an i128, since the steps of a long run can add up to more than an Int holds.
 
-spec fn History.tick_at(self, age: Int) -> u64 { u64((@now - age).floor_mod(1 << 64)) }
+spec fn History.tick_at(self, age: Int) -> u64 { u64((@position.now - age).floor_mod(1 << 64)) }
 
 // It's true of every tick that was added, and may be of one in a gap that was given up.
 pub spec fn History.has(self, age: Int) -> Bool {

@@ -33,7 +33,12 @@ test "an older tick is remembered without its checksum" {
 test "a tick isn't taken for the one that had its number before the wrap" {
   var history = four_ticks()
   history.add(0, checksum: 7)
-  for _ in 0..4 { history.move_by(1 << 30) }
+  for _ in 0..3 {
+    history.move_by(1 << 30)
+    history.add(0, checksum: 0)
+  }
+
+  history.move_by(1 << 30)
   history.move_by(0)
   expect history.withheld() == []
 }

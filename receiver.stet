@@ -425,6 +425,7 @@ inline fn Receiver.accept(edit self, frame: [u8]) -> Header fails BadFrame {
   }
 
   @last_tick = header.tick
+  is_lap_back = @history.position.distance(i32.wrap(step)) < i32.wrap(step)
   @history.move_by(i32.wrap(step))
 
   // To the ring and the notices, a step back is a gap of over halfway around, which empties them.
@@ -434,6 +435,8 @@ inline fn Receiver.accept(edit self, frame: [u8]) -> Header fails BadFrame {
   // A record can only be offered early under its notice.
   kept_notice = if @history.withholds(age: 0) { no_record } else { notice }
   if edit @notices is some(notices) {
+    // A short gap can show that the awaited records are on a lap where they've been offered.
+    if is_lap_back and @history.withholds_any(@layout.delay) { notices.discard_all() }
     notices.push(gap, kept_notice)
     @ring.repair(@layout.parity_in(frame))
   }

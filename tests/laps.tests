@@ -3,7 +3,7 @@
 import framepack { Layout, Packer, Section }
 import random
 import ./sender { draw_offers }
-import ./turbine { offered_by, send, ticks, with_tick, without_repair }
+import ./turbine { offered_by, send, ticks, with_repair, with_tick, without_repair }
 
 fn with_top_bit_flipped(frame: [u8]) -> List<u8> {
   with_tick(copy frame, frame.load_le32(0) ^ 0x8000_0000)
@@ -125,4 +125,32 @@ test "on any lap, records come again soon after a few ticks with the same damage
       expect offered.has(u32(100 + tick)) == (placed[tick] is not none)
     }
   }
+}
+
+test "outages that add up to less than a lap cost a young receiver no record" {
+  layout = with_repair()
+  outage: u32 = each(1 << 30, 1_400_000_000, 0x7fff_ffe0)
+  var frames = send(layout), first_tick: u32 = 100
+  while Int(first_tick) + 2 * outage < 1 << 32 {
+    first_tick += outage
+    var idle = Packer.new(layout, first_tick)
+    frames.push(copy idle.tick())
+  }
+
+  first_tick += outage
+  expect offered_by(layout, frames + send(layout, first_tick))
+    == ticks(100, 115) + ticks(first_tick, first_tick + 15)
+}
+
+test "a record that's awaited as a short gap passes halfway around comes just once" {
+  // It takes frames 100 to 102, and 101 is rebuilt by 103.
+  layout = Layout.new(37, delay: 6, span: 2)
+  var packer = Packer.new(layout, 100)
+  _ = packer.add([Section { tag: 1, need: :required, bytes: "T7 has a long status" }])
+  frames = List.filled_by(4, _ => copy packer.tick())
+
+  earlier = frames[..each(0, 3)]
+  halfway = send(layout, first_tick: 0x8000_0065, count: 1)
+  offered = offered_by(layout, earlier + halfway + [0, 2, 3].map(n => frames[n]))
+  expect offered.sorted() == [100, 0x8000_0065]
 }

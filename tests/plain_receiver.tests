@@ -38,11 +38,26 @@ pub data PlainReceiver {
   past: Past = Past {},
 }
 
-// `ticks` has those that were offered, and those between any stretches that were joined.
+// `ticks` has those that were offered, and those between any stretches that were joined. Each is on
+// the lap that was nearest to the anchor.
 pub data Past {
+  now: Int = 0,
+  anchor: Int? = none,
   ticks: Set<Int> = Set(),
   at_step_back: Set<Int> = Set(),
   checksums: Map<Int, u32> = Map(),
+}
+
+fn Past.nearest(self, tick: u32) -> Int {
+  anchor = @anchor else Int(tick)
+  anchor + i32.wrap(tick - anchor)
+}
+
+fn Past.move_to(edit self, tick: u32, is_step_back: Bool) {
+  now = @nearest(tick)
+  if is_step_back or now <= @now { @at_step_back = @ticks }
+  @now = now
+  @anchor = if @anchor is some(anchor) { anchor + Int(now > anchor) } else { now }
 }
 
 // The latest tick that was offered, of those that are a multiple of `delay + 1` from this one.
@@ -50,11 +65,19 @@ fn Past.latest_like(self, tick: Int, delay: Int) -> Int? {
   @checksums.keys().filter(other => (tick - other) % (delay + 1) == 0).max()
 }
 
-fn Past.withholds(self, tick: Int, delay: Int) -> Bool {
+fn Past.withholds(self, age: Int, delay: Int) -> Bool {
+  tick = @now - age
   @at_step_back.has(tick) and @latest_like(tick, delay) is some(latest) and tick <= latest
 }
 
-fn Past.add(edit self, tick: Int, checksum: u32) {
+fn Past.remembers(self, age: Int, delay: Int, checksum: u32) -> Bool {
+  tick = @now - age
+  @latest_like(tick, delay) == tick and @checksums[tick] == checksum
+}
+
+fn Past.add(edit self, age: Int, checksum: u32) {
+  tick = @now - age
+  @anchor = @now
   @checksums[tick] = checksum
   @ticks.add(tick)
   ticks = @ticks.keys().sorted()
@@ -100,17 +123,25 @@ pub fn PlainReceiver.receive(edit self, frame: [u8], patience: Int) -> Call {
       delay: @delay,
       span: @span,
       uncounted: @uncounted,
-      past: Past { ..@past, at_step_back: @past.ticks },
+      past: @past,
     }
   } else {
     @uncounted += now - last - 1
   }
 
   @now = now
+  previous = @past.now
+  @past.move_to(u32.wrap(now), is_step_back: now <= last)
+  if @past.now < previous {
+    for age in 0..=@delay {
+      if @past.withholds(age, @delay) { @notices.clear() }
+    }
+  }
+
   @bodies[now] = body
   for i, piece in body.chunks(@piece_size()).list() { @pieces[(now, i + 1)] = piece }
   for (tick, known) in [(now, notice), (now - @delay, header)] {
-    if @past.withholds(tick, @delay) {
+    if @past.withholds(now - tick, @delay) {
       _ = @notices.swap_remove(tick)
     } else {
       @notices[tick] = known
@@ -125,7 +156,7 @@ pub fn PlainReceiver.receive(edit self, frame: [u8], patience: Int) -> Call {
     bytes = @bytes_of(tick, known) else continue
     if @offered.has(tick) or not is_sound(tick, known, bytes) { continue }
     @offered[tick] = known
-    @past.add(tick, known.checksum)
+    @past.add(now - tick, known.checksum)
     offers.push((u32.wrap(tick), known.kind == 2, bytes))
     if offers.size > patience { return Call { answer: :caller_failed, offers } }
   }
@@ -192,6 +223,5 @@ fn PlainReceiver.outcome(self, tick: Int, header: Notice) -> Answer {
   if not is_sound(tick, header, bytes) { return :garbled }
 
   // It was withheld.
-  is_remembered = @past.latest_like(tick, @delay) == tick
-  if is_remembered and @past.checksums[tick] == header.checksum { :delivered } else { :lost }
+  if @past.remembers(age: @delay, @delay, header.checksum) { :delivered } else { :lost }
 }
