@@ -3,7 +3,7 @@
 import framepack { BadFrame, Layout, Receiver }
 import random
 import ./plain { Part, Placed }
-import ./sender { Offers, contents_of, draw_offers, send }
+import ./sender { Offers, contents_of, draw_any_layout, draw_offers, send }
 import ./turbine { with_tick }
 
 // Each frame comes `copies` times running, and arrival `at` is damaged. Expects every record from
@@ -56,9 +56,7 @@ test "a damaged tick costs no record that was added four or more ticks after it"
   ticks_to_wrap: u8,
 ) {
   var rng = random.new(seed)
-  delay = rng.between(0, 9)
-  span = rng.between(0, delay)
-  layout = Layout.new(22 + rng.between(span + 1, 60), delay, span)
+  layout = draw_any_layout(edit rng)
   (placed, frames) = send(layout, draw_offers(edit rng, layout, 50), ~u32(ticks_to_wrap))
   at = if rng.below(8) == 0 { 0 } else { rng.below(40) }
   for error in errors_for(layout) {

@@ -2,7 +2,7 @@
 // for the next lap's, or a new one for the last lap's.
 import framepack { Layout, Packer, Section }
 import random
-import ./sender { draw_offers }
+import ./sender { draw_any_layout, draw_offers }
 import ./turbine { offered_by, send, ticks, with_repair, with_tick, without_repair }
 
 fn with_top_bit_flipped(frame: [u8]) -> List<u8> {
@@ -39,12 +39,6 @@ test "a damaged copy among repeated frames doesn't make a record come twice" {
   expect offered_by(without_repair(), arrivals) == ticks(100, 118)
 }
 
-fn draw_layout(edit rng: random.Rng) -> Layout {
-  delay = rng.between(0, 9)
-  span = rng.between(0, delay)
-  Layout.new(22 + rng.between(span + 1, 60), delay, span)
-}
-
 // It's near a whole lap or half of one, one bit, or anything at all.
 fn draw_error(edit rng: random.Rng) -> u32 {
   near = rng.between(-12, 12)
@@ -56,7 +50,7 @@ test "no record comes twice, whichever ticks are damaged and whichever frames co
   ticks_to_wrap: u8,
 ) {
   var rng = random.new(seed)
-  layout = draw_layout(edit rng)
+  layout = draw_any_layout(edit rng)
   (_, frames) = sender.send(layout, draw_offers(edit rng, layout, 80), ~u32(ticks_to_wrap))
   for damage in [5, 30, 70] {
     var arrivals = List<List<u8>>(), n = 0, error: u32 = 0
@@ -102,7 +96,7 @@ test "three ticks with the top bit flipped don't silence a receiver on its secon
 
 test "on any lap, records come again soon after a few ticks with the same damage" (seed: u64) {
   var rng = random.new(seed)
-  layout = draw_layout(edit rng)
+  layout = draw_any_layout(edit rng)
   (placed, frames) = sender.send(layout, draw_offers(edit rng, layout, 50), 100)
 
   // Each lap uses the ticks that the last will, and restarts on its way around.

@@ -5,6 +5,13 @@ import ./plain { Part, Placed }
 
 pub type Offers = List<List<Part>?>
 
+// With or without repair.
+pub fn draw_any_layout(edit rng: random.Rng) -> Layout {
+  delay = rng.between(0, 9)
+  span = rng.between(0, delay)
+  Layout.new(22 + rng.between(span + 1, 60), delay, span)
+}
+
 // Quiet spells fill the reservoir, and bursts empty it.
 pub fn draw_offers(edit rng: random.Rng, layout: Layout, count: Size) -> Offers {
   var offers = Offers(), largest = 0

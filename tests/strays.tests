@@ -1,4 +1,7 @@
 // A stray is the first frame of another sender, which lands among the link's own.
+import framepack { Layout, Packer }
+import random
+import ./sender { draw_any_layout, draw_offers }
 import ./turbine { offered_by, send, ticks, with_repair }
 
 fn stray(tick: u32) -> List<u8> { send(with_repair(), tick, count: 1)[0] }
@@ -19,4 +22,47 @@ test "a stray after outages costs none of the records before it" {
   last = send(with_repair(), 700_100, count: 3700)
   offered = offered_by(with_repair(), frames + last[..100] + [stray(703_800)] + last[100..])
   expect offered[800..] == [703_800] + ticks(700_202, 703_799)
+}
+
+// Any layout has room for a record with no sections.
+fn stray_in(layout: Layout, tick: u32, has_record: Bool) -> List<u8> {
+  var packer = Packer.new(layout, tick)
+  if has_record { _ = packer.add([]) }
+  copy packer.tick()
+}
+
+// A stray with no record costs what a damaged tick does, and gives nothing to withhold. Every one
+// here is beyond the link's last tick, so its record should cost nothing more.
+test "lone strays cause no record to be withheld, whatever the losses and outages" (seed: u64) {
+  var rng = random.new(seed), first_tick: u32 = 100, frames = List<List<u8>>()
+  layout = draw_any_layout(edit rng)
+  for _ in 0..rng.between(1, 10) {
+    first_tick += u32(rng.between(40, 100_000))
+    frames.extend(sender.send(layout, draw_offers(edit rng, layout, 30), first_tick).1)
+  }
+
+  end = first_tick + 60
+  for loss in [0, 10, 40] {
+    var with_records = List<List<u8>>(), without = List<List<u8>>()
+    rarity = rng.between(2, 20)
+    for frame in frames {
+      if rng.below(100) < loss { continue }
+      with_records.push(frame)
+      without.push(frame)
+      if rng.below(rarity) > 0 { continue }
+      tick = end + u32(rng.below(1 << rng.between(1, 30)))
+      with_records.push(stray_in(layout, tick, has_record: true))
+      without.push(stray_in(layout, tick, has_record: false))
+    }
+
+    expect offered_by(layout, with_records).filter(tick => tick < end)
+      == offered_by(layout, without)
+  }
+}
+
+test "any number of strays in a row don't silence a sound link" {
+  frames = send(with_repair(), count: 200)
+  strays = List.filled_by(each(2, 9, 100), k => stray(u32(1000 + k * k * 10_000)))
+  offered = offered_by(with_repair(), frames[..100] + strays + frames[100..])
+  expect offered.filter(tick => tick < 1000) == ticks(100, 199) + ticks(202, 299)
 }
