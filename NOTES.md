@@ -87,8 +87,12 @@ All but rule 10 hold with or without repair.
   header, it's `delivered` when the receiver remembers offering that checksum, and otherwise `lost`.
 - The receiver keeps the offered ticks as eight stretches. When it needs a ninth, it joins the two
   that are closest, and the ticks between them count as offered at the next step back.
+- It never joins across the tick after the newest frame's, or the one before that frame if it wasn't
+  the next in order. After a jump, it also spares the tick after the last frame that it accepted or
+  put in a row, and the one after the last frame that it accepted without a jump.
 - Among ticks that are a multiple of `delay + 1` apart, it remembers the latest that it offered, and
-  its checksum. No later one is withheld, even in a joined stretch.
+  its checksum. No later one is withheld, even in a joined stretch. Nor is the last one that it
+  saw to be unoffered, among the newest `delay + 1`, as it moved forward with no row under way.
 - A record that was offered before a step back is `lost` at its header, if its bytes are gone.
 
 ## Other rules, for repair

@@ -8,41 +8,94 @@ must not panic
 
 import ./layout { Layout, Span }
 import ./position { Position }
-import ./stretches { Stretches }
+import ./stretches { Spared, Stretches }
 
 data Mark { tick: u64, checksum: u32 }
 
+// The ticks that may have been offered.
+data Ticks {
+  stretches: Stretches,
+
+  // A tick of each slot that hasn't been, even if it's in a gap that was given up. This keeps the
+  // records that are on their way from being withheld when the latest tick in a slot is a stray's.
+  open: List<u64?>,
+}
+
 pub type History {
   pub readonly position: Position,
-  offered: Stretches,
+
+  // Where the link may really be, if the latest jumps were to strays or damaged ticks.
+  spared: Spared,
+  offered: Ticks,
 
   // What `offered` was at the last step back. No tick comes twice without another, so the gaps that
   // are given up in the meantime cost nothing.
-  barred: Stretches,
+  barred: Ticks,
 
   // The latest tick that was offered, of those that share each of `delay + 1` slots. With repair,
   // records come out of order, and this tells which of the last few are still to come.
   latest: List<Mark>,
-} where latest.size > 0
+
+  // How many of the newest ticks `note_open_ticks` hasn't looked at.
+  unchecked: Size,
+}
+  where latest.size > 0
+    and offered.open.size == latest.size
+    and barred.open.size == latest.size
+    and unchecked <= latest.size
 
 pub fn History.new(layout: Layout) -> History {
   claim result.bars_nothing()
 
+  slots = layout.delay + 1
+  no_ticks = Ticks { stretches: Stretches.new(), open: List.filled(slots, none) }
   History {
     position: Position.new(),
-    offered: Stretches.new(),
-    barred: Stretches.new(),
-    latest: List.filled(layout.delay + 1, Mark { tick: 0, checksum: 0 }),
+    spared: [0; 4],
+    offered: no_ticks,
+    barred: no_ticks,
+    latest: List.filled(slots, Mark { tick: 0, checksum: 0 }),
+    unchecked: slots,
   }
 }
 
 // Moves to a frame whose tick is this much later than the last. At 0 or less, it steps back. It
-// also does if the frame turns out to be on the lap before.
-pub fn History.move_by(edit self, step: i32) {
+// also does if the frame turns out to be on the lap before. `refused` is the step to the end of the
+// row that this frame breaks, if there is one.
+pub fn History.move_by(edit self, step: i32, refused: i32? = none) {
   claim @is_moved_from(old self, step)
 
-  if step <= 0 or @position.distance(step) <= 0 { @barred = @offered }
+  if step <= 0 or @position.distance(step) <= 0 {
+    @barred.stretches = @offered.stretches
+    @barred.open.copy_from(@offered.open)
+    @unchecked = @latest.size
+  } else {
+    // A stray's ticks would take the slots of the link's, and a row suggests that it's at one.
+    if refused is none { @note_open_ticks() }
+    @unchecked = min(@unchecked + step, @latest.size)
+  }
+
+  // The link may go on from where it was before a series of jumps, from the last frame that was
+  // heard, or from this one. The records just before this one may still come, too.
+  heard = @position.tick_after(refused else 0)
   @position.move_by(step)
+  now = @position.now
+  @spared = if step == 1 {
+    [now +% 1; 4]
+  } else if step > 1 {
+    [@spared[0], heard +% 1, now +% 1, now -% 1]
+  } else {
+    [now +% 1, now +% 1, now +% 1, now -% 1]
+  }
+}
+
+fn History.note_open_ticks(edit self) {
+  for age in 0..@unchecked {
+    tick = @position.now -% u64(age)
+    if not @is_among(@offered, tick) { @offered.open[@slot_of(tick)] = tick }
+  }
+
+  @unchecked = 0
 }
 
 pub fn History.add(edit self, age: Span, checksum: u32) {
@@ -50,9 +103,10 @@ pub fn History.add(edit self, age: Span, checksum: u32) {
 
   @position.anchor_here()
   tick = @position.now -% u64(age)
-  @offered.add(tick)
-  edit mark = @latest[@slot_of(tick)]
-  if tick > mark.tick { mark = Mark { tick, checksum } }
+  slot = @slot_of(tick)
+  @offered.stretches.add(tick, @spared)
+  if @offered.open[slot] == tick { @offered.open[slot] = none }
+  if tick > @latest[slot].tick { @latest[slot] = Mark { tick, checksum } }
 }
 
 // Whether this tick's record may have been offered before the last step back.
@@ -79,8 +133,12 @@ pub fn History.remembers(self, age: Span, checksum: u32) -> Bool {
   @latest[@slot_of(tick)] == Mark { tick, checksum }
 }
 
-fn History.is_among(self, stretches: Stretches, tick: u64) -> Bool {
-  stretches.has(tick) and tick <= @latest[@slot_of(tick)].tick
+fn History.is_among(self, ticks: Ticks, tick: u64) -> Bool {
+  require ticks.open.size == @latest.size
+
+  ticks.stretches.has(tick)
+    and tick <= @latest[@slot_of(tick)].tick
+    and ticks.open[@slot_of(tick)] != tick
 }
 
 fn History.slot_of(self, tick: u64) -> Size { Size(tick % u64(@latest.size)) }
@@ -122,7 +180,7 @@ pub spec fn History.bars_nothing(self) -> Bool {
     every age: i128 { not @bars(age) }
   }
 
-  every tick: u64 { not @barred.has(tick) }
+  every tick: u64 { not @barred.stretches.has(tick) }
 }
 
 pub spec fn History.is_moved_from(self, before: History, ticks: Int) -> Bool {

@@ -25,8 +25,10 @@ pub fn Position.new() -> Position {
 // or less than that, if the step passes halfway around from the anchor.
 pub fn Position.distance(self, step: i32) -> Int { Int(@lead +% step) - @lead }
 
+pub fn Position.tick_after(self, step: i32) -> u64 { @now +% u64.wrap(@distance(step)) }
+
 pub fn Position.move_by(edit self, step: i32) {
-  @now +%= u64.wrap(@distance(step))
+  @now = @tick_after(step)
   lead = @lead +% step
   @lead = if lead > 0 { lead - 1 } else { lead }
 }

@@ -426,7 +426,8 @@ inline fn Receiver.accept(edit self, frame: [u8]) -> Header fails BadFrame {
 
   @last_tick = header.tick
   is_lap_back = @history.position.distance(i32.wrap(step)) < i32.wrap(step)
-  @history.move_by(i32.wrap(step))
+  refused = if row.length > 0 { some(i32.wrap(row.last_tick -% header.tick +% step)) } else { none }
+  @history.move_by(i32.wrap(step), refused)
 
   // To the ring and the notices, a step back is a gap of over halfway around, which empties them.
   gap = step -% 1

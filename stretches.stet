@@ -1,9 +1,13 @@
 // A set of ticks that takes the same memory however many are added. It never forgets one, so when
-// it runs out of room it gives up its narrowest gap, and the ticks there count as members too.
+// it runs out of room it gives up its narrowest gap, and the ticks there count as members too. The
+// caller names a few ticks whose gaps are to be spared.
 
 must not panic
 
 const max_stretches = 8
+
+// There are fewer of these than gaps, so one gap can always be given up.
+pub type Spared = [u64; 4]
 
 data Stretch { first: u64, last: u64 } where first <= last
 
@@ -12,8 +16,8 @@ pub type Stretches {
   stretches: [Stretch; max_stretches + 1],
   count: Int where 0 <= it <= max_stretches,
 
-  // The width of the last gap that was given up. None that's left is narrower.
-  joined_gap: u64,
+  // No gap is narrower than this.
+  narrowest: u64,
 }
   claim are_in_order(@stretches, @count)
 
@@ -23,7 +27,7 @@ pub fn Stretches.new() -> Stretches {
   Stretches {
     stretches: [Stretch { first: 0, last: 0 }; max_stretches + 1],
     count: 0,
-    joined_gap: 0,
+    narrowest: 0,
   }
 }
 
@@ -33,21 +37,24 @@ pub fn Stretches.has(self, tick: u64) -> Bool {
   @stretches[..@count].any(stretch => stretch.first <= tick <= stretch.last)
 }
 
-pub fn Stretches.add(edit self, tick: u64) {
+pub fn Stretches.add(edit self, tick: u64, spared: Spared) {
   claim every other: u64 {
     if other == tick or (old self).has(other) { @has(other) }
   }
 
   // On a working link, nearly every tick is in the last stretch or a little after it.
   Stretch { first, last } = @stretches[max_stretches - 1]
-  if @count == max_stretches and tick >= first and max(tick, last) - last <= @joined_gap {
+  if @count == max_stretches
+      and tick >= first
+      and max(tick, last) - last <= @narrowest
+      and not is_spared(last, tick, spared) {
     @stretches[max_stretches - 1].last = max(tick, last)
   } else if not @has(tick) {
-    @insert(tick)
+    @insert(tick, spared)
   }
 }
 
-fn Stretches.insert(edit self, tick: u64) {
+fn Stretches.insert(edit self, tick: u64, spared: Spared) {
   proved require not @has(tick)
 
   claim every other: u64 {
@@ -61,11 +68,15 @@ fn Stretches.insert(edit self, tick: u64) {
     @stretches[if i < at { i } else { i + 1 }] == (old @stretches)[i]
   }
 
-  if @count < max_stretches { @count += 1 } else { @joined_gap = join_closest(edit @stretches) }
+  if @count < max_stretches {
+    @count += 1
+  } else {
+    @narrowest = join_closest(edit @stretches, spared)
+  }
 }
 
-// Makes the last stretch spare again, and returns the width of the gap that it gave up.
-fn join_closest(edit stretches: [Stretch; max_stretches + 1]) -> u64 {
+// Makes the last stretch spare again, and returns the width of the narrowest gap that there was.
+fn join_closest(edit stretches: [Stretch; max_stretches + 1], spared: Spared) -> u64 {
   proved require are_in_order(stretches, max_stretches + 1)
 
   claim are_in_order(stretches, max_stretches)
@@ -73,15 +84,23 @@ fn join_closest(edit stretches: [Stretch; max_stretches + 1]) -> u64 {
     if covers(old stretches, max_stretches + 1, tick) { covers(stretches, max_stretches, tick) }
   }
 
-  var at = 0
-  for i in 1..max_stretches {
-    if gap_after(stretches, i) <= gap_after(stretches, at) { at = i }
+  var at = 0, given_up = u64.max_value(), narrowest = u64.max_value()
+  for i in 0..max_stretches {
+    gap = gap_after(stretches, i)
+    narrowest = min(narrowest, gap)
+    if gap <= given_up and not is_spared(stretches[i].last, stretches[i + 1].first, spared) {
+      at = i
+      given_up = gap
+    }
   }
 
-  gap = gap_after(stretches, at)
   stretches[at].last = stretches[at + 1].last
   stretches.copy_items(at + 2, at + 1, max_stretches - at - 1)
-  gap
+  narrowest
+}
+
+fn is_spared(after: u64, before: u64, spared: Spared) -> Bool {
+  spared.any(tick => after < tick < before)
 }
 
 fn gap_after(stretches: [Stretch], at: Size) -> u64 {

@@ -1,6 +1,8 @@
-fn Stretches.of(ticks: [u64]) -> Stretches {
+import arrays
+
+fn Stretches.of(ticks: [u64], spared: Spared = [0; 4]) -> Stretches {
   var set = Stretches.new()
-  for tick in ticks { set.add(tick) }
+  for tick in ticks { set.add(tick, spared) }
   set
 }
 
@@ -29,4 +31,16 @@ test "it has every tick that was added, and none beyond the first and the last" 
   expect ticks.all(tick => members.has(tick))
   expect members.first() == ticks.min().map(tick => u64(tick))
   expect members.last() == ticks.max().map(tick => u64(tick))
+}
+
+test "a spared gap is kept, however narrow" {
+  ticks: List<u64> = [10, 20, 30, 33, 50, 60, 70, 75]
+  expect Stretches.of(ticks + [0], spared: [32, 0, 0, 0]).members()
+    == [0, 10, 20, 30, 33, 50, 60, 70, 71, 72, 73, 74, 75]
+}
+
+test "a spared tick is a member only if it was added" (ticks: List<u8>, spared: [u8; 4]) {
+  members =
+    Stretches.of(ticks.map(tick => u64(tick)), arrays.map(spared, tick => u64(tick))).members()
+  expect spared.all(tick => members.has(tick) == ticks.has(tick))
 }

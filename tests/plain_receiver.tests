@@ -1,6 +1,7 @@
 // A slow and plain receiver with repair, written from the rules. It calls nothing in the package.
 // It keeps everything under ticks that don't wrap, and looks at every record after every frame.
 import ./plain
+import ./plain_past { Past }
 
 pub type Answer =
   | idle
@@ -35,60 +36,7 @@ pub data PlainReceiver {
   row: List<u32> = [],
 
   // A step back doesn't clear this.
-  past: Past = Past {},
-}
-
-// `ticks` has those that were offered, and those between any stretches that were joined. Each is on
-// the lap that was nearest to the anchor.
-pub data Past {
-  now: Int = 0,
-  anchor: Int? = none,
-  ticks: Set<Int> = Set(),
-  at_step_back: Set<Int> = Set(),
-  checksums: Map<Int, u32> = Map(),
-}
-
-fn Past.nearest(self, tick: u32) -> Int {
-  anchor = @anchor else Int(tick)
-  anchor + i32.wrap(tick - anchor)
-}
-
-fn Past.move_to(edit self, tick: u32, is_step_back: Bool) {
-  now = @nearest(tick)
-  if is_step_back or now <= @now { @at_step_back = @ticks }
-  @now = now
-  @anchor = if @anchor is some(anchor) { anchor + Int(now > anchor) } else { now }
-}
-
-// The latest tick that was offered, of those that are a multiple of `delay + 1` from this one.
-fn Past.latest_like(self, tick: Int, delay: Int) -> Int? {
-  @checksums.keys().filter(other => (tick - other) % (delay + 1) == 0).max()
-}
-
-fn Past.withholds(self, age: Int, delay: Int) -> Bool {
-  tick = @now - age
-  @at_step_back.has(tick) and @latest_like(tick, delay) is some(latest) and tick <= latest
-}
-
-fn Past.remembers(self, age: Int, delay: Int, checksum: u32) -> Bool {
-  tick = @now - age
-  @latest_like(tick, delay) == tick and @checksums[tick] == checksum
-}
-
-fn Past.add(edit self, age: Int, checksum: u32) {
-  tick = @now - age
-  @anchor = @now
-  @checksums[tick] = checksum
-  @ticks.add(tick)
-  ticks = @ticks.keys().sorted()
-  var gaps = List<(Int, Int)>()
-  for i in 1..ticks.size {
-    if ticks[i] > ticks[i - 1] + 1 { gaps.push((ticks[i - 1], ticks[i])) }
-  }
-
-  if gaps.size >= 8 and gaps.reversed().min_by(((from, to)) => to - from) is some((from, to)) {
-    for between in from..to { @ticks.add(between) }
-  }
+  past: Past,
 }
 
 fn PlainReceiver.piece_size(self) -> Int { (@frame_size - 22) / (@span + 1) }
@@ -131,17 +79,17 @@ pub fn PlainReceiver.receive(edit self, frame: [u8], patience: Int) -> Call {
 
   @now = now
   previous = @past.now
-  @past.move_to(u32.wrap(now), is_step_back: now <= last)
+  @past.move_to(u32.wrap(now), step: now - last, refused: row.last())
   if @past.now < previous {
     for age in 0..=@delay {
-      if @past.withholds(age, @delay) { @notices.clear() }
+      if @past.withholds(age) { @notices.clear() }
     }
   }
 
   @bodies[now] = body
   for i, piece in body.chunks(@piece_size()).list() { @pieces[(now, i + 1)] = piece }
   for (tick, known) in [(now, notice), (now - @delay, header)] {
-    if @past.withholds(now - tick, @delay) {
+    if @past.withholds(now - tick) {
       _ = @notices.swap_remove(tick)
     } else {
       @notices[tick] = known
@@ -223,5 +171,5 @@ fn PlainReceiver.outcome(self, tick: Int, header: Notice) -> Answer {
   if not is_sound(tick, header, bytes) { return :garbled }
 
   // It was withheld.
-  if @past.remembers(age: @delay, @delay, header.checksum) { :delivered } else { :lost }
+  if @past.remembers(age: @delay, header.checksum) { :delivered } else { :lost }
 }

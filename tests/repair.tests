@@ -2,6 +2,7 @@
 import framepack { BadFrame, Layout, Packer, Receiver, Section }
 import random
 import ./plain { Part, Placed }
+import ./plain_past { Past }
 import ./plain_receiver { Answer, Call, PlainReceiver }
 import ./sender { Offers, contents_of, draw_offers, send }
 
@@ -145,6 +146,7 @@ test "a receiver agrees with the plain version on a rough link, and offers no ti
       frame_size: layout.frame_size(),
       delay: layout.delay,
       span: layout.span,
+      past: Past { delay: layout.delay },
     }
 
     for frame in frames {
