@@ -18,8 +18,8 @@ fn receive(layout: Layout, placed: [Placed?], frames: [List<u8>], is_lost: [Bool
       got.push((tick, record.is_trimmed, contents_of(record)))
     })
 
-    // The radio may repeat a frame, or bring a lost one late. Oldest first, these would be a row.
-    for stale in reverse max(n - 2, 0)..n + 1 {
+    // The radio may repeat a frame, or bring a lost one late. Only three late ones would be a row.
+    for stale in max(n - 2, 0)..n + 1 {
       expect receiver.receive(
         frames[stale],
         (_, _) => panic("a stale frame delivered"),
