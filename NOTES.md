@@ -39,6 +39,12 @@ All but rule 10 hold with or without repair.
 12. On a link that's otherwise sound, or on which each frame comes twice running, one frame with a
     damaged tick costs no record that was added four or more ticks after it.
 13. On a link that only loses frames, the receiver never steps back or withholds a record.
+14. On a link that otherwise only loses frames, copies of frames that were accepted change no other
+    frame's answer.
+15. No damage to ticks, with or without repeats, makes a record come twice, unless a checksum
+    matches that shouldn't.
+16. However many lone strays come, and whatever outages came before, they cause no record to be
+    withheld before the nearest tick ahead that one of them used.
 
 ## Other rules
 - A small section may stay when a more important one is dropped. Sections are taken in order of
@@ -79,6 +85,11 @@ All but rule 10 hold with or without repair.
 ## Other rules, for stepping back
 - The receiver steps back at the third frame in a row that would be `out_of_order`, if each one's
   tick is one more than the last one's. It takes that frame as a new receiver takes its first.
+- A *repeat* is an `out_of_order` frame at a tick that was accepted. It leaves the row as it is.
+  After a step back, such a frame may be later than the last accepted one, and is then taken in.
+- The receiver keeps the accepted ticks as eight stretches, which it joins as it does the offered
+  ones, below. But among the ticks that the latest jump ahead skipped, a frame is a repeat only if
+  its tick is in one of the last 32 runs of consecutive ticks that were accepted.
 - Any other frame breaks the row, even a `reused_tick`. An `out_of_order` frame with the row's last
   tick leaves it as it is, and one with any other tick that doesn't follow begins a new row.
 - A step back stands even if `deliver` fails. Missed frames that an earlier failure left uncounted

@@ -1,11 +1,13 @@
-// The ticks whose records a receiver has offered. The ring and the notices lose all that they know
-// at a jump ahead or a step back, so it's this that stops a tick from being offered again.
+// The ticks whose frames a receiver has accepted, and those whose records it has offered. The ring
+// and the notices lose all that they know at a jump ahead or a step back, so it's this that tells a
+// repeated frame, and stops a tick from being offered again.
 //
 // Callers name a tick by its *age*, which is negative if it's later than the newest frame's. Here
 // ticks have 64 bits, so that one isn't taken for another that had its number 2^32 ticks earlier.
 
 must not panic
 
+import ./accepted { Accepted }
 import ./layout { Layout, Span }
 import ./position { Position }
 import ./stretches { Spared, Stretches }
@@ -26,6 +28,7 @@ pub type History {
 
   // Where the link may really be, if the latest jumps were to strays or damaged ticks.
   spared: Spared,
+  accepted: Accepted,
   offered: Ticks,
 
   // What `offered` was at the last step back. No tick comes twice without another, so the gaps that
@@ -52,6 +55,7 @@ pub fn History.new(layout: Layout) -> History {
   History {
     position: Position.new(),
     spared: [0; 4],
+    accepted: Accepted.new(),
     offered: no_ticks,
     barred: no_ticks,
     latest: List.filled(slots, Mark { tick: 0, checksum: 0 }),
@@ -87,7 +91,12 @@ pub fn History.move_by(edit self, step: i32, refused: i32? = none) {
   } else {
     [now +% 1, now +% 1, now +% 1, now -% 1]
   }
+
+  @accepted.add(now, step, @spared)
 }
+
+// Whether it has accepted the tick that's this much later than the newest frame's.
+pub fn History.has_accepted(self, step: i32) -> Bool { @accepted.has(@position.tick_after(step)) }
 
 fn History.note_open_ticks(edit self) {
   for age in 0..@unchecked {

@@ -8,7 +8,7 @@
 // whole. `receive` and its helpers are inline, or a link without repair would be a tenth slower.
 //
 // A damaged tick can put the receiver far ahead of its sender, so it steps back to a row of three
-// old frames. Those could also be repeats, so it then withholds the ticks that it has offered.
+// old frames that aren't repeats. It then withholds the ticks that it has offered.
 
 must not panic
 
@@ -108,7 +108,8 @@ pub fn Receiver.new(layout: Layout) -> Receiver {
 // can only be the one whose header is in the frame.
 //
 // It steps back to the third of three frames in a row that would be `out_of_order`, if their ticks
-// are consecutive. It takes that one as a new receiver would, but offers no tick a second time.
+// are consecutive. It takes that one as a new receiver would, but offers no tick a second time. A
+// *repeat*, which is an old frame at a tick that it has accepted, is no part of any row.
 //
 // A frame that's refused changes only that row, except that `reused_tick` discards the ring's
 // bodies and the notices. If `deliver` fails, the call stops. The next accepted frame then offers
@@ -411,6 +412,9 @@ inline fn Receiver.accept(edit self, frame: [u8]) -> Header fails BadFrame {
     @ring.clear()
     if edit @notices is some(notices) { notices.discard_all() }
     fail :reused_tick
+  } else if @history.has_accepted(i32.wrap(step)) {
+    @row = row
+    fail :out_of_order
   } else {
     length = match header.tick -% row.last_tick {
       0 => max(row.length, 1)

@@ -2,6 +2,7 @@
 import framepack { BadFrame, Layout, Outcome, Packer, Receiver, Record, Section }
 import random
 import ./plain { Part, Placed }
+import ./plain_past { Past }
 import ./sender { Offers, contents_of, draw_offers, send }
 
 // A record's tick, whether it was trimmed, and its sections.
@@ -109,6 +110,7 @@ fn run_with_restarts(
 ) {
   var rng = random.new(seed), newest = Int.min_value(), first = 0
   var receiver = Receiver.new(layout), row = List<Int>(), offered = Map<Int, Contents>()
+  var past = Past { delay: layout.delay }
   for _ in 0..8 {
     offers = draw_offers(edit rng, layout, 20)
     (placed, frames) = send(layout, offers, u32.wrap(first - ticks_to_wrap))
@@ -117,19 +119,26 @@ fn run_with_restarts(
     for n, frame in frames[..lifetime] {
       is_old = first + n <= newest
       if rng.below(100) < (if is_old { reused_tick_loss } else { loss }) { continue }
-      ends_row = row.last_items(2) == [first + n - 2, first + n - 1]
+      is_repeat = is_old and past.has_accepted(frame.load_le32(0))
+      ends_row = not is_repeat and row.last_items(2) == [first + n - 2, first + n - 1]
       var got = List<Contents>()
       receipt = receiver.receive(frame, (tick, record) => {
         got.push((tick, record.is_trimmed, contents_of(record)))
       }) catch refusal {
         expect is_old and got.is_empty()
         expect refusal == :reused_tick or (refusal == :out_of_order and not ends_row)
-        row = if refusal is :out_of_order { row + [first + n] } else { [] }
-        row.dedup()
+        if refusal is :reused_tick {
+          row.clear()
+        } else if not is_repeat and row.last() != first + n {
+          row.push(first + n)
+        }
+
         continue
       }
 
       expect ends_row or not is_old
+      step = if newest == Int.min_value() { 1 } else { first + n - newest }
+      past.move_to(frame.load_le32(0), step, row.last().map(tick => u32.wrap(tick - ticks_to_wrap)))
       row.clear()
       newest = first + n
       is_missing[n] = false

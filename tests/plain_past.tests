@@ -26,6 +26,11 @@ pub data Past {
   delay: Int,
   now: Int = 0,
   anchor: Int? = none,
+  accepted: Joined = Joined {},
+
+  // Every run of ticks that were accepted one after another, and the two ends of the latest jump.
+  runs: List<List<Int>> = [],
+  jump: (Int, Int) = (0, 0),
   offered: Offered = Offered {},
   at_step_back: Offered = Offered {},
   checksums: Map<Int, u32> = Map(),
@@ -65,8 +70,19 @@ pub fn Past.move_to(edit self, tick: u32, step: Int, refused: u32?) {
     @spared.push((refused.map(other => @nearest(other)) else @now) + 1)
   }
 
+  @accepted.add(now, @spared)
+  if step != 1 or @runs.is_empty() { @runs.push([]) }
+  @runs[@runs.size - 1].push(now)
+  if step > 1 { @jump = (now - step, now) }
   @now = now
   @anchor = if @anchor is some(anchor) { anchor + Int(now > anchor) } else { now }
+}
+
+pub fn Past.has_accepted(self, tick: u32) -> Bool {
+  was_skipped = 0 < u32.wrap(@nearest(tick) - @jump.0) < @jump.1 - @jump.0
+  [@nearest(tick), @nearest(tick) + (1 << 32)].any(other => {
+    if was_skipped { @runs.last_items(32).any(run => run.has(other)) } else { @accepted.has(other) }
+  })
 }
 
 // The latest tick that was offered, of those that are a multiple of `delay + 1` from this one.

@@ -61,6 +61,11 @@ pub fn PlainReceiver.receive(edit self, frame: [u8], patience: Int) -> Call {
       return Call { answer: :reused_tick }
     }
 
+    if @past.has_accepted(u32.wrap(now)) {
+      @row = row
+      return Call { answer: :out_of_order }
+    }
+
     @row = if row.last() == u32.wrap(now) { row } else { row + [u32.wrap(now)] }
     if @row.last_items(3) != [u32.wrap(now - 2), u32.wrap(now - 1), u32.wrap(now)] {
       return Call { answer: :out_of_order }

@@ -112,7 +112,8 @@ fn call(edit receiver: Receiver, frame: [u8], patience: Int) -> Call {
 
 fn answer_named(name: Str) -> Answer { Answer.from_name(name) else panic("it isn't an answer") }
 
-// The sender restarts at earlier and later ticks. The radio loses, repeats and damages frames.
+// The sender restarts at earlier and later ticks. The radio loses, repeats and damages frames, and
+// brings strays.
 fn draw_rough_frames(edit rng: random.Rng, layout: Layout, first_tick: u32) -> List<List<u8>> {
   var arrivals = List<List<u8>>(), first = Int(first_tick)
   for _ in 0..8 {
@@ -122,9 +123,14 @@ fn draw_rough_frames(edit rng: random.Rng, layout: Layout, first_tick: u32) -> L
     for n, sent in frames[..lifetime] {
       var frame = copy sent
       if rng.below(100) < trouble { frame[rng.between(4, frame.size - 1)] ^= 1 << rng.below(8) }
+      if rng.below(200) < trouble { frame[rng.below(4)] ^= 1 << rng.below(8) }
       if rng.below(1000) < trouble { frame.push(0) }
       if rng.below(100) >= trouble { arrivals.push(frame) }
       if rng.below(300) < trouble { arrivals.push(frames[rng.between(max(n - 10, 0), n)]) }
+      if rng.below(300) < trouble {
+        tick = u32.wrap(first + n + rng.below(1 << rng.below(20)))
+        arrivals.push(send(layout, [some([])], tick).1[0])
+      }
     }
 
     first += lifetime + [0, 0, rng.between(-12, 12)][rng.below(3)]

@@ -2,7 +2,7 @@
 import framepack { Layout }
 import random
 import ./sender { draw_any_layout, draw_offers }
-import ./turbine { delivered, play, send, times, without_repair }
+import ./turbine { delivered, offered_by, play, send, ticks, times, with_tick, without_repair }
 
 test "three repeats in a row cost nothing" {
   frames = send(without_repair(), count: 21)
@@ -17,6 +17,37 @@ test "a radio that sends every four frames twice costs nothing" {
   expected = times(8, "idle") + delivered(100, 1091)
   expect play(layout, frames.chunks(4).list().flat_map(four => four + four))
     == expected.chunks(4).list().flat_map(four => four + times(4, "out_of_order"))
+}
+
+test "a repeat neither lengthens nor breaks a row" {
+  var frames = send(without_repair())
+  frames[3] = with_tick(frames[3], 65_639)
+  repeat = frames[each(0..=3)]
+  answers = play(without_repair(), frames[..5] + [repeat, frames[5], repeat] + frames[6..])
+  expect answers[4..] == times(4, "out_of_order") + times(2, "lost") + delivered(106, 113)
+}
+
+test "a sender that restarts at used ticks is refused until it passes them" {
+  frames = send(without_repair())[..10] + send(without_repair(), first_tick: 101)
+  expect play(without_repair(), frames)[10..] == times(9, "out_of_order") + delivered(108, 114)
+}
+
+test "late frames in the latest gap cause a step back, and the ones after them are repeats" {
+  earlier = List.filled_by(50, k => send(without_repair(), u32(1000 * k), count: 1)[0])
+  frames = send(without_repair(), first_tick: 50_000)
+  order = [0, 4, 5, 6, 7, 1, 2, 3, 8, 5, 6, 7]
+  expect play(without_repair(), earlier + order.map(n => frames[n]))[55..]
+    == times(2, "out_of_order") + ["lost", "lost, missed 4"] + times(3, "out_of_order")
+}
+
+test "a link recovers from each damaged tick, even among the ticks of earlier ones" {
+  var frames = send(without_repair(), count: 2000)
+  for k in 1..200 {
+    frames[10 * k] = with_tick(frames[10 * k], u32(30 * k + 509))
+  }
+
+  offered = offered_by(without_repair(), frames)
+  expect offered == ticks(100, 2097).filter(tick => tick < 103 or 3 <= tick % 10 <= 7)
 }
 
 // Some senders add no record, and some outages are as long as they can be.

@@ -61,13 +61,14 @@ test "it has stepped back even if the caller fails on that frame's record" {
     == ["failed 106", "lost 107", "lost 108"] + delivered(109, 115)
 }
 
-test "repeated frames cause a step back, but no record comes twice" {
-  frames = send(without_repair())
-  answers = play(without_repair(), frames[..10] + frames[2..])
-  expect answers[..10] == times(2, "idle") + delivered(100, 107)
+test "repeated frames are accepted after a step back, but no record comes twice" {
+  frames = send(without_repair(), first_tick: 96, count: 20)
+  answers = play(without_repair(), frames[4..14] + frames)
+  expect answers[..10] == times(2, "lost") + delivered(100, 107)
+  expect answers[10..16] == recovery + delivered(98, 99)
 
-  // It no longer has 104's checksum, but it knows that 105 to 107 are the ones that it offered.
-  expect answers[10..] == recovery + ["lost"] + times(3, "delivered") + delivered(108, 113)
+  // It no longer has the checksums up to 104, but it knows that 105 to 107 are what it offered.
+  expect answers[16..] == times(5, "lost") + times(3, "delivered") + delivered(108, 113)
 }
 
 test "a restarted sender's records are lost at the ticks that were offered, and at no others" {
