@@ -102,8 +102,8 @@ All but rule 10 hold with or without repair.
   the next in order. After a jump, it also spares the tick after the last frame that it accepted or
   put in a row, and the one after the last frame that it accepted without a jump.
 - Among ticks that are a multiple of `delay + 1` apart, it remembers the latest that it offered, and
-  its checksum. No later one is withheld, even in a joined stretch. Nor is the last one that it
-  saw to be unoffered, among the newest `delay + 1`, as it moved forward with no row under way.
+  its checksum. No later one is withheld, even in a joined stretch. With repair, nor is the last
+  one that it saw unoffered among the newest `delay + 1`, as it moved on with no row under way.
 - A record that was offered before a step back is `lost` at its header, if its bytes are gone.
 
 ## Other rules, for repair

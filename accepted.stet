@@ -37,7 +37,7 @@ pub fn Accepted.new() -> Accepted {
 }
 
 // Notes a frame whose tick seemed to be `step` later than the last.
-pub fn Accepted.add(edit self, tick: u64, step: i32, spared: Spared) {
+pub inline fn Accepted.add(edit self, tick: u64, step: i32, spared: Spared) {
   @stretches.add(tick, spared)
   if step != 1 { @newest = (@newest + 1) % max_runs }
   length = if step == 1 { @runs[@newest].length.saturating_add(1) } else { 1 }

@@ -41,6 +41,7 @@ pub type History {
 
   // How many of the newest ticks `note_open_ticks` hasn't looked at.
   unchecked: Size,
+  has_repair: Bool,
 }
   where latest.size > 0
     and offered.open.size == latest.size
@@ -60,13 +61,14 @@ pub fn History.new(layout: Layout) -> History {
     barred: no_ticks,
     latest: List.filled(slots, Mark { tick: 0, checksum: 0 }),
     unchecked: slots,
+    has_repair: layout.span > 0,
   }
 }
 
 // Moves to a frame whose tick is this much later than the last. At 0 or less, it steps back. It
 // also does if the frame turns out to be on the lap before. `refused` is the step to the end of the
 // row that this frame breaks, if there is one.
-pub fn History.move_by(edit self, step: i32, refused: i32? = none) {
+pub inline fn History.move_by(edit self, step: i32, refused: i32? = none) {
   claim @is_moved_from(old self, step)
 
   if step <= 0 or @position.distance(step) <= 0 {
@@ -74,8 +76,9 @@ pub fn History.move_by(edit self, step: i32, refused: i32? = none) {
     @barred.open.copy_from(@offered.open)
     @unchecked = @latest.size
   } else {
-    // A stray's ticks would take the slots of the link's, and a row suggests that it's at one.
-    if refused is none { @note_open_ticks() }
+    // Without repair, no record overtakes another. A stray's ticks would take the slots of the
+    // link's, and a row suggests that it's at one.
+    if @has_repair and refused is none { @note_open_ticks() }
     @unchecked = min(@unchecked + step, @latest.size)
   }
 
@@ -116,6 +119,9 @@ pub fn History.add(edit self, age: Span, checksum: u32) {
   @offered.stretches.add(tick, @spared)
   if @offered.open[slot] == tick { @offered.open[slot] = none }
   if tick > @latest[slot].tick { @latest[slot] = Mark { tick, checksum } }
+
+  // This saves looking the tick up again, on a link whose records come with their notices.
+  if age == 0 and @unchecked == 1 { @unchecked = 0 }
 }
 
 // Whether this tick's record may have been offered before the last step back.

@@ -18,6 +18,9 @@ pub type Stretches {
 
   // No gap is narrower than this.
   narrowest: u64,
+
+  // The stretch that the last new tick went into.
+  growing: Int where 0 <= it < max_stretches,
 }
   claim are_in_order(@stretches, @count)
 
@@ -28,6 +31,7 @@ pub fn Stretches.new() -> Stretches {
     stretches: [Stretch { first: 0, last: 0 }; max_stretches + 1],
     count: 0,
     narrowest: 0,
+    growing: 0,
   }
 }
 
@@ -37,21 +41,32 @@ pub fn Stretches.has(self, tick: u64) -> Bool {
   @stretches[..@count].any(stretch => stretch.first <= tick <= stretch.last)
 }
 
-pub fn Stretches.add(edit self, tick: u64, spared: Spared) {
+pub inline fn Stretches.add(edit self, tick: u64, spared: Spared) {
   claim every other: u64 {
     if other == tick or (old self).has(other) { @has(other) }
   }
 
-  // On a working link, nearly every tick is in the last stretch or a little after it.
-  Stretch { first, last } = @stretches[max_stretches - 1]
-  if @count == max_stretches
-      and tick >= first
-      and max(tick, last) - last <= @narrowest
-      and not is_spared(last, tick, spared) {
-    @stretches[max_stretches - 1].last = max(tick, last)
+  // On a working link, nearly every tick is just after the one before.
+  last = @stretches[@growing].last
+  next = if @growing + 1 < @count { @stretches[@growing + 1].first } else { u64.max_value() }
+  if @growing < @count and last < tick < next and @would_join(last, tick, next, spared) {
+    @stretches[@growing].last = tick
+    @narrowest = min(@narrowest, next - tick)
   } else if not @has(tick) {
     @insert(tick, spared)
   }
+}
+
+// Whether `insert` would give up the gap between this tick and the stretch before it.
+inline fn Stretches.would_join(self, last: u64, tick: u64, next: u64, spared: Spared) -> Bool {
+  require last < tick < next
+
+  gap = tick - last
+  gap == 1
+    or (@count == max_stretches
+      and gap <= @narrowest
+      and next == u64.max_value()
+      and not is_spared(last, tick, spared))
 }
 
 fn Stretches.insert(edit self, tick: u64, spared: Spared) {
@@ -73,6 +88,8 @@ fn Stretches.insert(edit self, tick: u64, spared: Spared) {
   } else {
     @narrowest = join_closest(edit @stretches, spared)
   }
+
+  @growing = if at < @count and @stretches[at].first <= tick { at } else { max(at - 1, 0) }
 }
 
 // Makes the last stretch spare again, and returns the width of the narrowest gap that there was.
