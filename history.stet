@@ -49,7 +49,7 @@ pub type History {
     and unchecked <= latest.size
 
 pub fn History.new(layout: Layout) -> History {
-  claim result.bars_nothing()
+  claim result.bars_nothing() and result.position.lead == 0
 
   slots = layout.delay + 1
   no_ticks = Ticks { stretches: Stretches.new(), open: List.filled(slots, none) }
@@ -99,10 +99,23 @@ pub inline fn History.move_by(edit self, step: i32, refused: i32? = none) {
 }
 
 // Whether it has accepted the tick that's this much later than the newest frame's.
-pub fn History.has_accepted(self, step: i32) -> Bool { @accepted.has(@position.tick_after(step)) }
+pub fn History.has_accepted(self, step: i32) -> Bool {
+  claim result == @was_accepted(-@position.distance_of(step))
+
+  @accepted.has(@position.tick_after(step))
+}
 
 fn History.note_open_ticks(edit self) {
+  claim identical(self, History { ..old self, offered: @offered, unchecked: 0 })
+  claim every tick: u64 {
+    if (old self).is_among(old @offered, tick) { @is_among(@offered, tick) }
+  }
+
   for age in 0..@unchecked {
+    invariant every other: u64 {
+      if (old self).is_among(old @offered, other) { @is_among(@offered, other) }
+    }
+
     tick = @position.now -% u64(age)
     if not @is_among(@offered, tick) { @offered.open[@slot_of(tick)] = tick }
   }
@@ -111,7 +124,7 @@ fn History.note_open_ticks(edit self) {
 }
 
 pub fn History.add(edit self, age: Span, checksum: u32) {
-  claim @has(age) and @keeps_all_of(old self)
+  claim @has(age) and @keeps_all_of(old self) and @position.lead == 0
 
   @position.anchor_here()
   tick = @position.now -% u64(age)
@@ -133,6 +146,8 @@ pub fn History.withholds(self, age: Span) -> Bool {
 
 // Whether it withholds any of the last `delay + 1` ticks.
 pub fn History.withholds_any(self, delay: Span) -> Bool {
+  claim result == any age in 0..=delay { @bars(age) }
+
   for age in 0..delay + 1 {
     if @withholds(age) { return true }
   }
@@ -176,6 +191,12 @@ pub spec fn History.bars(self, age: Int) -> Bool {
   @is_among(@barred, @tick_at(age))
 }
 
+pub spec fn History.was_accepted(self, age: Int) -> Bool {
+  opaque
+
+  @accepted.has(@tick_at(age))
+}
+
 pub spec fn History.checksum_at(self, age: Int) -> u32? {
   opaque
 
@@ -184,8 +205,9 @@ pub spec fn History.checksum_at(self, age: Int) -> u32? {
 }
 
 // Whether it will bar the tick of this age once it has moved by this much.
-pub spec fn History.bars_after(self, ticks: Int, age: Int) -> Bool {
-  if ticks <= 0 { @has(age - ticks) } else { @bars(age - ticks) }
+pub spec fn History.bars_after(self, step: Int, age: Int) -> Bool {
+  ticks = @position.distance_of(step)
+  if step <= 0 or ticks <= 0 { @has(age - ticks) } else { @bars(age - ticks) }
 }
 
 pub spec fn History.bars_nothing(self) -> Bool {
@@ -198,11 +220,15 @@ pub spec fn History.bars_nothing(self) -> Bool {
   every tick: u64 { not @barred.stretches.has(tick) }
 }
 
-pub spec fn History.is_moved_from(self, before: History, ticks: Int) -> Bool {
-  (every age: i128 { @has(age) == before.has(age - ticks) })
-    and (every age: i128 { @bars(age) == before.bars_after(ticks, age) })
+pub spec fn History.is_moved_from(self, before: History, step: Int) -> Bool {
+  ticks = before.position.distance_of(step)
+  @position.lead == before.position.lead_after(step)
+    and (every age: i128 {
+      if before.has(age - ticks) { @has(age) }
+    })
+    and (every age: i128 { @bars(age) == before.bars_after(step, age) })
     and (every age: i128 { @checksum_at(age) == before.checksum_at(age - ticks) })
-    and if ticks > 0 and before.bars_nothing() { @bars_nothing() }
+    and if step > 0 and ticks > 0 and before.bars_nothing() { @bars_nothing() }
 }
 
 pub spec fn History.keeps_all_of(self, before: History) -> Bool {

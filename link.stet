@@ -299,6 +299,24 @@ spec fn Run.gap(self, n: Int) -> Int? {
   if @has_arrived(n - 1) { 0 } else { (try @gap(n - 1)) + 1 }
 }
 
+// The number of frames that were lost before frame n, since the last one that offered a record, or
+// else since the first that arrived.
+spec fn Run.lost_since_offer(self, n: Int) -> Int {
+  decreases n
+
+  claim result >= (@gap(n) else 0)
+
+  if n <= 0 or @gap(n) is none { return 0 }
+  if not @has_arrived(n - 1) { return @lost_since_offer(n - 1) + 1 }
+  if @offers_any(n - 1) { 0 } else { @lost_since_offer(n - 1) }
+}
+
+spec fn Run.offers_any(self, n: Int) -> Bool {
+  opaque
+
+  any tick in n - @layout.delay..=n { @is_offered_by(tick, n) }
+}
+
 spec fn Run.has_arrived(self, n: Int) -> Bool { 0 <= n < @ticks.size and not @ticks[n].is_lost }
 
 spec fn Run.has_every_byte(self, tick: Int) -> Bool {
@@ -472,8 +490,8 @@ pub proof fn no_record_is_offered_twice(run: Run, tick: Int, n: Int, later: Int)
 
 // Runs both ends, and returns what the receiver made of each frame that wasn't lost.
 pub fn Run.arrivals(self) -> List<Received?> {
-  // After a longer gap, the next tick would look like an old one.
-  proved require every n in 0..@ticks.size { (@gap(n) else 0) < 0x7fff_ffff }
+  // After more, the next frame would look like an old one, or like a repeat after damaged ticks.
+  proved require every n in 0..@ticks.size { @lost_since_offer(n) < 0x7fff_ffff }
 
   claim succeeds and result.size == @ticks.size
   claim if succeeds {
@@ -504,7 +522,7 @@ pub fn Run.arrivals(self) -> List<Received?> {
 
 fn Run.receive(self, edit receiver: Receiver, n: Size, frame: [u8]) -> Received {
   proved require @receiver_is_at(receiver, n), @has_frame(n, frame), @has_arrived(n)
-  proved require (@gap(n) else 0) < 0x7fff_ffff, receiver.uncounted_frames() == 0
+  proved require @lost_since_offer(n) < 0x7fff_ffff, receiver.uncounted_frames() == 0
 
   claim succeeds and @is_answer_to(n, result)
   claim @receiver_is_at(receiver, n + 1) and receiver.uncounted_frames() == 0
@@ -514,9 +532,9 @@ fn Run.receive(self, edit receiver: Receiver, n: Size, frame: [u8]) -> Received 
   spec arrival = Arrival { before: old receiver, frame, held: receiver.held() }
   proof {
     frame_arrives(self, arrival, n)
-    receiver_moves_on(self, arrival, n, receiver)
     outcome_is_right(self, arrival, n)
     deliveries_are_right(self, arrival, n, receiver, received.deliveries)
+    receiver_moves_on(self, arrival, n, receiver)
     if @layout.span == 0 { answer_without_repair(self, n, received) }
   }
 
@@ -529,7 +547,9 @@ pub fn Run.receive_stale(self, edit receiver: Receiver, newest: Size, n: Size, f
   proved require @has_arrived(newest), @receiver_is_at(receiver, newest + 1)
   proved require @has_frame(n, frame), 0 <= newest - n <= 0x8000_0000
 
-  claim if (old receiver).row_length_with(frame.load_le32(0)) < 3 {
+  spec tick = frame.load_le32(0)
+
+  claim if (old receiver).is_repeat(tick) or (old receiver).row_length_with(tick) < 3 {
     fails :out_of_order and receiver.differs_only_in_row_from(old receiver)
   } else {
     succeeds

@@ -23,14 +23,39 @@ pub fn Position.new() -> Position {
 
 // How much later than the newest frame one is whose tick seems to be `step` later. It's a lap more
 // or less than that, if the step passes halfway around from the anchor.
-pub fn Position.distance(self, step: i32) -> Int { Int(@lead +% step) - @lead }
+pub fn Position.distance(self, step: i32) -> Int {
+  claim result == @distance_of(step)
+
+  Int(@lead +% step) - @lead
+}
 
 pub fn Position.tick_after(self, step: i32) -> u64 { @now +% u64.wrap(@distance(step)) }
 
 pub fn Position.move_by(edit self, step: i32) {
+  claim @now == (old @now + (old self).distance_of(step)).floor_mod(1 << 64)
+  claim @lead == (old self).lead_after(step)
+
   @now = @tick_after(step)
   lead = @lead +% step
   @lead = if lead > 0 { lead - 1 } else { lead }
 }
 
 pub fn Position.anchor_here(edit self) { @lead = 0 }
+
+// ## A step, as claims state it
+
+pub spec fn Position.distance_of(self, step: Int) -> Int {
+  from_anchor = @lead + step
+  if from_anchor >= 1 << 31 {
+    step - (1 << 32)
+  } else if from_anchor < -(1 << 31) {
+    step + (1 << 32)
+  } else {
+    step
+  }
+}
+
+pub spec fn Position.lead_after(self, step: Int) -> Int {
+  from_anchor = @lead + @distance_of(step)
+  if from_anchor > 0 { from_anchor - 1 } else { from_anchor }
+}

@@ -144,7 +144,8 @@ fn ticks_offered_by(edit receiver: Receiver, frame: [u8], tag: u8) -> List<u32>?
   ticks
 }
 
-// These ticks count from the first accepted frame, and don't wrap. They fall at a step back.
+// These ticks count from the first accepted frame, and don't wrap. Each is on the lap that the
+// receiver takes it for.
 pub spec data Timing { added_at: Int, offered_at: Int }
 
 // Whatever frames come, and whichever records `deliver` fails on, no tick's record is offered twice
@@ -159,7 +160,7 @@ pub fn timings_of_offers(layout: Layout, frames: [List<u8>], tag: u8) -> ProofOn
   spec var timings: List<Timing> = []
   spec var now = -1
   for done, frame in frames {
-    invariant every timing in timings { (now - timing.added_at).abs() <= done * (1 << 31) }
+    invariant every timing in timings { (now - timing.added_at).abs() <= done * (1 << 32) }
     invariant every timing in timings {
       timing.offered_at <= timing.added_at + layout.delay
         and is_closed(receiver, now - timing.added_at)
@@ -168,15 +169,16 @@ pub fn timings_of_offers(layout: Layout, frames: [List<u8>], tag: u8) -> ProofOn
     spec before = receiver
     ticks = ticks_offered_by(edit receiver, frame, tag) else continue
     spec sent_at = frame.load_le32(0)
-    spec now += before.step_to(sent_at)
+    spec now += before.distance_to(sent_at)
     spec timings += ticks.map(tick => Timing { added_at: now - (sent_at -% tick), offered_at: now })
   }
 
   proof_only(timings)
 }
 
-// Whatever came before, the receiver catches up with a sound sender, and stays with it. Returns the
-// refusals, which are of the first few frames.
+// Whatever came before, the receiver catches up with a sound sender whose first six frames it
+// doesn't take for repeats, and stays with it. Returns the refusals, which are of the first few
+// frames.
 pub fn refusals_of_sound_frames(
   edit receiver: Receiver,
   frames: [List<u8>],
@@ -187,11 +189,15 @@ pub fn refusals_of_sound_frames(
     is_sound(frame, receiver.layout) and frame.le32(0) == first_tick +% u32.wrap(n)
   }
 
+  proved require every n in 0..6 { not receiver.is_repeat(first_tick +% u32(n)) }
+
   claim result.size <= (if result.has(:reused_tick) { 5 } else { 2 })
 
   var refusals = List<BadFrame>()
   for n, frame in frames {
     invariant refusals.size <= (if refusals.has(:reused_tick) { 5 } else { 2 })
+    invariant refusals.size < n
+      or every other in 0..6 { not receiver.is_repeat(first_tick +% u32(other)) }
     invariant if refusals.size < n {
       receiver.newest_tick() == first_tick +% u32.wrap(n - 1)
     } else if refusals.has(:reused_tick) {

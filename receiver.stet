@@ -89,7 +89,7 @@ BadFrame is Shown {
 pub fn Receiver.new(layout: Layout) -> Receiver {
   claim result.layout == layout and result.newest_tick() is none and result.uncounted_frames() == 0
   claim result.held().is_empty() and every age: Int { result.status(age) is :blank }
-  claim result.row_length() == 0 and result.withholds_nothing()
+  claim result.row_length() == 0 and result.withholds_nothing() and result.lead() == 0
 
   Receiver {
     layout,
@@ -131,10 +131,14 @@ pub inline fn Receiver.receive<E>(
     @differs_only_in_row_from(old self)
   }
 
-  // An `out_of_order` frame lengthens the row or begins a new one, unless it has the row's last
-  // tick. Any other frame breaks the row.
+  // An `out_of_order` frame lengthens the row or begins a new one, unless it's a repeat or has the
+  // row's last tick. Any other frame breaks the row.
   claim if fails :out_of_order {
-    @row.last_tick == frame.le32(0) and @row.length == (old self).row_length_with(@row.last_tick)
+    if frame.le32(0) is some(tick) and (old self).is_repeat(tick) {
+      @row == old @row
+    } else {
+      @row.last_tick == frame.le32(0) and @row.length == (old self).row_length_with(@row.last_tick)
+    }
   } else {
     @row.length == 0
   }
@@ -148,7 +152,8 @@ pub inline fn Receiver.receive<E>(
     missed = min(old @uncounted + (if is_old { 0 } else { gap }), 1 << 62)
     if (old self).body_at(found.tick) is some(held) and held != @layout.body_in(frame) {
       fails :reused_tick
-    } else if is_old and (old self).row_length_with(found.tick) < 3 {
+    } else if is_old
+        and ((old self).is_repeat(found.tick) or (old self).row_length_with(found.tick) < 3) {
       fails :out_of_order
     } else {
       not fails BadFrame(_)
@@ -244,6 +249,7 @@ inline fn Receiver.judge(edit self, header: Header) -> Verdict {
 
   claim @history.keeps_all_of(old @history)
   claim if result is :offer(offer) { @history.has(offer.age) }
+  claim @lead() == if result is :offer(_) { 0 } else { (old self).lead() }
 
   claim @offered() == if result is :offer(offer) { [offer.logged(@ring)] } else { [] }
 
@@ -271,6 +277,7 @@ fn Receiver.take_early_offer(edit self, now: u32, below: Span) -> Offer? {
 
   claim @held() == held and @history.keeps_all_of(old @history)
   claim if result is some(offer) { @history.has(offer.age) }
+  claim @lead() == if result is none { (old self).lead() } else { 0 }
 
   // Bounds have lines of their own, so that `stet add` can use them without proving the rest.
   claim if result is some(offer) { offer.age < below }
@@ -466,6 +473,18 @@ internal spec fn Receiver.step_to(self, tick: u32) -> Int {
   if gap < 0x7fff_ffff { gap + 1 } else { gap + 1 - (1 << 32) }
 }
 
+// The same, between the ticks of the history. It may be a lap more or less.
+internal spec fn Receiver.distance_to(self, tick: u32) -> Int {
+  @history.position.distance_of(@step_to(tick))
+}
+
+internal spec fn Receiver.lead(self) -> Int { @history.position.lead }
+
+// Whether an old frame with this tick is taken for a repeat.
+internal spec fn Receiver.is_repeat(self, tick: u32) -> Bool {
+  @history.was_accepted(-@distance_to(tick))
+}
+
 internal spec fn Receiver.row_length(self) -> Int { @row.length }
 
 // How long the row is if a frame with this tick is `out_of_order`.
@@ -491,14 +510,16 @@ internal spec fn Receiver.withholds_at(self, now: u32, age: Int) -> Bool {
 internal spec fn Receiver.has_noted_offers(self, before: Receiver, frame: [u8]) -> Bool {
   now = frame.le32(0) else return false
   step = before.step_to(now)
+  ticks = before.distance_to(now)
   (every item in @offered() { @history.has(item.age) })
+    and @lead() == (if @offered().size > 0 { 0 } else { before.history.position.lead_after(step) })
     and (every age: i128 {
-      if before.history.has(age - step) { @history.has(age) }
+      if before.history.has(age - ticks) { @history.has(age) }
     })
     and (every age: i128 {
       if before.withholds_at(now, age) { @history.bars(age) }
     })
-    and if step > 0 and before.withholds_nothing() { @withholds_nothing() }
+    and if step > 0 and ticks > 0 and before.withholds_nothing() { @withholds_nothing() }
 }
 
 spec fn Receiver.body_at(self, tick: u32) -> [u8]? { @held().body(Int((try @last_tick) -% tick)) }
@@ -509,13 +530,22 @@ internal spec fn Receiver.status(self, age: Int) -> Status {
   if @notices is some(notices) { notices.at(age) } else { :blank }
 }
 
+internal spec fn Receiver.discards_notices_at(self, now: u32) -> Bool {
+  @distance_to(now) < @step_to(now) and any age in 0..=@layout.delay { @withholds_at(now, age) }
+}
+
 // What a tick's status will be once this frame is taken in, and before anything is offered.
 internal spec fn Receiver.status_on(self, frame: [u8], age: Int) -> Status {
   opaque
 
   if frame.size != @layout.frame_size() { return :blank }
-  if age != 0 { return @status(age - @gap_before(frame.load_le32(0)) - 1) }
-  if @withholds_at(frame.load_le32(0), age: 0) { return :blank }
+  now = frame.load_le32(0)
+  if age != 0 {
+    status = @status(age - @gap_before(now) - 1)
+    return if status is :awaited(_) and @discards_notices_at(now) { :blank } else { status }
+  }
+
+  if @withholds_at(now, age: 0) { return :blank }
   if @layout.notice_in(frame) is some(notice) and notice.kind is not :idle {
     :awaited(notice)
   } else {
@@ -656,7 +686,7 @@ internal spec fn Arrival.outcome(self) -> Outcome {
 
   outcome = Sought { entry, age, now: tick }.outcome_in(@held)
   if outcome is not :delivered or not @before.withholds_at(tick, age) { return outcome }
-  remembered = @before.history.checksum_at(age - @before.step_to(tick))
+  remembered = @before.history.checksum_at(age - @before.distance_to(tick))
   if remembered == entry.checksum { :delivered } else { :lost }
 }
 

@@ -52,6 +52,7 @@ spec fn Run.is_status_of(self, status: Status, tick: Int, n: Int) -> Bool {
 // What the receiver holds before frame n.
 spec fn Run.receiver_is_at(self, receiver: Receiver, n: Int) -> Bool {
   if n < 0 or receiver.layout != @layout or not receiver.withholds_nothing() { return false }
+  if not (0 <= receiver.lead() <= @lost_since_offer(n) - (@gap(n) else 0)) { return false }
   gap = @gap(n)
     else return receiver.newest_tick() is none and every age: Int { receiver.status(age) is :blank }
 
@@ -314,7 +315,8 @@ proof fn frame_arrives(run: Run, arrival: Arrival, n: Int) {
   spec gap = run.gap(n) else 0
 
   require run.receiver_is_at(before, n), run.has_frame(n, arrival.frame), run.has_arrived(n)
-  require before.gap_before(arrival.frame.load_le32(0)) == gap, gap < 0x7fff_ffff
+  require before.gap_before(arrival.frame.load_le32(0)) == gap,
+    run.lost_since_offer(n) < 0x7fff_ffff
   require arrival.held.follows(
     before.held(),
     gap + 1,
@@ -409,11 +411,20 @@ proof fn receiver_moves_on(run: Run, arrival: Arrival, n: Int, receiver: Receive
   require run.is_arrival_of(arrival, n), receiver.has_offered(arrival, down_to: 0)
   require receiver.held() == arrival.held, receiver.newest_tick() == arrival.header().tick
   require receiver.withholds_nothing()
+  require 0
+    <= receiver.lead()
+    <= if receiver.offered().size > 0 { 0 } else { run.lost_since_offer(n) }
 
   claim run.receiver_is_at(receiver, n + 1)
 
   prove every age in 0..run.layout.delay { run.is_status_of(receiver.status(age), n - age, n) } by {
     status_is_settled(run, arrival, n, age)
+  }
+
+  prove every tick in n - run.layout.delay..=n {
+    if run.is_offered_by(tick, n) { receiver.offered().size > 0 }
+  } by {
+    offer_is_right(run, arrival, n, n - tick)
   }
 }
 

@@ -14,17 +14,32 @@ spec fn is_closed(receiver: Receiver, age: Int) -> Bool {
 
 // A frame offers only ticks that were open, closes them, and opens none that was closed.
 spec fn closes_what_it_offers(before: Receiver, after: Receiver, now: u32) -> Bool {
-  step = before.step_to(now)
+  ticks = before.distance_to(now)
   (every i, item in after.offered() {
     now -% item.added_at == item.age
       and item.age <= before.layout.delay
       and is_closed(after, item.age)
-      and not is_closed(before, item.age - step)
+      and not is_closed(before, item.age - ticks)
       and every earlier in 0..i { after.offered()[earlier].age > item.age }
   })
     and every age: i128 {
-      if is_closed(before, age - step) { is_closed(after, age) }
+      if is_closed(before, age - ticks) { is_closed(after, age) }
     }
+}
+
+// A tick keeps its status, unless the receiver has gone back. Then none that's withheld is awaited.
+proof fn status_after_move(arrival: Arrival, age: Int) {
+  require arrival.frame.size == arrival.before.layout.frame_size()
+
+  spec before = arrival.before
+  spec now = arrival.frame.load_le32(0)
+  spec step = before.step_to(now)
+
+  claim if step > 0 and before.distance_to(now) == step and age != 0 {
+    arrival.status(age) == before.status(age - step)
+  } else if age <= before.layout.delay and before.withholds_at(now, age) {
+    arrival.status(age) is not :awaited(_)
+  }
 }
 
 proof fn offers_close_their_ticks(receiver: Receiver, arrival: Arrival, down_to: Int) {
@@ -39,23 +54,21 @@ proof fn offers_close_their_ticks(receiver: Receiver, arrival: Arrival, down_to:
   claim closes_what_it_offers(arrival.before, receiver, now)
 
   step = arrival.before.step_to(now)
+  ticks = arrival.before.distance_to(now)
   prove arrival.header().tick == now
   prove every age: i128 {
-    if is_closed(arrival.before, age - step) { is_closed(receiver, age) }
+    if is_closed(arrival.before, age - ticks) { is_closed(receiver, age) }
   } by {
-    prove receiver.past().has(age) or not arrival.before.past().has(age - step)
+    prove receiver.past().has(age) or not arrival.before.past().has(age - ticks)
     prove receiver.past().bars(age) or not arrival.before.withholds_at(now, age)
-    prove age <= 0
-      or arrival.status(age) == if step > 0 { arrival.before.status(age - step) } else { :blank }
+    status_after_move(arrival, age)
   }
 
   prove every item in receiver.offered() {
     now -% item.added_at == item.age
       and is_closed(receiver, item.age)
-      and not is_closed(arrival.before, item.age - step)
+      and not is_closed(arrival.before, item.age - ticks)
   } by {
-    prove item.age == 0
-      or arrival.status(item.age)
-        == if step > 0 { arrival.before.status(item.age - step) } else { :blank }
+    status_after_move(arrival, item.age)
   }
 }
