@@ -26,10 +26,13 @@ pub type Accepted {
   landing: u64,
 }
 
-pub fn Accepted.new() -> Accepted {
+// The first frame will be at the tick after this one.
+pub fn Accepted.new(start: u64) -> Accepted {
+  claim result.newest_tick() == start
+
   Accepted {
     stretches: Stretches.new(),
-    runs: [Run { last: 0, length: 0 }; max_runs],
+    runs: [Run { last: start, length: 0 }; max_runs],
     newest: 0,
     skipped: 0,
     landing: 0,
@@ -38,6 +41,15 @@ pub fn Accepted.new() -> Accepted {
 
 // Notes a frame whose tick seemed to be `step` later than the last.
 pub inline fn Accepted.add(edit self, tick: u64, step: i32, spared: Spared) {
+  claim @has(tick) and @newest_tick() == tick
+
+  // Going forward, it forgets no tick that an old frame could have.
+  claim if step > 0 and tick -% (old self).newest_tick() == step {
+    every other: u64 {
+      if step <= tick -% other <= 1 << 31 and (old self).has(other) { @has(other) }
+    }
+  }
+
   @stretches.add(tick, spared)
   if step != 1 { @newest = (@newest + 1) % max_runs }
   length = if step == 1 { @runs[@newest].length.saturating_add(1) } else { 1 }
@@ -51,11 +63,11 @@ pub inline fn Accepted.add(edit self, tick: u64, step: i32, spared: Spared) {
 // After outages that add up to half a lap, the receiver is a lap back from the frames between them.
 // So this looks on the next lap too.
 pub fn Accepted.has(self, tick: u64) -> Bool {
-  if u32.wrap(@landing -% tick -% 1) < @skipped {
-    @runs.any(run => run.has(tick) or run.has(tick +% lap))
-  } else {
-    @stretches.has(tick) or @stretches.has(tick +% lap)
-  }
+  was_skipped = u32.wrap(@landing -% tick -% 1) < @skipped
+  (@stretches.has(tick) or @stretches.has(tick +% lap))
+    and (not was_skipped or @runs.any(run => run.has(tick) or run.has(tick +% lap)))
 }
 
 fn Run.has(self, tick: u64) -> Bool { @last -% tick < @length }
+
+pub spec fn Accepted.newest_tick(self) -> u64 { @runs[@newest].last }

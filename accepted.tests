@@ -1,5 +1,5 @@
 fn Accepted.of(ticks: [u8]) -> Accepted {
-  var accepted = Accepted.new()
+  var accepted = Accepted.new(0)
   for i, tick in ticks {
     step = if i == 0 { 1 } else { i32(tick) - ticks[i - 1] }
     accepted.add(tick, step, spared: [0; 4])

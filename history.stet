@@ -47,6 +47,7 @@ pub type History {
     and offered.open.size == latest.size
     and barred.open.size == latest.size
     and unchecked <= latest.size
+  claim @accepted.newest_tick() == @position.now
 
 pub fn History.new(layout: Layout) -> History {
   claim result.bars_nothing() and result.position.lead == 0
@@ -56,7 +57,7 @@ pub fn History.new(layout: Layout) -> History {
   History {
     position: Position.new(),
     spared: [0; 4],
-    accepted: Accepted.new(),
+    accepted: Accepted.new(Position.new().now),
     offered: no_ticks,
     barred: no_ticks,
     latest: List.filled(slots, Mark { tick: 0, checksum: 0 }),
@@ -220,6 +221,16 @@ pub spec fn History.bars_nothing(self) -> Bool {
   every tick: u64 { not @barred.stretches.has(tick) }
 }
 
+// Whether it has the newest tick, and after a plain step forward, each old one that it had before.
+pub spec fn History.has_accepted_as(self, before: History, step: Int) -> Bool {
+  @was_accepted(0)
+    and if step > 0 and before.position.distance_of(step) == step {
+      every age in step..=1 << 31 {
+        if before.was_accepted(age - step) { @was_accepted(age) }
+      }
+    }
+}
+
 pub spec fn History.is_moved_from(self, before: History, step: Int) -> Bool {
   ticks = before.position.distance_of(step)
   @position.lead == before.position.lead_after(step)
@@ -228,6 +239,7 @@ pub spec fn History.is_moved_from(self, before: History, step: Int) -> Bool {
     })
     and (every age: i128 { @bars(age) == before.bars_after(step, age) })
     and (every age: i128 { @checksum_at(age) == before.checksum_at(age - ticks) })
+    and @has_accepted_as(before, step)
     and if step > 0 and ticks > 0 and before.bars_nothing() { @bars_nothing() }
 }
 
@@ -238,5 +250,6 @@ pub spec fn History.keeps_all_of(self, before: History) -> Bool {
     and (every age: i128 {
       if before.bars(age) { @bars(age) }
     })
+    and (every age: i128 { @was_accepted(age) == before.was_accepted(age) })
     and @bars_nothing() == before.bars_nothing()
 }

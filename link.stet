@@ -534,6 +534,7 @@ fn Run.receive(self, edit receiver: Receiver, n: Size, frame: [u8]) -> Received 
     frame_arrives(self, arrival, n)
     outcome_is_right(self, arrival, n)
     deliveries_are_right(self, arrival, n, receiver, received.deliveries)
+    arrival_is_noted(self, old receiver, receiver, n)
     receiver_moves_on(self, arrival, n, receiver)
     if @layout.span == 0 { answer_without_repair(self, n, received) }
   }
@@ -542,13 +543,14 @@ fn Run.receive(self, edit receiver: Receiver, n: Size, frame: [u8]) -> Received 
 }
 
 // A frame of the same run that's repeated or late is never taken for a reused tick, so it costs no
-// record unless it's the third of a row.
+// record unless it's the third of a row. A copy of one that arrived changes nothing at all.
 pub fn Run.receive_stale(self, edit receiver: Receiver, newest: Size, n: Size, frame: [u8]) {
   proved require @has_arrived(newest), @receiver_is_at(receiver, newest + 1)
   proved require @has_frame(n, frame), 0 <= newest - n <= 0x8000_0000
 
   spec tick = frame.load_le32(0)
 
+  claim if @has_arrived(n) { fails :out_of_order and identical(receiver, old receiver) }
   claim if (old receiver).is_repeat(tick) or (old receiver).row_length_with(tick) < 3 {
     fails :out_of_order and receiver.differs_only_in_row_from(old receiver)
   } else {

@@ -519,6 +519,7 @@ internal spec fn Receiver.has_noted_offers(self, before: Receiver, frame: [u8]) 
     and (every age: i128 {
       if before.withholds_at(now, age) { @history.bars(age) }
     })
+    and @history.has_accepted_as(before.history, step)
     and if step > 0 and ticks > 0 and before.withholds_nothing() { @withholds_nothing() }
 }
 

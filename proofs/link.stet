@@ -49,6 +49,15 @@ spec fn Run.is_status_of(self, status: Status, tick: Int, n: Int) -> Bool {
   }
 }
 
+// Whether it would take any frame that has arrived for a repeat, while that still looks old.
+spec fn Run.knows_arrivals(self, receiver: Receiver, newest: Int) -> Bool {
+  opaque
+
+  every age in 0..=1 << 31 {
+    if @has_arrived(newest - age) { receiver.past().was_accepted(age) }
+  }
+}
+
 // What the receiver holds before frame n.
 spec fn Run.receiver_is_at(self, receiver: Receiver, n: Int) -> Bool {
   if n < 0 or receiver.layout != @layout or not receiver.withholds_nothing() { return false }
@@ -61,6 +70,7 @@ spec fn Run.receiver_is_at(self, receiver: Receiver, n: Int) -> Bool {
     and receiver.newest_tick() is some(tick)
     and tick == (@first_tick + newest) % (1 << 32)
     and @ring_is_at(receiver.held(), newest)
+    and @knows_arrivals(receiver, newest)
     and every age in 0..@layout.delay { @is_status_of(receiver.status(age), newest - age, newest) }
 }
 
@@ -407,10 +417,28 @@ proof fn status_is_settled(run: Run, arrival: Arrival, n: Int, age: Int) {
   }
 }
 
+proof fn arrival_is_noted(run: Run, before: Receiver, after: Receiver, n: Int) {
+  spec step = (run.gap(n) else 0) + 1
+
+  require run.receiver_is_at(before, n), run.lost_since_offer(n) < 0x7fff_ffff
+  require after.past().has_accepted_as(before.past(), step)
+
+  claim run.knows_arrivals(after, n)
+
+  prove every age in 0..=1 << 31 {
+    if run.has_arrived(n - age) { after.past().was_accepted(age) }
+  } by {
+    if age > 0 and run.has_arrived(n - age) {
+      prove age >= step and run.knows_arrivals(before, n - step)
+      prove before.past().was_accepted(age - step)
+    }
+  }
+}
+
 proof fn receiver_moves_on(run: Run, arrival: Arrival, n: Int, receiver: Receiver) {
   require run.is_arrival_of(arrival, n), receiver.has_offered(arrival, down_to: 0)
   require receiver.held() == arrival.held, receiver.newest_tick() == arrival.header().tick
-  require receiver.withholds_nothing()
+  require receiver.withholds_nothing(), run.knows_arrivals(receiver, n)
   require 0
     <= receiver.lead()
     <= if receiver.offered().size > 0 { 0 } else { run.lost_since_offer(n) }
