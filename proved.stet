@@ -116,6 +116,16 @@ fn ticks_offered_by(edit receiver: Receiver, frame: [u8], tag: u8) -> List<u32>?
     }
   }
 
+  claim if result is some(ticks) {
+    step = (old receiver).step_to(frame.load_le32(0))
+    receiver.newest_tick() == frame.load_le32(0)
+      and receiver.lead()
+        == if ticks.size > 0 { 0 } else { (old receiver).past().position.lead_after(step) }
+  } else {
+    receiver.newest_tick() == (old receiver).newest_tick()
+      and receiver.lead() == (old receiver).lead()
+  }
+
   var ticks = List<u32>()
   _ = receiver.receive(frame, (added_at, record) => {
     ticks.push(added_at)
@@ -144,9 +154,9 @@ fn ticks_offered_by(edit receiver: Receiver, frame: [u8], tag: u8) -> List<u32>?
   ticks
 }
 
-// These ticks count from the first accepted frame, and don't wrap. Each is on the lap that the
-// receiver takes it for.
-pub spec data Timing { added_at: Int, offered_at: Int }
+// `deliver` was given `tick`. The other two don't wrap, and are on the lap that the receiver takes
+// them for.
+pub spec data Timing { tick: u32, added_at: Int, offered_at: Int }
 
 // Whatever frames come, and whichever records `deliver` fails on, no tick's record is offered twice
 // or after its header's tick.
@@ -156,11 +166,25 @@ pub fn timings_of_offers(layout: Layout, frames: [List<u8>], tag: u8) -> ProofOn
     every i in 0..j { result[i].added_at != later.added_at }
   }
 
+  // No frame can put a record much more than half a lap from the one before.
+  claim are_chained(result, reach: (1 << 31) + layout.delay + frames.size)
+
   var receiver = Receiver.new(layout)
   spec var timings: List<Timing> = []
   spec var now = -1
   for done, frame in frames {
     invariant every timing in timings { (now - timing.added_at).abs() <= done * (1 << 32) }
+    invariant are_chained(timings, reach: (1 << 31) + layout.delay + frames.size)
+    invariant if receiver.newest_tick() is some(newest) {
+      now.floor_mod(1 << 32) == newest
+    } else {
+      timings.size == 0
+    }
+
+    invariant if timings.last() is some(last) {
+      0 <= now - receiver.lead() - last.added_at <= layout.delay + done
+    }
+
     invariant every timing in timings {
       timing.offered_at <= timing.added_at + layout.delay
         and is_closed(receiver, now - timing.added_at)
@@ -169,11 +193,52 @@ pub fn timings_of_offers(layout: Layout, frames: [List<u8>], tag: u8) -> ProofOn
     spec before = receiver
     ticks = ticks_offered_by(edit receiver, frame, tag) else continue
     spec sent_at = frame.load_le32(0)
-    spec now += before.distance_to(sent_at)
-    spec timings += ticks.map(tick => Timing { added_at: now - (sent_at -% tick), offered_at: now })
+    spec now = if before.newest_tick() is none {
+      Int(sent_at)
+    } else {
+      now + before.distance_to(sent_at)
+    }
+
+    spec timings += ticks.map(tick => Timing {
+      tick,
+      added_at: now - (sent_at -% tick),
+      offered_at: now,
+    })
   }
 
   proof_only(timings)
+}
+
+// A checksum covers its record's tick, so unless one matches that shouldn't, each record that's
+// offered is at one of the `count` ticks that the sender used. Then none comes twice, whatever
+// ticks the frames have. This doesn't rest on which lap the receiver takes a tick for.
+pub fn no_record_comes_twice(
+  layout: Layout,
+  frames: [List<u8>],
+  tag: u8,
+  first_tick: u32,
+  count: u32,
+) -> ProofOnly<List<u32>> {
+  proved require Int(count) + layout.delay + frames.size <= 1 << 31
+
+  claim if every tick in result { tick -% first_tick < count } {
+    every j, later in result {
+      every i in 0..j { result[i] != later }
+    }
+  }
+
+  timings = timings_of_offers(layout, frames, tag)
+  proof {
+    if every timing in timings { timing.tick -% first_tick < count } {
+      prove every i, timing in timings {
+        timing.lap_start(first_tick) == timings[0].lap_start(first_tick)
+      } by {
+        stays_on_one_lap(timings, first_tick, count, (1 << 31) + layout.delay + frames.size, i)
+      }
+    }
+  }
+
+  proof_only(timings.map(timing => timing.tick))
 }
 
 // Whatever came before, the receiver catches up with a sound sender whose first six frames it

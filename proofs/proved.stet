@@ -72,3 +72,23 @@ proof fn offers_close_their_ticks(receiver: Receiver, arrival: Arrival, down_to:
     status_after_move(arrival, item.age)
   }
 }
+
+// Whether each one's two ticks of adding agree, and are within reach of the last one's.
+spec fn are_chained(timings: [Timing], reach: Int) -> Bool {
+  (every timing in timings { timing.added_at.floor_mod(1 << 32) == timing.tick })
+    and every i in 1..timings.size {
+      (timings[i].added_at - timings[i - 1].added_at).abs() <= reach
+    }
+}
+
+spec fn Timing.lap_start(self, first_tick: u32) -> Int { @added_at - Int(@tick -% first_tick) }
+
+proof fn stays_on_one_lap(timings: [Timing], first_tick: u32, count: u32, reach: Int, i: Int) {
+  require are_chained(timings, reach), reach + count <= 1 << 32, 0 <= i < timings.size
+  require every timing in timings { timing.tick -% first_tick < count }
+  decreases i
+
+  claim timings[i].lap_start(first_tick) == timings[0].lap_start(first_tick)
+
+  if i > 0 { stays_on_one_lap(timings, first_tick, count, reach, i - 1) }
+}
