@@ -46,6 +46,8 @@ pub inline fn Stretches.add(edit self, tick: u64, spared: Spared) {
     if other == tick or (old self).has(other) { @has(other) }
   }
 
+  claim every other in spared { @has(other) == (other == tick or (old self).has(other)) }
+
   // On a working link, nearly every tick is just after the one before.
   last = @stretches[@growing].last
   next = if @growing + 1 < @count { @stretches[@growing + 1].first } else { u64.max_value() }
@@ -76,6 +78,8 @@ fn Stretches.insert(edit self, tick: u64, spared: Spared) {
     if other == tick or (old self).has(other) { @has(other) }
   }
 
+  claim every other in spared { @has(other) == (other == tick or (old self).has(other)) }
+
   at = @stretches[..@count].find_where(stretch => stretch.first > tick) else @count
   @stretches.copy_items(at, at + 1, @count - at)
   @stretches[at] = Stretch { first: tick, last: tick }
@@ -99,6 +103,10 @@ fn join_closest(edit stretches: [Stretch; max_stretches + 1], spared: Spared) ->
   claim are_in_order(stretches, max_stretches)
   claim every tick: u64 {
     if covers(old stretches, max_stretches + 1, tick) { covers(stretches, max_stretches, tick) }
+  }
+
+  claim every tick in spared {
+    if covers(stretches, max_stretches, tick) { covers(old stretches, max_stretches + 1, tick) }
   }
 
   var at = 0, given_up = u64.max_value(), narrowest = u64.max_value()
