@@ -1,19 +1,17 @@
 # Notes
 
 ## Open questions about the spec
-- **May a tick's record be offered again after a step back?** The ticket has the receiver go on as a
-  new one would, and a new one would repeat records: after three repeated frames, after a restart at
-  an earlier tick, and with repair even after one damaged tick, if an empty record's header is still
-  to come. Rules 5 and 11 forbid that, and the ticket doesn't name them. So the receiver steps back
-  just as the ticket says, but withholds those records.
-- **Should three repeated or late frames in a row cause a step back at all?** By the ticket they do.
-  That costs the records that were on their way, and the next fresh frame counts every tick since
-  the third as missed, though those arrived or were counted before. The ticket's case 4 counts ticks
-  again in the same way, so rule 9 now says how a step back counts.
-- **Is a record "after its header's tick" if the frame that offers it is late?** Rule 11 goes by
-  that frame's own tick, as its test always has. So a step back to late frames may offer a record
-  that never came, after newer ones. Going by the newest offer would let one sound frame from far
-  ahead silence the link, which is what the ticket is meant to stop.
+- **May the promises for a lossy link stop at half a lap?** The ticket lets them stop at outages
+  that add up to a whole one. But once 2^31 - 1 ticks are skipped with no record offered, the next
+  frame could as well be a repeat after damaged ticks, and rule 15 forbids offering it again. So a
+  record is withheld from there on if its tick was offered a lap before, which matters only once
+  the link has been around.
+- **Is an accepted tick still a repeat once the latest jump has skipped it?** That takes a step back
+  first. Fixed memory can't both know all of those and never mistake a skipped tick. Mistaking one
+  would silence the link, so there the receiver knows only its last 32 runs.
+- **Should it forget damaged ticks that it has stepped back from?** By the ticket they were
+  accepted, so it keeps them, and in time gives up the gaps between them. Two damaged ticks in a row
+  can then silence a link that's in such a gap, until the sender passes the first.
 
 ## Rules that must always hold
 All but rule 10 hold with or without repair.
@@ -35,7 +33,7 @@ All but rule 10 hold with or without repair.
     missing, from `span` ticks before its own tick through its header's, and none of its bytes is in
     the last `span` of those frames. Frames before the receiver's first count as missing, even those
     from before the sender started.
-11. No tick's record is offered twice, or after its header's tick.
+11. No tick's record is offered twice, or by a frame whose own tick is after its header's.
 12. On a link that's otherwise sound, or on which each frame comes twice running, one frame with a
     damaged tick costs no record that was added four or more ticks after it.
 13. On a link that only loses frames, the receiver never steps back or withholds a record.
@@ -69,7 +67,9 @@ All but rule 10 hold with or without repair.
 - Discarding damaged frames is the radio's job. One whose tick is too far ahead is accepted, and its
   receipt counts the ticks that it skipped as missed.
 - After an outage of 2^31 - 1 ticks or more, the caller makes a new receiver, since the next tick
-  can look like an old one. Rules 4, 5 and 8 to 13 are for shorter gaps.
+  can look like an old one. Rules 4, 5 and 8 to 16 are for shorter gaps, and for copies that are
+  less than half a lap late. Rules 4, 10, 13 and 14 also stop when shorter outages add up to that
+  with no record offered, and the link has been around.
 - A receiver doesn't count the frames before its first as missed.
 - A record whose bytes all arrived but don't match its checksum is `garbled`. Its frame is still
   taken in, and no other record suffers. A record with bytes missing is `lost`.
@@ -90,8 +90,8 @@ All but rule 10 hold with or without repair.
 - The receiver keeps the accepted ticks as eight stretches, which it joins as it does the offered
   ones, below. But among the ticks that the latest jump ahead skipped, a frame is a repeat only if
   its tick is in one of the last 32 runs of consecutive ticks that were accepted.
-- Any other frame breaks the row, even a `reused_tick`. An `out_of_order` frame with the row's last
-  tick leaves it as it is, and one with any other tick that doesn't follow begins a new row.
+- An `out_of_order` frame with the row's last tick leaves it as it is, and one with any other tick
+  that doesn't follow begins a new row. Any other frame breaks the row, even a `reused_tick`.
 - A step back stands even if `deliver` fails. Missed frames that an earlier failure left uncounted
   are still in the next receipt.
 - After a step back, a record is withheld if its tick's was offered before. If it's whole at its

@@ -63,7 +63,7 @@ demo/main.stet has a longer run, with a refused record and a lost frame. Build i
 | `packer.room()` | Says how many bytes this tick's record may take. |
 | `packer.record()` | Shows this tick's record as it was packed, so you can see which sections were kept. |
 | `packer.tick()` | Ends the tick, and lends you the frame to send. To stop cleanly, call it `delay` more times after the last record's tick. |
-| `receiver.receive(frame, deliver)` | Calls `deliver` for each record that the frame completes, and reports missed frames and lost or garbled records. It fails for a frame of the wrong size, an impossible header or notice, a repeated or late frame, or a tick that the sender has reused. At three old frames in a row, it [steps back](#stepping-back). |
+| `receiver.receive(frame, deliver)` | Calls `deliver` for each record that the frame completes, and reports missed frames and lost or garbled records. It fails for a frame of the wrong size, an impossible header or notice, a repeated or late frame, or a tick that the sender has reused. At three old frames in a row that aren't repeats, it [steps back](#stepping-back). |
 | `record.sections()`, `record.get(tag)` | Read the sections without copying them. `record.is_trimmed` says whether any were dropped. |
 
 Room goes to the required sections first, and then to the optional ones from rank 0 to rank 255.
@@ -77,38 +77,79 @@ is reported as `garbled`, and isn't delivered. The checksum has limits:
 - It can match by chance, for about one wrong record in 2^32.
 - It doesn't stop a forger, since anyone can work it out.
 - It can't tell apart two runs of bytes of the same size that each end in their own little-endian
-  CRC-32. So don't end a section with one, or an earlier sender's can pass for it at a reused tick.
-  One such section can also pass for another after a damaged tick or, with repair, near any restart.
+  CRC-32. So don't put such a CRC-32 anywhere in a record, or one record can pass for another at a
+  reused tick, after a damaged tick or, with repair, near any restart.
 - It covers a record and not a frame, so the link still has to discard damaged frames.
 
 Each end allocates its buffers once, when it's made.
+
+Also beware of these:
+- A sender that restarts can lose the records whose headers hadn't left, with no sign in any
+  receipt, so stop it cleanly if you can.
+- A link that never gets three consecutive frames can't step back, so one damaged tick silences it
+  until the sender reaches that tick.
+- After an outage of 2^31 - 1 ticks or more, make a new receiver, or the link may stay silent, or
+  seem to recover and then go silent.
+- Forged notices can hold up the receiver for about two seconds at the longest delay.
 
 ## Stepping back
 A frame with a damaged tick can put the receiver far ahead of its sender. It recovers by itself,
 with or without repair. When three frames in a row would be `out_of_order`, and each one's tick is
 one more than the last one's, it refuses the first two and *steps back* to the third. It takes that
-one as a new receiver takes its first, and goes on from there. Any other frame breaks the row.
+one as a new receiver takes its first, and goes on from there. Any other frame breaks the row, but
+for two kinds, which are `out_of_order` and leave it as it is:
+- A frame with the same tick as the row's last, as from a second antenna.
+- A *repeat*, which is an old frame at a tick that the receiver has already accepted. So copies of
+  frames cost nothing, and a sender that restarts at used ticks is refused until it passes them.
 
-On a link that's otherwise sound, a damaged tick costs no record that was added four or more ticks
-after it. These are the costs:
+On a link that's otherwise sound, or on which each frame comes twice running, a damaged tick costs
+no record that was added four or more ticks after it. These are the costs:
 - **Records on their way.** The receiver drops the bytes and notices that it held, so a record that
   began before the third frame is usually `lost`. With repair, its header is reported as `lost` even
   if the record was offered early.
 - **The count of missed frames.** The damaged frame's receipt counts every tick that it skipped, and
   that's never taken back. The step back counts none, and later gaps are measured from its tick.
-- **Repeats look the same.** Three repeated or late frames in a row cause a step back too. That
-  costs the records on their way, and the next fresh frame counts the ticks in between as missed. A
-  late frame can also offer a record that never came, after newer ones, even without repair.
+- **Late frames look the same.** Three that never arrived before cause a step back too. That costs
+  the records on their way, and the next fresh frame counts the ticks in between as missed. A late
+  frame can also offer a record that never came, after newer ones, even without repair.
 - **No tick is offered twice.** Unlike a new receiver, this one withholds a record if its tick's was
   offered before. It reports `delivered` if it remembers offering that very record, and otherwise
-  `lost`. So a sender that restarts at an earlier tick is accepted, but loses its records at the
-  ticks that were used. To get those, make a new receiver. Damaged ticks can still
-  [cause a repeat](#where-the-proofs-stop).
-- **Its memory of those ticks is fixed.** It keeps them as eight stretches, and joins the closest
-  two when it needs another. So it may also withhold an unused tick between two that were offered.
-- **Time.** Noting the ticks adds 2 to 6 ns to each frame that offers a record, and 16 bytes for
-  each tick of the delay. A step back allocates nothing, and takes as long as any gap that empties
-  the ring. A jump and its step back took under a millisecond together at the longest delay.
+  `lost`. So a sender that restarts at an earlier tick loses its records at the ticks that were
+  used. To get those, make a new receiver.
+- **Time.** Remembering ticks takes 5 to 10% of the time to pack and receive a small frame, about
+  1 KB, and 48 bytes for each tick of the delay. A step back allocates nothing. A jump and its step
+  back took about 2 ms together at the longest delay.
+
+### What the receiver remembers
+Its memory is fixed. It keeps the ticks that it has accepted as eight stretches, and those that it
+has offered as eight more. When it needs another, it joins the closest two, unless the link may be
+between them. That leaves these limits.
+
+**Repeats.**
+- A skipped tick in an older gap may be taken for a repeat, but never one that the latest jump
+  skipped. So on a link that has had many damaged ticks, two more in a row can silence it until the
+  sender passes the first of them.
+- A jump can also skip ticks that were accepted before a step back. Until the next jump, it knows
+  those for repeats only if they're in its last 32 runs of consecutive ticks.
+- A copy from over 2^31 ticks ago isn't old, and looks like a frame after an outage.
+
+**Laps.** Ticks come around again after a *lap* of 2^32. The receiver takes each one to be on the
+lap that's nearest to the last record that it offered, allowing for the frames that it has accepted
+since. A checksum covers its record's tick, so damaged ticks can't move the receiver to another lap.
+- Outages that add up to 2^31 - 1 ticks, with no record offered in between, look just like damage
+  and repeats. The receiver then stays a lap back, and withholds the ticks that it offered on that
+  lap. That costs nothing until the link comes around to one of them. Make a new receiver by then.
+- A record can come twice if a copy of its frames arrives half a lap late. Each frame that's
+  accepted with no offer brings that a tick closer. Strays' records count as the last one offered,
+  so strays that take the receiver half a lap ahead can cause the same.
+
+**Strays.** A lone frame from another sender uses up its record's tick. However many come, and
+whatever outages came before, they cause no record to be withheld before the nearest tick ahead that
+one of them used.
+- Beyond that tick, unused ones may be withheld too, as far as the furthest stray.
+- Each costs the records on their way, as a damaged tick does.
+- Several strays with none of the link's frames between them are only sure to leave it alone if its
+  last two frames both arrived.
 
 ## Repair
 Give both ends a span from 1 to the delay, as in `Layout.new(frame_size: 128, delay: 8, span: 4)`.
@@ -165,7 +206,7 @@ each delay from 6 to 6,000.
 ## What's proved
 **A whole link** (link.stet). This is for a new packer and a new receiver with the same layout, any
 records, any pattern of lost frames, and a `deliver` that doesn't fail. Frames that arrive do so in
-order and undamaged, and no gap between them reaches 2^31 - 1 frames.
+order and undamaged, and fewer than 2^31 - 1 are lost between one record's offer and the next.
 - Every tick gives a frame of exactly the layout's size. A body's unused bytes are zero.
 - A record that `add` takes is delivered within `delay` ticks, unless its header's frame was lost,
   or one that carried some of its bytes. So a lost frame costs no other record.
@@ -180,9 +221,10 @@ order and undamaged, and no gap between them reaches 2^31 - 1 frames.
   delivered or lost.
 - A record that fits in one body is always sent whole, whatever came before it.
 - The receiver never steps back or withholds a record.
-- If a frame does come late or a second time, up to 2^31 ticks behind the newest, it's refused as
-  `out_of_order` and costs no record. The exception is the third of three with consecutive ticks,
-  which causes a [step back](#stepping-back). The rules above don't cover the link after that.
+- A copy of a frame that arrived, up to 2^31 ticks behind the newest, is refused as `out_of_order`
+  and changes nothing in the receiver. So it changes no other frame's answer.
+- A lost frame that comes late is refused too, and costs no record. The exception is the third of a
+  row, which causes a [step back](#stepping-back). The rules above don't cover the link after that.
 
 **Trimming** (fit.stet and packer.stet).
 - A required section is never dropped. An optional one is dropped exactly when it doesn't fit beside
@@ -203,12 +245,15 @@ proved.stet).
   aren't a run of sections. If it was offered early, with no step back since, it's `garbled` exactly
   when its header differs from its notice. Its frame is taken in like any other.
 - No tick's record is offered twice, or by a frame after its header's, whichever calls fail or are
-  refused, and however often the receiver steps back. "Twice" is proved only within one *lap* of
-  2^32 ticks, and damage can [put the receiver a lap out](#where-the-proofs-stop).
+  refused, and however often the receiver steps back. That goes by the offering frame's own tick,
+  and by the lap that the receiver takes each tick to be on.
+- No damage to ticks, with or without repeats, makes `deliver` get the same tick twice, unless it
+  gets one that the sender never used, which takes a checksum that matches wrongly. This is for runs
+  in which the sender's ticks, the frames that arrive and the delay add up to at most 2^31.
 - An accepted frame offers each record that's whole, in time and not withheld, oldest first, among
   those whose header it has or whose notice the receiver has kept. A notice is kept until its bytes
-  prove wrong or `span` ticks after its last byte's frame, unless a tick is reused or the receiver
-  steps back.
+  prove wrong or `span` ticks after its last byte's frame, unless a tick is reused, or the receiver
+  steps back or finds that it's a lap back among withheld ticks.
 - A frame is refused exactly when its size is wrong, its header or notice is impossible, or its tick
   is old and it doesn't cause a step back. A tick is old unless it's 1 to 2^31 - 1 ahead of the last
   accepted one.
@@ -216,11 +261,12 @@ proved.stet).
   for it. That discards the ring's bytes and the notices, but not what has been offered. Any other
   refusal, of a record or a frame, changes nothing but the count of old frames in a row.
 - The receiver steps back exactly at the third old frame in a row with consecutive ticks, even if
-  `deliver` then fails. A `reused_tick` doesn't count as one. It keeps no bytes or notices from
-  before, and counts no more frames as missed.
+  `deliver` then fails. A `reused_tick` doesn't count as one. A frame that it takes for a repeat, or
+  that has the row's last tick, leaves the row as it is. It keeps no bytes or notices from before,
+  and counts no more frames as missed.
 - Whatever came before, a run of well-formed frames with consecutive ticks is accepted from its
-  third frame on, or from its sixth if one of them is a `reused_tick`. Their records may still be
-  withheld.
+  third frame on, or from its sixth if one of them is a `reused_tick`, unless the receiver takes one
+  of the first six for a repeat. Their records may still be withheld.
 - If `deliver` fails, that call of `receive` offers nothing more, and fails with it.
 - A receipt counts as missed the ticks that were skipped since the last receipt, or since the first
   accepted frame, up to 2^62. Calls that fail or are refused in between lose none of them.
@@ -233,28 +279,33 @@ proved.stet).
 - They say nothing of what your own `deliver` does. `receive` is proved for the closures that this
   package passes it, of which one keeps every record and four can fail. If yours passes on another
   receiver's `BadFrame`, that looks like a refusal, but this receiver has taken the frame in.
-- They don't say that records come again after a step back, since they put no limit on which ticks
-  are withheld. Recovery from one damaged tick is only tested. After several stray frames from far
-  ahead, a receiver can accept a sound sender's frames and report all their records as `lost`.
-- The receiver tells one lap of ticks from the next by adding up its steps, and the proofs trust
-  that sum. Damage can put it a whole lap out, as when two ticks in a row are far off, or three have
-  their top bit flipped. It can then offer a record twice or, once it has run for 2^32 ticks,
-  withhold every new one. REVIEWS.md has the cases.
+- They don't say that frames or records come again after a damaged tick or a stray, since they don't
+  limit which ticks are taken for repeats, or which are withheld after a step back. That's only
+  tested.
+- On a longer run than 2^31 ticks, they say only that each record is taken to be within about half a
+  lap of the one before.
 - After damage, a reused tick, an outage of 2^32 ticks or, with repair, any restart, wrong bytes are
   still delivered if they match the checksum.
 
 ## What's only tested
-- One damaged tick costs no record that was added four or more ticks after it. That's tried on drawn
-  links, with each one-bit error, and each that lands near the ring or near halfway around.
+- One damaged tick costs no record that was added four or more ticks after it, even if each frame
+  comes twice. That's tried on drawn links, with each one-bit error, and each that lands near the
+  ring or near halfway around.
+- A few damaged ticks in a row silence a receiver no longer on a later lap than on its first.
+  slow/whole_lap.sh runs a busy link and an idle one for more than 2^32 frames.
+- A tick that the latest jump skipped is taken for a repeat only if it was accepted.
+- Lone strays cause no record to be withheld before the nearest of them.
+- A lossy link's records still come, and copies still change nothing, when 2^31 - 1 frames or more
+  are lost between two offers, so long as the link hasn't yet run for a whole lap.
 - Which ticks are withheld besides those that were offered, and which checksums are remembered.
 - Without repair, a sender that restarts at a later tick costs only the records whose headers hadn't
   left. After a restart at an earlier tick, each record whose header is accepted arrives as it was
   packed, is reported lost, or is the same as one that was offered for its tick. If a frame with a
   reused tick is lost too, it may be garbled instead.
 - Without repair, a receiver whose delay isn't the sender's delivers nothing.
-- With repair, whole runs with restarts, step backs, damage and a `deliver` that fails give the same
-  offers and receipts as a plain receiver in tests/. Whatever the restarts or the receiver's delay,
-  each record that's offered was packed at that tick.
+- With repair, whole runs with restarts, step backs, strays, damage and a `deliver` that fails give
+  the same offers and receipts as a plain receiver in tests/. Whatever the restarts or the
+  receiver's delay, each record that's offered was packed at that tick.
 - The time that a frame takes is only measured.
 - The frames match those of a plain version in tests/, and some that were worked by hand. That
   checks that the claims describe the right format.
