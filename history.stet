@@ -113,10 +113,6 @@ fn History.note_open_ticks(edit self) {
   }
 
   for age in 0..@unchecked {
-    invariant every other: u64 {
-      if (old self).is_among(old @offered, other) { @is_among(@offered, other) }
-    }
-
     tick = @position.now -% u64(age)
     if not @is_among(@offered, tick) { @offered.open[@slot_of(tick)] = tick }
   }

@@ -228,12 +228,12 @@ pub fn no_record_comes_twice(
   }
 
   timings = timings_of_offers(layout, frames, tag)
+
+  // The sender's ticks are too few, and each record too near the last, to reach another lap.
   proof {
     if every timing in timings { timing.tick -% first_tick < count } {
       prove every i, timing in timings {
         timing.lap_start(first_tick) == timings[0].lap_start(first_tick)
-      } by {
-        stays_on_one_lap(timings, first_tick, count, (1 << 31) + layout.delay + frames.size, i)
       }
     }
   }

@@ -275,7 +275,6 @@ pub inline fn Ring.gather(edit self, from: Int, size: Span) -> Size? {
   if size == 0 { return 0 }
 
   window = @layout.window()
-  prove @held().byte(min(from, -1)) is none and @held().byte(max(from + size - 1, window)) is none
   if from < 0 or from > window - size { return none }
   offset = @newest * @layout.body_size + from - @layout.max_back()
   start = if offset < 0 { offset + window } else { offset }

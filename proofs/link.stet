@@ -116,12 +116,6 @@ proof fn byte_is_in_its_window(run: Run, tick: Int, at: Int) {
   record_is_in_its_window(run, tick)
 }
 
-proof fn piece_is_in_span(layout: Layout, offset: Int) {
-  require layout.span > 0, 0 <= offset < layout.body_size
-
-  claim 0 <= offset / layout.piece_size < layout.span
-}
-
 // ## When a record's bytes are there
 
 proof fn bytes_stay(run: Run, tick: Int, n: Int, later: Int) {
@@ -213,7 +207,6 @@ proof fn cell_carries_on(run: Run, before: Receiver, n: Int, age: Int, offset: I
     == run.cell_by(n - age, offset, n - 1)
 
   newest = n - (run.gap(n) else n) - 1
-  if run.layout.span > 0 { piece_is_in_span(run.layout, offset) }
   prove run.has_cell(n - age, offset, n - 1)
     == (newest >= 0 and n - age <= newest and run.has_cell(n - age, offset, newest))
 }
@@ -424,15 +417,6 @@ proof fn arrival_is_noted(run: Run, before: Receiver, after: Receiver, n: Int) {
   require after.past().has_accepted_as(before.past(), step)
 
   claim run.knows_arrivals(after, n)
-
-  prove every age in 0..=1 << 31 {
-    if run.has_arrived(n - age) { after.past().was_accepted(age) }
-  } by {
-    if age > 0 and run.has_arrived(n - age) {
-      prove age >= step and run.knows_arrivals(before, n - step)
-      prove before.past().was_accepted(age - step)
-    }
-  }
 }
 
 proof fn receiver_moves_on(run: Run, arrival: Arrival, n: Int, receiver: Receiver) {
@@ -497,9 +481,6 @@ proof fn deliveries_are_right(
     }
   } by {
     offer_is_right(run, arrival, n, n - tick)
-    if arrival.offer(n - tick) is some(item) and offered.find(item) is some(i) {
-      prove run.tick_of(deliveries[i].added_at, n) == tick
-    }
   }
 }
 

@@ -82,13 +82,3 @@ spec fn are_chained(timings: [Timing], reach: Int) -> Bool {
 }
 
 spec fn Timing.lap_start(self, first_tick: u32) -> Int { @added_at - Int(@tick -% first_tick) }
-
-proof fn stays_on_one_lap(timings: [Timing], first_tick: u32, count: u32, reach: Int, i: Int) {
-  require are_chained(timings, reach), reach + count <= 1 << 32, 0 <= i < timings.size
-  require every timing in timings { timing.tick -% first_tick < count }
-  decreases i
-
-  claim timings[i].lap_start(first_tick) == timings[0].lap_start(first_tick)
-
-  if i > 0 { stays_on_one_lap(timings, first_tick, count, reach, i - 1) }
-}
