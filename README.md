@@ -116,9 +116,9 @@ no record that was added four or more ticks after it. These are the costs:
   offered before. It reports `delivered` if it remembers offering that very record, and otherwise
   `lost`. So a sender that restarts at an earlier tick loses its records at the ticks that were
   used. To get those, make a new receiver.
-- **Time.** Remembering ticks takes 5 to 10% of the time to pack and receive a small frame, about
-  1 KB, and 48 bytes for each tick of the delay. A step back allocates nothing. A jump and its step
-  back took about 2 ms together at the longest delay.
+- **Time.** Remembering ticks takes about a tenth of the time to pack and receive a small frame. It
+  needs about 1 KB, and 48 bytes for each tick of the delay. A step back allocates nothing. A jump
+  and its step back took about 2 ms together at the longest delay.
 
 ### What the receiver remembers
 Its memory is fixed. It keeps the ticks that it has accepted as eight stretches, and those that it
