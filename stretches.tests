@@ -1,5 +1,3 @@
-import arrays
-
 fn Stretches.of(ticks: [u64], spared: Spared = [0; 4]) -> Stretches {
   var set = Stretches.new()
   for tick in ticks { set.add(tick, spared) }
@@ -40,7 +38,7 @@ test "a spared gap is kept, however narrow" {
 }
 
 test "a spared tick is a member only if it was added" (ticks: List<u8>, spared: [u8; 4]) {
-  members =
-    Stretches.of(ticks.map(tick => u64(tick)), arrays.map(spared, tick => u64(tick))).members()
+  members = Stretches.of(ticks.map(tick => u64(tick)), [spared[0], spared[1], spared[2], spared[3]])
+    .members()
   expect spared.all(tick => members.has(tick) == ticks.has(tick))
 }
