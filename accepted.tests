@@ -22,6 +22,12 @@ test "a tick that the latest jump skipped is there only if it was accepted" (tic
   }
 }
 
+test "a step back leaves a later tick there only if it was accepted" (ticks: List<u8>, back: u8) {
+  if back > (ticks.last() else return) { return }
+  accepted = Accepted.of(ticks + [back])
+  for tick in Int(back) + 1..256 { expect ticks.has(u8(tick)) or not accepted.has(u64(tick)) }
+}
+
 test "a jump reopens a gap that was given up" {
   ticks: List<u8> = [10, 20, 30, 33, 50, 60, 70, 80, 90, 29]
   expect Accepted.of(ticks).has(31)

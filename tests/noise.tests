@@ -1,7 +1,9 @@
 // Noise often damages the ticks of two frames running. However much came before, the receiver has
 // to recover from such a pair as it does when it's new.
-import framepack { Layout }
-import ./turbine { offered_by, play, send, ticks, times, with_repair, without_repair }
+import framepack { BadFrame, Layout, Packer, Receiver }
+import random
+import ./sender { draw_any_layout }
+import ./turbine { offered_by, play, send, ticks, times, with_repair, with_tick, without_repair }
 
 // Frames 100 to 10,099. Nine have a damaged tick each, and then 2,000 and 2,001 are a pair.
 fn noisy_run(layout: Layout) -> List<List<u8>> {
@@ -48,4 +50,54 @@ test "each of a day's 863 pairs costs six records" {
   offered = offered_by(without_repair(), frames)
   expect offered.size == 86_398 - 5178
   expect offered == ticks(100, 86_497).filter(tick => tick < 198 or 4 <= tick % 100 < 98)
+}
+
+// A link that knows nothing of what its receiver remembers. A *fresh* frame is a sound one at a
+// tick that was never accepted, so three in a row must never all be `out_of_order`.
+type Link {
+  packer: Packer,
+  receiver: Receiver,
+  copies: Size,
+  accepted: Set<u32> = Set(),
+  fresh_refused: Int = 0,
+}
+
+// Sends the next frame with these bits of its tick flipped, and says whether it was accepted.
+fn Link.pass(edit self, flipped: u32 = 0) -> Bool {
+  _ = @packer.add([])
+  sent = copy @packer.tick()
+  tick = sent.load_le32(0) ^ flipped
+  is_fresh = flipped == 0 and not @accepted.has(tick)
+  var refusals = List<BadFrame>()
+  for _ in 0..@copies {
+    _ = @receiver.receive(with_tick(sent, tick), (_, _) => {}) catch refusal {
+      refusals.push(refusal)
+    }
+  }
+
+  is_accepted = refusals.size < @copies
+  is_refused = refusals.count(refusal => refusal is :out_of_order) == @copies
+  if is_accepted { @accepted.add(tick) }
+  @fresh_refused = if is_fresh and is_refused { @fresh_refused + 1 } else { 0 }
+  expect @fresh_refused < 3
+  is_accepted
+}
+
+fn draw_link(edit rng: random.Rng) -> Link {
+  layout = draw_any_layout(edit rng)
+  Link {
+    packer: Packer.new(layout, u32.wrap(rng.between(-2000, 2000))),
+    receiver: Receiver.new(layout),
+    copies: Size(rng.between(1, 2)),
+  }
+}
+
+test "no number of pairs makes it refuse three fresh frames in a row" (seed: u64) {
+  var rng = random.new(seed), link = draw_link(edit rng)
+  bits = rng.between(8, 32)
+  for _ in 0..100 {
+    while not link.pass() {}
+    for _ in 0..rng.between(1, 20) { expect link.pass() }
+    for _ in 0..2 { _ = link.pass(flipped: 1 << rng.below(bits)) }
+  }
 }
