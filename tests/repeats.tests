@@ -2,7 +2,9 @@
 import framepack { Layout }
 import random
 import ./sender { draw_any_layout, draw_offers }
-import ./turbine { delivered, offered_by, play, send, ticks, times, with_tick, without_repair }
+import ./turbine {
+  delivered, offered_by, play, send, ticks, times, with_repair, with_tick, without_repair,
+}
 
 test "three repeats in a row cost nothing" {
   frames = send(without_repair(), count: 21)
@@ -87,4 +89,46 @@ test "on a lossy link, copies of accepted frames change no other frame's answer"
   }
 
   expect play(layout, arrivals) == expected
+}
+
+test "copies stop costing records once the link has recovered from late frames" {
+  fours = send(without_repair(), count: 1000).chunks(4).list()
+  var arrivals = copy fours[0]
+  for n in 1..fours.size {
+    if n != 5 { arrivals.extend(fours[n]) }
+    arrivals.extend(fours[n - 1])
+  }
+
+  offered = offered_by(without_repair(), arrivals)
+  expect offered.filter(tick => tick >= 128) == ticks(128, 1097)
+  expect Set.of(offered).size == offered.size
+}
+
+// Each block of frames is followed by a copy of what arrived `lag` blocks earlier. On a lossy link
+// that can be hundreds of runs ago. If a step back left those forgotten, each copy would cause
+// another, which would forget the next.
+test "however far the copies lag, they stop costing records after a step back" (seed: u64) {
+  var rng = random.new(seed)
+  layout = [without_repair(), with_repair()][rng.below(2)]
+  size = rng.between(4, 10)
+  loss = [0, 10, 25][rng.below(3)]
+  lag = 1 << rng.below(8)
+  sent = send(layout, count: 900 * size).chunks(size).list()
+
+  // An outage takes blocks 200 to 219, and the last of them comes in place of its copy.
+  blocks = List.filled_by(sent.size, n => {
+    if 200 <= n < 220 { [] } else { sent[n].filter(_ => rng.below(100) >= loss) }
+  })
+
+  var arrivals = List<List<u8>>()
+  for n, block in blocks {
+    arrivals.extend(block)
+    if n >= lag {
+      arrivals.extend(if n - lag == 219 { sent[219] } else { blocks[n - lag] })
+    }
+  }
+
+  recovered = sent[800][0].load_le32(0)
+  expect offered_by(layout, arrivals).filter(tick => tick >= recovered)
+    == offered_by(layout, blocks.flat_map(block => block)).filter(tick => tick >= recovered)
 }
