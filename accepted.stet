@@ -1,9 +1,10 @@
 // The ticks of the frames that a receiver has accepted, so that it can tell a repeat from a late
 // frame. The memory is fixed, so it has two answers that err in opposite ways.
 //
-// The stretches never lose a tick, but may gain those in a gap. Among the ticks that the latest
-// jump skipped, that would silence a sender after a damaged frame. So there it goes by the latest
-// runs, which never gain a tick, but lose old ones.
+// The stretches keep old ticks, but may gain those in a gap. Where the sender may still be to come,
+// that would silence it after a damaged frame. So among the ticks that the latest jump skipped, and
+// those that are later than a step back, it goes by the latest runs. They never gain a tick, but
+// lose old ones.
 
 must not panic
 
@@ -12,11 +13,23 @@ import ./stretches { Spared, Stretches }
 const lap: u64 = 1 << 32
 const max_runs = 32
 
+// A run of this many ticks is taken for a sender's, and not for noise.
+const steady_length = 3
+
 // Ticks that were accepted one after another.
 data Run { last: u64, length: u64 }
 
 pub type Accepted {
+  // A step back cuts these off at its tick.
   stretches: Stretches,
+
+  // Without the ticks that were cut off, copies that lag by more than `max_runs` would each cause
+  // another step back, for good. So once the link has recovered, these count up to where it did.
+  uncut: Stretches,
+  recovered_at: u64,
+
+  // The end of the steady run that the last step back left, until another steady run passes it.
+  left_at: u64?,
 
   runs: [Run; max_runs],
   newest: Int where 0 <= it < max_runs,
@@ -32,6 +45,9 @@ pub fn Accepted.new(start: u64) -> Accepted {
 
   Accepted {
     stretches: Stretches.new(),
+    uncut: Stretches.new(),
+    recovered_at: 0,
+    left_at: none,
     runs: [Run { last: start, length: 0 }; max_runs],
     newest: 0,
     skipped: 0,
@@ -50,7 +66,9 @@ pub inline fn Accepted.add(edit self, tick: u64, step: i32, spared: Spared) {
     }
   }
 
+  if step <= 0 { @step_back_to(tick) }
   @stretches.add(tick, spared)
+  @uncut.add(tick, spared)
   if step != 1 { @newest = (@newest + 1) % max_runs }
   length = if step == 1 { @runs[@newest].length.saturating_add(1) } else { 1 }
   @runs[@newest] = Run { last: tick, length }
@@ -58,14 +76,28 @@ pub inline fn Accepted.add(edit self, tick: u64, step: i32, spared: Spared) {
     @skipped = u32(step - 1)
     @landing = tick
   }
+
+  if length == steady_length and @left_at is some(left_at) and tick > left_at {
+    @recovered_at = tick
+    @left_at = none
+  }
+}
+
+fn Accepted.step_back_to(edit self, tick: u64) {
+  @stretches.forget_after(tick)
+  @recovered_at = min(@recovered_at, tick)
+  run = @runs[@newest]
+  @left_at = if run.length >= steady_length { run.last } else { none }
 }
 
 // After outages that add up to half a lap, the receiver is a lap back from the frames between them.
 // So this looks on the next lap too.
 pub fn Accepted.has(self, tick: u64) -> Bool {
   was_skipped = u32.wrap(@landing -% tick -% 1) < @skipped
-  (@stretches.has(tick) or @stretches.has(tick +% lap))
-    and (not was_skipped or @runs.any(run => run.has(tick) or run.has(tick +% lap)))
+  is_in_stretch = @stretches.has(tick)
+    or @stretches.has(tick +% lap)
+    or (tick < @recovered_at and @uncut.has(tick))
+  (is_in_stretch and not was_skipped) or @runs.any(run => run.has(tick) or run.has(tick +% lap))
 }
 
 fn Run.has(self, tick: u64) -> Bool { @last -% tick < @length }

@@ -13,10 +13,11 @@ test "a tick that the latest jump skipped is there only if it was accepted" (tic
   jumps = List.filled_by(max(ticks.size - 1, 0), i => (Int(ticks[i]), Int(ticks[i + 1])))
   (from, to) = jumps.last_where(((from, to)) => to > from + 1) else (0, 0)
   for tick in 0..256 {
+    expect accepted.has(u64(tick)) or not ticks.last_items(32).has(u8(tick))
     if from < tick < to {
       expect ticks.has(u8(tick)) or not accepted.has(u64(tick))
-      expect accepted.has(u64(tick)) or not ticks.last_items(32).has(u8(tick))
-    } else if ticks.has(u8(tick)) {
+    } else if ticks.find_last(u8(tick)) is some(at) and ticks[at..].min() == u8(tick) {
+      // Nothing has stepped back from it.
       expect accepted.has(u64(tick))
     }
   }
@@ -28,8 +29,23 @@ test "a step back leaves a later tick there only if it was accepted" (ticks: Lis
   for tick in Int(back) + 1..256 { expect ticks.has(u8(tick)) or not accepted.has(u64(tick)) }
 }
 
-test "a jump reopens a gap that was given up" {
-  ticks: List<u8> = [10, 20, 30, 33, 50, 60, 70, 80, 90, 29]
-  expect Accepted.of(ticks).has(31)
-  expect not Accepted.of(ticks + [40]).has(31) and Accepted.of(ticks + [40]).has(33)
+// The gap from 30 to 33 is given up.
+const nine: List<u8> = [10, 20, 30, 33, 50, 60, 70, 80, 90]
+
+test "a step back reopens a gap that was given up" {
+  expect Accepted.of(nine).has(31)
+  after: List<u8> = each([29], [29, 40], [29, 100, 200])
+  expect not Accepted.of(nine + after).has(31) and Accepted.of(nine + after).has(33)
+}
+
+test "it's given up again if a steady run passes the one that the step back left" {
+  expect Accepted.of(nine + [91, 92, 29, 100, 101, 102, 110]).has(31)
+  after: List<u8> = each(
+    [91, 29, 100, 101, 102, 110],
+    [91, 92, 29, 100, 101, 110],
+    [91, 92, 29, 40, 41, 42, 110],
+    [91, 92, 29, 100, 101, 102, 110, 28],
+  )
+
+  expect not Accepted.of(nine + after).has(31)
 }

@@ -1,6 +1,6 @@
-// A set of ticks that takes the same memory however many are added. It never forgets one, so when
-// it runs out of room it gives up its narrowest gap, and the ticks there count as members too. The
-// caller names a few ticks whose gaps are to be spared.
+// A set of ticks that takes the same memory however many are added. It forgets none unless it's
+// told to, so when it runs out of room it gives up its narrowest gap, and the ticks there count as
+// members too. The caller names a few ticks whose gaps are to be spared.
 
 must not panic
 
@@ -57,6 +57,18 @@ pub inline fn Stretches.add(edit self, tick: u64, spared: Spared) {
   } else if not @has(tick) {
     @insert(tick, spared)
   }
+}
+
+pub fn Stretches.forget_after(edit self, tick: u64) {
+  claim every other: u64 { @has(other) == (other <= tick and (old self).has(other)) }
+
+  @count = @stretches[..@count].find_where(stretch => stretch.first > tick) else @count
+  if @count > 0 {
+    @stretches[@count - 1].last = min(@stretches[@count - 1].last, tick)
+  }
+
+  // This isn't kept up to date while there's room for another stretch.
+  @narrowest = 0
 }
 
 // Whether `insert` would give up the gap between this tick and the stretch before it.

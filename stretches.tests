@@ -42,3 +42,17 @@ test "a spared tick is a member only if it was added" (ticks: List<u8>, spared: 
     .members()
   expect spared.all(tick => members.has(tick) == ticks.has(tick))
 }
+
+test "it forgets just the ticks after the one that it's told" (ticks: List<u8>, last: u8) {
+  var set = Stretches.of(ticks.map(tick => u64(tick)))
+  members = set.members()
+  set.forget_after(last)
+  expect set.members() == members.filter(tick => tick <= last)
+}
+
+test "the narrowest gap is still given up after some ticks are forgotten" {
+  var set = Stretches.of([10, 20, 30, 40, 50, 60, 70, 80, 90])
+  set.forget_after(75)
+  for tick in [u64(72), 77] { set.add(tick, spared: [0; 4]) }
+  expect set.members() == [10, 20, 30, 40, 50, 60, 70, 71, 72, 77]
+}

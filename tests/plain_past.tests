@@ -19,6 +19,11 @@ fn Joined.add(edit self, tick: Int, spared: [Int]) {
   }
 }
 
+fn Joined.up_to(self, tick: Int) -> Joined {
+  earlier = @stretches.filter(((first, _)) => first <= tick)
+  Joined { stretches: earlier.map(((first, last)) => (first, min(last, tick))) }
+}
+
 // `open` has a tick that wasn't offered, under its remainder by `delay + 1`.
 pub data Offered { joined: Joined = Joined {}, open: Map<Int, Int> = Map() }
 
@@ -27,6 +32,13 @@ pub data Past {
   now: Int = 0,
   anchor: Int? = none,
   accepted: Joined = Joined {},
+
+  // The same with nothing forgotten, which counts before the tick at which the link recovered.
+  ever_accepted: Joined = Joined {},
+  recovered_at: Int = Int.min_value(),
+
+  // The run that the last step back left, until the link recovers.
+  left: List<Int> = [],
 
   // Every run of ticks that were accepted one after another, and the two ends of the latest jump.
   runs: List<List<Int>> = [],
@@ -70,9 +82,21 @@ pub fn Past.move_to(edit self, tick: u32, step: Int, refused: u32?) {
     @spared.push((refused.map(other => @nearest(other)) else @now) + 1)
   }
 
+  if step <= 0 {
+    @accepted = @accepted.up_to(now)
+    @recovered_at = min(@recovered_at, now)
+    @left = copy (@runs.last() else [])
+  }
+
   @accepted.add(now, @spared)
+  @ever_accepted.add(now, @spared)
   if step != 1 or @runs.is_empty() { @runs.push([]) }
   @runs[@runs.size - 1].push(now)
+  if @runs[@runs.size - 1].size == 3 and @left.size >= 3 and now > @left[@left.size - 1] {
+    @recovered_at = now
+    @left = []
+  }
+
   if step > 1 { @jump = (now - step, now) }
   @now = now
   @anchor = if @anchor is some(anchor) { anchor + Int(now > anchor) } else { now }
@@ -80,9 +104,11 @@ pub fn Past.move_to(edit self, tick: u32, step: Int, refused: u32?) {
 
 pub fn Past.has_accepted(self, tick: u32) -> Bool {
   was_skipped = 0 < u32.wrap(@nearest(tick) - @jump.0) < @jump.1 - @jump.0
-  [@nearest(tick), @nearest(tick) + (1 << 32)].any(other => {
-    if was_skipped { @runs.last_items(32).any(run => run.has(other)) } else { @accepted.has(other) }
-  })
+  laps = [@nearest(tick), @nearest(tick) + (1 << 32)]
+  if laps.any(other => @runs.last_items(32).any(run => run.has(other))) { return true }
+  if was_skipped { return false }
+  laps.any(other => @accepted.has(other))
+    or (laps[0] < @recovered_at and @ever_accepted.has(laps[0]))
 }
 
 // The latest tick that was offered, of those that are a multiple of `delay + 1` from this one.
