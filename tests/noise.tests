@@ -52,6 +52,17 @@ test "each of a day's 863 pairs costs six records" {
   expect offered == ticks(100, 86_497).filter(tick => tick < 198 or 4 <= tick % 100 < 98)
 }
 
+test "it recovers from a pair that follows seven outages and a lost frame" {
+  layout = without_repair()
+  earlier = List.filled_by(7, k => send(layout, u32(100 + k * 100_000), count: 100))
+  var frames = send(layout, first_tick: 700_100, count: 10_000)
+  frames[101].store_le32(0, 750_000)
+  frames[102].store_le32(0, 2_000_000)
+  _ = frames.remove(99)
+  expect offered_after(700_200, layout, earlier.flat_map(run => run) + frames)
+    == ticks(700_205, 710_097)
+}
+
 // A link that knows nothing of what its receiver remembers. A *fresh* frame is a sound one at a
 // tick that was never accepted, so three in a row must never all be `out_of_order`.
 type Link {
