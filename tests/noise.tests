@@ -112,3 +112,19 @@ test "no number of pairs makes it refuse three fresh frames in a row" (seed: u64
     for _ in 0..2 { _ = link.pass(flipped: 1 << rng.below(bits)) }
   }
 }
+
+test "nor does a pair with any damage, whatever was lost before it" (seed: u64) {
+  var rng = random.new(seed), link = draw_link(edit rng)
+  for _ in 0..100 {
+    while not link.pass() {}
+    for _ in 0..rng.below(5) {
+      lost = [0, 1, rng.below(1 << 20)][rng.below(3)]
+      link.packer = Packer.new(link.packer.layout, link.packer.now +% u32(lost))
+      expect link.pass()
+    }
+
+    for _ in 0..2 {
+      _ = link.pass(flipped: u32(rng.between(1, (1 << rng.between(1, 32)) - 1)))
+    }
+  }
+}
