@@ -2,9 +2,9 @@
 // frame. The memory is fixed, so it has two answers that err in opposite ways.
 //
 // The stretches keep old ticks, but may gain those in a gap. Where the sender may still be to come,
-// that would silence it after a damaged frame. So among the ticks that the latest jump skipped, and
-// those that are later than a step back, it goes by the latest runs. They never gain a tick, but
-// lose old ones.
+// that would silence it after a damaged frame. So among the ticks that the latest jump or pair of
+// jumps skipped, and those that are later than a step back, it goes by the latest runs. They never
+// gain a tick, but lose old ones.
 
 must not panic
 
@@ -18,6 +18,11 @@ const steady_length = 3
 
 // Ticks that were accepted one after another.
 data Run { last: u64, length: u64 }
+
+// The ticks that a jump skipped, which are just before the one that it landed on.
+data Jump { landing: u64, skipped: u32 }
+
+const no_jump = Jump { landing: 0, skipped: 0 }
 
 pub type Accepted {
   // A step back cuts these off at its tick.
@@ -34,9 +39,11 @@ pub type Accepted {
   runs: [Run; max_runs],
   newest: Int where 0 <= it < max_runs,
 
-  // The latest jump skipped this many ticks, just before the one that it landed on.
-  skipped: u32,
-  landing: u64,
+  latest_jump: Jump,
+
+  // The one before, if the latest was straight from its landing. After a pair of damaged ticks, the
+  // sender may be in the gap of either.
+  paired_jump: Jump,
 }
 
 // The first frame will be at the tick after this one.
@@ -50,8 +57,8 @@ pub fn Accepted.new(start: u64) -> Accepted {
     left_at: none,
     runs: [Run { last: start, length: 0 }; max_runs],
     newest: 0,
-    skipped: 0,
-    landing: 0,
+    latest_jump: no_jump,
+    paired_jump: no_jump,
   }
 }
 
@@ -67,16 +74,17 @@ pub inline fn Accepted.add(edit self, tick: u64, step: i32, spared: Spared) {
   }
 
   if step <= 0 { @step_back_to(tick) }
+  if step > 1 {
+    is_pair = @runs[@newest] == Run { last: @latest_jump.landing, length: 1 }
+    @paired_jump = if is_pair { @latest_jump } else { no_jump }
+    @latest_jump = Jump { landing: tick, skipped: u32(step - 1) }
+  }
+
   @stretches.add(tick, spared)
   @uncut.add(tick, spared)
   if step != 1 { @newest = (@newest + 1) % max_runs }
   length = if step == 1 { @runs[@newest].length.saturating_add(1) } else { 1 }
   @runs[@newest] = Run { last: tick, length }
-  if step > 1 {
-    @skipped = u32(step - 1)
-    @landing = tick
-  }
-
   if length == steady_length and @left_at is some(left_at) and tick > left_at {
     @recovered_at = tick
     @left_at = none
@@ -93,7 +101,7 @@ fn Accepted.step_back_to(edit self, tick: u64) {
 // After outages that add up to half a lap, the receiver is a lap back from the frames between them.
 // So this looks on the next lap too.
 pub fn Accepted.has(self, tick: u64) -> Bool {
-  was_skipped = u32.wrap(@landing -% tick -% 1) < @skipped
+  was_skipped = @latest_jump.skips(tick) or @paired_jump.skips(tick)
   is_in_stretch = @stretches.has(tick)
     or @stretches.has(tick +% lap)
     or (tick < @recovered_at and @uncut.has(tick))
@@ -101,5 +109,7 @@ pub fn Accepted.has(self, tick: u64) -> Bool {
 }
 
 fn Run.has(self, tick: u64) -> Bool { @last -% tick < @length }
+
+fn Jump.skips(self, tick: u64) -> Bool { u32.wrap(@landing -% tick -% 1) < @skipped }
 
 pub spec fn Accepted.newest_tick(self) -> u64 { @runs[@newest].last }

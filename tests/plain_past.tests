@@ -40,9 +40,12 @@ pub data Past {
   // The run that the last step back left, until the link recovers.
   left: List<Int> = [],
 
-  // Every run of ticks that were accepted one after another, and the two ends of the latest jump.
+  // Every run of ticks that were accepted one after another.
   runs: List<List<Int>> = [],
-  jump: (Int, Int) = (0, 0),
+
+  // The two ends of the latest jump, and of the one just before it if they were a pair.
+  jumps: List<(Int, Int)> = [],
+  has_just_jumped: Bool = false,
   offered: Offered = Offered {},
   at_step_back: Offered = Offered {},
   checksums: Map<Int, u32> = Map(),
@@ -97,13 +100,17 @@ pub fn Past.move_to(edit self, tick: u32, step: Int, refused: u32?) {
     @left = []
   }
 
-  if step > 1 { @jump = (now - step, now) }
+  if step > 1 {
+    @jumps = @jumps.last_items(Int(@has_just_jumped)) + [(now - step, now)]
+  }
+
+  @has_just_jumped = step > 1
   @now = now
   @anchor = if @anchor is some(anchor) { anchor + Int(now > anchor) } else { now }
 }
 
 pub fn Past.has_accepted(self, tick: u32) -> Bool {
-  was_skipped = 0 < u32.wrap(@nearest(tick) - @jump.0) < @jump.1 - @jump.0
+  was_skipped = @jumps.any(((from, to)) => 0 < u32.wrap(@nearest(tick) - from) < to - from)
   laps = [@nearest(tick), @nearest(tick) + (1 << 32)]
   if laps.any(other => @runs.last_items(32).any(run => run.has(other))) { return true }
   if was_skipped { return false }
