@@ -63,6 +63,15 @@ test "it recovers from a pair that follows seven outages and a lost frame" {
     == ticks(700_205, 710_097)
 }
 
+test "it recovers from three damaged ticks that follow seven outages" {
+  layout = without_repair()
+  earlier = List.filled_by(7, k => send(layout, u32(100 + k * 100_000), count: 100))
+  var frames = send(layout, first_tick: 700_100, count: 10_000)
+  for n, tick in [u32(750_000), 750_001, 2_000_000] { frames[100 + n].store_le32(0, tick) }
+  expect offered_after(700_200, layout, earlier.flat_map(run => run) + frames)
+    == ticks(700_205, 710_097)
+}
+
 // A link that knows nothing of what its receiver remembers. A *fresh* frame is a sound one at a
 // tick that was never accepted, so three in a row must never all be `out_of_order`.
 type Link {
