@@ -122,7 +122,7 @@ test "no number of pairs makes it refuse three fresh frames in a row" (seed: u64
   }
 }
 
-test "nor does a pair with any damage, whatever was lost before it" (seed: u64) {
+test "nor does a burst of up to 32 with any damage, whatever was lost before it" (seed: u64) {
   var rng = random.new(seed), link = draw_link(edit rng)
   for _ in 0..100 {
     while not link.pass() {}
@@ -132,7 +132,7 @@ test "nor does a pair with any damage, whatever was lost before it" (seed: u64) 
       expect link.pass()
     }
 
-    for _ in 0..2 {
+    for _ in 0..[2, rng.between(1, 32)][rng.below(2)] {
       _ = link.pass(flipped: u32(rng.between(1, (1 << rng.between(1, 32)) - 1)))
     }
   }
