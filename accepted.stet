@@ -2,9 +2,9 @@
 // frame. The memory is fixed, so it has two answers that err in opposite ways.
 //
 // The stretches keep old ticks, but may gain those in a gap. Where the sender may still be to come,
-// that would silence it after a damaged frame. So among the ticks that the latest jump or pair of
-// jumps skipped, and those that are later than a step back, it goes by the latest runs. They never
-// gain a tick, but lose old ones.
+// that would silence it after a damaged frame. So among the ticks that recent jumps skipped, and
+// those that are later than a step back, it goes by the latest runs. They never gain a tick, but
+// lose old ones.
 
 must not panic
 
@@ -39,11 +39,9 @@ pub type Accepted {
   runs: [Run; max_runs],
   newest: Int where 0 <= it < max_runs,
 
+  // The jump that began each run. After a burst of damage, the sender may be in any of their gaps.
+  jumps: [Jump; max_runs],
   latest_jump: Jump,
-
-  // The one before, if the latest was straight from its landing. After a pair of damaged ticks, the
-  // sender may be in the gap of either.
-  paired_jump: Jump,
 }
 
 // The first frame will be at the tick after this one.
@@ -57,8 +55,8 @@ pub fn Accepted.new(start: u64) -> Accepted {
     left_at: none,
     runs: [Run { last: start, length: 0 }; max_runs],
     newest: 0,
+    jumps: [no_jump; max_runs],
     latest_jump: no_jump,
-    paired_jump: no_jump,
   }
 }
 
@@ -75,14 +73,16 @@ pub inline fn Accepted.add(edit self, tick: u64, step: i32, spared: Spared) {
 
   if step <= 0 { @step_back_to(tick) }
   if step > 1 {
-    is_pair = @runs[@newest] == Run { last: @latest_jump.landing, length: 1 }
-    @paired_jump = if is_pair { @latest_jump } else { no_jump }
     @latest_jump = Jump { landing: tick, skipped: u32(step - 1) }
   }
 
   @stretches.add(tick, spared)
   @uncut.add(tick, spared)
-  if step != 1 { @newest = (@newest + 1) % max_runs }
+  if step != 1 {
+    @newest = (@newest + 1) % max_runs
+    @jumps[@newest] = if step > 1 { @latest_jump } else { no_jump }
+  }
+
   length = if step == 1 { @runs[@newest].length.saturating_add(1) } else { 1 }
   @runs[@newest] = Run { last: tick, length }
   if length == steady_length and @left_at is some(left_at) and tick > left_at {
@@ -98,17 +98,23 @@ fn Accepted.step_back_to(edit self, tick: u64) {
   @left_at = if run.length >= steady_length { run.last } else { none }
 }
 
-// After outages that add up to half a lap, the receiver is a lap back from the frames between them.
-// So this looks on the next lap too.
 pub fn Accepted.has(self, tick: u64) -> Bool {
-  was_skipped = @latest_jump.skips(tick) or @paired_jump.skips(tick)
-  is_in_stretch = @stretches.has(tick)
-    or @stretches.has(tick +% lap)
-    or (tick < @recovered_at and @uncut.has(tick))
-  (is_in_stretch and not was_skipped) or @runs.any(run => run.has(tick) or run.has(tick +% lap))
+  // Most repeats are in the newest run, and this spares them the search.
+  if @runs[@newest].has(tick) or @has_in_runs(tick) { return true }
+  if @latest_jump.skips(tick) { return false }
+  if tick < @recovered_at and @uncut.has(tick) { return true }
+  @has_in_stretches(tick) and not @jumps.any(jump => jump.skips(tick))
 }
 
-fn Run.has(self, tick: u64) -> Bool { @last -% tick < @length }
+fn Accepted.has_in_runs(self, tick: u64) -> Bool { @runs.any(run => run.has(tick)) }
+
+// After outages that add up to half a lap, the receiver is a lap back from the frames between them.
+// So these two look on the next lap too.
+fn Accepted.has_in_stretches(self, tick: u64) -> Bool {
+  @stretches.has(tick) or @stretches.has(tick +% lap)
+}
+
+fn Run.has(self, tick: u64) -> Bool { @last -% tick < @length or @last -% tick -% lap < @length }
 
 fn Jump.skips(self, tick: u64) -> Bool { u32.wrap(@landing -% tick -% 1) < @skipped }
 

@@ -29,23 +29,30 @@ test "a step back leaves a later tick there only if it was accepted" (ticks: Lis
   for tick in Int(back) + 1..256 { expect ticks.has(u8(tick)) or not accepted.has(u64(tick)) }
 }
 
-// The gap from 30 to 33 is given up.
-const nine: List<u8> = [10, 20, 30, 33, 50, 60, 70, 80, 90]
+// The gap from 30 to 33 is given up, and then this many jumps follow the ninth stretch.
+fn with_gap_given_up(jumps: Size = 32) -> List<u8> {
+  [u8(10), 20, 30, 33, 50, 60, 70, 80] + List.filled_by(jumps + 1, n => u8(90 + 2 * n))
+}
 
-test "a step back reopens a gap that was given up" {
-  expect Accepted.of(nine).has(31)
-  after: List<u8> = each([29], [29, 40], [29, 100, 200])
-  expect not Accepted.of(nine + after).has(31) and Accepted.of(nine + after).has(33)
+test "a gap that was given up doesn't count until 32 more runs have begun" {
+  expect not Accepted.of(with_gap_given_up(jumps: 26)).has(31)
+  expect Accepted.of(with_gap_given_up(jumps: 27)).has(31)
+}
+
+test "a step back reopens a gap that was given up, and keeps the latest runs" {
+  after: List<u8> = each([29], [29, 40], [29, 200, 210])
+  accepted = Accepted.of(with_gap_given_up() + after)
+  expect not accepted.has(31) and accepted.has(154)
 }
 
 test "it's given up again if a steady run passes the one that the step back left" {
-  expect Accepted.of(nine + [91, 92, 29, 100, 101, 102, 110]).has(31)
+  expect Accepted.of(with_gap_given_up() + [155, 156, 29, 200, 201, 202, 210]).has(31)
   after: List<u8> = each(
-    [91, 29, 100, 101, 102, 110],
-    [91, 92, 29, 100, 101, 110],
-    [91, 92, 29, 40, 41, 42, 110],
-    [91, 92, 29, 100, 101, 102, 110, 28],
+    [155, 29, 200, 201, 202, 210],
+    [155, 156, 29, 200, 201, 210],
+    [155, 156, 29, 40, 41, 42, 210],
+    [155, 156, 29, 200, 201, 202, 210, 28],
   )
 
-  expect not Accepted.of(nine + after).has(31)
+  expect not Accepted.of(with_gap_given_up() + after).has(31)
 }

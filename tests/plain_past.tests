@@ -43,9 +43,9 @@ pub data Past {
   // Every run of ticks that were accepted one after another.
   runs: List<List<Int>> = [],
 
-  // The two ends of the latest jump, and of the one just before it if they were a pair.
-  jumps: List<(Int, Int)> = [],
-  has_just_jumped: Bool = false,
+  // The two ends of the step that began each run, and of the latest jump.
+  steps: List<(Int, Int)> = [],
+  jump: (Int, Int) = (0, 0),
   offered: Offered = Offered {},
   at_step_back: Offered = Offered {},
   checksums: Map<Int, u32> = Map(),
@@ -100,23 +100,22 @@ pub fn Past.move_to(edit self, tick: u32, step: Int, refused: u32?) {
     @left = []
   }
 
-  if step > 1 {
-    @jumps = @jumps.last_items(Int(@has_just_jumped)) + [(now - step, now)]
-  }
-
-  @has_just_jumped = step > 1
+  if step != 1 { @steps.push((now - step, now)) }
+  if step > 1 { @jump = (now - step, now) }
   @now = now
   @anchor = if @anchor is some(anchor) { anchor + Int(now > anchor) } else { now }
 }
 
 pub fn Past.has_accepted(self, tick: u32) -> Bool {
-  was_skipped = @jumps.any(((from, to)) => 0 < u32.wrap(@nearest(tick) - from) < to - from)
   laps = [@nearest(tick), @nearest(tick) + (1 << 32)]
   if laps.any(other => @runs.last_items(32).any(run => run.has(other))) { return true }
-  if was_skipped { return false }
+  if skips(@jump, tick) { return false }
+  if laps[0] < @recovered_at and @ever_accepted.has(laps[0]) { return true }
   laps.any(other => @accepted.has(other))
-    or (laps[0] < @recovered_at and @ever_accepted.has(laps[0]))
+    and not @steps.last_items(32).any(step => skips(step, tick))
 }
+
+fn skips(step: (Int, Int), tick: u32) -> Bool { 0 < u32.wrap(tick - step.0) < step.1 - step.0 }
 
 // The latest tick that was offered, of those that are a multiple of `delay + 1` from this one.
 fn Past.latest_like(self, tick: Int) -> Int? {
