@@ -62,12 +62,12 @@ pub fn Accepted.new(start: u64) -> Accepted {
 
 // Notes a frame whose tick seemed to be `step` later than the last.
 pub inline fn Accepted.add(edit self, tick: u64, step: i32, spared: Spared) {
-  claim @has(tick) and @newest_tick() == tick
+  claim @keeps(tick) and @newest_tick() == tick
 
-  // Going forward, it forgets no tick that an old frame could have.
+  // Going forward, it still keeps each tick that an old frame could have.
   claim if step > 0 and tick -% (old self).newest_tick() == step {
     every other: u64 {
-      if step <= tick -% other <= 1 << 31 and (old self).has(other) { @has(other) }
+      if step <= tick -% other <= 1 << 31 and (old self).keeps(other) { @keeps(other) }
     }
   }
 
@@ -118,4 +118,24 @@ fn Run.has(self, tick: u64) -> Bool { @last -% tick < @length or @last -% tick -
 
 fn Jump.skips(self, tick: u64) -> Bool { u32.wrap(@landing -% tick -% 1) < @skipped }
 
+// ## What it holds, as claims state it
+
 pub spec fn Accepted.newest_tick(self) -> u64 { @runs[@newest].last }
+
+// Whether it has this tick in a way that outlasts the oldest runs. If a jump hides the tick, that
+// takes a run that's no older than the jump.
+pub spec fn Accepted.keeps(self, tick: u64) -> Bool {
+  claim if result { @has(tick) }
+
+  @has_in_stretches(tick)
+    and (not @latest_jump.skips(tick) or @runs[@newest].has(tick))
+    and every i in 0..max_runs {
+      if @jumps[i].skips(tick) {
+        any k in 0..max_runs { @runs_since(k) <= @runs_since(i) and @runs[k].has(tick) }
+      }
+    }
+}
+
+spec fn Accepted.runs_since(self, at: Int) -> Int {
+  if at <= @newest { @newest - at } else { @newest - at + max_runs }
+}

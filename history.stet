@@ -194,6 +194,14 @@ pub spec fn History.was_accepted(self, age: Int) -> Bool {
   @accepted.has(@tick_at(age))
 }
 
+pub spec fn History.keeps_accepted(self, age: Int) -> Bool {
+  opaque
+
+  claim if result { @was_accepted(age) }
+
+  @accepted.keeps(@tick_at(age))
+}
+
 pub spec fn History.checksum_at(self, age: Int) -> u32? {
   opaque
 
@@ -217,12 +225,12 @@ pub spec fn History.bars_nothing(self) -> Bool {
   every tick: u64 { not @barred.stretches.has(tick) }
 }
 
-// Whether it has the newest tick, and after a plain step forward, each old one that it had before.
+// Whether it keeps the newest tick, and after a plain step forward, each old one that it kept.
 pub spec fn History.has_accepted_as(self, before: History, step: Int) -> Bool {
-  @was_accepted(0)
+  @keeps_accepted(0)
     and if step > 0 and before.position.distance_of(step) == step {
       every age in step..=1 << 31 {
-        if before.was_accepted(age - step) { @was_accepted(age) }
+        if before.keeps_accepted(age - step) { @keeps_accepted(age) }
       }
     }
 }
@@ -246,6 +254,6 @@ pub spec fn History.keeps_all_of(self, before: History) -> Bool {
     and (every age: i128 {
       if before.bars(age) { @bars(age) }
     })
-    and (every age: i128 { @was_accepted(age) == before.was_accepted(age) })
+    and (every age: i128 { @keeps_accepted(age) == before.keeps_accepted(age) })
     and @bars_nothing() == before.bars_nothing()
 }

@@ -395,6 +395,21 @@ inline fn Receiver.accept(edit self, frame: [u8]) -> Header fails BadFrame {
   }
 
   claim if succeeds {
+    gap = (old self).gap_before(result.tick)
+    if gap < max_step {
+      @uncounted == min(old @uncounted + gap, max_count)
+    } else {
+      @uncounted == old @uncounted
+        and not (old self).is_repeat(result.tick)
+        and (old self).row_length_with(result.tick) == full_row
+    }
+  }
+
+  claim if succeeds and (old self).body_at(result.tick) is some(held) {
+    held == @layout.body_in(frame)
+  }
+
+  claim if succeeds {
     every age in 0..=@layout.delay { @status(age) == (old self).status_on(frame, age) }
   }
 

@@ -54,7 +54,7 @@ spec fn Run.knows_arrivals(self, receiver: Receiver, newest: Int) -> Bool {
   opaque
 
   every age in 0..=1 << 31 {
-    if @has_arrived(newest - age) { receiver.past().was_accepted(age) }
+    if @has_arrived(newest - age) { receiver.past().keeps_accepted(age) }
   }
 }
 
