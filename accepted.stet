@@ -10,6 +10,8 @@ must not panic
 
 import ./stretches { Spared, Stretches }
 
+part proofs/accepted
+
 const lap: u64 = 1 << 32
 const max_runs = 32
 
@@ -46,7 +48,7 @@ pub type Accepted {
 
 // The first frame will be at the tick after this one.
 pub fn Accepted.new(start: u64) -> Accepted {
-  claim result.newest_tick() == start
+  claim result.newest_tick() == start and every age: u32 { not result.has_run_at(age) }
 
   Accepted {
     stretches: Stretches.new(),
@@ -71,6 +73,8 @@ pub inline fn Accepted.add(edit self, tick: u64, step: i32, spared: Spared) {
     }
   }
 
+  claim if (old self).can_step(step, to: tick) { @follows(old self, step) }
+
   if step <= 0 { @step_back_to(tick) }
   if step > 1 {
     @latest_jump = Jump { landing: tick, skipped: u32(step - 1) }
@@ -88,6 +92,15 @@ pub inline fn Accepted.add(edit self, tick: u64, step: i32, spared: Spared) {
   if length == steady_length and @left_at is some(left_at) and tick > left_at {
     @recovered_at = tick
     @left_at = none
+  }
+
+  proof if (old self).can_step(step, to: tick) {
+    prove u32.wrap(tick) == u32.wrap((old self).newest_tick()) +% u32.wrap(step)
+    prove every number: u32 {
+      if number != u32.wrap(tick) and @has_run_with(number) { (old self).has_run_with(number) }
+    }
+
+    if step <= 0 and @is_far_from_wrap() { nothing_else_is_ahead(self) }
   }
 }
 
@@ -138,4 +151,45 @@ pub spec fn Accepted.keeps(self, tick: u64) -> Bool {
 
 spec fn Accepted.runs_since(self, at: Int) -> Int {
   if at <= @newest { @newest - at } else { @newest - at + max_runs }
+}
+
+// Whether one of the runs has the tick that's this far behind the newest, on any lap.
+pub spec fn Accepted.has_run_at(self, age: u32) -> Bool {
+  @has_run_with(u32.wrap(@newest_tick()) -% age)
+}
+
+pub spec fn Accepted.has_run_with(self, number: u32) -> Bool {
+  opaque
+
+  any run in @runs { u32.wrap(run.last) -% number < run.length }
+}
+
+// A step's end may be a lap from where it seems to be.
+spec fn Accepted.can_step(self, step: i32, to: u64) -> Bool {
+  seeming = @newest_tick() +% u64.wrap(step)
+  to == seeming or (step > 0 and to == seeming -% lap) or (step < 0 and to == seeming +% lap)
+}
+
+// It takes billions of laps for a tick to come near the ends of a u64.
+spec fn Accepted.is_far_from_wrap(self) -> Bool {
+  2 * lap <= @newest_tick() < u64.max_value() - 2 * lap
+}
+
+// The runs gain no tick but the newest, and after a step back it has no later tick but theirs.
+pub spec fn Accepted.follows(self, before: Accepted, step: Int) -> Bool {
+  opaque
+
+  (every age: u32 {
+    if age > 0 and @has_run_at(age) { before.has_run_at(u32((age - step).floor_mod(1 << 32))) }
+  })
+    and (if before.is_far_from_wrap() { (Int(@newest_tick()) - before.newest_tick()).abs() <= lap })
+    and if step <= 0 and @is_far_from_wrap() { @has_only_runs_ahead() }
+}
+
+pub spec fn Accepted.has_only_runs_ahead(self) -> Bool {
+  opaque
+
+  every later: u64 {
+    if 0 < later -% @newest_tick() < lap and @has(later) { @has_run_with(u32.wrap(later)) }
+  }
 }

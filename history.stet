@@ -12,6 +12,8 @@ import ./layout { Layout, Span }
 import ./position { Position }
 import ./stretches { Spared, Stretches }
 
+part proofs/history
+
 data Mark { tick: u64, checksum: u32 }
 
 // The ticks that may have been offered.
@@ -51,6 +53,8 @@ pub type History {
 
 pub fn History.new(layout: Layout) -> History {
   claim result.bars_nothing() and result.position.lead == 0
+  claim result.accepted_ticks().newest_tick() == 1 << 63
+  claim every age: u32 { not result.accepted_ticks().has_run_at(age) }
 
   slots = layout.delay + 1
   no_ticks = Ticks { stretches: Stretches.new(), open: List.filled(slots, none) }
@@ -188,6 +192,8 @@ pub spec fn History.bars(self, age: Int) -> Bool {
   @is_among(@barred, @tick_at(age))
 }
 
+pub spec fn History.accepted_ticks(self) -> Accepted { @accepted }
+
 pub spec fn History.was_accepted(self, age: Int) -> Bool {
   opaque
 
@@ -225,9 +231,11 @@ pub spec fn History.bars_nothing(self) -> Bool {
   every tick: u64 { not @barred.stretches.has(tick) }
 }
 
-// Whether it keeps the newest tick, and after a plain step forward, each old one that it kept.
+// Whether it has noted the step. It keeps the newest tick, and after a plain step forward, each old
+// one that it kept.
 pub spec fn History.has_accepted_as(self, before: History, step: Int) -> Bool {
-  @keeps_accepted(0)
+  @accepted.follows(before.accepted, step)
+    and @keeps_accepted(0)
     and if step > 0 and before.position.distance_of(step) == step {
       every age in step..=1 << 31 {
         if before.keeps_accepted(age - step) { @keeps_accepted(age) }
@@ -255,5 +263,6 @@ pub spec fn History.keeps_all_of(self, before: History) -> Bool {
       if before.bars(age) { @bars(age) }
     })
     and (every age: i128 { @keeps_accepted(age) == before.keeps_accepted(age) })
+    and identical(@accepted, before.accepted)
     and @bars_nothing() == before.bars_nothing()
 }

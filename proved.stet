@@ -1,5 +1,6 @@
 // This file is only here for its proofs, and the package's users can't import it.
 import ./fit { kept_sections, required_size, whole_size }
+import ./history
 import ./layout { Header, Layout }
 import ./link
 import ./packer { Packer }
@@ -126,6 +127,14 @@ fn ticks_offered_by(edit receiver: Receiver, frame: [u8], tag: u8) -> List<u32>?
       and receiver.lead() == (old receiver).lead()
   }
 
+  spec accepted = (old receiver).past().accepted_ticks()
+
+  claim if result is none {
+    identical(receiver.past().accepted_ticks(), accepted)
+  } else {
+    receiver.past().accepted_ticks().follows(accepted, (old receiver).step_to(frame.load_le32(0)))
+  }
+
   var ticks = List<u32>()
   _ = receiver.receive(frame, (added_at, record) => {
     ticks.push(added_at)
@@ -239,6 +248,44 @@ pub fn no_record_comes_twice(
   }
 
   proof_only(timings.map(timing => timing.tick))
+}
+
+// A receiver, the ticks of all the frames that it has accepted, and whether the last was an old
+// one.
+pub spec data Reception { receiver: Receiver, accepted: List<u32>, has_stepped_back: Bool }
+
+// Whatever frames come, a step back leaves no later tick looking like a repeat, unless a frame with
+// that very tick was accepted.
+pub fn reception_of(layout: Layout, frames: [List<u8>], tag: u8) -> ProofOnly<Reception> {
+  proved require frames.size <= 1 << 30
+
+  claim if result.has_stepped_back {
+    every tick: u32 {
+      if result.receiver.distance_to(tick) > 0 and result.receiver.is_repeat(tick) {
+        result.accepted.has(tick)
+      }
+    }
+  }
+
+  var receiver = Receiver.new(layout)
+  spec var accepted: List<u32> = []
+  spec var has_stepped_back = false
+  for done, frame in frames {
+    invariant (Int(receiver.past().accepted_ticks().newest_tick()) - (1 << 63)).abs()
+      <= done * (1 << 32)
+    invariant runs_are_among(receiver, accepted)
+    invariant if has_stepped_back { has_only_runs_ahead(receiver) }
+
+    spec before = receiver
+    _ = ticks_offered_by(edit receiver, frame, tag) else continue
+    spec tick = frame.load_le32(0)
+    proof runs_stay_among(before, receiver, accepted, tick)
+    spec accepted += [tick]
+    spec has_stepped_back = before.step_to(tick) <= 0
+  }
+
+  proof if has_stepped_back { later_repeats_are_among(receiver, accepted) }
+  proof_only(Reception { receiver, accepted, has_stepped_back })
 }
 
 // Whatever came before, the receiver catches up with a sound sender whose first six frames it

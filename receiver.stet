@@ -90,6 +90,8 @@ pub fn Receiver.new(layout: Layout) -> Receiver {
   claim result.layout == layout and result.newest_tick() is none and result.uncounted_frames() == 0
   claim result.held().is_empty() and every age: Int { result.status(age) is :blank }
   claim result.row_length() == 0 and result.withholds_nothing() and result.lead() == 0
+  claim result.past().accepted_ticks().newest_tick() == 1 << 63
+  claim every age: u32 { not result.past().accepted_ticks().has_run_at(age) }
 
   Receiver {
     layout,
@@ -160,7 +162,7 @@ pub inline fn Receiver.receive<E>(
         and (if succeeds { result.missed_frames == missed })
         and @uncounted == (if succeeds { 0 } else { missed })
         and @last_tick == found.tick
-        and @has_taken_in(frame, old self)
+        and (old self).takes_in(frame, @held())
     }
   } else {
     fails :bad_header
@@ -199,6 +201,7 @@ pub inline fn Receiver.receive<E>(
   }
 
   prove outcome == arrival.outcome()
+  prove arrival.header() == header
   var below = @layout.delay
   while @layout.span > 0 {
     invariant below <= @layout.delay
@@ -212,6 +215,8 @@ pub inline fn Receiver.receive<E>(
     below = offer.age
   }
 
+  // With this said first, the next step is quick and steady.
+  prove every age in 0..below { arrival.offer(age) is none }
   prove @held() == arrival.held and @has_offered(arrival, down_to: 0)
   @issue_receipt(outcome)
 }
@@ -391,7 +396,7 @@ inline fn Receiver.accept(edit self, frame: [u8]) -> Header fails BadFrame {
   claim if succeeds { result.entry.size <= result.entry.back + @layout.body_size }
 
   claim if succeeds {
-    Header.read(frame, @layout) == result and @has_taken_in(frame, old self)
+    Header.read(frame, @layout) == result and (old self).takes_in(frame, @held())
   }
 
   claim if succeeds {
@@ -403,6 +408,10 @@ inline fn Receiver.accept(edit self, frame: [u8]) -> Header fails BadFrame {
         and not (old self).is_repeat(result.tick)
         and (old self).row_length_with(result.tick) == full_row
     }
+  }
+
+  claim if succeeds {
+    @layout.notice_in(frame) is not none and @last_tick == result.tick
   }
 
   claim if succeeds and (old self).body_at(result.tick) is some(held) {
@@ -569,11 +578,13 @@ internal spec fn Receiver.status_on(self, frame: [u8], age: Int) -> Status {
   }
 }
 
-internal spec fn Receiver.has_taken_in(self, frame: [u8], before: Receiver) -> Bool {
+internal spec fn Receiver.takes_in(self, frame: [u8], held: Held) -> Bool {
+  opaque
+
   frame.size == @layout.frame_size()
-    and @held().follows(
-      before.held(),
-      before.gap_before(frame.load_le32(0)) + 1,
+    and held.follows(
+      @held(),
+      @gap_before(frame.load_le32(0)) + 1,
       @layout.body_in(frame),
       @layout.parity_in(frame),
     )

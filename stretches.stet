@@ -47,6 +47,7 @@ pub inline fn Stretches.add(edit self, tick: u64, spared: Spared) {
   }
 
   claim every other in spared { @has(other) == (other == tick or (old self).has(other)) }
+  claim if (old self).ends_by(tick) { @ends_by(tick) }
 
   // On a working link, nearly every tick is just after the one before.
   last = @stretches[@growing].last
@@ -61,6 +62,7 @@ pub inline fn Stretches.add(edit self, tick: u64, spared: Spared) {
 
 pub fn Stretches.forget_after(edit self, tick: u64) {
   claim every other: u64 { @has(other) == (other <= tick and (old self).has(other)) }
+  claim @ends_by(tick)
 
   @count = @stretches[..@count].find_where(stretch => stretch.first > tick) else @count
   if @count > 0 {
@@ -91,6 +93,7 @@ fn Stretches.insert(edit self, tick: u64, spared: Spared) {
   }
 
   claim every other in spared { @has(other) == (other == tick or (old self).has(other)) }
+  claim if (old self).ends_by(tick) { @ends_by(tick) }
 
   at = @stretches[..@count].find_where(stretch => stretch.first > tick) else @count
   @stretches.copy_items(at, at + 1, @count - at)
@@ -113,6 +116,7 @@ fn join_closest(edit stretches: [Stretch; max_stretches + 1], spared: Spared) ->
   proved require are_in_order(stretches, max_stretches + 1)
 
   claim are_in_order(stretches, max_stretches)
+  claim stretches[max_stretches - 1].last == (old stretches)[max_stretches].last
   claim every tick: u64 {
     if covers(old stretches, max_stretches + 1, tick) { covers(stretches, max_stretches, tick) }
   }
@@ -145,6 +149,16 @@ fn gap_after(stretches: [Stretch], at: Size) -> u64 {
   proved require stretches[at].last < stretches[at + 1].first
 
   stretches[at + 1].first - stretches[at].last
+}
+
+pub spec fn Stretches.ends_by(self, tick: u64) -> Bool {
+  claim if result {
+    every later: u64 {
+      if later > tick { not @has(later) }
+    }
+  }
+
+  @count == 0 or @stretches[@count - 1].last <= tick
 }
 
 spec fn are_in_order(stretches: [Stretch], count: Int) -> Bool {

@@ -1,0 +1,14 @@
+part of accepted
+
+proof fn nothing_else_is_ahead(accepted: Accepted) {
+  spec newest = accepted.newest_tick()
+
+  require accepted.is_far_from_wrap(), accepted.recovered_at <= newest
+  require accepted.stretches.ends_by(newest)
+
+  claim accepted.has_only_runs_ahead()
+
+  prove every tick: u64 {
+    if accepted.has_in_runs(tick) { accepted.has_run_with(u32.wrap(tick)) }
+  }
+}
