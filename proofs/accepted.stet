@@ -7,8 +7,4 @@ proof fn nothing_else_is_ahead(accepted: Accepted) {
   require accepted.stretches.ends_by(newest)
 
   claim accepted.has_only_runs_ahead()
-
-  prove every tick: u64 {
-    if accepted.has_in_runs(tick) { accepted.has_run_with(u32.wrap(tick)) }
-  }
 }

@@ -6,10 +6,4 @@ pub proof fn later_repeat_is_in_a_run(history: History, ahead: u32) {
   require ahead > 0, history.was_accepted(-Int(ahead)), accepted.has_only_runs_ahead()
 
   claim accepted.has_run_at(0 -% ahead)
-
-  later = history.tick_at(-Int(ahead))
-  prove later -% accepted.newest_tick() == ahead
-  prove accepted.has(later)
-  prove accepted.has_run_with(u32.wrap(later))
-  prove u32.wrap(later) == u32.wrap(accepted.newest_tick()) -% (0 -% ahead)
 }

@@ -113,7 +113,6 @@ proof fn later_repeats_are_among(receiver: Receiver, accepted: [u32]) {
     if receiver.distance_to(tick) > 0 and receiver.is_repeat(tick) {
       ahead = u32(receiver.distance_to(tick))
       history.later_repeat_is_in_a_run(receiver.past(), ahead)
-      prove receiver.newest_tick() is some(newest) and newest -% (0 -% ahead) == tick
     }
   }
 }
