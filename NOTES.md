@@ -1,17 +1,10 @@
 # Notes
 
 ## Open questions about the spec
-- **May the promises for a lossy link stop at half a lap?** The ticket lets them stop at outages
-  that add up to a whole one. But once 2^31 - 1 ticks are skipped with no record offered, the next
-  frame could as well be a repeat after damaged ticks, and rule 15 forbids offering it again. So a
-  record is withheld from there on if its tick was offered a lap before, which matters only once
-  the link has been around.
-- **Is an accepted tick still a repeat once the latest jump has skipped it?** That takes a step back
-  first. Fixed memory can't both know all of those and never mistake a skipped tick. Mistaking one
-  would silence the link, so there the receiver knows only its last 32 runs.
-- **Should it forget damaged ticks that it has stepped back from?** By the ticket they were
-  accepted, so it keeps them, and in time gives up the gaps between them. Two damaged ticks in a row
-  can then silence a link that's in such a gap, until the sender passes the first.
+- **May the limit of 32 runs cover the gaps before those runs, as well as the latest jump's?**
+  That's what lets a link recover from a short burst of damage. It hides no more than a step back
+  does, unless damaged ticks take the receiver around a whole lap. A copy from before those runs can
+  then look late until 32 more have begun, and not just until the next jump.
 
 ## Rules that must always hold
 All but rule 10 hold with or without repair.
@@ -43,6 +36,7 @@ All but rule 10 hold with or without repair.
     matches that shouldn't.
 16. However many lone strays come, and whatever outages came before, they cause no record to be
     withheld before the nearest tick ahead that one of them used.
+17. A step back leaves no later tick looking like a repeat, unless that very tick was accepted.
 
 ## Other rules
 - A small section may stay when a more important one is dropped. Sections are taken in order of
@@ -87,9 +81,15 @@ All but rule 10 hold with or without repair.
   tick is one more than the last one's. It takes that frame as a new receiver takes its first.
 - A *repeat* is an `out_of_order` frame at a tick that was accepted. It leaves the row as it is.
   After a step back, such a frame may be later than the last accepted one, and is then taken in.
-- The receiver keeps the accepted ticks as eight stretches, which it joins as it does the offered
-  ones, below. But among the ticks that the latest jump ahead skipped, a frame is a repeat only if
-  its tick is in one of the last 32 runs of consecutive ticks that were accepted.
+- A tick is a repeat if it's in one of the last 32 *runs* of consecutive ticks that were accepted.
+  Each jump ahead or step back begins a run. No other tick that the latest jump skipped is one.
+- Any other is a repeat if it's in one of eight stretches of accepted ticks, unless a jump that
+  began one of those runs skipped it. The receiver joins the stretches as it does the offered ones,
+  below, and a step back cuts off all that's later than its tick.
+- If a step back leaves a run of three or more ticks, the link has *recovered* once a run's third
+  tick is beyond that one's last. Each earlier tick is then also a repeat if it would be in the
+  stretches had they never been cut, unless the latest jump skipped it. The next step back ends
+  that for the ticks after its own.
 - An `out_of_order` frame with the row's last tick leaves it as it is, and one with any other tick
   that doesn't follow begins a new row. Any other frame breaks the row, even a `reused_tick`.
 - A step back stands even if `deliver` fails. Missed frames that an earlier failure left uncounted

@@ -117,7 +117,7 @@ no record that was added four or more ticks after it. These are the costs:
   `lost`. So a sender that restarts at an earlier tick loses its records at the ticks that were
   used. To get those, make a new receiver.
 - **Time.** Remembering ticks takes about a tenth of the time to pack and receive a small frame. It
-  needs about 1 KB, and 48 bytes for each tick of the delay. A step back allocates nothing. A jump
+  needs about 2 KB, and 48 bytes for each tick of the delay. A step back allocates nothing. A jump
   and its step back took about 2 ms together at the longest delay.
 
 ### What the receiver remembers
@@ -125,12 +125,17 @@ Its memory is fixed. It keeps the ticks that it has accepted as eight stretches,
 has offered as eight more. When it needs another, it joins the closest two, unless the link may be
 between them. That leaves these limits.
 
-**Repeats.**
-- A skipped tick in an older gap may be taken for a repeat, but never one that the latest jump
-  skipped. So on a link that has had many damaged ticks, two more in a row can silence it until the
-  sender passes the first of them.
-- A jump can also skip ticks that were accepted before a step back. Until the next jump, it knows
-  those for repeats only if they're in its last 32 runs of consecutive ticks.
+**Repeats.** It also knows its last 32 *runs* of consecutive ticks, and the gaps before them. A step
+back leaves no later tick looking like a repeat, unless that very tick was accepted. So it recovers
+from a pair or a short burst of damaged ticks after a noisy day as it does when it's new.
+- A skipped tick in an older gap may be taken for a repeat. So a burst of more than 32 damaged ticks
+  can still silence a link, at worst until the sender passes the furthest of them. A shorter one can
+  only if it has three consecutive ticks, which look like a sender's, and then goes on to others.
+- Among the ticks that are later than a step back, or that the latest jump skipped, it may know the
+  accepted ones only if they're in those runs. The same goes for what those runs' own jumps skipped.
+  Copies of the others look like late frames, and can cause more step backs. It trusts its older
+  memory again once three consecutive frames have passed the place that it stepped back from, so on
+  a lossy link the copies soon stop costing records.
 - A copy from over 2^31 ticks ago isn't old, and looks like a frame after an outage.
 
 **Laps.** Ticks come around again after a *lap* of 2^32. The receiver takes each one to be on the
@@ -264,6 +269,9 @@ proved.stet).
   `deliver` then fails. A `reused_tick` doesn't count as one. A frame that it takes for a repeat, or
   that has the row's last tick, leaves the row as it is. It keeps no bytes or notices from before,
   and counts no more frames as missed.
+- A step back leaves no later tick looking like a repeat, unless a frame with that very tick was
+  accepted. That goes by the lap that the receiver takes each tick to be on, and is for a receiver's
+  first 2^30 frames.
 - Whatever came before, a run of well-formed frames with consecutive ticks is accepted from its
   third frame on, or from its sixth if one of them is a `reused_tick`, unless the receiver takes one
   of the first six for a repeat. Their records may still be withheld.
@@ -280,8 +288,8 @@ proved.stet).
   package passes it, of which one keeps every record and four can fail. If yours passes on another
   receiver's `BadFrame`, that looks like a refusal, but this receiver has taken the frame in.
 - They don't say that frames or records come again after a damaged tick or a stray, since they don't
-  limit which ticks are taken for repeats, or which are withheld after a step back. That's only
-  tested.
+  limit which ticks are withheld after a step back, or which are taken for repeats once another
+  frame has been accepted. That's only tested.
 - On a longer run than 2^31 ticks, they say only that each record is taken to be within about half a
   lap of the one before.
 - After damage, a reused tick, an outage of 2^32 ticks or, with repair, any restart, wrong bytes are
@@ -293,6 +301,11 @@ proved.stet).
   ring or near halfway around.
 - A few damaged ticks in a row silence a receiver no longer on a later lap than on its first.
   slow/whole_lap.sh runs a busy link and an idle one for more than 2^32 frames.
+- After a pair of damaged ticks, or a burst of up to 32 with independent errors, three sound frames
+  in a row at ticks that were never accepted aren't all `out_of_order`. That's tried on drawn links
+  with earlier bursts, losses and outages, and with each frame coming twice.
+- Copies stop costing records once the link has recovered from a step back. That's tried on drawn
+  links whose copies lag by up to a thousand frames, with no loss, or with 10% or 25%.
 - A tick that the latest jump skipped is taken for a repeat only if it was accepted.
 - Lone strays cause no record to be withheld before the nearest of them.
 - A lossy link's records still come, and copies still change nothing, when 2^31 - 1 frames or more
