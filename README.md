@@ -323,4 +323,4 @@ proved.stet).
 - The frames match those of a plain version in tests/, and some that were worked by hand. That
   checks that the claims describe the right format.
 - `stet add` reports no unproved guard or loop. The example above prints what's shown, and reuses no
-  tick when it's restarted (test/install.sh).
+  tick when it's restarted (slow/install.sh).
