@@ -1,11 +1,5 @@
 # Notes
 
-## Open questions about the spec
-- **May the limit of 32 runs cover the gaps before those runs, as well as the latest jump's?**
-  That's what lets a link recover from a short burst of damage. It hides no more than a step back
-  does, unless damaged ticks take the receiver around a whole lap. A copy from before those runs can
-  then look late until 32 more have begun, and not just until the next jump.
-
 ## Rules that must always hold
 All but rule 10 hold with or without repair.
 
@@ -84,8 +78,9 @@ All but rule 10 hold with or without repair.
 - A tick is a repeat if it's in one of the last 32 *runs* of consecutive ticks that were accepted.
   Each jump ahead or step back begins a run. No other tick that the latest jump skipped is one.
 - Any other is a repeat if it's in one of eight stretches of accepted ticks, unless a jump that
-  began one of those runs skipped it. The receiver joins the stretches as it does the offered ones,
-  below, and a step back cuts off all that's later than its tick.
+  began one of those runs skipped it. So the limit of 32 runs covers the gaps before them too. The
+  receiver joins the stretches as it does the offered ones, below, and a step back cuts off all
+  that's later than its tick.
 - If a step back leaves a run of three or more ticks, the link has *recovered* once a run's third
   tick is beyond that one's last. Each earlier tick is then also a repeat if it would be in the
   stretches had they never been cut, unless the latest jump skipped it. The next step back ends
