@@ -322,5 +322,5 @@ proved.stet).
 - The time that a frame takes is only measured.
 - The frames match those of a plain version in tests/, and some that were worked by hand. That
   checks that the claims describe the right format.
-- `stet add` reports no unproved guard or loop. The example above prints what's shown, and reuses no
-  tick when it's restarted (slow/install.sh).
+- The example above prints what's shown, and reuses no tick when it's restarted (test/readme.sh).
+- `stet add` reports no unproved guard or loop (slow/install.sh).
