@@ -71,9 +71,9 @@ pub fn History.new(layout: Layout) -> History {
 }
 
 // Moves to a frame whose tick is this much later than the last. At 0 or less, it steps back. It
-// also does if the frame turns out to be on the lap before. `refused` is the step to the end of the
-// row that this frame breaks, if there is one.
-pub inline fn History.move_by(edit self, step: i32, refused: i32? = none) {
+// also does if the frame turns out to be on the lap before. If this frame breaks a row,
+// `step_to_row_end` is how much later the row's last tick was, counting from the same place.
+pub inline fn History.move_by(edit self, step: i32, step_to_row_end: i32? = none) {
   claim @is_moved_from(old self, step)
 
   if step <= 0 or @position.distance(step) <= 0 {
@@ -83,13 +83,13 @@ pub inline fn History.move_by(edit self, step: i32, refused: i32? = none) {
   } else {
     // Without repair, no record overtakes another. A stray's ticks would take the slots of the
     // link's, and a row suggests that it's at one.
-    if @has_repair and refused is none { @note_open_ticks() }
+    if @has_repair and step_to_row_end is none { @note_open_ticks() }
     @unchecked = min(@unchecked + step, @latest.size)
   }
 
   // The link may go on from where it was before a series of jumps, from the last frame that was
   // heard, or from this one. The records just before this one may still come, too.
-  heard = @position.tick_after(refused else 0)
+  heard = @position.tick_after(step_to_row_end else 0)
   @position.move_by(step)
   now = @position.now
   @spared = if step == 1 {

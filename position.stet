@@ -29,6 +29,8 @@ pub fn Position.distance(self, step: i32) -> Int {
   Int(@lead +% step) - @lead
 }
 
+pub fn Position.goes_a_lap_back(self, step: i32) -> Bool { @distance(step) < step }
+
 pub fn Position.tick_after(self, step: i32) -> u64 { @now +% u64.wrap(@distance(step)) }
 
 pub fn Position.move_by(edit self, step: i32) {

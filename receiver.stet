@@ -20,9 +20,6 @@ import ./ring { Held, Ring }
 
 part proofs/receiver
 
-// Ticks wrap around, so one counts as later than another if it's less than halfway around from it.
-const max_step: u32 = 0x7fff_ffff
-
 const max_count = 1 << 62
 
 // A number of frames, which stops rising at 2^62.
@@ -35,6 +32,16 @@ const full_row = 3
 data Row { length: Int where 0 <= it < full_row, last_tick: u32 }
 
 const no_row = Row { length: 0, last_tick: 0 }
+
+// Another frame with the row's last tick doesn't lengthen it, and one that doesn't follow begins a
+// new row.
+fn Row.length_with(self, tick: u32) -> Int {
+  match tick -% @last_tick {
+    0 => max(@length, 1)
+    1 => @length + 1
+    else => 1
+  }
+}
 
 pub type Receiver {
   pub readonly layout: Layout,
@@ -390,7 +397,7 @@ fn Receiver.issue_receipt(edit self, outcome: Outcome) -> Receipt {
   Receipt { outcome, missed_frames: replace(edit @uncounted, 0) }
 }
 
-// Checks the frame, notes how many were missed before it, and keeps its body and its notice.
+// Refuses the frame, or notes how many were missed before it and takes it in.
 inline fn Receiver.accept(edit self, frame: [u8]) -> Header fails BadFrame {
   claim if succeeds { result.entry.back <= @layout.max_back() }
   claim if succeeds { result.entry.size <= result.entry.back + @layout.body_size }
@@ -401,7 +408,7 @@ inline fn Receiver.accept(edit self, frame: [u8]) -> Header fails BadFrame {
 
   claim if succeeds {
     gap = (old self).gap_before(result.tick)
-    if gap < max_step {
+    if gap < 0x7fff_ffff {
       @uncounted == min(old @uncounted + gap, max_count)
     } else {
       @uncounted == old @uncounted
@@ -431,41 +438,70 @@ inline fn Receiver.accept(edit self, frame: [u8]) -> Header fails BadFrame {
   claim never allocates
   claim terminates
 
+  // Every frame breaks the row, unless it's `out_of_order`.
   row = replace(edit @row, no_row)
-  if frame.size != @layout.frame_size() { fail :wrong_size }
-  header = Header.read(frame, @layout) else fail :bad_header
-  notice = @layout.notice_in(frame) else fail :bad_header
-  step = if @last_tick is some(last) { header.tick -% last } else { 1 }
-  if 1 <= step <= max_step {
+  (header, notice) = read_frame(frame, @layout)
+  step = @step_for(header.tick)
+  if step > 0 {
     @uncounted = min(@uncounted + (step - 1), max_count)
-  } else if @ring.has_other_body(age: 0 -% step, @layout.body_in(frame)) {
-    // The ring has an earlier sender's bytes, and this one's headers would point at them.
-    @ring.clear()
-    if edit @notices is some(notices) { notices.discard_all() }
-    fail :reused_tick
-  } else if @history.has_accepted(i32.wrap(step)) {
-    @row = row
-    fail :out_of_order
   } else {
-    length = match header.tick -% row.last_tick {
-      0 => max(row.length, 1)
-      1 => row.length + 1
-      else => 1
-    }
-
-    if length < full_row {
-      @row = Row { length, last_tick: header.tick }
-      fail :out_of_order
-    }
+    @refuse_reused_tick(step, @layout.body_in(frame))
+    @refuse_unless_row_is_full(row, header.tick, step)
   }
 
+  step_to_row_end = if row.length > 0 { some(@step_for(row.last_tick)) } else { none }
+  is_lap_back = @history.position.goes_a_lap_back(step)
+  @history.move_by(step, step_to_row_end)
   @last_tick = header.tick
-  is_lap_back = @history.position.distance(i32.wrap(step)) < i32.wrap(step)
-  refused = if row.length > 0 { some(i32.wrap(row.last_tick -% header.tick +% step)) } else { none }
-  @history.move_by(i32.wrap(step), refused)
+  @store(frame, notice, step, is_lap_back)
+  header
+}
 
-  // To the ring and the notices, a step back is a gap of over halfway around, which empties them.
-  gap = step -% 1
+// Returns the frame's header and its notice.
+inline fn read_frame(frame: [u8], layout: Layout) -> (Header, Entry) fails BadFrame {
+  if frame.size != layout.frame_size() { fail :wrong_size }
+  header = Header.read(frame, layout) else fail :bad_header
+  notice = layout.notice_in(frame) else fail :bad_header
+  (header, notice)
+}
+
+// A tick's *step* is how much later it is than the last one that was accepted. Ticks wrap, so
+// that's measured the shorter way around, and an old tick's is 0 or less. The first frame's is 1.
+fn Receiver.step_for(self, tick: u32) -> i32 {
+  if @last_tick is some(last) { i32.wrap(tick -% last) } else { 1 }
+}
+
+// If the ring has another body for an old frame's tick, those are an earlier sender's bytes. They
+// have to go, since this sender's headers would point at them.
+fn Receiver.refuse_reused_tick(edit self, step: i32, body: [u8]) fails BadFrame {
+  require step <= 0
+
+  if not @ring.has_other_body(age: u32(-Int(step)), body) { return }
+  @ring.clear()
+  if edit @notices is some(notices) { notices.discard_all() }
+  fail :reused_tick
+}
+
+// Decides whether to step back to an old frame. If not, it keeps the row for the next one.
+fn Receiver.refuse_unless_row_is_full(edit self, row: Row, tick: u32, step: i32) fails BadFrame {
+  if @history.has_accepted(step) {
+    @row = row
+  } else {
+    length = row.length_with(tick)
+    if length == full_row { return }
+    @row = Row { length, last_tick: tick }
+  }
+
+  fail :out_of_order
+}
+
+// Gives the ring and the notices a frame that the history has just moved to.
+inline fn Receiver.store(edit self, frame: [u8], notice: Entry, step: i32, is_lap_back: Bool) {
+  require frame.size == @layout.frame_size(), notice.fits(@layout)
+  proved require notice.is_possible_in(@layout)
+
+  // These only go forward. So to them a step back is a gap of most of a lap, which empties them.
+  gap = u32.wrap(Int(step) - 1)
   @ring.push(gap, @layout.body_in(frame))
 
   // A record can only be offered early under its notice.
@@ -476,8 +512,6 @@ inline fn Receiver.accept(edit self, frame: [u8]) -> Header fails BadFrame {
     notices.push(gap, kept_notice)
     @ring.repair(@layout.parity_in(frame))
   }
-
-  header
 }
 
 // ## What the receiver holds, as claims state it
