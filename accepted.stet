@@ -1,65 +1,28 @@
 // The ticks of the frames that a receiver has accepted, so that it can tell a repeat from a late
-// frame. The memory is fixed, so it has two answers that err in opposite ways.
+// frame. A repeat that's taken for a late frame can cause a needless step back. The opposite
+// mistake is worse, since it can silence a sender that the receiver has jumped ahead of.
 //
-// The stretches keep old ticks, but may gain those in a gap. Where the sender may still be to come,
-// that would silence it after a damaged frame. So among the ticks that recent jumps skipped, and
-// those that are later than a step back, it goes by the latest runs. They never gain a tick, but
-// lose old ones.
+// The memory is fixed, so neither can be ruled out. It has three parts, which err differently:
+// - The *runs* are exact, but only go back a short way.
+// - The *stretches* go back to the start, but may gain the ticks in a gap. So a step back cuts off
+//   those that are later than it, which the sender may be yet to send.
+// - The *recovery* gives back what was cut off, gaps and all, once the link has got past it.
 
 must not panic
 
+import ./position { lap }
+import ./runs { Run, Runs }
 import ./stretches { Spared, Stretches }
 
 part proofs/accepted
 
-const lap: u64 = 1 << 32
-const max_runs = 32
-
-// A run of this many ticks is taken for a sender's, and not for noise.
-const steady_length = 3
-
-// Ticks that were accepted one after another.
-data Run { last: u64, length: u64 }
-
-// The ticks that a jump skipped, which are just before the one that it landed on.
-data Jump { landing: u64, skipped: u32 }
-
-const no_jump = Jump { landing: 0, skipped: 0 }
-
-pub type Accepted {
-  // A step back cuts these off at its tick.
-  stretches: Stretches,
-
-  // Without the ticks that were cut off, copies that lag by more than `max_runs` would each cause
-  // another step back, for good. So once the link has recovered, these count up to where it did.
-  uncut: Stretches,
-  recovered_at: u64,
-
-  // The end of the steady run that the last step back left, until another steady run passes it.
-  left_at: u64?,
-
-  runs: [Run; max_runs],
-  newest: Int where 0 <= it < max_runs,
-
-  // The jump that began each run. After a burst of damage, the sender may be in any of their gaps.
-  jumps: [Jump; max_runs],
-  latest_jump: Jump,
-}
+pub type Accepted { runs: Runs, stretches: Stretches, recovery: Recovery }
 
 // The first frame will be at the tick after this one.
 pub fn Accepted.new(start: u64) -> Accepted {
   claim result.newest_tick() == start and every age: u32 { not result.has_run_at(age) }
 
-  Accepted {
-    stretches: Stretches.new(),
-    uncut: Stretches.new(),
-    recovered_at: 0,
-    left_at: none,
-    runs: [Run { last: start, length: 0 }; max_runs],
-    newest: 0,
-    jumps: [no_jump; max_runs],
-    latest_jump: no_jump,
-  }
+  Accepted { runs: Runs.new(start), stretches: Stretches.new(), recovery: Recovery.new() }
 }
 
 // Notes a frame whose tick seemed to be `step` later than the last.
@@ -75,93 +38,100 @@ pub inline fn Accepted.add(edit self, tick: u64, step: i32, spared: Spared) {
 
   claim if (old self).can_step(step, to: tick) { @follows(old self, step) }
 
-  if step <= 0 { @step_back_to(tick) }
-  if step > 1 {
-    @latest_jump = Jump { landing: tick, skipped: u32(step - 1) }
+  if step <= 0 {
+    @stretches.forget_after(tick)
+    @recovery.step_back_to(tick, from: @runs.newest())
   }
 
+  @runs.add(tick, step)
   @stretches.add(tick, spared)
-  @uncut.add(tick, spared)
-  if step != 1 {
-    @newest = (@newest + 1) % max_runs
-    @jumps[@newest] = if step > 1 { @latest_jump } else { no_jump }
-  }
-
-  length = if step == 1 { @runs[@newest].length.saturating_add(1) } else { 1 }
-  @runs[@newest] = Run { last: tick, length }
-  if length == steady_length and @left_at is some(left_at) and tick > left_at {
-    @recovered_at = tick
-    @left_at = none
-  }
+  @recovery.add(@runs.newest(), spared)
 
   proof if (old self).can_step(step, to: tick) {
     prove u32.wrap(tick) == u32.wrap((old self).newest_tick()) +% u32.wrap(step)
     prove every number: u32 {
-      if number != u32.wrap(tick) and @has_run_with(number) { (old self).has_run_with(number) }
+      if number != u32.wrap(tick) and @runs.has_number(number) { (old @runs).has_number(number) }
     }
 
     if step <= 0 and @is_far_from_wrap() { nothing_else_is_ahead(self) }
   }
 }
 
-fn Accepted.step_back_to(edit self, tick: u64) {
-  @stretches.forget_after(tick)
-  @recovered_at = min(@recovered_at, tick)
-  run = @runs[@newest]
-  @left_at = if run.length >= steady_length { run.last } else { none }
-}
-
+// This asks the surest question first, and each answer overrules all of the later ones.
 pub fn Accepted.has(self, tick: u64) -> Bool {
-  // Most repeats are in the newest run, and this spares them the search.
-  if @runs[@newest].has(tick) or @has_in_runs(tick) { return true }
-  if @latest_jump.skips(tick) { return false }
-  if tick < @recovered_at and @uncut.has(tick) { return true }
-  @has_in_stretches(tick) and not @jumps.any(jump => jump.skips(tick))
+  // A run's ticks were accepted, even if a jump has skipped them since.
+  if @runs.has(tick) { return true }
+
+  // If the latest jump was to a damaged tick, the sender is now in its gap. So no stretch may
+  // speak for that gap, even after a recovery.
+  if @runs.latest_jump_skipped(tick) { return false }
+
+  // The link has gone past these, so the sender isn't among them, whichever older jumps skipped
+  // them.
+  if @recovery.has(tick) { return true }
+
+  // After a burst of damage, the sender may be in the gap before any of the runs.
+  @has_in_stretches(tick) and not @runs.any_jump_skipped(tick)
 }
 
-fn Accepted.has_in_runs(self, tick: u64) -> Bool { @runs.any(run => run.has(tick)) }
-
-// After outages that add up to half a lap, the receiver is a lap back from the frames between them.
-// So these two look on the next lap too.
+// This looks on the next lap too, for the same reason that a run does.
 fn Accepted.has_in_stretches(self, tick: u64) -> Bool {
   @stretches.has(tick) or @stretches.has(tick +% lap)
 }
 
-fn Run.has(self, tick: u64) -> Bool { @last -% tick < @length or @last -% tick -% lap < @length }
+// ## Recovery
+// Without the ticks that a step back cut off, copies that lag by more than the runs go back would
+// each cause another step back, for good. So those ticks count again once the link has *recovered*,
+// which is when a steady run passes the steady run that the receiver stepped back from.
 
-fn Jump.skips(self, tick: u64) -> Bool { u32.wrap(@landing -% tick -% 1) < @skipped }
+// A run of this many ticks is *steady*. It's taken for a sender's, and not for noise.
+const steady_length = 3
+
+type Recovery {
+  // The stretches as they'd be if no step back had cut them.
+  uncut: Stretches,
+
+  // They count only before this tick.
+  recovered_at: u64,
+
+  // The end of the steady run that the last step back left, until another steady run passes it.
+  tick_to_pass: u64?,
+}
+
+fn Recovery.new() -> Recovery {
+  Recovery { uncut: Stretches.new(), recovered_at: 0, tick_to_pass: none }
+}
+
+fn Recovery.step_back_to(edit self, tick: u64, from: Run) {
+  @recovered_at = min(@recovered_at, tick)
+  @tick_to_pass = if from.length >= steady_length { from.last } else { none }
+}
+
+// Notes the tick that the newest run has just gained.
+inline fn Recovery.add(edit self, run: Run, spared: Spared) {
+  @uncut.add(run.last, spared)
+  if run.length == steady_length and @tick_to_pass is some(to_pass) and run.last > to_pass {
+    @recovered_at = run.last
+    @tick_to_pass = none
+  }
+}
+
+fn Recovery.has(self, tick: u64) -> Bool { tick < @recovered_at and @uncut.has(tick) }
 
 // ## What it holds, as claims state it
 
-pub spec fn Accepted.newest_tick(self) -> u64 { @runs[@newest].last }
+pub spec fn Accepted.newest_tick(self) -> u64 { @runs.newest().last }
 
-// Whether it has this tick in a way that outlasts the oldest runs. If a jump hides the tick, that
-// takes a run that's no older than the jump.
+// Whether it has this tick in a way that outlasts the oldest runs.
 pub spec fn Accepted.keeps(self, tick: u64) -> Bool {
   claim if result { @has(tick) }
 
-  @has_in_stretches(tick)
-    and (not @latest_jump.skips(tick) or @runs[@newest].has(tick))
-    and every i in 0..max_runs {
-      if @jumps[i].skips(tick) {
-        any k in 0..max_runs { @runs_since(k) <= @runs_since(i) and @runs[k].has(tick) }
-      }
-    }
-}
-
-spec fn Accepted.runs_since(self, at: Int) -> Int {
-  if at <= @newest { @newest - at } else { @newest - at + max_runs }
+  @has_in_stretches(tick) and @runs.outlasts_its_gaps(tick)
 }
 
 // Whether one of the runs has the tick that's this far behind the newest, on any lap.
 pub spec fn Accepted.has_run_at(self, age: u32) -> Bool {
-  @has_run_with(u32.wrap(@newest_tick()) -% age)
-}
-
-pub spec fn Accepted.has_run_with(self, number: u32) -> Bool {
-  opaque
-
-  any run in @runs { u32.wrap(run.last) -% number < run.length }
+  @runs.has_number(u32.wrap(@newest_tick()) -% age)
 }
 
 // A step's end may be a lap from where it seems to be.
@@ -190,6 +160,6 @@ pub spec fn Accepted.has_only_runs_ahead(self) -> Bool {
   opaque
 
   every later: u64 {
-    if 0 < later -% @newest_tick() < lap and @has(later) { @has_run_with(u32.wrap(later)) }
+    if 0 < later -% @newest_tick() < lap and @has(later) { @runs.has_number(u32.wrap(later)) }
   }
 }

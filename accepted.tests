@@ -56,3 +56,10 @@ test "it's given up again if a steady run passes the one that the step back left
 
   expect not Accepted.of(with_gap_given_up() + after).has(31)
 }
+
+test "the latest jump's gap doesn't count, even once step backs have pushed its run out" {
+  // The jump from 100 to 103 makes a ninth stretch, so its gap is given up.
+  earlier: List<u8> = [10, 20, 30, 40, 50, 60, 70, 100, 103]
+  accepted = Accepted.of(earlier + List.filled(40, u8(102)))
+  expect accepted.has_in_stretches(101) and not accepted.has(101)
+}

@@ -7,6 +7,8 @@
 
 must not panic
 
+pub const lap: u64 = 1 << 32
+
 pub type Position {
   // The tick of the newest frame.
   pub readonly now: u64,
