@@ -12,7 +12,8 @@ must not panic
 
 import ./position { lap }
 import ./runs { Run, Runs }
-import ./stretches { Spared, Stretches }
+import ./spared { Spared }
+import ./stretches { Stretches }
 
 part proofs/accepted
 

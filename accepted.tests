@@ -2,7 +2,7 @@ fn Accepted.of(ticks: [u8]) -> Accepted {
   var accepted = Accepted.new(0)
   for i, tick in ticks {
     step = if i == 0 { 1 } else { i32(tick) - ticks[i - 1] }
-    accepted.add(tick, step, spared: [0; 4])
+    accepted.add(tick, step, Spared.only(0))
   }
 
   accepted

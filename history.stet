@@ -10,7 +10,8 @@ must not panic
 import ./accepted { Accepted }
 import ./layout { Layout, Span }
 import ./position { Position }
-import ./stretches { Spared, Stretches }
+import ./spared { Spared }
+import ./stretches { Stretches }
 
 part proofs/history
 
@@ -27,8 +28,6 @@ data Ticks {
 
 pub type History {
   pub readonly position: Position,
-
-  // Where the link may really be, if the latest jumps were to strays or damaged ticks.
   spared: Spared,
   accepted: Accepted,
   offered: Ticks,
@@ -60,7 +59,7 @@ pub fn History.new(layout: Layout) -> History {
   no_ticks = Ticks { stretches: Stretches.new(), open: List.filled(slots, none) }
   History {
     position: Position.new(),
-    spared: [0; 4],
+    spared: Spared.only(0),
     accepted: Accepted.new(Position.new().now),
     offered: no_ticks,
     barred: no_ticks,
@@ -87,20 +86,10 @@ pub inline fn History.move_by(edit self, step: i32, step_to_row_end: i32? = none
     @unchecked = min(@unchecked + step, @latest.size)
   }
 
-  // The link may go on from where it was before a series of jumps, from the last frame that was
-  // heard, or from this one. The records just before this one may still come, too.
-  heard = @position.tick_after(step_to_row_end else 0)
+  last_heard = @position.tick_after(step_to_row_end else 0)
   @position.move_by(step)
-  now = @position.now
-  @spared = if step == 1 {
-    [now +% 1; 4]
-  } else if step > 1 {
-    [@spared[0], heard +% 1, now +% 1, now -% 1]
-  } else {
-    [now +% 1, now +% 1, now +% 1, now -% 1]
-  }
-
-  @accepted.add(now, step, @spared)
+  @spared = @spared.after_move(step, @position.now, last_heard)
+  @accepted.add(@position.now, step, @spared)
 }
 
 // Whether it has accepted the tick that's this much later than the newest frame's.

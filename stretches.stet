@@ -4,10 +4,10 @@
 
 must not panic
 
-const max_stretches = 8
+import ./spared { Spared }
 
-// There are fewer of these than gaps, so one gap can always be given up.
-pub type Spared = [u64; 4]
+// This leaves more gaps than there are spared ticks, so one gap can always be given up.
+const max_stretches = 8
 
 data Stretch { first: u64, last: u64 } where first <= last
 
@@ -46,7 +46,7 @@ pub inline fn Stretches.add(edit self, tick: u64, spared: Spared) {
     if other == tick or (old self).has(other) { @has(other) }
   }
 
-  claim every other in spared { @has(other) == (other == tick or (old self).has(other)) }
+  claim every other in spared.ticks() { @has(other) == (other == tick or (old self).has(other)) }
   claim if (old self).ends_by(tick) { @ends_by(tick) }
 
   // On a working link, nearly every tick is just after the one before.
@@ -92,7 +92,7 @@ fn Stretches.insert(edit self, tick: u64, spared: Spared) {
     if other == tick or (old self).has(other) { @has(other) }
   }
 
-  claim every other in spared { @has(other) == (other == tick or (old self).has(other)) }
+  claim every other in spared.ticks() { @has(other) == (other == tick or (old self).has(other)) }
   claim if (old self).ends_by(tick) { @ends_by(tick) }
 
   at = @stretches[..@count].find_where(stretch => stretch.first > tick) else @count
@@ -121,7 +121,7 @@ fn join_closest(edit stretches: [Stretch; max_stretches + 1], spared: Spared) ->
     if covers(old stretches, max_stretches + 1, tick) { covers(stretches, max_stretches, tick) }
   }
 
-  claim every tick in spared {
+  claim every tick in spared.ticks() {
     if covers(stretches, max_stretches, tick) { covers(old stretches, max_stretches + 1, tick) }
   }
 
@@ -141,7 +141,7 @@ fn join_closest(edit stretches: [Stretch; max_stretches + 1], spared: Spared) ->
 }
 
 fn is_spared(after: u64, before: u64, spared: Spared) -> Bool {
-  spared.any(tick => after < tick < before)
+  spared.ticks().any(tick => after < tick < before)
 }
 
 fn gap_after(stretches: [Stretch], at: Size) -> u64 {

@@ -1,4 +1,4 @@
-fn Stretches.of(ticks: [u64], spared: Spared = [0; 4]) -> Stretches {
+fn Stretches.of(ticks: [u64], spared: Spared = Spared.only(0)) -> Stretches {
   var set = Stretches.new()
   for tick in ticks { set.add(tick, spared) }
   set
@@ -33,14 +33,20 @@ test "it has every tick that was added, and none beyond the first and the last" 
 
 test "a spared gap is kept, however narrow" {
   ticks: List<u64> = [10, 20, 30, 33, 50, 60, 70, 75]
-  expect Stretches.of(ticks + [0], spared: [32, 0, 0, 0]).members()
+  expect Stretches.of(ticks + [0], Spared { ..Spared.only(0), after_newest: 32 }).members()
     == [0, 10, 20, 30, 33, 50, 60, 70, 71, 72, 73, 74, 75]
 }
 
-test "a spared tick is a member only if it was added" (ticks: List<u8>, spared: [u8; 4]) {
-  members = Stretches.of(ticks.map(tick => u64(tick)), [spared[0], spared[1], spared[2], spared[3]])
-    .members()
-  expect spared.all(tick => members.has(tick) == ticks.has(tick))
+test "a spared tick is a member only if it was added" (ticks: List<u8>, drawn: [u8; 4]) {
+  spared = Spared {
+    after_last_without_jump: drawn[0],
+    after_last_heard: drawn[1],
+    after_newest: drawn[2],
+    before_newest: drawn[3],
+  }
+
+  members = Stretches.of(ticks.map(tick => u64(tick)), spared).members()
+  expect drawn.all(tick => members.has(tick) == ticks.has(tick))
 }
 
 test "it forgets just the ticks after the one that it's told" (ticks: List<u8>, last: u8) {
@@ -53,6 +59,6 @@ test "it forgets just the ticks after the one that it's told" (ticks: List<u8>, 
 test "the narrowest gap is still given up after some ticks are forgotten" {
   var set = Stretches.of([10, 20, 30, 40, 50, 60, 70, 80, 90])
   set.forget_after(75)
-  for tick in [u64(72), 77] { set.add(tick, spared: [0; 4]) }
+  for tick in [u64(72), 77] { set.add(tick, Spared.only(0)) }
   expect set.members() == [10, 20, 30, 40, 50, 60, 70, 71, 72, 77]
 }
