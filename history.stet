@@ -2,8 +2,10 @@
 // and the notices lose all that they know at a jump ahead or a step back, so it's this that tells a
 // repeated frame, and stops a tick from being offered again.
 //
-// Callers name a tick by its *age*, which is negative if it's later than the newest frame's. Here
-// ticks have 64 bits, so that one isn't taken for another that had its number 2^32 ticks earlier.
+// Callers name a tick by its *age*, which is how long before the newest frame's it is. A frame that
+// has just come has only a *step*, which is how much later its tick seems to be. `move_by` takes
+// that, and `age_at` turns it into an age. Here ticks have 64 bits, so that one isn't taken for
+// another that had its number 2^32 ticks earlier.
 
 must not panic
 
@@ -18,7 +20,7 @@ part proofs/history
 data Mark { tick: u64, checksum: u32 }
 
 // The ticks that may have been offered.
-data Ticks {
+data OfferedTicks {
   stretches: Stretches,
 
   // A tick of each slot that hasn't been, even if it's in a gap that was given up. This keeps the
@@ -30,11 +32,11 @@ pub type History {
   pub readonly position: Position,
   spared: Spared,
   accepted: Accepted,
-  offered: Ticks,
+  offered: OfferedTicks,
 
   // What `offered` was at the last step back. No tick comes twice without another, so the gaps that
   // are given up in the meantime cost nothing.
-  barred: Ticks,
+  withheld: OfferedTicks,
 
   // The latest tick that was offered, of those that share each of `delay + 1` slots. With repair,
   // records come out of order, and this tells which of the last few are still to come.
@@ -46,23 +48,23 @@ pub type History {
 }
   where latest.size > 0
     and offered.open.size == latest.size
-    and barred.open.size == latest.size
+    and withheld.open.size == latest.size
     and unchecked <= latest.size
   claim @accepted.newest_tick() == @position.now
 
 pub fn History.new(layout: Layout) -> History {
-  claim result.bars_nothing() and result.position.lead == 0
+  claim result.withholds_nothing() and result.position.lead == 0
   claim result.accepted_ticks().newest_tick() == 1 << 63
   claim every age: u32 { not result.accepted_ticks().has_run_at(age) }
 
   slots = layout.delay + 1
-  no_ticks = Ticks { stretches: Stretches.new(), open: List.filled(slots, none) }
+  no_ticks = OfferedTicks { stretches: Stretches.new(), open: List.filled(slots, none) }
   History {
     position: Position.new(),
     spared: Spared.only(0),
     accepted: Accepted.new(Position.new().now),
     offered: no_ticks,
-    barred: no_ticks,
+    withheld: no_ticks,
     latest: List.filled(slots, Mark { tick: 0, checksum: 0 }),
     unchecked: slots,
     has_repair: layout.span > 0,
@@ -76,8 +78,8 @@ pub inline fn History.move_by(edit self, step: i32, step_to_row_end: i32? = none
   claim @is_moved_from(old self, step)
 
   if step <= 0 or @position.distance(step) <= 0 {
-    @barred.stretches = @offered.stretches
-    @barred.open.copy_from(@offered.open)
+    @withheld.stretches = @offered.stretches
+    @withheld.open.copy_from(@offered.open)
     @unchecked = @latest.size
   } else {
     // Without repair, no record overtakes another. A stray's ticks would take the slots of the
@@ -92,13 +94,22 @@ pub inline fn History.move_by(edit self, step: i32, step_to_row_end: i32? = none
   @accepted.add(@position.now, step, @spared)
 }
 
-// Whether it has accepted the tick that's this much later than the newest frame's.
-pub fn History.has_accepted(self, step: i32) -> Bool {
-  claim result == @was_accepted(-@position.distance_of(step))
+// The age of the tick that seems to be this much later than the newest frame's. That's the step
+// with its sign turned around, unless the tick is on another lap.
+pub fn History.age_at(self, step: i32) -> Int {
+  claim result == -@position.distance_of(step)
 
-  @accepted.has(@position.tick_after(step))
+  -@position.distance(step)
 }
 
+// Whether a frame with this tick seems to have been accepted already.
+pub fn History.takes_for_repeat(self, age: Int) -> Bool {
+  claim result == @is_repeat(age)
+
+  @accepted.has(@position.now -% u64.wrap(age))
+}
+
+// Marks as open those of the newest ticks that haven't been offered.
 fn History.note_open_ticks(edit self) {
   claim identical(self, History { ..old self, offered: @offered, unchecked: 0 })
   claim every tick: u64 {
@@ -113,8 +124,9 @@ fn History.note_open_ticks(edit self) {
   @unchecked = 0
 }
 
-pub fn History.add(edit self, age: Span, checksum: u32) {
-  claim @has(age) and @keeps_all_of(old self) and @position.lead == 0
+// Notes that the newest frame has offered the record of this age.
+pub fn History.note_offer(edit self, age: Span, checksum: u32) {
+  claim @may_have_offered(age) and @keeps_all_of(old self) and @position.lead == 0
 
   @position.anchor_here()
   tick = @position.now -% u64(age)
@@ -129,14 +141,14 @@ pub fn History.add(edit self, age: Span, checksum: u32) {
 
 // Whether this tick's record may have been offered before the last step back.
 pub fn History.withholds(self, age: Span) -> Bool {
-  claim result == @bars(age)
+  claim result == @is_withheld(age)
 
-  @is_among(@barred, @position.now -% u64(age))
+  @is_among(@withheld, @position.now -% u64(age))
 }
 
 // Whether it withholds any of the last `delay + 1` ticks.
 pub fn History.withholds_any(self, delay: Span) -> Bool {
-  claim result == any age in 0..=delay { @bars(age) }
+  claim result == any age in 0..=delay { @is_withheld(age) }
 
   for age in 0..delay + 1 {
     if @withholds(age) { return true }
@@ -146,14 +158,14 @@ pub fn History.withholds_any(self, delay: Span) -> Bool {
 }
 
 // Whether it remembers offering this tick's record under this checksum.
-pub fn History.remembers(self, age: Span, checksum: u32) -> Bool {
-  claim result == (@checksum_at(age) == checksum)
+pub fn History.remembers_offer(self, age: Span, checksum: u32) -> Bool {
+  claim result == (@offered_checksum(age) == checksum)
 
   tick = @position.now -% u64(age)
   @latest[@slot_of(tick)] == Mark { tick, checksum }
 }
 
-fn History.is_among(self, ticks: Ticks, tick: u64) -> Bool {
+fn History.is_among(self, ticks: OfferedTicks, tick: u64) -> Bool {
   require ticks.open.size == @latest.size
 
   ticks.stretches.has(tick)
@@ -168,66 +180,67 @@ fn History.slot_of(self, tick: u64) -> Size { Size(tick % u64(@latest.size)) }
 
 spec fn History.tick_at(self, age: Int) -> u64 { u64((@position.now - age).floor_mod(1 << 64)) }
 
-// It's true of every tick that was added, and may be of one in a gap that was given up.
-pub spec fn History.has(self, age: Int) -> Bool {
+// It's true of every tick that was offered, and may be of one in a gap that was given up.
+pub spec fn History.may_have_offered(self, age: Int) -> Bool {
   opaque
 
   @is_among(@offered, @tick_at(age))
 }
 
-pub spec fn History.bars(self, age: Int) -> Bool {
+pub spec fn History.is_withheld(self, age: Int) -> Bool {
   opaque
 
-  @is_among(@barred, @tick_at(age))
+  @is_among(@withheld, @tick_at(age))
 }
 
 pub spec fn History.accepted_ticks(self) -> Accepted { @accepted }
 
-pub spec fn History.was_accepted(self, age: Int) -> Bool {
+pub spec fn History.is_repeat(self, age: Int) -> Bool {
   opaque
 
   @accepted.has(@tick_at(age))
 }
 
-pub spec fn History.keeps_accepted(self, age: Int) -> Bool {
+// Whether it's a repeat in a way that outlasts the oldest runs.
+pub spec fn History.stays_a_repeat(self, age: Int) -> Bool {
   opaque
 
-  claim if result { @was_accepted(age) }
+  claim if result { @is_repeat(age) }
 
   @accepted.keeps(@tick_at(age))
 }
 
-pub spec fn History.checksum_at(self, age: Int) -> u32? {
+pub spec fn History.offered_checksum(self, age: Int) -> u32? {
   opaque
 
   mark = @latest[@slot_of(@tick_at(age))]
   if mark.tick == @tick_at(age) { mark.checksum } else { none }
 }
 
-// Whether it will bar the tick of this age once it has moved by this much.
-pub spec fn History.bars_after(self, step: Int, age: Int) -> Bool {
+// Whether it will withhold the tick of this age once it has moved by this much.
+pub spec fn History.withholds_after(self, step: Int, age: Int) -> Bool {
   ticks = @position.distance_of(step)
-  if step <= 0 or ticks <= 0 { @has(age - ticks) } else { @bars(age - ticks) }
+  if step <= 0 or ticks <= 0 { @may_have_offered(age - ticks) } else { @is_withheld(age - ticks) }
 }
 
-pub spec fn History.bars_nothing(self) -> Bool {
+pub spec fn History.withholds_nothing(self) -> Bool {
   opaque
 
   claim if result {
-    every age: i128 { not @bars(age) }
+    every age: i128 { not @is_withheld(age) }
   }
 
-  every tick: u64 { not @barred.stretches.has(tick) }
+  every tick: u64 { not @withheld.stretches.has(tick) }
 }
 
-// Whether it has noted the step. It keeps the newest tick, and after a plain step forward, each old
-// one that it kept.
-pub spec fn History.has_accepted_as(self, before: History, step: Int) -> Bool {
+// Whether it has noted a frame that came at this step. That frame's tick stays a repeat, and after
+// a plain step forward, so does each old one that did.
+pub spec fn History.has_noted_frame(self, before: History, step: Int) -> Bool {
   @accepted.follows(before.accepted, step)
-    and @keeps_accepted(0)
+    and @stays_a_repeat(0)
     and if step > 0 and before.position.distance_of(step) == step {
       every age in step..=1 << 31 {
-        if before.keeps_accepted(age - step) { @keeps_accepted(age) }
+        if before.stays_a_repeat(age - step) { @stays_a_repeat(age) }
       }
     }
 }
@@ -236,22 +249,25 @@ pub spec fn History.is_moved_from(self, before: History, step: Int) -> Bool {
   ticks = before.position.distance_of(step)
   @position.lead == before.position.lead_after(step)
     and (every age: i128 {
-      if before.has(age - ticks) { @has(age) }
+      if before.may_have_offered(age - ticks) { @may_have_offered(age) }
     })
-    and (every age: i128 { @bars(age) == before.bars_after(step, age) })
-    and (every age: i128 { @checksum_at(age) == before.checksum_at(age - ticks) })
-    and @has_accepted_as(before, step)
-    and if step > 0 and ticks > 0 and before.bars_nothing() { @bars_nothing() }
+    and (every age: i128 { @is_withheld(age) == before.withholds_after(step, age) })
+    and (every age: i128 {
+      @offered_checksum(age) == before.offered_checksum(age - ticks)
+    })
+    and @has_noted_frame(before, step)
+    and if step > 0 and ticks > 0 and before.withholds_nothing() { @withholds_nothing() }
 }
 
+// Whether it has forgotten nothing, and has accepted no more frames.
 pub spec fn History.keeps_all_of(self, before: History) -> Bool {
   (every age: i128 {
-    if before.has(age) { @has(age) }
+    if before.may_have_offered(age) { @may_have_offered(age) }
   })
     and (every age: i128 {
-      if before.bars(age) { @bars(age) }
+      if before.is_withheld(age) { @is_withheld(age) }
     })
-    and (every age: i128 { @keeps_accepted(age) == before.keeps_accepted(age) })
+    and (every age: i128 { @stays_a_repeat(age) == before.stays_a_repeat(age) })
     and identical(@accepted, before.accepted)
-    and @bars_nothing() == before.bars_nothing()
+    and @withholds_nothing() == before.withholds_nothing()
 }

@@ -252,15 +252,15 @@ inline fn Receiver.judge(edit self, header: Header) -> Verdict {
     result == :report(:idle)
   } else if status is :offered(notice) {
     result == :report(if notice == header.entry { :delivered } else { :garbled })
-  } else if (old @history).bars(sought.age) and sought.whole_in(@held()) is not none {
-    is_repeat = (old @history).checksum_at(sought.age) == header.entry.checksum
+  } else if (old @history).is_withheld(sought.age) and sought.whole_in(@held()) is not none {
+    is_repeat = (old @history).offered_checksum(sought.age) == header.entry.checksum
     result == :report(if is_repeat { :delivered } else { :lost })
   } else {
     result.is_about(sought, @ring)
   }
 
   claim @history.keeps_all_of(old @history)
-  claim if result is :offer(offer) { @history.has(offer.age) }
+  claim if result is :offer(offer) { @history.may_have_offered(offer.age) }
   claim @lead() == if result is :offer(_) { 0 } else { (old self).lead() }
 
   claim @offered() == if result is :offer(offer) { [offer.logged(@ring)] } else { [] }
@@ -274,10 +274,12 @@ inline fn Receiver.judge(edit self, header: Header) -> Verdict {
   verdict = look_for(header.entry, age: @layout.delay, header.tick, edit @ring)
   :offer(offer) = verdict else return verdict
   if @history.withholds(offer.age) {
-    return :report(if @history.remembers(offer.age, offer.checksum) { :delivered } else { :lost })
+    return :report(
+      if @history.remembers_offer(offer.age, offer.checksum) { :delivered } else { :lost }
+    )
   }
 
-  @history.add(offer.age, offer.checksum)
+  @history.note_offer(offer.age, offer.checksum)
   @last_call.offered = proof_only([offer.logged(@ring)])
   verdict
 }
@@ -288,7 +290,7 @@ fn Receiver.take_early_offer(edit self, now: u32, below: Span) -> Offer? {
   spec held = (old self).held()
 
   claim @held() == held and @history.keeps_all_of(old @history)
-  claim if result is some(offer) { @history.has(offer.age) }
+  claim if result is some(offer) { @history.may_have_offered(offer.age) }
   claim @lead() == if result is none { (old self).lead() } else { 0 }
 
   // Bounds have lines of their own, so that `stet add` can use them without proving the rest.
@@ -313,7 +315,7 @@ fn Receiver.take_early_offer(edit self, now: u32, below: Span) -> Offer? {
 
   edit notices = try @notices
   offer = try take_oldest_whole(edit notices, edit @ring, now, below)
-  @history.add(offer.age, offer.checksum)
+  @history.note_offer(offer.age, offer.checksum)
   @last_call.offered = proof_only(@last_call.offered + [offer.logged(@ring)])
   offer
 }
@@ -484,7 +486,7 @@ fn Receiver.refuse_reused_tick(edit self, step: i32, body: [u8]) fails BadFrame 
 
 // Decides whether to step back to an old frame. If not, it keeps the row for the next one.
 fn Receiver.refuse_unless_row_is_full(edit self, row: Row, tick: u32, step: i32) fails BadFrame {
-  if @history.has_accepted(step) {
+  if @history.takes_for_repeat(@history.age_at(step)) {
     @row = row
   } else {
     length = row.length_with(tick)
@@ -540,7 +542,7 @@ internal spec fn Receiver.lead(self) -> Int { @history.position.lead }
 
 // Whether an old frame with this tick is taken for a repeat.
 internal spec fn Receiver.is_repeat(self, tick: u32) -> Bool {
-  @history.was_accepted(-@distance_to(tick))
+  @history.is_repeat(-@distance_to(tick))
 }
 
 internal spec fn Receiver.row_length(self) -> Int { @row.length }
@@ -557,11 +559,11 @@ internal spec fn Receiver.differs_only_in_row_from(self, before: Receiver) -> Bo
 
 internal spec fn Receiver.past(self) -> History { @history }
 
-internal spec fn Receiver.withholds_nothing(self) -> Bool { @history.bars_nothing() }
+internal spec fn Receiver.withholds_nothing(self) -> Bool { @history.withholds_nothing() }
 
 // Whether the tick of this age is withheld once a frame with tick `now` is taken in.
 internal spec fn Receiver.withholds_at(self, now: u32, age: Int) -> Bool {
-  @history.bars_after(@step_to(now), age)
+  @history.withholds_after(@step_to(now), age)
 }
 
 // Whether its history has all that it had before this frame, and the frame's offers.
@@ -569,15 +571,15 @@ internal spec fn Receiver.has_noted_offers(self, before: Receiver, frame: [u8]) 
   now = frame.le32(0) else return false
   step = before.step_to(now)
   ticks = before.distance_to(now)
-  (every item in @offered() { @history.has(item.age) })
+  (every item in @offered() { @history.may_have_offered(item.age) })
     and @lead() == (if @offered().size > 0 { 0 } else { before.history.position.lead_after(step) })
     and (every age: i128 {
-      if before.history.has(age - ticks) { @history.has(age) }
+      if before.history.may_have_offered(age - ticks) { @history.may_have_offered(age) }
     })
     and (every age: i128 {
-      if before.withholds_at(now, age) { @history.bars(age) }
+      if before.withholds_at(now, age) { @history.is_withheld(age) }
     })
-    and @history.has_accepted_as(before.history, step)
+    and @history.has_noted_frame(before.history, step)
     and if step > 0 and ticks > 0 and before.withholds_nothing() { @withholds_nothing() }
 }
 
@@ -747,7 +749,7 @@ internal spec fn Arrival.outcome(self) -> Outcome {
 
   outcome = Sought { entry, age, now: tick }.outcome_in(@held)
   if outcome is not :delivered or not @before.withholds_at(tick, age) { return outcome }
-  remembered = @before.history.checksum_at(age - @before.distance_to(tick))
+  remembered = @before.history.offered_checksum(age - @before.distance_to(tick))
   if remembered == entry.checksum { :delivered } else { :lost }
 }
 

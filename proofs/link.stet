@@ -54,7 +54,7 @@ spec fn Run.knows_arrivals(self, receiver: Receiver, newest: Int) -> Bool {
   opaque
 
   every age in 0..=1 << 31 {
-    if @has_arrived(newest - age) { receiver.past().keeps_accepted(age) }
+    if @has_arrived(newest - age) { receiver.past().stays_a_repeat(age) }
   }
 }
 
@@ -414,7 +414,7 @@ proof fn arrival_is_noted(run: Run, before: Receiver, after: Receiver, n: Int) {
   spec step = (run.gap(n) else 0) + 1
 
   require run.receiver_is_at(before, n), run.lost_since_offer(n) < 0x7fff_ffff
-  require after.past().has_accepted_as(before.past(), step)
+  require after.past().has_noted_frame(before.past(), step)
 
   claim run.knows_arrivals(after, n)
 }

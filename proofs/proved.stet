@@ -6,10 +6,10 @@ spec fn is_closed(receiver: Receiver, age: Int) -> Bool {
   opaque
 
   status = receiver.status(age)
-  receiver.past().has(age)
+  receiver.past().may_have_offered(age)
     and (age >= receiver.layout.delay
       or status is :offered(_)
-      or (status is :blank and receiver.past().bars(age)))
+      or (status is :blank and receiver.past().is_withheld(age)))
 }
 
 // A frame offers only ticks that were open, closes them, and opens none that was closed.
@@ -59,8 +59,9 @@ proof fn offers_close_their_ticks(receiver: Receiver, arrival: Arrival, down_to:
   prove every age: i128 {
     if is_closed(arrival.before, age - ticks) { is_closed(receiver, age) }
   } by {
-    prove receiver.past().has(age) or not arrival.before.past().has(age - ticks)
-    prove receiver.past().bars(age) or not arrival.before.withholds_at(now, age)
+    prove receiver.past().may_have_offered(age)
+      or not arrival.before.past().may_have_offered(age - ticks)
+    prove receiver.past().is_withheld(age) or not arrival.before.withholds_at(now, age)
     status_after_move(arrival, age)
   }
 

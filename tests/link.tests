@@ -119,7 +119,7 @@ fn run_with_restarts(
     for n, frame in frames[..lifetime] {
       is_old = first + n <= newest
       if rng.below(100) < (if is_old { reused_tick_loss } else { loss }) { continue }
-      is_repeat = is_old and past.has_accepted(frame.load_le32(0))
+      is_repeat = is_old and past.takes_for_repeat(frame.load_le32(0))
       ends_row = not is_repeat and row.last_items(2) == [first + n - 2, first + n - 1]
       var got = List<Contents>()
       receipt = receiver.receive(frame, (tick, record) => {

@@ -63,14 +63,14 @@ fn Past.nearest(self, tick: u32) -> Int {
   anchor + i32.wrap(tick - anchor)
 }
 
-// `refused` is the last tick of the row that this frame breaks.
-pub fn Past.move_to(edit self, tick: u32, step: Int, refused: u32?) {
+// `row_end` is the last tick of the row that this frame breaks.
+pub fn Past.move_to(edit self, tick: u32, step: Int, row_end: u32?) {
   now = @nearest(tick)
   if @anchor is none { @now = now - 1 }
   if step <= 0 or now <= @now {
     @at_step_back = @offered
     @checked = Int.min_value()
-  } else if refused is none {
+  } else if row_end is none {
     for other in max(@checked + 1, @now - @delay)..=@now {
       if not @is_among(@offered, other) { @offered.open[other.floor_mod(@delay + 1)] = other }
     }
@@ -82,7 +82,7 @@ pub fn Past.move_to(edit self, tick: u32, step: Int, refused: u32?) {
   @spared = [@steady + 1, now + 1]
   if step != 1 { @spared.push(now - 1) }
   if step > 1 {
-    @spared.push((refused.map(other => @nearest(other)) else @now) + 1)
+    @spared.push((row_end.map(other => @nearest(other)) else @now) + 1)
   }
 
   if step <= 0 {
@@ -106,7 +106,7 @@ pub fn Past.move_to(edit self, tick: u32, step: Int, refused: u32?) {
   @anchor = if @anchor is some(anchor) { anchor + Int(now > anchor) } else { now }
 }
 
-pub fn Past.has_accepted(self, tick: u32) -> Bool {
+pub fn Past.takes_for_repeat(self, tick: u32) -> Bool {
   laps = [@nearest(tick), @nearest(tick) + (1 << 32)]
   if laps.any(other => @runs.last_items(32).any(run => run.has(other))) { return true }
   if skips(@jump, tick) { return false }
@@ -131,12 +131,12 @@ fn Past.is_among(self, offered: Offered, tick: Int) -> Bool {
 
 pub fn Past.withholds(self, age: Int) -> Bool { @is_among(@at_step_back, @now - age) }
 
-pub fn Past.remembers(self, age: Int, checksum: u32) -> Bool {
+pub fn Past.remembers_offer(self, age: Int, checksum: u32) -> Bool {
   tick = @now - age
   @latest_like(tick) == tick and @checksums[tick] == checksum
 }
 
-pub fn Past.add(edit self, age: Int, checksum: u32) {
+pub fn Past.note_offer(edit self, age: Int, checksum: u32) {
   tick = @now - age
   @anchor = @now
   @checksums[tick] = checksum

@@ -61,7 +61,7 @@ pub fn PlainReceiver.receive(edit self, frame: [u8], patience: Int) -> Call {
       return Call { answer: :reused_tick }
     }
 
-    if @past.has_accepted(u32.wrap(now)) {
+    if @past.takes_for_repeat(u32.wrap(now)) {
       @row = row
       return Call { answer: :out_of_order }
     }
@@ -84,7 +84,7 @@ pub fn PlainReceiver.receive(edit self, frame: [u8], patience: Int) -> Call {
 
   @now = now
   previous = @past.now
-  @past.move_to(u32.wrap(now), step: now - last, refused: row.last())
+  @past.move_to(u32.wrap(now), step: now - last, row_end: row.last())
   if @past.now < previous {
     for age in 0..=@delay {
       if @past.withholds(age) { @notices.clear() }
@@ -109,7 +109,7 @@ pub fn PlainReceiver.receive(edit self, frame: [u8], patience: Int) -> Call {
     bytes = @bytes_of(tick, known) else continue
     if @offered.has(tick) or not is_sound(tick, known, bytes) { continue }
     @offered[tick] = known
-    @past.add(now - tick, known.checksum)
+    @past.note_offer(now - tick, known.checksum)
     offers.push((u32.wrap(tick), known.kind == 2, bytes))
     if offers.size > patience { return Call { answer: :caller_failed, offers } }
   }
@@ -176,5 +176,5 @@ fn PlainReceiver.outcome(self, tick: Int, header: Notice) -> Answer {
   if not is_sound(tick, header, bytes) { return :garbled }
 
   // It was withheld.
-  if @past.remembers(age: @delay, header.checksum) { :delivered } else { :lost }
+  if @past.remembers_offer(age: @delay, header.checksum) { :delivered } else { :lost }
 }
