@@ -44,9 +44,9 @@ pub inline fn Accepted.add(edit self, tick: u64, step: i32, spared: Spared) {
     @recovery.step_back_to(tick, from: @runs.newest())
   }
 
-  @runs.add(tick, step)
   @stretches.add(tick, spared)
-  @recovery.add(@runs.newest(), spared)
+  run_length = @runs.add(tick, step)
+  @recovery.add(tick, run_length, spared)
 
   proof if (old self).can_step(step, to: tick) {
     prove u32.wrap(tick) == u32.wrap((old self).newest_tick()) +% u32.wrap(step)
@@ -108,11 +108,11 @@ fn Recovery.step_back_to(edit self, tick: u64, from: Run) {
   @tick_to_pass = if from.length >= steady_length { from.last } else { none }
 }
 
-// Notes the tick that the newest run has just gained.
-inline fn Recovery.add(edit self, run: Run, spared: Spared) {
-  @uncut.add(run.last, spared)
-  if run.length == steady_length and @tick_to_pass is some(to_pass) and run.last > to_pass {
-    @recovered_at = run.last
+// Notes a tick that has brought its run to this length.
+inline fn Recovery.add(edit self, tick: u64, run_length: u64, spared: Spared) {
+  @uncut.add(tick, spared)
+  if run_length == steady_length and @tick_to_pass is some(to_pass) and tick > to_pass {
+    @recovered_at = tick
     @tick_to_pass = none
   }
 }

@@ -90,7 +90,7 @@ pub inline fn History.move_by(edit self, step: i32, step_to_row_end: i32? = none
 
   last_heard = @position.tick_after(step_to_row_end else 0)
   @position.move_by(step)
-  @spared = @spared.after_move(step, @position.now, last_heard)
+  @spared.move_to(@position.now, step, last_heard)
   @accepted.add(@position.now, step, @spared)
 }
 

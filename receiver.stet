@@ -452,9 +452,9 @@ inline fn Receiver.accept(edit self, frame: [u8]) -> Header fails BadFrame {
   }
 
   step_to_row_end = if row.length > 0 { some(@step_for(row.last_tick)) } else { none }
+  @last_tick = header.tick
   is_lap_back = @history.position.goes_a_lap_back(step)
   @history.move_by(step, step_to_row_end)
-  @last_tick = header.tick
   @store(frame, notice, step, is_lap_back)
   header
 }

@@ -34,18 +34,21 @@ pub fn Runs.new(start: u64) -> Runs {
 
 pub fn Runs.newest(self) -> read Run { @ring[@newest_slot] }
 
-// Notes a frame whose tick seemed to be `step` later than the last.
-pub inline fn Runs.add(edit self, tick: u64, step: i32) {
-  if step == 1 {
-    edit run = @ring[@newest_slot]
-    run.last = tick
-    run.length = run.length.saturating_add(1)
-  } else {
-    jump = if step > 1 { Jump { landing: tick, skipped: u32(step - 1) } } else { no_jump }
-    if step > 1 { @latest_jump = jump }
-    @newest_slot = (@newest_slot + 1) % max_runs
-    @ring[@newest_slot] = Run { last: tick, length: 1, jump }
-  }
+// Notes a frame whose tick seemed to be `step` later than the last, and returns its run's length.
+pub inline fn Runs.add(edit self, tick: u64, step: i32) -> u64 {
+  if step != 1 { @begin_run(tick, step) }
+  edit run = @ring[@newest_slot]
+  run.last = tick
+  run.length = run.length.saturating_add(1)
+  run.length
+}
+
+// Gives the oldest run's slot to an empty one.
+fn Runs.begin_run(edit self, tick: u64, step: i32) {
+  jump = if step > 1 { Jump { landing: tick, skipped: u32(step - 1) } } else { no_jump }
+  if step > 1 { @latest_jump = jump }
+  @newest_slot = (@newest_slot + 1) % max_runs
+  @ring[@newest_slot] = Run { last: tick, length: 0, jump }
 }
 
 pub fn Runs.has(self, tick: u64) -> Bool {

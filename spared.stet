@@ -5,7 +5,7 @@
 must not panic
 
 pub data Spared {
-  // After the last frame that was accepted without a jump. Any series of jumps keeps this one.
+  // After the last frame that was accepted without a jump. It outlasts any series of jumps.
   after_last_without_jump: u64,
 
   // After the last frame that was accepted or put in a row, before the newest one's jump.
@@ -16,7 +16,7 @@ pub data Spared {
   before_newest: u64,
 }
 
-// A field that has no place of its own to name repeats another's.
+// A frame that comes next in order leaves just one place where the link may go on.
 pub fn Spared.only(tick: u64) -> Spared {
   Spared {
     after_last_without_jump: tick,
@@ -26,18 +26,18 @@ pub fn Spared.only(tick: u64) -> Spared {
   }
 }
 
-// What's spared once the receiver has moved by `step`, to the frame at `now`.
-pub fn Spared.after_move(self, step: i32, now: u64, last_heard: u64) -> Spared {
-  in_order = Spared.only(now +% 1)
-  if step == 1 { return in_order }
-  if step <= 0 { return Spared { ..in_order, before_newest: now -% 1 } }
-
-  Spared {
-    after_last_without_jump: @after_last_without_jump,
-    after_last_heard: last_heard +% 1,
-    after_newest: now +% 1,
-    before_newest: now -% 1,
+// Follows the receiver, which has moved by `step` to the frame at `now`.
+pub fn Spared.move_to(edit self, now: u64, step: i32, last_heard: u64) {
+  if step == 1 {
+    self = Spared.only(now +% 1)
+    return
   }
+
+  // A jump leaves this one where it was.
+  if step <= 0 { @after_last_without_jump = now +% 1 }
+  @after_last_heard = (if step > 1 { last_heard } else { now }) +% 1
+  @after_newest = now +% 1
+  @before_newest = now -% 1
 }
 
 pub fn Spared.ticks(self) -> [u64; 4] {
