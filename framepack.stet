@@ -9,6 +9,7 @@ import ./packer
 import ./receiver
 import ./record
 
+// A number from 0 to 65,535, such as a size or a delay. It isn't the repair span, `Layout.span`.
 pub type Span = layout.Span
 pub type Layout = layout.Layout
 pub type BadLayout = layout.BadLayout

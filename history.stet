@@ -176,7 +176,7 @@ fn History.is_among(self, ticks: OfferedTicks, tick: u64) -> Bool {
 fn History.slot_of(self, tick: u64) -> Size { Size(tick % u64(@latest.size)) }
 
 // ## What it holds, as claims state it
-// These range over an i128, since the steps of a long run can add up to more than an Int holds.
+// These range over an i128, since the steps of a long link can add up to more than an Int holds.
 
 spec fn History.tick_at(self, age: Int) -> u64 { u64((@position.now - age).floor_mod(1 << 64)) }
 

@@ -36,7 +36,8 @@ pub const notice_size = 9
 // The most that the header's 16-bit numbers can describe.
 pub const max_window = 0xffff
 
-// A position or a size within a window.
+// A position, a size or an age within a window. Despite its name, this isn't the repair span.
+// That's the field `Layout.span`, which is just one of the numbers that have this type.
 pub type Span = Int where 0 <= it <= max_window
 
 pub type Layout {

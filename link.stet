@@ -11,26 +11,26 @@ import ./ring { Held }
 
 part proofs/link
 
-// What the sender offers at one tick, and whether the frame that leaves then is lost.
-pub data Tick { offer: List<Section>?, is_lost: Bool }
+// What the sender is given at one tick, and whether the frame that leaves then is lost.
+pub data Tick { input: List<Section>?, is_lost: Bool }
 
 // Ticks and frames are numbered by their position in `ticks`.
-pub data Run { layout: Layout, first_tick: u32, ticks: List<Tick> }
+pub data Link { layout: Layout, first_tick: u32, ticks: List<Tick> }
 
 // ## Where each record lies
 
 // The sections that are sent for a tick, or none if it has no record or that one is refused.
-spec fn Run.sections_in(self, tick: Int, room: Int) -> [Section]? {
-  offer = try (try @ticks.get(tick)).offer
-  if required_size(offer) <= room { kept_sections(offer, room) } else { none }
+spec fn Link.sections_in(self, tick: Int, room: Int) -> [Section]? {
+  input = try (try @ticks.get(tick)).input
+  if required_size(input) <= room { kept_sections(input, room) } else { none }
 }
 
 // A tick's record has to end by the end of the frame that leaves `delay` ticks later.
-spec fn Run.limit(self, tick: Int) -> Int { tick * @layout.body_size + @layout.window() }
+spec fn Link.limit(self, tick: Int) -> Int { tick * @layout.body_size + @layout.window() }
 
 // Where a tick's record starts in the stream of all the bodies. That's after the record before it,
 // and not in a frame that has left.
-spec fn Run.start(self, tick: Int) -> Int {
+spec fn Link.start(self, tick: Int) -> Int {
   decreases tick
 
   claim result >= max(tick * @layout.body_size, 0)
@@ -41,20 +41,20 @@ spec fn Run.start(self, tick: Int) -> Int {
   max(earlier + packed(sections).size, tick * @layout.body_size)
 }
 
-spec fn Run.room(self, tick: Int) -> Int { @limit(tick) - @start(tick) }
+spec fn Link.room(self, tick: Int) -> Int { @limit(tick) - @start(tick) }
 
-spec fn Run.sections(self, tick: Int) -> [Section]? { @sections_in(tick, @room(tick)) }
+spec fn Link.sections(self, tick: Int) -> [Section]? { @sections_in(tick, @room(tick)) }
 
-spec fn Run.bytes(self, tick: Int) -> [u8] { packed(@sections(tick) else []) }
+spec fn Link.bytes(self, tick: Int) -> [u8] { packed(@sections(tick) else []) }
 
-spec fn Run.is_trimmed(self, tick: Int) -> Bool {
-  @ticks.get(tick) is some(found) and found.offer is some(offer) and whole_size(offer) > @room(tick)
+spec fn Link.is_trimmed(self, tick: Int) -> Bool {
+  @ticks.get(tick) is some(found) and found.input is some(input) and whole_size(input) > @room(tick)
 }
 
 // ## The frames
 
 // The stream as far as the start of this tick's record. Bytes that no record uses are zero.
-spec fn Run.stream(self, tick: Int) -> [u8] {
+spec fn Link.stream(self, tick: Int) -> [u8] {
   decreases tick
 
   claim result.size == @start(tick)
@@ -64,21 +64,21 @@ spec fn Run.stream(self, tick: Int) -> [u8] {
   used + repeated_byte(0, tick * @layout.body_size - used.size)
 }
 
-spec fn Run.body(self, n: Int) -> [u8] {
+spec fn Link.body(self, n: Int) -> [u8] {
   require n >= 0
 
   @stream(n + 1)[n * @layout.body_size..n * @layout.body_size + @layout.body_size]
 }
 
 // Bodies before the first count as zeros.
-spec fn Run.cell(self, n: Int, offset: Int) -> u8 {
+spec fn Link.cell(self, n: Int, offset: Int) -> u8 {
   opaque
 
   if n >= 0 and 0 <= offset < @layout.body_size { @body(n)[offset] } else { 0 }
 }
 
 // The XOR of a byte of body n, the byte a piece further on in body n - 1, and so on.
-spec fn Run.diagonal(self, n: Int, offset: Int) -> u8 {
+spec fn Link.diagonal(self, n: Int, offset: Int) -> u8 {
   decreases @layout.body_size - offset
 
   claim if n < 0 { result == 0 }
@@ -87,11 +87,11 @@ spec fn Run.diagonal(self, n: Int, offset: Int) -> u8 {
   @cell(n, offset) ^ @diagonal(n - 1, offset + @layout.piece_size)
 }
 
-spec fn Run.has_parity(self, n: Int, parity: [u8]) -> Bool {
+spec fn Link.has_parity(self, n: Int, parity: [u8]) -> Bool {
   parity.size == @layout.piece_size and every i, byte in parity { byte == @diagonal(n - 1, i) }
 }
 
-spec fn Run.points_at(self, entry: Entry, tick: Int) -> Bool {
+spec fn Link.points_at(self, entry: Entry, tick: Int) -> Bool {
   if @sections(tick) is none { return entry.kind is :idle }
   entry.kind == (if @is_trimmed(tick) { :trimmed } else { :whole })
     and entry.back == @room(tick) - @layout.body_size
@@ -100,7 +100,7 @@ spec fn Run.points_at(self, entry: Entry, tick: Int) -> Bool {
       == checksum_of(u32((@first_tick + tick) % (1 << 32)), entry.kind, @bytes(tick))
 }
 
-spec fn Run.has_frame(self, n: Int, frame: [u8]) -> Bool {
+spec fn Link.has_frame(self, n: Int, frame: [u8]) -> Bool {
   n >= 0
     and frame.size == @layout.frame_size()
     and Header.read(frame, @layout) is some(header)
@@ -117,8 +117,8 @@ spec fn ends_in_zeros(frame: [u8], layout: Layout) -> Bool {
   every at in 22 + layout.body_size + layout.piece_size..frame.size { frame[at] == 0 }
 }
 
-// Every frame of a run has just the header, notice, body and parity that the format calls for.
-pub fn Run.frames(self) -> List<List<u8>> {
+// Every frame of a link has just the header, notice, body and parity that the format calls for.
+pub fn Link.frames(self) -> List<List<u8>> {
   claim result.size == @ticks.size and every n, frame in result { @has_frame(n, frame) }
 
   var packer = Packer.new(@layout, @first_tick), frames = List<List<u8>>()
@@ -126,14 +126,14 @@ pub fn Run.frames(self) -> List<List<u8>> {
   frames
 }
 
-fn Run.send(self, edit packer: Packer, n: Size) -> List<u8> {
+fn Link.send(self, edit packer: Packer, n: Size) -> List<u8> {
   require n < @ticks.size
   proved require @packer_is_at(packer, n)
 
   claim @packer_is_at(packer, n + 1) and @has_frame(n, result)
 
   prove packer.room() == @room(n)
-  if @ticks[n].offer is some(sections) {
+  if @ticks[n].input is some(sections) {
     _ = packer.add(sections) catch _ {}
   }
 
@@ -243,7 +243,7 @@ pub fn receive_and_keep(edit receiver: Receiver, frame: [u8]) -> Received {
 }
 
 // Without repair, that's the bytes that its header points at, once, if they all arrived, match its
-// checksum and are a run of sections, and its tick isn't withheld.
+// checksum and are a series of sections, and its tick isn't withheld.
 pub fn receive_without_repair(edit receiver: Receiver, frame: [u8]) -> Received {
   require receiver.layout.span == 0
 
@@ -289,7 +289,7 @@ pub fn receive_without_repair(edit receiver: Receiver, frame: [u8]) -> Received 
 }
 
 // The number of frames in a row that were lost just before frame n, or none if no frame arrived.
-spec fn Run.gap(self, n: Int) -> Int? {
+spec fn Link.gap(self, n: Int) -> Int? {
   decreases n
 
   claim if result is some(gap) { 0 <= gap < n }
@@ -301,7 +301,7 @@ spec fn Run.gap(self, n: Int) -> Int? {
 
 // The number of frames that were lost before frame n, since the last one that offered a record, or
 // else since the first that arrived.
-spec fn Run.lost_since_offer(self, n: Int) -> Int {
+spec fn Link.lost_since_offer(self, n: Int) -> Int {
   decreases n
 
   claim result >= (@gap(n) else 0)
@@ -311,27 +311,27 @@ spec fn Run.lost_since_offer(self, n: Int) -> Int {
   if @offers_any(n - 1) { 0 } else { @lost_since_offer(n - 1) }
 }
 
-spec fn Run.offers_any(self, n: Int) -> Bool {
+spec fn Link.offers_any(self, n: Int) -> Bool {
   opaque
 
   any tick in n - @layout.delay..=n { @is_offered_by(tick, n) }
 }
 
-spec fn Run.has_arrived(self, n: Int) -> Bool { 0 <= n < @ticks.size and not @ticks[n].is_lost }
+spec fn Link.has_arrived(self, n: Int) -> Bool { 0 <= n < @ticks.size and not @ticks[n].is_lost }
 
-spec fn Run.has_every_byte(self, tick: Int) -> Bool {
+spec fn Link.has_every_byte(self, tick: Int) -> Bool {
   every at in @start(tick)..@start(tick) + @bytes(tick).size {
     @has_arrived(at / @layout.body_size)
   }
 }
 
 // Whether frame n arrived, and so did each other frame that its parity covers besides this one.
-spec fn Run.can_rebuild(self, n: Int, missing: Int) -> Bool {
+spec fn Link.can_rebuild(self, n: Int, missing: Int) -> Bool {
   @has_arrived(n) and every other in n - @layout.span..n { other == missing or @has_arrived(other) }
 }
 
 // Whether a byte of this frame's body has arrived or been rebuilt, by the time of frame n.
-spec fn Run.has_cell(self, frame: Int, offset: Int, n: Int) -> Bool {
+spec fn Link.has_cell(self, frame: Int, offset: Int, n: Int) -> Bool {
   opaque
 
   if @has_arrived(frame) { return frame <= n }
@@ -340,13 +340,13 @@ spec fn Run.has_cell(self, frame: Int, offset: Int, n: Int) -> Bool {
   with_parity <= n and @can_rebuild(with_parity, frame)
 }
 
-spec fn Run.has_byte(self, at: Int, n: Int) -> Bool {
+spec fn Link.has_byte(self, at: Int, n: Int) -> Bool {
   opaque
 
   @has_cell(at / @layout.body_size, at % @layout.body_size, n)
 }
 
-spec fn Run.has_bytes(self, tick: Int, n: Int) -> Bool {
+spec fn Link.has_bytes(self, tick: Int, n: Int) -> Bool {
   opaque
 
   every at in @start(tick)..@start(tick) + @bytes(tick).size { @has_byte(at, n) }
@@ -354,17 +354,17 @@ spec fn Run.has_bytes(self, tick: Int, n: Int) -> Bool {
 
 // Whether, by the time of frame n, the receiver has the record's notice or header and all its
 // bytes.
-spec fn Run.is_whole(self, tick: Int, n: Int) -> Bool {
+spec fn Link.is_whole(self, tick: Int, n: Int) -> Bool {
   has_notice = @layout.span > 0 and tick <= n and @has_arrived(tick)
   has_header = tick + @layout.delay <= n and @has_arrived(tick + @layout.delay)
   @sections(tick) is not none and (has_notice or has_header) and @has_bytes(tick, n)
 }
 
-spec fn Run.is_offered_by(self, tick: Int, n: Int) -> Bool {
+spec fn Link.is_offered_by(self, tick: Int, n: Int) -> Bool {
   n <= tick + @layout.delay and @is_whole(tick, n) and not @is_whole(tick, n - 1)
 }
 
-spec fn Run.is_record_of(self, got: Delivery, tick: Int) -> Bool {
+spec fn Link.is_record_of(self, got: Delivery, tick: Int) -> Bool {
   opaque
 
   @sections(tick) is some(sections)
@@ -375,14 +375,14 @@ spec fn Run.is_record_of(self, got: Delivery, tick: Int) -> Bool {
 }
 
 // The latest tick up to n that has this number on the wire.
-spec fn Run.tick_of(self, added_at: u32, n: Int) -> Int {
+spec fn Link.tick_of(self, added_at: u32, n: Int) -> Int {
   opaque
 
   n - (@first_tick + n - added_at).floor_mod(1 << 32)
 }
 
 // Frame n delivers just the records that it makes whole in time, oldest first.
-spec fn Run.are_deliveries_of(self, deliveries: [Delivery], n: Int) -> Bool {
+spec fn Link.are_deliveries_of(self, deliveries: [Delivery], n: Int) -> Bool {
   opaque
 
   (every got in deliveries {
@@ -402,21 +402,21 @@ spec fn Run.are_deliveries_of(self, deliveries: [Delivery], n: Int) -> Bool {
 }
 
 // The receipt is about the record whose header is in the frame, which is never garbled.
-spec fn Run.outcome(self, n: Int) -> Outcome {
+spec fn Link.outcome(self, n: Int) -> Outcome {
   tick = n - @layout.delay
   if @sections(tick) is none { :idle } else if @has_bytes(tick, n) { :delivered } else { :lost }
 }
 
-spec fn Run.is_answer_to(self, n: Int, received: Received) -> Bool {
+spec fn Link.is_answer_to(self, n: Int, received: Received) -> Bool {
   received.receipt.missed_frames == (@gap(n) else 0)
     and received.receipt.outcome == @outcome(n)
     and @are_deliveries_of(received.deliveries, n)
-    and if @layout.span == 0 { @is_due(n, received) }
+    and if @layout.span == 0 { @is_answer_without_repair(n, received) }
 }
 
 // Frame n has the header of the record that was added `delay` ticks earlier. Without repair, it
 // delivers that record and no other, unless one of the record's own bytes was in a lost frame.
-spec fn Run.is_due(self, n: Int, received: Received) -> Bool {
+spec fn Link.is_answer_without_repair(self, n: Int, received: Received) -> Bool {
   tick = n - @layout.delay
   outcome = received.receipt.outcome
   if received.receipt.missed_frames != (@gap(n) else 0) { return false }
@@ -428,68 +428,70 @@ spec fn Run.is_due(self, n: Int, received: Received) -> Bool {
 
 // These two don't depend on where a record is placed. No earlier traffic can crowd out a record
 // that fits in one body.
-pub proof fn small_record_is_sent_whole(run: Run, tick: Int, offer: [Section]) {
-  require 0 <= tick < run.ticks.size, run.ticks[tick].offer == offer
-  require whole_size(offer) <= run.layout.body_size
+pub proof fn small_record_is_sent_whole(link: Link, tick: Int, input: [Section]) {
+  require 0 <= tick < link.ticks.size, link.ticks[tick].input == input
+  require whole_size(input) <= link.layout.body_size
 
-  claim run.sections(tick) == offer and not run.is_trimmed(tick)
+  claim link.sections(tick) == input and not link.is_trimmed(tick)
 
-  record_is_in_its_window(run, tick)
-  fit.keeps_all_that_fit(offer, run.room(tick))
+  record_is_in_its_window(link, tick)
+  fit.keeps_all_that_fit(input, link.room(tick))
 }
 
 // A loss can't cost a record that was added after it, or more than `delay` ticks before it.
-pub proof fn losses_do_not_spread(run: Run, tick: Int) {
-  require every n in tick..=tick + run.layout.delay { run.has_arrived(n) }
+pub proof fn losses_do_not_spread(link: Link, tick: Int) {
+  require every n in tick..=tick + link.layout.delay { link.has_arrived(n) }
 
-  claim run.has_every_byte(tick)
+  claim link.has_every_byte(tick)
 
-  record_is_in_its_window(run, tick)
+  record_is_in_its_window(link, tick)
 }
 
 // With or without repair, a lost frame costs only the records whose bytes or headers it carried.
-pub proof fn untouched_record_is_offered(run: Run, tick: Int) {
-  spec last = tick + run.layout.delay
+pub proof fn untouched_record_is_offered(link: Link, tick: Int) {
+  spec last = tick + link.layout.delay
 
-  require run.sections(tick) is not none, run.has_arrived(last), run.has_every_byte(tick)
+  require link.sections(tick) is not none, link.has_arrived(last), link.has_every_byte(tick)
 
-  claim any n in tick..=last { run.has_arrived(n) and run.is_offered_by(tick, n) }
+  claim any n in tick..=last { link.has_arrived(n) and link.is_offered_by(tick, n) }
 
-  prove every at in run.start(tick)..run.start(tick) + run.bytes(tick).size {
-    run.has_byte(at, last)
+  prove every at in link.start(tick)..link.start(tick) + link.bytes(tick).size {
+    link.has_byte(at, last)
   } by {
-    byte_is_in_its_window(run, tick, at)
+    byte_is_in_its_window(link, tick, at)
   }
 
-  whole_record_is_offered(run, tick, last)
+  whole_record_is_offered(link, tick, last)
 }
 
 // With repair, a record survives the loss of any one frame, even its header's.
-pub proof fn one_loss_is_repaired(run: Run, tick: Int, missing: Int) {
-  spec last = tick + run.layout.delay
-  spec end = run.start(tick) + run.bytes(tick).size
+pub proof fn one_loss_is_repaired(link: Link, tick: Int, missing: Int) {
+  spec last = tick + link.layout.delay
+  spec end = link.start(tick) + link.bytes(tick).size
 
-  require run.layout.span > 0, run.sections(tick) is not none
-  require every n in tick - run.layout.span..=last { n == missing or run.has_arrived(n) }
-  require every at in run.start(tick)..end { at / run.layout.body_size <= last - run.layout.span }
+  require link.layout.span > 0, link.sections(tick) is not none
+  require every n in tick - link.layout.span..=last { n == missing or link.has_arrived(n) }
+  require every at in link.start(tick)..end {
+    at / link.layout.body_size <= last - link.layout.span
+  }
 
-  claim any n in tick..=last { run.has_arrived(n) and run.is_offered_by(tick, n) }
+  claim any n in tick..=last { link.has_arrived(n) and link.is_offered_by(tick, n) }
 
-  prove every at in run.start(tick)..end { run.has_byte(at, last) }
+  prove every at in link.start(tick)..end { link.has_byte(at, last) }
 
-  whole_record_is_offered(run, tick, last)
+  whole_record_is_offered(link, tick, last)
 }
 
-pub proof fn no_record_is_offered_twice(run: Run, tick: Int, n: Int, later: Int) {
-  require run.is_offered_by(tick, n), later > n
+pub proof fn no_record_is_offered_twice(link: Link, tick: Int, n: Int, later: Int) {
+  require link.is_offered_by(tick, n), later > n
 
-  claim not run.is_offered_by(tick, later)
+  claim not link.is_offered_by(tick, later)
 
-  bytes_stay(run, tick, n, later - 1)
+  bytes_stay(link, tick, n, later - 1)
 }
 
 // Runs both ends, and returns what the receiver made of each frame that wasn't lost.
-pub fn Run.arrivals(self) -> List<Received?> {
+pub fn Link.arrivals(self) -> List<Received?> {
   // After more, the next frame would look like an old one, or like a repeat after damaged ticks.
   proved require every n in 0..@ticks.size { @lost_since_offer(n) < 0x7fff_ffff }
 
@@ -520,7 +522,7 @@ pub fn Run.arrivals(self) -> List<Received?> {
   arrivals
 }
 
-fn Run.receive(self, edit receiver: Receiver, n: Size, frame: [u8]) -> Received {
+fn Link.receive(self, edit receiver: Receiver, n: Size, frame: [u8]) -> Received {
   proved require @receiver_is_at(receiver, n), @has_frame(n, frame), @has_arrived(n)
   proved require @lost_since_offer(n) < 0x7fff_ffff, receiver.uncounted_frames() == 0
 
@@ -542,9 +544,9 @@ fn Run.receive(self, edit receiver: Receiver, n: Size, frame: [u8]) -> Received 
   received
 }
 
-// A frame of the same run that's repeated or late is never taken for a reused tick, so it costs no
+// A frame of the same link that's repeated or late is never taken for a reused tick, so it costs no
 // record unless it's the third of a row. A copy of one that arrived changes nothing at all.
-pub fn Run.receive_stale(self, edit receiver: Receiver, newest: Size, n: Size, frame: [u8]) {
+pub fn Link.receive_stale(self, edit receiver: Receiver, newest: Size, n: Size, frame: [u8]) {
   proved require @has_arrived(newest), @receiver_is_at(receiver, newest + 1)
   proved require @has_frame(n, frame), 0 <= newest - n <= 0x8000_0000
 

@@ -1,9 +1,9 @@
-test "a run with a lost frame, worked by hand" {
+test "a link with a lost frame, worked by hand" {
   // Each body has 6 bytes. The records take 8, 4, 4 and 4, so the second shares frame 1 with the
   // first, and the others start frames 2 and 3. Each header is in the frame after its tick's.
   texts: List<Str> = ["abcde", "f", "g", "h"]
   ticks = List.filled_by(5, n => Tick {
-    offer: if n < texts.size {
+    input: if n < texts.size {
       some([Section { tag: 1, need: :required, bytes: texts[n] }])
     } else {
       none
@@ -11,7 +11,7 @@ test "a run with a lost frame, worked by hand" {
     is_lost: n == 2,
   })
 
-  arrivals = Run { layout: Layout.new(header_size + 6, 1), first_tick: 100, ticks }.arrivals()
+  arrivals = Link { layout: Layout.new(header_size + 6, 1), first_tick: 100, ticks }.arrivals()
   expect arrivals.filter_map(it => it?.receipt.outcome) == [:idle, :delivered, :lost, :delivered]
 
   got = arrivals.filter_map(it => it?.deliveries).flat_map(it => it)

@@ -42,11 +42,11 @@ pub fn bodies_within_delay(edit packer: Packer, later: [List<Section>?]) -> List
   spec due = packer.waiting()
   layout = packer.layout
   var sent = copy layout.body_in(packer.tick())
-  for done, offer in later {
+  for done, input in later {
     invariant sent.size == (done + 1) * packer.layout.body_size
     invariant (sent + packer.waiting()).starts_with(due)
 
-    if offer is some(sections) {
+    if input is some(sections) {
       _ = packer.add(sections) catch _ {}
     }
 
@@ -65,11 +65,11 @@ pub fn frame_after_delay(edit packer: Packer, later: [List<Section>?]) -> List<u
   claim result.le16(4) == u16(due.back) and result.le16(6) == u16(due.size)
   claim result[8] == Int(due.kind) and result.le32(9) == due.checksum
 
-  for done, offer in later {
+  for done, input in later {
     invariant packer.entry_due(later.size - done) == due
 
     _ = packer.tick()
-    if offer is some(sections) {
+    if input is some(sections) {
       _ = packer.add(sections) catch _ {}
     }
   }

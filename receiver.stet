@@ -68,9 +68,10 @@ pub type Receiver {
 
 // What became of the record whose header was in a frame. It's `lost` if some of its bytes were in a
 // frame that didn't arrive, and `garbled` if they all arrived but don't match the header's
-// checksum, or aren't a run of sections. With repair, rebuilt bytes count as arrived. A record that
-// an earlier frame offered is `delivered`, or `garbled` if its notice differed from this header.
-// One that's withheld after a step back is `lost`, unless the receiver remembers offering it.
+// checksum, or aren't a series of sections. With repair, rebuilt bytes count as arrived. A record
+// that an earlier frame offered is `delivered`, or `garbled` if its notice differed from this
+// header. One that's withheld after a step back is `lost`, unless the receiver remembers offering
+// it.
 pub type Outcome = idle | delivered | lost | garbled
 
 // `missed_frames` counts all those that no earlier receipt has counted. Any records whose headers
@@ -253,8 +254,8 @@ inline fn Receiver.judge(edit self, header: Header) -> Verdict {
   } else if status is :offered(notice) {
     result == :report(if notice == header.entry { :delivered } else { :garbled })
   } else if (old @history).is_withheld(sought.age) and sought.whole_in(@held()) is not none {
-    is_repeat = (old @history).offered_checksum(sought.age) == header.entry.checksum
-    result == :report(if is_repeat { :delivered } else { :lost })
+    is_same_record = (old @history).offered_checksum(sought.age) == header.entry.checksum
+    result == :report(if is_same_record { :delivered } else { :lost })
   } else {
     result.is_about(sought, @ring)
   }
@@ -664,7 +665,7 @@ internal spec fn Sought.bytes_in(self, held: Held) -> [u8]? {
   if held.has_all(from, @entry.size) { held.bytes(from, @entry.size) } else { none }
 }
 
-// None unless its bytes are all there, match the checksum and are a run of sections.
+// None unless its bytes are all there, match the checksum and are a series of sections.
 internal spec fn Sought.whole_in(self, held: Held) -> Offered? {
   bytes = try @bytes_in(held)
   if checksum_of(@added_at(), @entry.kind, bytes) != @entry.checksum or not is_well_formed(bytes) {

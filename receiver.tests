@@ -170,7 +170,7 @@ test "any other frame that's refused changes nothing but the row" {
   expect receiver == Receiver { ..before, row: Row { length: 1, last_tick: 0x8000_0002 } }
 }
 
-test "bytes that aren't a run of sections are reported, and cost no other record" {
+test "bytes that aren't a series of sections are reported, and cost no other record" {
   var frames = frames_for(["a", "b"]), receiver = Receiver.new(small_layout())
   frames[0][header_size + 1] = 2
 

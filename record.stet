@@ -1,4 +1,4 @@
-// A record is a run of sections, with nothing between them. Each one is:
+// A record is a series of sections, with nothing between them. Each one is:
 //
 //   1 byte    its tag
 //   2 bytes   the size of its contents, little-endian
@@ -44,7 +44,7 @@ internal fn Record.of_packed(bytes: [u8], is_trimmed: Bool) -> Record {
   Record { is_trimmed, bytes }
 }
 
-// Returns none unless the bytes are a run of whole sections.
+// Returns none unless the bytes are a series of whole sections.
 internal fn Record.parse(bytes: [u8], is_trimmed: Bool) -> Record? {
   claim (result is not none) == is_well_formed(bytes)
   claim if result is some(record) { record.bytes == bytes and record.is_trimmed == is_trimmed }

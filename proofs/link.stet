@@ -1,7 +1,7 @@
 part of link
 
 // What the packer holds at the start of tick n.
-spec fn Run.packer_is_at(self, packer: Packer, n: Int) -> Bool {
+spec fn Link.packer_is_at(self, packer: Packer, n: Int) -> Bool {
   n >= 0
     and packer.layout == @layout
     and packer.now == (@first_tick + n) % (1 << 32)
@@ -14,7 +14,7 @@ spec fn Run.packer_is_at(self, packer: Packer, n: Int) -> Bool {
 }
 
 // What the ring holds after frame n.
-spec fn Run.ring_is_at(self, held: Held, n: Int) -> Bool {
+spec fn Link.ring_is_at(self, held: Held, n: Int) -> Bool {
   opaque
 
   claim if result { held.layout == @layout }
@@ -24,18 +24,18 @@ spec fn Run.ring_is_at(self, held: Held, n: Int) -> Bool {
   }
 }
 
-spec fn Run.has_bodies(self, held: Held, n: Int) -> Bool {
+spec fn Link.has_bodies(self, held: Held, n: Int) -> Bool {
   every age in 0..=@layout.delay {
     if @has_arrived(n - age) { held.body(age) == @body(n - age) } else { held.body(age) is none }
   }
 }
 
-spec fn Run.cell_by(self, frame: Int, offset: Int, n: Int) -> u8? {
+spec fn Link.cell_by(self, frame: Int, offset: Int, n: Int) -> u8? {
   if @has_cell(frame, offset, n) { @cell(frame, offset) } else { none }
 }
 
 // What the receiver knows of a tick after frame n.
-spec fn Run.is_status_of(self, status: Status, tick: Int, n: Int) -> Bool {
+spec fn Link.is_status_of(self, status: Status, tick: Int, n: Int) -> Bool {
   opaque
 
   if @layout.span == 0 or not @has_arrived(tick) or @sections(tick) is none {
@@ -50,7 +50,7 @@ spec fn Run.is_status_of(self, status: Status, tick: Int, n: Int) -> Bool {
 }
 
 // Whether it would take any frame that has arrived for a repeat, while that still looks old.
-spec fn Run.knows_arrivals(self, receiver: Receiver, newest: Int) -> Bool {
+spec fn Link.knows_arrivals(self, receiver: Receiver, newest: Int) -> Bool {
   opaque
 
   every age in 0..=1 << 31 {
@@ -59,7 +59,7 @@ spec fn Run.knows_arrivals(self, receiver: Receiver, newest: Int) -> Bool {
 }
 
 // What the receiver holds before frame n.
-spec fn Run.receiver_is_at(self, receiver: Receiver, n: Int) -> Bool {
+spec fn Link.receiver_is_at(self, receiver: Receiver, n: Int) -> Bool {
   if n < 0 or receiver.layout != @layout or not receiver.withholds_nothing() { return false }
   if not (0 <= receiver.lead() <= @lost_since_offer(n) - (@gap(n) else 0)) { return false }
   gap = @gap(n)
@@ -75,7 +75,7 @@ spec fn Run.receiver_is_at(self, receiver: Receiver, n: Int) -> Bool {
 }
 
 // What it holds once frame n is taken in, and before anything is offered.
-spec fn Run.is_arrival_of(self, arrival: Arrival, n: Int) -> Bool {
+spec fn Link.is_arrival_of(self, arrival: Arrival, n: Int) -> Bool {
   @has_arrived(n)
     and arrival.before.layout == @layout
     and not arrival.before.withholds_at(arrival.header().tick, @layout.delay)
@@ -87,192 +87,192 @@ spec fn Run.is_arrival_of(self, arrival: Arrival, n: Int) -> Bool {
 
 // ## The stream
 
-proof fn stream_only_grows(run: Run, earlier: Int, later: Int) {
+proof fn stream_only_grows(link: Link, earlier: Int, later: Int) {
   require 0 <= earlier <= later
   decreases later
 
-  claim run.stream(earlier).is_prefix_of(run.stream(later))
+  claim link.stream(earlier).is_prefix_of(link.stream(later))
 
-  if earlier < later { stream_only_grows(run, earlier, later - 1) }
+  if earlier < later { stream_only_grows(link, earlier, later - 1) }
 }
 
-proof fn record_is_in_its_window(run: Run, tick: Int) {
+proof fn record_is_in_its_window(link: Link, tick: Int) {
   require tick >= 0
   decreases tick
 
-  claim run.room(tick) >= run.layout.body_size and run.bytes(tick).size <= run.room(tick)
+  claim link.room(tick) >= link.layout.body_size and link.bytes(tick).size <= link.room(tick)
 
-  if tick > 0 { record_is_in_its_window(run, tick - 1) }
-  if run.sections(tick) is not none and run.ticks[tick].offer is some(offer) {
-    fit.kept_sections_fit(offer, run.room(tick))
+  if tick > 0 { record_is_in_its_window(link, tick - 1) }
+  if link.sections(tick) is not none and link.ticks[tick].input is some(input) {
+    fit.kept_sections_fit(input, link.room(tick))
   }
 }
 
-proof fn byte_is_in_its_window(run: Run, tick: Int, at: Int) {
-  require tick >= 0, run.start(tick) <= at < run.start(tick) + run.bytes(tick).size
+proof fn byte_is_in_its_window(link: Link, tick: Int, at: Int) {
+  require tick >= 0, link.start(tick) <= at < link.start(tick) + link.bytes(tick).size
 
-  claim tick <= at / run.layout.body_size <= tick + run.layout.delay
+  claim tick <= at / link.layout.body_size <= tick + link.layout.delay
 
-  record_is_in_its_window(run, tick)
+  record_is_in_its_window(link, tick)
 }
 
 // ## When a record's bytes are there
 
-proof fn bytes_stay(run: Run, tick: Int, n: Int, later: Int) {
+proof fn bytes_stay(link: Link, tick: Int, n: Int, later: Int) {
   require n <= later
 
-  claim if run.has_bytes(tick, n) { run.has_bytes(tick, later) }
+  claim if link.has_bytes(tick, n) { link.has_bytes(tick, later) }
 }
 
-proof fn lost_frames_bring_nothing(run: Run, tick: Int, n: Int, later: Int) {
-  require n <= later, every lost in n + 1..=later { not run.has_arrived(lost) }
+proof fn lost_frames_bring_nothing(link: Link, tick: Int, n: Int, later: Int) {
+  require n <= later, every lost in n + 1..=later { not link.has_arrived(lost) }
 
-  claim run.has_bytes(tick, later) == run.has_bytes(tick, n)
+  claim link.has_bytes(tick, later) == link.has_bytes(tick, n)
 }
 
 // No frame brings anything more than `span` ticks after the record's last byte.
-proof fn late_frames_bring_nothing(run: Run, entry: Entry, tick: Int, n: Int, later: Int) {
-  require run.sections(tick) is not none, run.points_at(entry, tick), run.layout.span > 0
-  require n >= tick + entry.due_age(run.layout) + run.layout.span
+proof fn late_frames_bring_nothing(link: Link, entry: Entry, tick: Int, n: Int, later: Int) {
+  require link.sections(tick) is not none, link.points_at(entry, tick), link.layout.span > 0
+  require n >= tick + entry.due_age(link.layout) + link.layout.span
 
-  claim if run.has_bytes(tick, later) { run.has_bytes(tick, n) }
+  claim if link.has_bytes(tick, later) { link.has_bytes(tick, n) }
 
-  prove every at in run.start(tick)..run.start(tick) + run.bytes(tick).size {
-    if run.has_byte(at, later) { run.has_byte(at, n) }
+  prove every at in link.start(tick)..link.start(tick) + link.bytes(tick).size {
+    if link.has_byte(at, later) { link.has_byte(at, n) }
   } by {
-    prove at / run.layout.body_size <= tick + entry.due_age(run.layout)
+    prove at / link.layout.body_size <= tick + entry.due_age(link.layout)
   }
 }
 
-proof fn whole_record_is_offered(run: Run, tick: Int, last: Int) {
-  require last <= tick + run.layout.delay, run.is_whole(tick, last)
+proof fn whole_record_is_offered(link: Link, tick: Int, last: Int) {
+  require last <= tick + link.layout.delay, link.is_whole(tick, last)
   decreases last - tick
 
-  claim any n in tick..=last { run.has_arrived(n) and run.is_offered_by(tick, n) }
+  claim any n in tick..=last { link.has_arrived(n) and link.is_offered_by(tick, n) }
 
-  if run.is_whole(tick, last - 1) {
-    whole_record_is_offered(run, tick, last - 1)
+  if link.is_whole(tick, last - 1) {
+    whole_record_is_offered(link, tick, last - 1)
   } else {
-    if not run.has_arrived(last) { lost_frames_bring_nothing(run, tick, last - 1, last) }
+    if not link.has_arrived(last) { lost_frames_bring_nothing(link, tick, last - 1, last) }
   }
 }
 
 // ## The ring
 
 // XORing the pieces that arrived out of the parity leaves the one that didn't.
-proof fn parity_leaves_piece(run: Run, held: Held, n: Int, missing: Int, age: Int, i: Int) {
-  require held.layout == run.layout, run.has_bodies(held, n), held.lacks_only(missing)
-  require 1 <= age <= run.layout.span + 1, 0 <= i < run.layout.piece_size
-  decreases run.layout.span + 1 - age
+proof fn parity_leaves_piece(link: Link, held: Held, n: Int, missing: Int, age: Int, i: Int) {
+  require held.layout == link.layout, link.has_bodies(held, n), held.lacks_only(missing)
+  require 1 <= age <= link.layout.span + 1, 0 <= i < link.layout.piece_size
+  decreases link.layout.span + 1 - age
 
-  spec offset = (age - 1) * run.layout.piece_size + i
-  spec lost = run.cell(n - missing, (missing - 1) * run.layout.piece_size + i)
+  spec offset = (age - 1) * link.layout.piece_size + i
+  spec lost = link.cell(n - missing, (missing - 1) * link.layout.piece_size + i)
 
-  claim run.diagonal(n - age, offset) ^ held.diagonal(age, offset)
+  claim link.diagonal(n - age, offset) ^ held.diagonal(age, offset)
     == if age <= missing { lost } else { 0 }
 
-  if age > run.layout.span { return }
-  parity_leaves_piece(run, held, n, missing, age + 1, i)
-  prove 0 <= offset < run.layout.body_size
-  byte = run.cell(n - age, offset)
-  sent = run.diagonal(n - age - 1, offset + run.layout.piece_size)
-  kept = held.diagonal(age + 1, offset + run.layout.piece_size)
-  prove run.diagonal(n - age, offset) == byte ^ sent
+  if age > link.layout.span { return }
+  parity_leaves_piece(link, held, n, missing, age + 1, i)
+  prove 0 <= offset < link.layout.body_size
+  byte = link.cell(n - age, offset)
+  sent = link.diagonal(n - age - 1, offset + link.layout.piece_size)
+  kept = held.diagonal(age + 1, offset + link.layout.piece_size)
+  prove link.diagonal(n - age, offset) == byte ^ sent
   prove held.diagonal(age, offset) == if age == missing { kept } else { byte ^ kept }
   ring.xor_regroups(byte, sent, kept)
 }
 
-proof fn parity_rebuilds_cell(run: Run, held: Held, n: Int, parity: [u8], age: Int, offset: Int) {
-  require held.layout == run.layout, run.has_bodies(held, n), run.has_parity(n, parity)
-  require run.has_arrived(n), 1 <= age <= run.layout.delay, 0 <= offset < run.layout.body_size
+proof fn parity_rebuilds_cell(link: Link, held: Held, n: Int, parity: [u8], age: Int, offset: Int) {
+  require held.layout == link.layout, link.has_bodies(held, n), link.has_parity(n, parity)
+  require link.has_arrived(n), 1 <= age <= link.layout.delay, 0 <= offset < link.layout.body_size
 
-  claim run.cell_by(n - age, offset, n)
-    == (held.rebuilt_from(parity, age, offset) else run.cell_by(n - age, offset, n - 1))
+  claim link.cell_by(n - age, offset, n)
+    == (held.rebuilt_from(parity, age, offset) else link.cell_by(n - age, offset, n - 1))
 
-  if run.layout.span == 0 { return }
-  i = offset - (age - 1) * run.layout.piece_size
-  prove (offset / run.layout.piece_size + 1 == age) == (0 <= i < parity.size)
+  if link.layout.span == 0 { return }
+  i = offset - (age - 1) * link.layout.piece_size
+  prove (offset / link.layout.piece_size + 1 == age) == (0 <= i < parity.size)
   if not (0 <= i < parity.size) { return }
 
-  prove held.lacks_only(age) == (not run.has_arrived(n - age) and run.can_rebuild(n, n - age))
-  if held.lacks_only(age) { parity_leaves_piece(run, held, n, age, 1, i) }
+  prove held.lacks_only(age) == (not link.has_arrived(n - age) and link.can_rebuild(n, n - age))
+  if held.lacks_only(age) { parity_leaves_piece(link, held, n, age, 1, i) }
 }
 
-proof fn cell_carries_on(run: Run, before: Receiver, n: Int, age: Int, offset: Int) {
-  require run.receiver_is_at(before, n),
-    1 <= age <= run.layout.delay,
-    0 <= offset < run.layout.body_size
+proof fn cell_carries_on(link: Link, before: Receiver, n: Int, age: Int, offset: Int) {
+  require link.receiver_is_at(before, n),
+    1 <= age <= link.layout.delay,
+    0 <= offset < link.layout.body_size
 
-  claim before.held().cell(age - (run.gap(n) else 0) - 1, offset)
-    == run.cell_by(n - age, offset, n - 1)
+  claim before.held().cell(age - (link.gap(n) else 0) - 1, offset)
+    == link.cell_by(n - age, offset, n - 1)
 
-  newest = n - (run.gap(n) else n) - 1
-  prove run.has_cell(n - age, offset, n - 1)
-    == (newest >= 0 and n - age <= newest and run.has_cell(n - age, offset, newest))
+  newest = n - (link.gap(n) else n) - 1
+  prove link.has_cell(n - age, offset, n - 1)
+    == (newest >= 0 and n - age <= newest and link.has_cell(n - age, offset, newest))
 }
 
-proof fn ring_moves_on(run: Run, before: Receiver, held: Held, n: Int, parity: [u8]) {
-  require run.receiver_is_at(before, n), run.has_arrived(n), run.has_parity(n, parity)
-  require held.follows(before.held(), (run.gap(n) else 0) + 1, run.body(n), parity)
+proof fn ring_moves_on(link: Link, before: Receiver, held: Held, n: Int, parity: [u8]) {
+  require link.receiver_is_at(before, n), link.has_arrived(n), link.has_parity(n, parity)
+  require held.follows(before.held(), (link.gap(n) else 0) + 1, link.body(n), parity)
 
-  claim run.ring_is_at(held, n)
+  claim link.ring_is_at(held, n)
 
-  prove held.layout == run.layout and run.has_bodies(held, n)
-  prove every age in 0..=run.layout.delay {
-    every offset in 0..run.layout.body_size {
-      held.cell(age, offset) == run.cell_by(n - age, offset, n)
+  prove held.layout == link.layout and link.has_bodies(held, n)
+  prove every age in 0..=link.layout.delay {
+    every offset in 0..link.layout.body_size {
+      held.cell(age, offset) == link.cell_by(n - age, offset, n)
     }
   } by {
     if age > 0 {
-      cell_carries_on(run, before, n, age, offset)
-      parity_rebuilds_cell(run, held, n, parity, age, offset)
+      cell_carries_on(link, before, n, age, offset)
+      parity_rebuilds_cell(link, held, n, parity, age, offset)
     }
   }
 }
 
-proof fn ring_has_byte(run: Run, held: Held, n: Int, at: Int) {
-  spec base = (n - run.layout.delay) * run.layout.body_size
+proof fn ring_has_byte(link: Link, held: Held, n: Int, at: Int) {
+  spec base = (n - link.layout.delay) * link.layout.body_size
 
-  require n >= 0, at >= max(base, 0), run.ring_is_at(held, n)
+  require n >= 0, at >= max(base, 0), link.ring_is_at(held, n)
 
-  claim (held.byte(at - base) is not none) == run.has_byte(at, n)
-  claim if run.has_byte(at, n) { held.byte(at - base) == run.stream(n + 1).get(at) }
+  claim (held.byte(at - base) is not none) == link.has_byte(at, n)
+  claim if link.has_byte(at, n) { held.byte(at - base) == link.stream(n + 1).get(at) }
 
-  body_size = run.layout.body_size
+  body_size = link.layout.body_size
   frame = at / body_size
-  prove (at - base) / body_size == frame - (n - run.layout.delay)
+  prove (at - base) / body_size == frame - (n - link.layout.delay)
   prove (at - base) % body_size == at % body_size
   if frame <= n {
-    stream_only_grows(run, frame + 1, n + 1)
-    prove held.cell(n - frame, at % body_size) == run.cell_by(frame, at % body_size, n)
+    stream_only_grows(link, frame + 1, n + 1)
+    prove held.cell(n - frame, at % body_size) == link.cell_by(frame, at % body_size, n)
   }
 }
 
-proof fn ring_has_record(run: Run, held: Held, n: Int, sought: Sought) {
+proof fn ring_has_record(link: Link, held: Held, n: Int, sought: Sought) {
   spec tick = n - sought.age
 
-  require 0 <= sought.age <= run.layout.delay, run.ring_is_at(held, n)
-  require run.sections(tick) is not none, run.points_at(sought.entry, tick)
+  require 0 <= sought.age <= link.layout.delay, link.ring_is_at(held, n)
+  require link.sections(tick) is not none, link.points_at(sought.entry, tick)
 
-  claim if run.has_bytes(tick, n) {
-    sought.bytes_in(held) == run.bytes(tick)
+  claim if link.has_bytes(tick, n) {
+    sought.bytes_in(held) == link.bytes(tick)
   } else {
     sought.bytes_in(held) is none
   }
 
-  base = (n - run.layout.delay) * run.layout.body_size
-  from = run.start(tick) - base
-  bytes = run.bytes(tick)
-  stream_only_grows(run, tick + 1, n + 1)
-  if run.has_bytes(tick, n) {
+  base = (n - link.layout.delay) * link.layout.body_size
+  from = link.start(tick) - base
+  bytes = link.bytes(tick)
+  stream_only_grows(link, tick + 1, n + 1)
+  if link.has_bytes(tick, n) {
     prove every at in from..from + bytes.size { held.byte(at) == bytes[at - from] } by {
-      ring_has_byte(run, held, n, base + at)
+      ring_has_byte(link, held, n, base + at)
     }
   }
 
   if held.has_all(from, bytes.size) {
-    prove every at in run.start(tick)..run.start(tick) + bytes.size { run.has_byte(at, n) } by {
-      ring_has_byte(run, held, n, at)
+    prove every at in link.start(tick)..link.start(tick) + bytes.size { link.has_byte(at, n) } by {
+      ring_has_byte(link, held, n, at)
     }
   }
 }
@@ -305,39 +305,39 @@ proof fn offer_matches_its_checksum(arrival: Arrival, offered: Offered) {
   prove if arrival.status(offered.age) is :awaited(notice) { notice.kind is not :idle }
 }
 
-proof fn status_carries_on(run: Run, before: Receiver, n: Int, age: Int) {
-  require run.receiver_is_at(before, n), 1 <= age <= run.layout.delay
+proof fn status_carries_on(link: Link, before: Receiver, n: Int, age: Int) {
+  require link.receiver_is_at(before, n), 1 <= age <= link.layout.delay
 
-  claim run.is_status_of(before.status(age - (run.gap(n) else 0) - 1), n - age, n - 1)
+  claim link.is_status_of(before.status(age - (link.gap(n) else 0) - 1), n - age, n - 1)
 
-  lost_frames_bring_nothing(run, n - age, n - (run.gap(n) else n) - 1, n - 1)
+  lost_frames_bring_nothing(link, n - age, n - (link.gap(n) else n) - 1, n - 1)
 }
 
-proof fn frame_arrives(run: Run, arrival: Arrival, n: Int) {
+proof fn frame_arrives(link: Link, arrival: Arrival, n: Int) {
   spec before = arrival.before
-  spec gap = run.gap(n) else 0
+  spec gap = link.gap(n) else 0
 
-  require run.receiver_is_at(before, n), run.has_frame(n, arrival.frame), run.has_arrived(n)
+  require link.receiver_is_at(before, n), link.has_frame(n, arrival.frame), link.has_arrived(n)
   require before.gap_before(arrival.frame.load_le32(0)) == gap,
-    run.lost_since_offer(n) < 0x7fff_ffff
+    link.lost_since_offer(n) < 0x7fff_ffff
   require arrival.held.follows(
     before.held(),
     gap + 1,
-    run.body(n),
-    run.layout.parity_in(arrival.frame),
+    link.body(n),
+    link.layout.parity_in(arrival.frame),
   )
 
-  claim run.is_arrival_of(arrival, n)
+  claim link.is_arrival_of(arrival, n)
 
-  ring_moves_on(run, before, arrival.held, n, run.layout.parity_in(arrival.frame))
-  prove every age in 0..=run.layout.delay {
-    run.is_status_of(arrival.status(age), n - age, n - 1)
+  ring_moves_on(link, before, arrival.held, n, link.layout.parity_in(arrival.frame))
+  prove every age in 0..=link.layout.delay {
+    link.is_status_of(arrival.status(age), n - age, n - 1)
   } by {
-    if age > 0 { status_carries_on(run, before, n, age) }
+    if age > 0 { status_carries_on(link, before, n, age) }
   }
 }
 
-spec fn Run.is_offer_of(self, offered: Offered, tick: Int, n: Int) -> Bool {
+spec fn Link.is_offer_of(self, offered: Offered, tick: Int, n: Int) -> Bool {
   offered.age == n - tick
     and offered.added_at == (@first_tick + tick) % (1 << 32)
     and @tick_of(offered.added_at, n) == tick
@@ -345,112 +345,116 @@ spec fn Run.is_offer_of(self, offered: Offered, tick: Int, n: Int) -> Bool {
     and offered.bytes == @bytes(tick)
 }
 
-// A record of this run is whole as soon as its bytes are there.
-proof fn record_is_found(run: Run, held: Held, n: Int, sought: Sought) {
+// A record of this link is whole as soon as its bytes are there.
+proof fn record_is_found(link: Link, held: Held, n: Int, sought: Sought) {
   spec tick = n - sought.age
 
-  require 0 <= sought.age <= run.layout.delay, run.ring_is_at(held, n)
-  require run.sections(tick) is not none, run.points_at(sought.entry, tick)
-  require sought.now == (run.first_tick + n) % (1 << 32)
+  require 0 <= sought.age <= link.layout.delay, link.ring_is_at(held, n)
+  require link.sections(tick) is not none, link.points_at(sought.entry, tick)
+  require sought.now == (link.first_tick + n) % (1 << 32)
 
-  claim sought.outcome_in(held) == if run.has_bytes(tick, n) { :delivered } else { :lost }
-  claim if sought.whole_in(held) is some(offered) { run.is_offer_of(offered, tick, n) }
+  claim sought.outcome_in(held) == if link.has_bytes(tick, n) { :delivered } else { :lost }
+  claim if sought.whole_in(held) is some(offered) { link.is_offer_of(offered, tick, n) }
 
-  ring_has_record(run, held, n, sought)
-  reads_back(run.sections(tick) else [])
+  ring_has_record(link, held, n, sought)
+  reads_back(link.sections(tick) else [])
 }
 
-proof fn offer_is_right(run: Run, arrival: Arrival, n: Int, age: Int) {
-  require run.is_arrival_of(arrival, n), 0 <= age <= run.layout.delay
+proof fn offer_is_right(link: Link, arrival: Arrival, n: Int, age: Int) {
+  require link.is_arrival_of(arrival, n), 0 <= age <= link.layout.delay
 
-  claim (arrival.offer(age) is not none) == run.is_offered_by(n - age, n)
-  claim if arrival.offer(age) is some(offered) { run.is_offer_of(offered, n - age, n) }
+  claim (arrival.offer(age) is not none) == link.is_offered_by(n - age, n)
+  claim if arrival.offer(age) is some(offered) { link.is_offer_of(offered, n - age, n) }
 
   tick = n - age
   now = arrival.header().tick
-  prove run.is_status_of(arrival.status(age), tick, n - 1)
-  bytes_stay(run, tick, n, tick + run.layout.delay)
-  if run.sections(tick) is none { return }
-  if age == run.layout.delay {
-    record_is_found(run, arrival.held, n, Sought { entry: arrival.header().entry, age, now })
+  prove link.is_status_of(arrival.status(age), tick, n - 1)
+  bytes_stay(link, tick, n, tick + link.layout.delay)
+  if link.sections(tick) is none { return }
+  if age == link.layout.delay {
+    record_is_found(link, arrival.held, n, Sought { entry: arrival.header().entry, age, now })
   } else {
     if arrival.status(age) is :awaited(entry) {
-      record_is_found(run, arrival.held, n, Sought { entry, age, now })
+      record_is_found(link, arrival.held, n, Sought { entry, age, now })
     }
   }
 }
 
-proof fn outcome_is_right(run: Run, arrival: Arrival, n: Int) {
-  require run.is_arrival_of(arrival, n)
+proof fn outcome_is_right(link: Link, arrival: Arrival, n: Int) {
+  require link.is_arrival_of(arrival, n)
 
-  claim arrival.outcome() == run.outcome(n)
+  claim arrival.outcome() == link.outcome(n)
 
-  age = run.layout.delay
+  age = link.layout.delay
   header = arrival.header()
-  prove run.is_status_of(arrival.status(age), n - age, n - 1)
-  bytes_stay(run, n - age, n - 1, n)
-  if run.sections(n - age) is not none {
-    record_is_found(run, arrival.held, n, Sought { entry: header.entry, age, now: header.tick })
+  prove link.is_status_of(arrival.status(age), n - age, n - 1)
+  bytes_stay(link, n - age, n - 1, n)
+  if link.sections(n - age) is not none {
+    record_is_found(link, arrival.held, n, Sought { entry: header.entry, age, now: header.tick })
   }
 }
 
-proof fn status_is_settled(run: Run, arrival: Arrival, n: Int, age: Int) {
+proof fn status_is_settled(link: Link, arrival: Arrival, n: Int, age: Int) {
   spec now = arrival.header().tick
 
-  require run.is_arrival_of(arrival, n), 0 <= age < run.layout.delay
+  require link.is_arrival_of(arrival, n), 0 <= age < link.layout.delay
 
-  claim run.is_status_of(settled(arrival.status(age), age, now, arrival.held), n - age, n)
+  claim link.is_status_of(settled(arrival.status(age), age, now, arrival.held), n - age, n)
 
-  prove run.is_status_of(arrival.status(age), n - age, n - 1)
+  prove link.is_status_of(arrival.status(age), n - age, n - 1)
   if arrival.status(age) is :awaited(entry) {
-    record_is_found(run, arrival.held, n, Sought { entry, age, now })
-    if age >= entry.due_age(run.layout) + run.layout.span {
-      late_frames_bring_nothing(run, entry, n - age, n, n - age + run.layout.delay)
+    record_is_found(link, arrival.held, n, Sought { entry, age, now })
+    if age >= entry.due_age(link.layout) + link.layout.span {
+      late_frames_bring_nothing(link, entry, n - age, n, n - age + link.layout.delay)
     }
   }
 }
 
-proof fn arrival_is_noted(run: Run, before: Receiver, after: Receiver, n: Int) {
-  spec step = (run.gap(n) else 0) + 1
+proof fn arrival_is_noted(link: Link, before: Receiver, after: Receiver, n: Int) {
+  spec step = (link.gap(n) else 0) + 1
 
-  require run.receiver_is_at(before, n), run.lost_since_offer(n) < 0x7fff_ffff
+  require link.receiver_is_at(before, n), link.lost_since_offer(n) < 0x7fff_ffff
   require after.past().has_noted_frame(before.past(), step)
 
-  claim run.knows_arrivals(after, n)
+  claim link.knows_arrivals(after, n)
 }
 
-proof fn receiver_moves_on(run: Run, arrival: Arrival, n: Int, receiver: Receiver) {
-  require run.is_arrival_of(arrival, n), receiver.has_offered(arrival, down_to: 0)
+proof fn receiver_moves_on(link: Link, arrival: Arrival, n: Int, receiver: Receiver) {
+  require link.is_arrival_of(arrival, n), receiver.has_offered(arrival, down_to: 0)
   require receiver.held() == arrival.held, receiver.newest_tick() == arrival.header().tick
-  require receiver.withholds_nothing(), run.knows_arrivals(receiver, n)
+  require receiver.withholds_nothing(), link.knows_arrivals(receiver, n)
   require 0
     <= receiver.lead()
-    <= if receiver.offered().size > 0 { 0 } else { run.lost_since_offer(n) }
+    <= if receiver.offered().size > 0 { 0 } else { link.lost_since_offer(n) }
 
-  claim run.receiver_is_at(receiver, n + 1)
+  claim link.receiver_is_at(receiver, n + 1)
 
-  prove every age in 0..run.layout.delay { run.is_status_of(receiver.status(age), n - age, n) } by {
-    status_is_settled(run, arrival, n, age)
+  prove every age in 0..link.layout.delay {
+    link.is_status_of(receiver.status(age), n - age, n)
+  } by {
+    status_is_settled(link, arrival, n, age)
   }
 
-  prove every tick in n - run.layout.delay..=n {
-    if run.is_offered_by(tick, n) { receiver.offered().size > 0 }
+  prove every tick in n - link.layout.delay..=n {
+    if link.is_offered_by(tick, n) { receiver.offered().size > 0 }
   } by {
-    offer_is_right(run, arrival, n, n - tick)
+    offer_is_right(link, arrival, n, n - tick)
   }
 }
 
-proof fn copy_is_record(run: Run, got: Delivery, offered: Offered, tick: Int, n: Int) {
-  require run.sections(tick) is not none, run.is_offer_of(offered, tick, n), got.is_copy_of(offered)
+proof fn copy_is_record(link: Link, got: Delivery, offered: Offered, tick: Int, n: Int) {
+  require link.sections(tick) is not none,
+    link.is_offer_of(offered, tick, n),
+    got.is_copy_of(offered)
 
-  claim run.is_record_of(got, tick)
+  claim link.is_record_of(got, tick)
 
-  record_is_in_its_window(run, tick)
-  reads_back(run.sections(tick) else [])
+  record_is_in_its_window(link, tick)
+  reads_back(link.sections(tick) else [])
 }
 
 proof fn deliveries_are_right(
-  run: Run,
+  link: Link,
   arrival: Arrival,
   n: Int,
   receiver: Receiver,
@@ -458,54 +462,54 @@ proof fn deliveries_are_right(
 ) {
   spec offered = receiver.offered()
 
-  require run.is_arrival_of(arrival, n),
-    receiver.layout == run.layout,
+  require link.is_arrival_of(arrival, n),
+    receiver.layout == link.layout,
     receiver.has_offered(arrival, down_to: 0)
   require deliveries.size == offered.size, every i, got in deliveries { got.is_copy_of(offered[i]) }
 
-  claim run.are_deliveries_of(deliveries, n)
+  claim link.are_deliveries_of(deliveries, n)
 
   prove every i, got in deliveries {
     tick = n - offered[i].age
-    run.tick_of(got.added_at, n) == tick
-      and run.is_offered_by(tick, n)
-      and run.is_record_of(got, tick)
+    link.tick_of(got.added_at, n) == tick
+      and link.is_offered_by(tick, n)
+      and link.is_record_of(got, tick)
   } by {
-    offer_is_right(run, arrival, n, offered[i].age)
-    copy_is_record(run, got, offered[i], n - offered[i].age, n)
+    offer_is_right(link, arrival, n, offered[i].age)
+    copy_is_record(link, got, offered[i], n - offered[i].age, n)
   }
 
-  prove every tick in n - run.layout.delay..=n {
-    if run.is_offered_by(tick, n) {
-      any got in deliveries { run.tick_of(got.added_at, n) == tick }
+  prove every tick in n - link.layout.delay..=n {
+    if link.is_offered_by(tick, n) {
+      any got in deliveries { link.tick_of(got.added_at, n) == tick }
     }
   } by {
-    offer_is_right(run, arrival, n, n - tick)
+    offer_is_right(link, arrival, n, n - tick)
   }
 }
 
-proof fn answer_without_repair(run: Run, n: Int, received: Received) {
-  require run.layout.span == 0, run.has_arrived(n), run.are_deliveries_of(received.deliveries, n)
-  require received.receipt.missed_frames == (run.gap(n) else 0),
-    received.receipt.outcome == run.outcome(n)
+proof fn answer_without_repair(link: Link, n: Int, received: Received) {
+  require link.layout.span == 0, link.has_arrived(n), link.are_deliveries_of(received.deliveries, n)
+  require received.receipt.missed_frames == (link.gap(n) else 0),
+    received.receipt.outcome == link.outcome(n)
 
-  claim run.is_due(n, received)
+  claim link.is_answer_without_repair(n, received)
 
-  tick = n - run.layout.delay
-  prove every got in received.deliveries { run.tick_of(got.added_at, n) == tick }
+  tick = n - link.layout.delay
+  prove every got in received.deliveries { link.tick_of(got.added_at, n) == tick }
   if received.deliveries.size > 1 {
-    prove run.tick_of(received.deliveries[0].added_at, n)
-      < run.tick_of(received.deliveries[1].added_at, n)
+    prove link.tick_of(received.deliveries[0].added_at, n)
+      < link.tick_of(received.deliveries[1].added_at, n)
   }
 
   if received.deliveries is [got] {
-    prove run.is_offered_by(tick, n) and run.is_record_of(got, tick)
+    prove link.is_offered_by(tick, n) and link.is_record_of(got, tick)
   }
 
-  if run.sections(tick) is none { return }
-  prove every at in run.start(tick)..run.start(tick) + run.bytes(tick).size {
-    run.has_byte(at, n) == run.has_arrived(at / run.layout.body_size)
+  if link.sections(tick) is none { return }
+  prove every at in link.start(tick)..link.start(tick) + link.bytes(tick).size {
+    link.has_byte(at, n) == link.has_arrived(at / link.layout.body_size)
   } by {
-    byte_is_in_its_window(run, tick, at)
+    byte_is_in_its_window(link, tick, at)
   }
 }
