@@ -1,12 +1,13 @@
-// Runs a link from its first tick, with any records and any losses. This file is only here for its
-// proofs, and the package's users can't import it.
+// What's proved of a new packer and a new receiver together, with any records and any lost frames.
+// This file is only here for its proofs, and the package's users can't import it.
 
 import ./fit { kept_sections, required_size, whole_size }
-import ./layout { Entry, Header, Layout, checksum_of, header_size }
+import ./layout { Entry, Header, Layout, checksum_of }
 import ./notices { Status }
 import ./packer { Packer }
-import ./receiver { Arrival, Offered, Outcome, Receipt, Receiver, Sought, early_offer, settled }
-import ./record { Record, Section, is_well_formed, packed, reads_back, unpacked }
+import ./proved_receiver { Delivery, Received, receive_and_keep }
+import ./receiver { Arrival, Offered, Outcome, Receiver, Sought, settled }
+import ./record { Section, packed, reads_back }
 import ./ring { Held }
 
 part proofs/link
@@ -183,110 +184,6 @@ fn next_frame(edit packer: Packer) -> List<u8> {
 }
 
 // ## What arrives
-
-// A copy of what `deliver` was given.
-pub data Delivery {
-  added_at: u32,
-  is_trimmed: Bool,
-  bytes: List<u8>,
-  sections: List<(u8, List<u8>)>,
-}
-
-pub data Received { receipt: Receipt, deliveries: List<Delivery> }
-
-fn Delivery.new(added_at: u32, record: Record) -> Delivery {
-  claim result.added_at == added_at and result.is_trimmed == record.is_trimmed
-  claim result.bytes == record.bytes and result.sections == unpacked(record.bytes)
-
-  sections = record.sections().map(((tag, contents)) => (tag, copy contents))
-  Delivery { added_at, is_trimmed: record.is_trimmed, bytes: copy record.bytes, sections }
-}
-
-spec fn Delivery.is_copy_of(self, offered: Offered) -> Bool {
-  @added_at == offered.added_at
-    and @is_trimmed == offered.is_trimmed
-    and @bytes == offered.bytes
-    and @sections == unpacked(@bytes)
-}
-
-// What any frame delivers, even a forged one.
-pub fn receive_and_keep(edit receiver: Receiver, frame: [u8]) -> Received {
-  // `deliver` is given just what the claims of `receive` say is offered.
-  claim if succeeds { result.deliveries.size == receiver.offered().size }
-  claim if succeeds {
-    every i, got in result.deliveries { got.is_copy_of(receiver.offered()[i]) }
-  }
-
-  // The tick, the trimmed mark and the bytes that it's given match the checksum in the frame's
-  // header, or before that header is due, in the notice that came with that tick.
-  claim if succeeds {
-    every got in result.deliveries {
-      age = Int(frame.load_le32(0) -% got.added_at)
-      sum = checksum_of(got.added_at, if got.is_trimmed { :trimmed } else { :whole }, got.bytes)
-      if age == receiver.layout.delay {
-        frame.le32(9) == sum
-      } else {
-        (old receiver).status_on(frame, age) is :awaited(notice) and notice.checksum == sum
-      }
-    }
-  }
-
-  var deliveries = List<Delivery>()
-  receipt =
-    receiver.receive(frame, (added_at, record) => deliveries.push(Delivery.new(added_at, record)))
-  spec arrival = Arrival { before: old receiver, frame, held: receiver.held() }
-  prove every offered in receiver.offered() { matches_its_checksum(offered, arrival) } by {
-    offer_matches_its_checksum(arrival, offered)
-  }
-
-  Received { receipt, deliveries }
-}
-
-// Without repair, that's the bytes that its header points at, once, if they all arrived, match its
-// checksum and are a series of sections, and its tick isn't withheld.
-pub fn receive_without_repair(edit receiver: Receiver, frame: [u8]) -> Received {
-  require receiver.layout.span == 0
-
-  claim if succeeds and not (old receiver).withholds_at(frame.load_le32(0), receiver.layout.delay) {
-    result.deliveries.size == Int(result.receipt.outcome is :delivered)
-  }
-
-  claim if succeeds
-      and frame.size >= header_size
-      and Header.read(frame, receiver.layout) is some(header) {
-    entry = header.entry
-    from = receiver.layout.max_back() - entry.back
-    added_at = header.tick -% u32(receiver.layout.delay)
-    if entry.kind is :idle {
-      result.receipt.outcome is :idle
-    } else if not receiver.held().has_all(from, entry.size) {
-      result.receipt.outcome is :lost
-    } else if checksum_of(added_at, entry.kind, receiver.held().bytes(from, entry.size))
-        != entry.checksum {
-      result.receipt.outcome is :garbled
-    } else if not is_well_formed(receiver.held().bytes(from, entry.size)) {
-      result.receipt.outcome is :garbled
-    } else if (old receiver).withholds_at(header.tick, receiver.layout.delay) {
-      result.deliveries.size == 0 and result.receipt.outcome is :delivered | :lost
-    } else {
-      result.deliveries is [got]
-        and got.added_at == added_at
-        and got.is_trimmed == (entry.kind is :trimmed)
-        and got.bytes == receiver.held().bytes(from, entry.size)
-        and got.sections == unpacked(got.bytes)
-    }
-  }
-
-  // The tick, the trimmed mark and the bytes that `deliver` is given match the frame's checksum.
-  claim if succeeds {
-    every got in result.deliveries {
-      frame.le32(9)
-        == checksum_of(got.added_at, if got.is_trimmed { :trimmed } else { :whole }, got.bytes)
-    }
-  }
-
-  receive_and_keep(edit receiver, frame)
-}
 
 // The number of frames in a row that were lost just before frame n, or none if no frame arrived.
 spec fn Link.gap(self, n: Int) -> Int? {

@@ -1,3 +1,5 @@
+import ./layout { header_size }
+
 test "a link with a lost frame, worked by hand" {
   // Each body has 6 bytes. The records take 8, 4, 4 and 4, so the second shares frame 1 with the
   // first, and the others start frames 2 and 3. Each header is in the frame after its tick's.

@@ -279,32 +279,6 @@ proof fn ring_has_record(link: Link, held: Held, n: Int, sought: Sought) {
 
 // ## What's offered
 
-spec fn matches_its_checksum(offered: Offered, arrival: Arrival) -> Bool {
-  sum = checksum_of(
-    offered.added_at,
-    if offered.is_trimmed { :trimmed } else { :whole },
-    offered.bytes,
-  )
-  arrival.frame.le32(0) is some(now)
-    and now -% offered.added_at == offered.age
-    and if offered.age == arrival.before.layout.delay {
-      arrival.frame.le32(9) == sum
-    } else {
-      arrival.status(offered.age) is :awaited(notice) and notice.checksum == sum
-    }
-}
-
-proof fn offer_matches_its_checksum(arrival: Arrival, offered: Offered) {
-  require arrival.frame.size == arrival.before.layout.frame_size()
-  require Header.read(arrival.frame, arrival.before.layout) is not none
-  require 0 <= offered.age <= arrival.before.layout.delay, arrival.offer(offered.age) == offered
-
-  claim matches_its_checksum(offered, arrival)
-
-  prove Header.read(arrival.frame, arrival.before.layout) == arrival.header()
-  prove if arrival.status(offered.age) is :awaited(notice) { notice.kind is not :idle }
-}
-
 proof fn status_carries_on(link: Link, before: Receiver, n: Int, age: Int) {
   require link.receiver_is_at(before, n), 1 <= age <= link.layout.delay
 

@@ -1,4 +1,34 @@
-part of proved
+part of proved_receiver
+
+// ## What a frame delivers
+
+spec fn matches_its_checksum(offered: Offered, arrival: Arrival) -> Bool {
+  sum = checksum_of(
+    offered.added_at,
+    if offered.is_trimmed { :trimmed } else { :whole },
+    offered.bytes,
+  )
+  arrival.frame.le32(0) is some(now)
+    and now -% offered.added_at == offered.age
+    and if offered.age == arrival.before.layout.delay {
+      arrival.frame.le32(9) == sum
+    } else {
+      arrival.status(offered.age) is :awaited(notice) and notice.checksum == sum
+    }
+}
+
+proof fn offer_matches_its_checksum(arrival: Arrival, offered: Offered) {
+  require arrival.frame.size == arrival.before.layout.frame_size()
+  require Header.read(arrival.frame, arrival.before.layout) is not none
+  require 0 <= offered.age <= arrival.before.layout.delay, arrival.offer(offered.age) == offered
+
+  claim matches_its_checksum(offered, arrival)
+
+  prove Header.read(arrival.frame, arrival.before.layout) == arrival.header()
+  prove if arrival.status(offered.age) is :awaited(notice) { notice.kind is not :idle }
+}
+
+// ## No record comes twice
 
 // Whether the record of the tick with this age has been offered, has had its last chance or is
 // withheld, in a way that a step back can't undo.
@@ -83,6 +113,8 @@ spec fn are_chained(timings: [Timing], reach: Int) -> Bool {
 }
 
 spec fn Timing.lap_start(self, first_tick: u32) -> Int { @added_at - Int(@tick -% first_tick) }
+
+// ## Stepping back
 
 spec fn runs_are_among(receiver: Receiver, accepted: [u32]) -> Bool {
   every age: u32 {
