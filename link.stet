@@ -308,19 +308,15 @@ spec fn Link.is_answer_to(self, n: Int, received: Received) -> Bool {
   received.receipt.missed_frames == (@gap(n) else 0)
     and received.receipt.outcome == @outcome(n)
     and @are_deliveries_of(received.deliveries, n)
-    and if @layout.span == 0 { @is_answer_without_repair(n, received) }
+    and if @layout.span == 0 { @are_deliveries_without_repair(received.deliveries, n) }
 }
 
 // Frame n has the header of the record that was added `delay` ticks earlier. Without repair, it
 // delivers that record and no other, unless one of the record's own bytes was in a lost frame.
-spec fn Link.is_answer_without_repair(self, n: Int, received: Received) -> Bool {
+spec fn Link.are_deliveries_without_repair(self, deliveries: [Delivery], n: Int) -> Bool {
   tick = n - @layout.delay
-  outcome = received.receipt.outcome
-  if received.receipt.missed_frames != (@gap(n) else 0) { return false }
-  if @sections(tick) is none { return outcome is :idle and received.deliveries.size == 0 }
-  if not @has_every_byte(tick) { return outcome is :lost and received.deliveries.size == 0 }
-
-  outcome is :delivered and received.deliveries is [got] and @is_record_of(got, tick)
+  if @sections(tick) is none or not @has_every_byte(tick) { return deliveries.size == 0 }
+  deliveries is [got] and @is_record_of(got, tick)
 }
 
 // These two don't depend on where a record is placed. No earlier traffic can crowd out a record
@@ -435,7 +431,7 @@ fn Link.receive(self, edit receiver: Receiver, n: Size, frame: [u8]) -> Received
     deliveries_are_right(self, arrival, n, receiver, received.deliveries)
     arrival_is_noted(self, old receiver, receiver, n)
     receiver_moves_on(self, arrival, n, receiver)
-    if @layout.span == 0 { answer_without_repair(self, n, received) }
+    if @layout.span == 0 { deliveries_without_repair(self, n, received.deliveries) }
   }
 
   received

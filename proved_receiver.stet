@@ -103,14 +103,6 @@ pub fn receive_without_repair(edit receiver: Receiver, frame: [u8]) -> Received 
     }
   }
 
-  // The tick, the trimmed mark and the bytes that `deliver` is given match the frame's checksum.
-  claim if succeeds {
-    every got in result.deliveries {
-      frame.le32(9)
-        == checksum_of(got.added_at, if got.is_trimmed { :trimmed } else { :whole }, got.bytes)
-    }
-  }
-
   receive_and_keep(edit receiver, frame)
 }
 

@@ -462,21 +462,18 @@ proof fn deliveries_are_right(
   }
 }
 
-proof fn answer_without_repair(link: Link, n: Int, received: Received) {
-  require link.layout.span == 0, link.has_arrived(n), link.are_deliveries_of(received.deliveries, n)
-  require received.receipt.missed_frames == (link.gap(n) else 0),
-    received.receipt.outcome == link.outcome(n)
+proof fn deliveries_without_repair(link: Link, n: Int, deliveries: [Delivery]) {
+  require link.layout.span == 0, link.has_arrived(n), link.are_deliveries_of(deliveries, n)
 
-  claim link.is_answer_without_repair(n, received)
+  claim link.are_deliveries_without_repair(deliveries, n)
 
   tick = n - link.layout.delay
-  prove every got in received.deliveries { link.tick_of(got.added_at, n) == tick }
-  if received.deliveries.size > 1 {
-    prove link.tick_of(received.deliveries[0].added_at, n)
-      < link.tick_of(received.deliveries[1].added_at, n)
+  prove every got in deliveries { link.tick_of(got.added_at, n) == tick }
+  if deliveries.size > 1 {
+    prove link.tick_of(deliveries[0].added_at, n) < link.tick_of(deliveries[1].added_at, n)
   }
 
-  if received.deliveries is [got] {
+  if deliveries is [got] {
     prove link.is_offered_by(tick, n) and link.is_record_of(got, tick)
   }
 
