@@ -11,7 +11,7 @@ must not panic
 
 import ./accepted { Accepted }
 import ./layout { Layout, Span }
-import ./position { Position }
+import ./position { Position, origin }
 import ./spared { Spared }
 import ./stretches { Stretches }
 
@@ -31,7 +31,7 @@ data OfferedTicks {
 pub type History {
   pub readonly position: Position,
   spared: Spared,
-  accepted: Accepted,
+  pub readonly accepted: Accepted,
   offered: OfferedTicks,
 
   // What `offered` was at the last step back. No tick comes twice without another, so the gaps that
@@ -54,15 +54,15 @@ pub type History {
 
 pub fn History.new(layout: Layout) -> History {
   claim result.withholds_nothing() and result.position.lead == 0
-  claim result.accepted_ticks().newest_tick() == 1 << 63
-  claim every age: u32 { not result.accepted_ticks().has_run_at(age) }
+  claim result.accepted.newest_tick() == origin
+  claim every age: u32 { not result.accepted.has_run_at(age) }
 
   slots = layout.delay + 1
   no_ticks = OfferedTicks { stretches: Stretches.new(), open: List.filled(slots, none) }
   History {
     position: Position.new(),
     spared: Spared.only(0),
-    accepted: Accepted.new(Position.new().now),
+    accepted: Accepted.new(origin),
     offered: no_ticks,
     withheld: no_ticks,
     latest: List.filled(slots, Mark { tick: 0, checksum: 0 }),
@@ -192,8 +192,6 @@ pub spec fn History.is_withheld(self, age: Int) -> Bool {
 
   @is_among(@withheld, @tick_at(age))
 }
-
-pub spec fn History.accepted_ticks(self) -> Accepted { @accepted }
 
 pub spec fn History.is_repeat(self, age: Int) -> Bool {
   opaque

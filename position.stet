@@ -9,6 +9,10 @@ must not panic
 
 pub const lap: u64 = 1 << 32
 
+// Where every receiver starts. It's halfway around a u64, since the ticks on each side of a wrap
+// would seem to be far apart.
+pub const origin: u64 = 1 << 63
+
 pub type Position {
   // The tick of the newest frame.
   pub readonly now: u64,
@@ -18,10 +22,7 @@ pub type Position {
   pub readonly lead: i32,
 }
 
-pub fn Position.new() -> Position {
-  // Halfway around, since the ticks on each side of a wrap would seem to be far apart.
-  Position { now: 1 << 63, lead: 0 }
-}
+pub fn Position.new() -> Position { Position { now: origin, lead: 0 } }
 
 // How much later than the newest frame one is whose tick seems to be `step` later. It's a lap more
 // or less than that, if the step passes halfway around from the anchor.

@@ -149,21 +149,18 @@ fn ticks_offered_by(edit receiver: Receiver, frame: [u8], tag: u8) -> List<u32>?
   }
 
   claim if result is some(ticks) {
-    step = (old receiver).step_to(frame.load_le32(0))
     receiver.newest_tick() == frame.load_le32(0)
       and receiver.lead()
-        == if ticks.size > 0 { 0 } else { (old receiver).past().position.lead_after(step) }
+        == if ticks.size > 0 { 0 } else { (old receiver).lead_at(frame.load_le32(0)) }
   } else {
     receiver.newest_tick() == (old receiver).newest_tick()
       and receiver.lead() == (old receiver).lead()
   }
 
-  spec accepted = (old receiver).past().accepted_ticks()
-
   claim if result is none {
-    identical(receiver.past().accepted_ticks(), accepted)
+    receiver.has_accepted_nothing_since(old receiver)
   } else {
-    receiver.past().accepted_ticks().follows(accepted, (old receiver).step_to(frame.load_le32(0)))
+    receiver.has_noted_tick(old receiver, frame.load_le32(0))
   }
 
   var ticks = List<u32>()
@@ -306,10 +303,9 @@ pub fn reception_of(layout: Layout, frames: [List<u8>], tag: u8) -> ProofOnly<Re
   spec var accepted: List<u32> = []
   spec var has_stepped_back = false
   for done, frame in frames {
-    invariant (Int(receiver.past().accepted_ticks().newest_tick()) - (1 << 63)).abs()
-      <= done * (1 << 32)
+    invariant receiver.distance_from_origin().abs() <= done * (1 << 32)
     invariant runs_are_among(receiver, accepted)
-    invariant if has_stepped_back { has_only_runs_ahead(receiver) }
+    invariant if has_stepped_back { receiver.has_only_runs_ahead() }
 
     spec before = receiver
     _ = ticks_offered_by(edit receiver, frame, tag) else continue

@@ -15,6 +15,7 @@ must not panic
 import ./history { History }
 import ./layout { Entry, Header, Layout, Span, checksum, checksum_of, no_record }
 import ./notices { Notices, Status }
+import ./position { origin }
 import ./record { Record, is_well_formed }
 import ./ring { Held, Ring }
 
@@ -98,8 +99,8 @@ pub fn Receiver.new(layout: Layout) -> Receiver {
   claim result.layout == layout and result.newest_tick() is none and result.uncounted_frames() == 0
   claim result.held().is_empty() and every age: Int { result.status(age) is :blank }
   claim result.row_length() == 0 and result.withholds_nothing() and result.lead() == 0
-  claim result.past().accepted_ticks().newest_tick() == 1 << 63
-  claim every age: u32 { not result.past().accepted_ticks().has_run_at(age) }
+  claim result.distance_from_origin() == 0
+  claim every age: u32 { not result.has_run_at(age) }
 
   Receiver {
     layout,
@@ -539,7 +540,35 @@ internal spec fn Receiver.distance_to(self, tick: u32) -> Int {
   @history.position.distance_of(@step_to(tick))
 }
 
+// How far its steps have taken it in all, counting whole laps.
+internal spec fn Receiver.distance_from_origin(self) -> Int {
+  Int(@history.accepted.newest_tick()) - origin
+}
+
+// How far the newest frame is ahead of the anchor, which position.stet explains.
 internal spec fn Receiver.lead(self) -> Int { @history.position.lead }
+
+// What that will be once a frame with this tick is taken in, unless it offers a record.
+internal spec fn Receiver.lead_at(self, tick: u32) -> Int {
+  @history.position.lead_after(@step_to(tick))
+}
+
+// Whether one of its runs has the tick that's this far behind the newest, on any lap.
+internal spec fn Receiver.has_run_at(self, age: u32) -> Bool { @history.accepted.has_run_at(age) }
+
+// Whether each later tick that it would take for a repeat is in one of its runs.
+internal spec fn Receiver.has_only_runs_ahead(self) -> Bool {
+  @last_tick is not none and @history.accepted.has_only_runs_ahead()
+}
+
+internal spec fn Receiver.has_accepted_nothing_since(self, before: Receiver) -> Bool {
+  identical(@history.accepted, before.history.accepted)
+}
+
+// Whether its memory of accepted ticks has gone on from what it was, by one frame with this tick.
+internal spec fn Receiver.has_noted_tick(self, before: Receiver, tick: u32) -> Bool {
+  @history.accepted.follows(before.history.accepted, before.step_to(tick))
+}
 
 // Whether an old frame with this tick is taken for a repeat.
 internal spec fn Receiver.is_repeat(self, tick: u32) -> Bool {
@@ -573,7 +602,7 @@ internal spec fn Receiver.has_noted_offers(self, before: Receiver, frame: [u8]) 
   step = before.step_to(now)
   ticks = before.distance_to(now)
   (every item in @offered() { @history.may_have_offered(item.age) })
-    and @lead() == (if @offered().size > 0 { 0 } else { before.history.position.lead_after(step) })
+    and @lead() == (if @offered().size > 0 { 0 } else { before.lead_at(now) })
     and (every age: i128 {
       if before.history.may_have_offered(age - ticks) { @history.may_have_offered(age) }
     })

@@ -118,27 +118,21 @@ spec fn Timing.lap_start(self, first_tick: u32) -> Int { @added_at - Int(@tick -
 
 spec fn runs_are_among(receiver: Receiver, accepted: [u32]) -> Bool {
   every age: u32 {
-    if receiver.past().accepted_ticks().has_run_at(age) {
+    if receiver.has_run_at(age) {
       receiver.newest_tick() is some(newest) and accepted.has(newest -% age)
     }
   }
 }
 
-spec fn has_only_runs_ahead(receiver: Receiver) -> Bool {
-  receiver.newest_tick() is not none and receiver.past().accepted_ticks().has_only_runs_ahead()
-}
-
 proof fn runs_stay_among(before: Receiver, after: Receiver, accepted: [u32], tick: u32) {
   require runs_are_among(before, accepted), after.newest_tick() == tick
-  require after.past()
-    .accepted_ticks()
-    .follows(before.past().accepted_ticks(), before.step_to(tick))
+  require after.has_noted_tick(before, tick)
 
   claim runs_are_among(after, accepted + [tick])
 }
 
 proof fn later_repeats_are_among(receiver: Receiver, accepted: [u32]) {
-  require runs_are_among(receiver, accepted), has_only_runs_ahead(receiver)
+  require runs_are_among(receiver, accepted), receiver.has_only_runs_ahead()
 
   claim every tick: u32 {
     if receiver.distance_to(tick) > 0 and receiver.is_repeat(tick) { accepted.has(tick) }
