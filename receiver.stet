@@ -437,6 +437,23 @@ inline fn Receiver.accept(edit self, frame: [u8]) -> Header fails BadFrame {
     @history.is_moved_from(old @history, (old self).step_to(result.tick))
   }
 
+  // Which refusal it is, so that `receive` needn't work that out again for each `deliver`.
+  claim (fails :wrong_size) == (frame.size != @layout.frame_size())
+  claim if frame.size == @layout.frame_size() {
+    (fails :bad_header) == (Header.read(frame, @layout) is none or @layout.notice_in(frame) is none)
+  }
+
+  claim if fails :reused_tick | :out_of_order {
+    tick = frame.load_le32(0)
+    if (old self).body_at(tick) is some(held) and held != @layout.body_in(frame) {
+      fails :reused_tick
+    } else {
+      fails :out_of_order
+        and (old self).gap_before(tick) >= 0x7fff_ffff
+        and ((old self).is_repeat(tick) or (old self).row_length_with(tick) < full_row)
+    }
+  }
+
   claim if fails :reused_tick { @held().is_empty() and @remembers_only_offers_of(old self) }
   claim if fails and not fails :reused_tick { @differs_only_in_row_from(old self) }
   claim never allocates
@@ -472,6 +489,8 @@ inline fn read_frame(frame: [u8], layout: Layout) -> (Header, Entry) fails BadFr
 // A tick's *step* is how much later it is than the last one that was accepted. Ticks wrap, so
 // that's measured the shorter way around, and an old tick's is 0 or less. The first frame's is 1.
 fn Receiver.step_for(self, tick: u32) -> i32 {
+  claim result == @step_to(tick)
+
   if @last_tick is some(last) { i32.wrap(tick -% last) } else { 1 }
 }
 
@@ -502,7 +521,7 @@ fn Receiver.refuse_unless_row_is_full(edit self, row: Row, tick: u32, step: i32)
 // Gives the ring and the notices a frame that the history has just moved to.
 inline fn Receiver.store(edit self, frame: [u8], notice: Entry, step: i32, is_lap_back: Bool) {
   require frame.size == @layout.frame_size(), notice.fits(@layout)
-  proved require notice.is_possible_in(@layout)
+  proved require @last_tick is not none, notice.is_possible_in(@layout)
 
   // These only go forward. So to them a step back is a gap of most of a lap, which empties them.
   gap = u32.wrap(Int(step) - 1)
