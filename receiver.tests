@@ -7,7 +7,7 @@ import ./record { Section }
 fn small_layout() -> Layout { Layout.new(header_size + 6, 3) }
 
 // Sends each text as a record at a tick of its own, and returns all the frames that carry them.
-fn send(edit packer: Packer, texts: [Str]) -> List<List<u8>> {
+fn pack_texts(edit packer: Packer, texts: [Str]) -> List<List<u8>> {
   var frames = List<List<u8>>()
   for tick in 0..texts.size + packer.layout.delay {
     if texts.get(tick) is some(text) {
@@ -22,7 +22,7 @@ fn send(edit packer: Packer, texts: [Str]) -> List<List<u8>> {
 
 fn frames_for(texts: [Str], first_tick: u32 = 0) -> List<List<u8>> {
   var packer = Packer.new(small_layout(), first_tick)
-  send(edit packer, texts)
+  pack_texts(edit packer, texts)
 }
 
 fn Receiver.texts_from(
@@ -52,7 +52,10 @@ fn Receiver.receipt_for(edit self, frame: [u8]) -> Receipt {
 }
 
 // Takes in frames that have no gap. Returns their outcomes, and each delivery's tick and text.
-fn Receiver.play(edit self, frames: [List<u8>]) -> (List<Outcome>, List<(u32, Text)>) {
+fn Receiver.outcomes_and_texts(
+  edit self,
+  frames: [List<u8>],
+) -> (List<Outcome>, List<(u32, Text)>) {
   var got = List<(u32, Text)>()
   receipts = frames.map(frame => @receive(frame, (added_at, record) => {
     got.push((added_at, record.sections().map(((_, text)) => text.utf8_lossy()).join("")))
@@ -126,11 +129,12 @@ test "a sender that reuses a tick doesn't get its record joined to the old sende
 test "a reused tick whose frame is lost garbles its record, and costs no other" {
   layout = Layout.new(header_size + 5, 2)
   var first = Packer.new(layout, 100), second = Packer.new(layout, 100)
-  frames = send(edit first, ["T7 is fine"])[..1] + send(edit second, ["T9 on fire"])[1..]
+  frames =
+    pack_texts(edit first, ["T7 is fine"])[..1] + pack_texts(edit second, ["T9 on fire"])[1..]
 
   var receiver = Receiver.new(layout)
-  expect receiver.play(frames) == ([:idle, :idle, :garbled], [])
-  expect receiver.play(send(edit second, ["T9 is out"]))
+  expect receiver.outcomes_and_texts(frames) == ([:idle, :idle, :garbled], [])
+  expect receiver.outcomes_and_texts(pack_texts(edit second, ["T9 is out"]))
     == ([:idle, :idle, :delivered], [(103, "T9 is out")])
 }
 
@@ -183,7 +187,8 @@ test "bytes that aren't a series of sections are reported, and cost no other rec
 test "a receiver with too long a delay doesn't deliver a record under an earlier tick" {
   var packer = Packer.new(Layout.new(header_size + 5, 2), 100)
   var receiver = Receiver.new(Layout.new(header_size + 5, 4))
-  expect receiver.play(send(edit packer, ["T9 on fire"])) == ([:idle, :idle, :garbled], [])
+  expect receiver.outcomes_and_texts(pack_texts(edit packer, ["T9 on fire"]))
+    == ([:idle, :idle, :garbled], [])
 }
 
 // These are frames of 20 bytes with a delay of 1, for "ok" at tick 100.
@@ -197,28 +202,28 @@ fn frames_for_ok() -> List<List<u8>> {
 test "a record and its checksum, worked by hand" {
   layout = Layout.new(20, 1)
   var packer = Packer.new(layout, 100), receiver = Receiver.new(layout)
-  expect send(edit packer, ["ok"]) == frames_for_ok()
-  expect receiver.play(frames_for_ok()) == ([:idle, :delivered], [(100, "ok")])
+  expect pack_texts(edit packer, ["ok"]) == frames_for_ok()
+  expect receiver.outcomes_and_texts(frames_for_ok()) == ([:idle, :delivered], [(100, "ok")])
 }
 
 test "a record is garbled if its bytes, its kind or its checksum change" {
   var frames = frames_for_ok(), receiver = Receiver.new(Layout.new(20, 1))
   (n, at, byte) = each((0, 17, u8('j')), (1, 8, 2), (1, 9, 0), (1, 12, 0))
   frames[n][at] = byte
-  expect receiver.play(frames) == ([:idle, :garbled], [])
+  expect receiver.outcomes_and_texts(frames) == ([:idle, :garbled], [])
 }
 
 test "an idle frame with a checksum is refused, and the record that began in it is lost" {
   var frames = frames_for_ok(), receiver = Receiver.new(Layout.new(20, 1))
   frames[0][12] = 1
   expect receiver.receipt_for(frames[0]) fails :bad_header
-  expect receiver.play(frames[1..]) == ([:lost], [])
+  expect receiver.outcomes_and_texts(frames[1..]) == ([:lost], [])
 }
 
 test "the checksum doesn't cover a body's unused bytes" {
   var frames = frames_for_ok(), receiver = Receiver.new(Layout.new(20, 1))
   frames[0][19] = 1
-  expect receiver.play(frames) == ([:idle, :delivered], [(100, "ok")])
+  expect receiver.outcomes_and_texts(frames) == ([:idle, :delivered], [(100, "ok")])
 }
 
 data DiskFull {}
@@ -234,7 +239,7 @@ test "the caller's failure passes through, and its frame still counts as receive
 // Each of these frames delivers a record.
 fn steady_frames() -> List<List<u8>> {
   var packer = Packer.new(Layout.new(32, 0), 0)
-  send(edit packer, List.filled(11, "ok"))
+  pack_texts(edit packer, List.filled(11, "ok"))
 }
 
 fn Receiver.fail_to_deliver(edit self, frame: [u8]) {

@@ -3,7 +3,7 @@
 import framepack { BadFrame, Layout, Receiver }
 import random
 import ./plain { Part, Placed }
-import ./sender { Offers, contents_of, draw_any_layout, draw_offers, send }
+import ./sender { Inputs, contents_of, draw_any_layout, draw_inputs, pack_and_compare }
 import ./turbine { with_tick }
 
 // Each frame comes `copies` times running, and arrival `at` is damaged. Expects every record from
@@ -57,7 +57,8 @@ test "a damaged tick costs no record that was added four or more ticks after it"
 ) {
   var rng = random.new(seed)
   layout = draw_any_layout(edit rng)
-  (placed, frames) = send(layout, draw_offers(edit rng, layout, 50), ~u32(ticks_to_wrap))
+  (placed, frames) =
+    pack_and_compare(layout, draw_inputs(edit rng, layout, 50), ~u32(ticks_to_wrap))
   at = if rng.below(8) == 0 { 0 } else { rng.below(40) }
   for error in errors_for(layout) {
     expect_recovery(layout, placed, frames, at, error)
@@ -67,8 +68,8 @@ test "a damaged tick costs no record that was added four or more ticks after it"
 
 test "three ticks ahead is the worst case, since the third real frame looks like a reused tick" {
   layout = Layout.new(32, delay: 0)
-  offers: Offers = List.filled_by(6, n => some([Part { tag: 1, rank: none, bytes: [u8(n)] }]))
-  var (placed, frames) = send(layout, offers, 100), receiver = Receiver.new(layout)
+  inputs: Inputs = List.filled_by(6, n => some([Part { tag: 1, rank: none, bytes: [u8(n)] }]))
+  var (placed, frames) = pack_and_compare(layout, inputs, 100), receiver = Receiver.new(layout)
   expect_recovery(layout, placed, frames, at: 1, error: 3)
 
   frames[1].store_le32(0, 104)
@@ -83,10 +84,10 @@ test "it recovers in the layouts with the largest frames and the longest delays"
   set_time_limit(120s)
   (frame_size, delay, span) = each((65_548, 0, 0), (65_557, 1, 1), (14, 65_534, 0), (24, 65_534, 1))
   layout = Layout.new(frame_size, delay, span)
-  offers: Offers = List.filled_by(12, n => {
+  inputs: Inputs = List.filled_by(12, n => {
     some(if n % 2 == 0 { [] } else { [Part { tag: 1, rank: none, bytes: [u8(n)] }] })
   })
 
-  (placed, frames) = send(layout, offers, 100)
+  (placed, frames) = pack_and_compare(layout, inputs, 100)
   expect_recovery(layout, placed, frames, at: 3, error: 1 << 30)
 }

@@ -1,7 +1,9 @@
 // Short links at the edges of the rules, worked by hand. Ticks start at 100, and a frame or a
 // record is named by its real tick.
 import framepack { BadFrame, Fitted, Layout, Outcome, Packer, Receiver, Section }
-import ./turbine { offered_by, play, send, ticks, times, with_repair, with_tick, without_repair }
+import ./turbine {
+  answers_to, offered_by, status_frames, ticks, times, with_repair, with_tick, without_repair,
+}
 
 fn layout_refusal(frame_size: Int, delay: Int, span: Int) -> Text {
   _ = Layout.new(frame_size, delay, span) catch refusal { return "{refusal}" }
@@ -50,13 +52,13 @@ test "a record that fills the window leaves one body for the next, whose refusal
 // Frames 110 to 112 are lost, and then there are this many more gaps of four frames. Returns the
 // answers to those three when they come after frame 499, and to frames 500 to 502.
 fn answers_to_late_frames(later_gaps: Int) -> List<Text> {
-  frames = send(without_repair(), count: 403)
+  frames = status_frames(without_repair(), count: 403)
   in_time = frames[..400].filter(frame => {
     tick = frame.load_le32(0)
     not (110 <= tick <= 112 or (120 <= tick < 120 + 10 * later_gaps and tick % 10 < 4))
   })
 
-  play(without_repair(), in_time + frames[10..13] + frames[400..])[in_time.size..]
+  answers_to(without_repair(), in_time + frames[10..13] + frames[400..])[in_time.size..]
 }
 
 test "late frames in the gap before the oldest of the last 32 runs cause a step back" {
@@ -69,7 +71,7 @@ test "late frames in an older gap are taken for repeats" {
 }
 
 test "a link that loses every third frame is silent until it passes a damaged tick" {
-  var sent = send(without_repair(), count: 1000)
+  var sent = status_frames(without_repair(), count: 1000)
   sent[102] = with_tick(sent[102], 1000)
   arrived = ticks(100, 1099).filter(tick => tick % 3 != 2)
   frames = arrived.map(tick => sent[tick - 100])
@@ -77,7 +79,7 @@ test "a link that loses every third frame is silent until it passes a damaged ti
     == (ticks(100, 199) + ticks(1000, 1096)).filter(tick => tick % 3 == 1)
 
   refused = arrived.count(tick => 204 <= tick <= 1000)
-  expect play(without_repair(), frames)[arrived.count(tick => tick < 202)..][..refused + 2]
+  expect answers_to(without_repair(), frames)[arrived.count(tick => tick < 202)..][..refused + 2]
     == times(1, "lost, missed 798") + times(refused, "out_of_order") + ["delivered 1000, missed 1"]
 }
 
@@ -89,7 +91,8 @@ test "a restart can lose a record with no sign in any receipt" {
     copy packer.tick()
   })
 
-  answers = play(with_repair(), before + send(with_repair(), first_tick: 106, count: 6))
+  answers =
+    answers_to(with_repair(), before + status_frames(with_repair(), first_tick: 106, count: 6))
   expect answers[..3] == ["idle 100", "idle 101", "idle 102"]
   expect answers[3..6] == ["delivered 103", "delivered 104", "delivered"]
   expect answers[6..9] == ["idle 106", "idle 107", "idle 108"]

@@ -2,8 +2,8 @@
 // for the next lap's, or a new one for the last lap's.
 import framepack { Layout, Packer, Section }
 import random
-import ./sender { draw_any_layout, draw_offers }
-import ./turbine { offered_by, send, ticks, with_repair, with_tick, without_repair }
+import ./sender { draw_any_layout, draw_inputs, pack_and_compare }
+import ./turbine { offered_by, status_frames, ticks, with_repair, with_tick, without_repair }
 
 fn with_top_bit_flipped(frame: [u8]) -> List<u8> {
   with_tick(copy frame, frame.load_le32(0) ^ 0x8000_0000)
@@ -34,7 +34,7 @@ test "three ticks with the top bit flipped don't make a record come twice" {
 }
 
 test "a damaged copy among repeated frames doesn't make a record come twice" {
-  frames = send(without_repair(), count: 21)
+  frames = status_frames(without_repair(), count: 21)
   arrivals = frames[..6] + [with_top_bit_flipped(frames[4])] + frames[1..]
   expect offered_by(without_repair(), arrivals) == ticks(100, 118)
 }
@@ -51,7 +51,7 @@ test "no record comes twice, whichever ticks are damaged and whichever frames co
 ) {
   var rng = random.new(seed)
   layout = draw_any_layout(edit rng)
-  (_, frames) = sender.send(layout, draw_offers(edit rng, layout, 80), ~u32(ticks_to_wrap))
+  (_, frames) = pack_and_compare(layout, draw_inputs(edit rng, layout, 80), ~u32(ticks_to_wrap))
   for damage in [5, 30, 70] {
     var arrivals = List<List<u8>>(), n = 0, error: u32 = 0
     while n < frames.size and arrivals.size < 400 {
@@ -71,7 +71,7 @@ test "no record comes twice, whichever ticks are damaged and whichever frames co
 test "no record comes twice, however many steps the damage takes to go around" {
   step: u32 = each(1 << 16, 1 << 24, 1 << 30)
   laps = each(1, 3)
-  frames = send(without_repair())
+  frames = status_frames(without_repair())
   damaged = List.filled_by((laps << 32) / step - 1, n => {
     with_tick(frames[9], 109 +% u32.wrap(n + 1) *% step)
   })
@@ -82,13 +82,14 @@ test "no record comes twice, however many steps the damage takes to go around" {
 // This many frames from tick 100, and a few from each restart on the way around.
 fn first_lap(layout: Layout, count: Size) -> List<List<u8>> {
   restarts: List<u32> = [1 << 30, 2 << 30, 3 << 30]
-  send(layout, count: count) + restarts.flat_map(tick => send(layout, tick, count: 10))
+  status_frames(layout, count: count)
+    + restarts.flat_map(tick => status_frames(layout, tick, count: 10))
 }
 
 test "three ticks with the top bit flipped don't silence a receiver on its second lap" {
   layout = without_repair()
   earlier = first_lap(layout, count: 6000)
-  var frames = send(layout, first_tick: 1000, count: 3000)
+  var frames = status_frames(layout, first_tick: 1000, count: 3000)
   for n in 100..=102 { frames[n] = with_top_bit_flipped(frames[n]) }
   expect offered_by(layout, earlier + frames)
     == offered_by(layout, earlier) + ticks(1000, 1097) + ticks(1105, 3997)
@@ -97,7 +98,7 @@ test "three ticks with the top bit flipped don't silence a receiver on its secon
 test "on any lap, records come again soon after a few ticks with the same damage" (seed: u64) {
   var rng = random.new(seed)
   layout = draw_any_layout(edit rng)
-  (placed, frames) = sender.send(layout, draw_offers(edit rng, layout, 50), 100)
+  (placed, frames) = pack_and_compare(layout, draw_inputs(edit rng, layout, 50), 100)
 
   // Each lap uses the ticks that the last will, and restarts on its way around.
   var lap = copy frames
@@ -124,7 +125,7 @@ test "on any lap, records come again soon after a few ticks with the same damage
 test "outages that add up to less than a lap cost a young receiver no record" {
   layout = with_repair()
   outage: u32 = each(1 << 30, 1_400_000_000, 0x7fff_ffe0)
-  var frames = send(layout), first_tick: u32 = 100
+  var frames = status_frames(layout), first_tick: u32 = 100
   while Int(first_tick) + 2 * outage < 1 << 32 {
     first_tick += outage
     var idle = Packer.new(layout, first_tick)
@@ -132,7 +133,7 @@ test "outages that add up to less than a lap cost a young receiver no record" {
   }
 
   first_tick += outage
-  expect offered_by(layout, frames + send(layout, first_tick))
+  expect offered_by(layout, frames + status_frames(layout, first_tick))
     == ticks(100, 115) + ticks(first_tick, first_tick + 15)
 }
 
@@ -144,7 +145,7 @@ test "a record that's awaited as a short gap passes halfway around comes just on
   frames = List.filled_by(4, _ => copy packer.tick())
 
   earlier = frames[..each(0, 3)]
-  halfway = send(layout, first_tick: 0x8000_0065, count: 1)
+  halfway = status_frames(layout, first_tick: 0x8000_0065, count: 1)
   offered = offered_by(layout, earlier + halfway + [0, 2, 3].map(n => frames[n]))
   expect offered.sorted() == [100, 0x8000_0065]
 }

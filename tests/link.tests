@@ -3,7 +3,7 @@ import framepack { BadFrame, Layout, Outcome, Packer, Receiver, Record, Section 
 import random
 import ./plain { Part, Placed }
 import ./plain_past { Past }
-import ./sender { Offers, contents_of, draw_offers, send }
+import ./sender { Inputs, contents_of, draw_inputs, pack_and_compare }
 
 // A record's tick, whether it was trimmed, and its sections.
 type Contents = (u32, Bool, List<(u8, List<u8>)>)
@@ -66,7 +66,8 @@ test "a lossy link agrees with the plain version" (
 ) {
   var rng = random.new(seed)
   layout = Layout.new(13 + body_size, delay)
-  (placed, frames) = send(layout, draw_offers(edit rng, layout, 120), ~u32(ticks_to_wrap))
+  (placed, frames) =
+    pack_and_compare(layout, draw_inputs(edit rng, layout, 120), ~u32(ticks_to_wrap))
   receive(layout, placed, frames, frames.map(_ => false))
   receive(layout, placed, frames, frames.map(_ => rng.below(100) < loss))
 }
@@ -81,7 +82,8 @@ test "a restart costs only the records whose headers hadn't left" (
   layout = Layout.new(13 + body_size, delay)
   var placed = List<Placed?>(), frames = List<List<u8>>()
   for _ in 0..5 {
-    (its_placed, its_frames) = send(layout, draw_offers(edit rng, layout, 20), u32(frames.size))
+    (its_placed, its_frames) =
+      pack_and_compare(layout, draw_inputs(edit rng, layout, 20), u32(frames.size))
     lifetime = rng.between(1, 20)
     offset = frames.size * body_size
     for tick, entry in its_placed[..lifetime] {
@@ -112,8 +114,8 @@ fn run_with_restarts(
   var receiver = Receiver.new(layout), row = List<Int>(), offered = Map<Int, Contents>()
   var past = Past { delay: layout.delay }
   for _ in 0..8 {
-    offers = draw_offers(edit rng, layout, 20)
-    (placed, frames) = send(layout, offers, u32.wrap(first - ticks_to_wrap))
+    inputs = draw_inputs(edit rng, layout, 20)
+    (placed, frames) = pack_and_compare(layout, inputs, u32.wrap(first - ticks_to_wrap))
     lifetime = rng.between(1, frames.size)
     var is_missing = List.filled(lifetime, true)
     for n, frame in frames[..lifetime] {
@@ -203,7 +205,7 @@ test "a receiver with any other delay than the sender's delivers nothing" (
 ) {
   var rng = random.new(seed)
   layout = Layout.new(13 + body_size, delay)
-  (_, frames) = send(layout, draw_offers(edit rng, layout, 40), ~u32(ticks_to_wrap))
+  (_, frames) = pack_and_compare(layout, draw_inputs(edit rng, layout, 40), ~u32(ticks_to_wrap))
   for other_delay in 0..=10 {
     if other_delay == delay { continue }
     var receiver = Receiver.new(Layout.new(layout.frame_size(), other_delay)), ticks = List<u32>()
@@ -232,7 +234,7 @@ test "at each receipt, the receipts so far have counted every missed frame once"
   layout = Layout.new(13 + body_size, delay)
   var receiver = Receiver.new(layout)
   for _ in 0..8 {
-    (_, frames) = send(layout, draw_offers(edit rng, layout, 20), u32.wrap(first))
+    (_, frames) = pack_and_compare(layout, draw_inputs(edit rng, layout, 20), u32.wrap(first))
     for n, sent in frames {
       // A burst's first frame arrives, so that two outages can't make one that's too long.
       if n > 0 and rng.below(4) == 0 { continue }
@@ -264,11 +266,11 @@ fn damaged(take frame: List<u8>, at: Size) -> List<u8> {
   frame
 }
 
-test "every pattern of losses in a short run" {
+test "every pattern of losses on a short link" {
   var rng = random.new(each(0..3))
   delay = each(0..=3)
   layout = Layout.new(13 + 8, delay)
-  (placed, frames) = send(layout, draw_offers(edit rng, layout, 9 - delay), 0)
+  (placed, frames) = pack_and_compare(layout, draw_inputs(edit rng, layout, 9 - delay), 0)
   for pattern in 0..1 << 9 {
     receive(layout, placed, frames, List.filled_by(9, n => (pattern >> n) & 1 == 1))
   }
@@ -280,8 +282,8 @@ test "the largest record, in the layouts with the largest window" {
   var rng = random.new(1)
   too_large = Part { tag: 1, rank: none, bytes: rng.bytes(65_533) }
   largest = Part { tag: 2, rank: none, bytes: rng.bytes(65_532) }
-  offers: Offers = [some([too_large]), some([largest]), some([largest])]
-  (placed, frames) = send(layout, offers, 0)
+  inputs: Inputs = [some([too_large]), some([largest]), some([largest])]
+  (placed, frames) = pack_and_compare(layout, inputs, 0)
   expect placed.map(record => record is not none) == [false, true, delay == 0]
   receive(layout, placed, frames, frames.map(_ => false))
 }

@@ -1,20 +1,23 @@
-// Noise often damages the ticks of two frames running. However much came before, the receiver has
-// to recover from such a pair as it does when it's new.
+// Noise often damages the ticks of several frames running, as a *pair* or as a *burst* of up to 32.
+// Whatever noise, losses and outages came before, the receiver has to recover as it does when it's
+// new.
 import framepack { BadFrame, Layout, Packer, Receiver }
 import random
 import ./sender { draw_any_layout }
-import ./turbine { offered_by, play, send, ticks, times, with_repair, with_tick, without_repair }
+import ./turbine {
+  answers_to, offered_by, status_frames, ticks, times, with_repair, with_tick, without_repair,
+}
 
 // Frames 100 to 10,099. Nine have a damaged tick each, and then 2,000 and 2,001 are a pair.
-fn noisy_run(layout: Layout) -> List<List<u8>> {
-  var frames = send(layout, count: 10_000)
+fn noisy_frames(layout: Layout) -> List<List<u8>> {
+  var frames = status_frames(layout, count: 10_000)
   for k in 1..=9 { frames[10 * k].store_le32(0, u32(k * k * 1000)) }
   frames[1900].store_le32(0, 1_000_000)
   frames[1901].store_le32(0, 2_000_000)
   frames
 }
 
-// The records that come after this one, in a run where none comes twice.
+// The records that come after this one, on a link where none comes twice.
 fn offered_after(last: u32, layout: Layout, frames: [List<u8>]) -> List<u32> {
   offered = offered_by(layout, frames)
   expect Set.of(offered).size == offered.size
@@ -22,9 +25,9 @@ fn offered_after(last: u32, layout: Layout, frames: [List<u8>]) -> List<u32> {
 }
 
 test "it recovers from a pair after nine damaged ticks" {
-  frames = noisy_run(without_repair())
+  frames = noisy_frames(without_repair())
   expect offered_after(1997, without_repair(), frames) == ticks(2004, 10_097)
-  expect play(without_repair(), frames)[1900..1907]
+  expect answers_to(without_repair(), frames)[1900..1907]
     == ["lost, missed 998000", "lost, missed 999999"]
       + times(2, "out_of_order")
       + times(2, "lost")
@@ -32,16 +35,16 @@ test "it recovers from a pair after nine damaged ticks" {
 }
 
 test "it recovers from that pair with repair" {
-  expect offered_after(1999, with_repair(), noisy_run(with_repair())) == ticks(2004, 10_099)
+  expect offered_after(1999, with_repair(), noisy_frames(with_repair())) == ticks(2004, 10_099)
 }
 
 test "it recovers from that pair when each frame comes twice" {
-  frames = noisy_run(without_repair()).flat_map(frame => [frame, frame])
+  frames = noisy_frames(without_repair()).flat_map(frame => [frame, frame])
   expect offered_after(1997, without_repair(), frames) == ticks(2004, 10_097)
 }
 
 test "each of a day's 863 pairs costs six records" {
-  var frames = send(without_repair(), count: 86_400)
+  var frames = status_frames(without_repair(), count: 86_400)
   for k in 1..=863 {
     frames[100 * k].store_le32(0, u32(100 + 100 * k + (1 << (10 + k % 10))))
     frames[100 * k + 1].store_le32(0, u32(101 + 100 * k + (1 << 24)))
@@ -54,27 +57,27 @@ test "each of a day's 863 pairs costs six records" {
 
 test "it recovers from a pair that follows seven outages and a lost frame" {
   layout = without_repair()
-  earlier = List.filled_by(7, k => send(layout, u32(100 + k * 100_000), count: 100))
-  var frames = send(layout, first_tick: 700_100, count: 10_000)
+  earlier = List.filled_by(7, k => status_frames(layout, u32(100 + k * 100_000), count: 100))
+  var frames = status_frames(layout, first_tick: 700_100, count: 10_000)
   frames[101].store_le32(0, 750_000)
   frames[102].store_le32(0, 2_000_000)
   _ = frames.remove(99)
-  expect offered_after(700_200, layout, earlier.flat_map(run => run) + frames)
+  expect offered_after(700_200, layout, earlier.flat_map(it => it) + frames)
     == ticks(700_205, 710_097)
 }
 
 test "it recovers from three damaged ticks that follow seven outages" {
   layout = without_repair()
-  earlier = List.filled_by(7, k => send(layout, u32(100 + k * 100_000), count: 100))
-  var frames = send(layout, first_tick: 700_100, count: 10_000)
+  earlier = List.filled_by(7, k => status_frames(layout, u32(100 + k * 100_000), count: 100))
+  var frames = status_frames(layout, first_tick: 700_100, count: 10_000)
   for n, tick in [u32(750_000), 750_001, 2_000_000] { frames[100 + n].store_le32(0, tick) }
-  expect offered_after(700_200, layout, earlier.flat_map(run => run) + frames)
+  expect offered_after(700_200, layout, earlier.flat_map(it => it) + frames)
     == ticks(700_205, 710_097)
 }
 
 // A link that knows nothing of what its receiver remembers. A *fresh* frame is a sound one at a
 // tick that was never accepted, so three in a row must never all be `out_of_order`.
-type Link {
+type NoisyLink {
   packer: Packer,
   receiver: Receiver,
   copies: Size,
@@ -83,7 +86,7 @@ type Link {
 }
 
 // Sends the next frame with these bits of its tick flipped, and says whether it was accepted.
-fn Link.pass(edit self, flipped: u32 = 0) -> Bool {
+fn NoisyLink.pass(edit self, flipped: u32 = 0) -> Bool {
   _ = @packer.add([])
   sent = copy @packer.tick()
   tick = sent.load_le32(0) ^ flipped
@@ -103,9 +106,9 @@ fn Link.pass(edit self, flipped: u32 = 0) -> Bool {
   is_accepted
 }
 
-fn draw_link(edit rng: random.Rng) -> Link {
+fn draw_link(edit rng: random.Rng) -> NoisyLink {
   layout = draw_any_layout(edit rng)
-  Link {
+  NoisyLink {
     packer: Packer.new(layout, u32.wrap(rng.between(-2000, 2000))),
     receiver: Receiver.new(layout),
     copies: Size(rng.between(1, 2)),

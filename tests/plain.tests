@@ -1,20 +1,20 @@
 // A slow and plain packer, written from SPEC.md and the format. It calls nothing in the package.
-// It keeps the whole run's bodies as one stream, with no ring and no queue.
+// It keeps the whole link's bodies as one stream, with no ring and no queue.
 
 pub data Part { tag: u8, rank: u8?, bytes: List<u8> }
 
 // A record, and where it lies in the stream.
 pub data Placed { parts: List<Part>, is_trimmed: Bool, start: Int, end: Int }
 
-// Returns what becomes of the record that's offered at each tick, which is none if there was no
+// Returns what becomes of the record that's given at each tick, which is none if there was no
 // record or it was refused.
-pub fn place(offers: [List<Part>?], body_size: Int, delay: Int) -> List<Placed?> {
+pub fn place(inputs: [List<Part>?], body_size: Int, delay: Int) -> List<Placed?> {
   var placed = List<Placed?>(), used_to = 0
-  for tick, offer in offers {
+  for tick, input in inputs {
     // Frames before this tick's have left, and the record can't wait for one past tick + delay.
     start = max(used_to, tick * body_size)
     room = (tick + delay + 1) * body_size - start
-    if offer is some(parts) and choose(parts, room) is some(kept) {
+    if input is some(parts) and choose(parts, room) is some(kept) {
       used_to = start + size_of(kept)
       placed.push(Placed { parts: kept, is_trimmed: kept != parts, start, end: used_to })
     } else {

@@ -4,7 +4,7 @@ import random
 import ./plain { Part, Placed }
 import ./plain_past { Past }
 import ./plain_receiver { Answer, Call, PlainReceiver }
-import ./sender { Offers, contents_of, draw_offers, send }
+import ./sender { Inputs, contents_of, draw_inputs, pack_and_compare }
 
 fn draw_layout(edit rng: random.Rng) -> Layout {
   delay = rng.between(1, 9)
@@ -15,7 +15,7 @@ fn draw_layout(edit rng: random.Rng) -> Layout {
 test "frames with repair agree with the plain version" (seed: u64, ticks_to_wrap: u8) {
   var rng = random.new(seed)
   layout = draw_layout(edit rng)
-  _ = send(layout, draw_offers(edit rng, layout, 120), ~u32(ticks_to_wrap))
+  _ = pack_and_compare(layout, draw_inputs(edit rng, layout, 120), ~u32(ticks_to_wrap))
 }
 
 // Whether the rules in NOTES.md promise the record. This knows nothing of pieces or parity.
@@ -63,18 +63,19 @@ test "a lossy link delivers each record that it promises, once and in time" (
 ) {
   var rng = random.new(seed)
   layout = draw_layout(edit rng)
-  (placed, frames) = send(layout, draw_offers(edit rng, layout, 120), ~u32(ticks_to_wrap))
+  (placed, frames) =
+    pack_and_compare(layout, draw_inputs(edit rng, layout, 120), ~u32(ticks_to_wrap))
   for loss in [0, 5, 20, 70] {
     expect_rules_to_hold(layout, placed, frames, frames.map(_ => rng.below(100) < loss))
   }
 }
 
-test "every pattern of losses in a short run with repair" {
+test "every pattern of losses on a short link with repair" {
   set_time_limit(120s)
   var rng = random.new(each(0..3))
   (delay, span) = each((1, 1), (2, 1), (2, 2), (3, 2), (3, 3))
   layout = Layout.new(37, delay, span)
-  (placed, frames) = send(layout, draw_offers(edit rng, layout, 10 - delay), 0)
+  (placed, frames) = pack_and_compare(layout, draw_inputs(edit rng, layout, 10 - delay), 0)
   for pattern in 0..1 << 10 {
     expect_rules_to_hold(layout, placed, frames, List.filled_by(10, n => (pattern >> n) & 1 == 1))
   }
@@ -84,10 +85,10 @@ test "the largest record, and the largest that can be repaired, in the most extr
   set_time_limit(120s)
   (frame_size, delay, span) = each((65_557, 1, 1), (24, 65_534, 1), (278, 256, 255), (94, 1000, 8))
   layout = Layout.new(frame_size, delay, span)
-  var rng = random.new(1), offers: Offers = List.filled(span, none)
+  var rng = random.new(1), inputs: Inputs = List.filled(span, none)
   size = each(layout.window(), layout.window() - span * layout.body_size)
-  offers.push(some([Part { tag: 1, rank: none, bytes: rng.bytes(size - 3) }]))
-  (placed, frames) = send(layout, offers, 0)
+  inputs.push(some([Part { tag: 1, rank: none, bytes: rng.bytes(size - 3) }]))
+  (placed, frames) = pack_and_compare(layout, inputs, 0)
   expect placed[span] is not none
   for lost in [-1, span, delay, span + delay] {
     expect_rules_to_hold(layout, placed, frames, List.filled_by(frames.size, n => n == lost))
@@ -117,7 +118,7 @@ fn answer_named(name: Str) -> Answer { Answer.from_name(name) else panic("it isn
 fn draw_rough_frames(edit rng: random.Rng, layout: Layout, first_tick: u32) -> List<List<u8>> {
   var arrivals = List<List<u8>>(), first = Int(first_tick)
   for _ in 0..8 {
-    (_, frames) = send(layout, draw_offers(edit rng, layout, 30), u32.wrap(first))
+    (_, frames) = pack_and_compare(layout, draw_inputs(edit rng, layout, 30), u32.wrap(first))
     lifetime = rng.between(1, frames.size)
     trouble = [0, 3, 10, 30][rng.below(4)]
     for n, sent in frames[..lifetime] {
@@ -129,7 +130,7 @@ fn draw_rough_frames(edit rng: random.Rng, layout: Layout, first_tick: u32) -> L
       if rng.below(300) < trouble { arrivals.push(frames[rng.between(max(n - 10, 0), n)]) }
       if rng.below(300) < trouble {
         tick = u32.wrap(first + n + rng.below(1 << rng.below(20)))
-        arrivals.push(send(layout, [some([])], tick).1[0])
+        arrivals.push(pack_and_compare(layout, [some([])], tick).1[0])
       }
     }
 
@@ -175,7 +176,7 @@ test "whatever the restarts and the receiver's delay, only what was packed is of
   })
 
   for _ in 0..8 {
-    (placed, frames) = send(layout, draw_offers(edit rng, layout, 20), u32.wrap(first))
+    (placed, frames) = pack_and_compare(layout, draw_inputs(edit rng, layout, 20), u32.wrap(first))
     lifetime = rng.between(1, 20)
     for n, frame in frames[..lifetime] {
       if placed[n] is some(sent) {

@@ -1,49 +1,51 @@
 // A repeat is an old frame at a tick that the receiver has already accepted.
 import framepack { Layout }
 import random
-import ./sender { draw_any_layout, draw_offers }
+import ./sender { draw_any_layout, draw_inputs, pack_and_compare }
 import ./turbine {
-  delivered, offered_by, play, send, ticks, times, with_repair, with_tick, without_repair,
+  answers_to, delivered, offered_by, status_frames, ticks, times, with_repair, with_tick,
+  without_repair,
 }
 
 test "three repeats in a row cost nothing" {
-  frames = send(without_repair(), count: 21)
+  frames = status_frames(without_repair(), count: 21)
   repeats = frames[each(1, 7)..][..3]
-  expect play(without_repair(), frames[..10] + repeats + frames[10..])[10..]
+  expect answers_to(without_repair(), frames[..10] + repeats + frames[10..])[10..]
     == times(3, "out_of_order") + delivered(108, 118)
 }
 
 test "a radio that sends every four frames twice costs nothing" {
   layout = Layout.new(frame_size: 128, delay: 8)
-  frames = send(layout, count: 1000)
+  frames = status_frames(layout, count: 1000)
   expected = times(8, "idle") + delivered(100, 1091)
-  expect play(layout, frames.chunks(4).list().flat_map(four => four + four))
+  expect answers_to(layout, frames.chunks(4).list().flat_map(four => four + four))
     == expected.chunks(4).list().flat_map(four => four + times(4, "out_of_order"))
 }
 
 test "a repeat neither lengthens nor breaks a row" {
-  var frames = send(without_repair())
+  var frames = status_frames(without_repair())
   frames[3] = with_tick(frames[3], 65_639)
   repeat = frames[each(0..=3)]
-  answers = play(without_repair(), frames[..5] + [repeat, frames[5], repeat] + frames[6..])
+  answers = answers_to(without_repair(), frames[..5] + [repeat, frames[5], repeat] + frames[6..])
   expect answers[4..] == times(4, "out_of_order") + times(2, "lost") + delivered(106, 113)
 }
 
 test "a sender that restarts at used ticks is refused until it passes them" {
-  frames = send(without_repair())[..10] + send(without_repair(), first_tick: 101)
-  expect play(without_repair(), frames)[10..] == times(9, "out_of_order") + delivered(108, 114)
+  frames = status_frames(without_repair())[..10] + status_frames(without_repair(), first_tick: 101)
+  expect answers_to(without_repair(), frames)[10..]
+    == times(9, "out_of_order") + delivered(108, 114)
 }
 
 test "late frames in the latest gap cause a step back, and the ones after them are repeats" {
-  earlier = List.filled_by(50, k => send(without_repair(), u32(1000 * k), count: 1)[0])
-  frames = send(without_repair(), first_tick: 50_000)
+  earlier = List.filled_by(50, k => status_frames(without_repair(), u32(1000 * k), count: 1)[0])
+  frames = status_frames(without_repair(), first_tick: 50_000)
   order = [0, 4, 5, 6, 7, 1, 2, 3, 8, 5, 6, 7]
-  expect play(without_repair(), earlier + order.map(n => frames[n]))[55..]
+  expect answers_to(without_repair(), earlier + order.map(n => frames[n]))[55..]
     == times(2, "out_of_order") + ["lost", "lost, missed 4"] + times(3, "out_of_order")
 }
 
 test "a link recovers from each damaged tick, even among the ticks of earlier ones" {
-  var frames = send(without_repair(), count: 2000)
+  var frames = status_frames(without_repair(), count: 2000)
   for k in 1..200 {
     frames[10 * k] = with_tick(frames[10 * k], u32(30 * k + 509))
   }
@@ -57,8 +59,8 @@ fn draw_lossy_link(edit rng: random.Rng, layout: Layout) -> List<(Int, List<u8>)
   var link = List<(Int, List<u8>)>(), first = rng.below(1 << 32)
   last_start = first + (1 << 32) - 100
   for _ in 0..12 {
-    offers = draw_offers(edit rng, layout, [0, 20][rng.below(2)]) + List.filled(4, none)
-    (_, frames) = sender.send(layout, offers, u32.wrap(first))
+    inputs = draw_inputs(edit rng, layout, [0, 20][rng.below(2)]) + List.filled(4, none)
+    (_, frames) = pack_and_compare(layout, inputs, u32.wrap(first))
     loss = [0, 10, 50][rng.below(3)]
     for n, frame in frames {
       if n == 0 or rng.below(100) >= loss { link.push((first + n, frame)) }
@@ -76,7 +78,7 @@ test "on a lossy link, copies of accepted frames change no other frame's answer"
   var rng = random.new(seed), arrivals = List<List<u8>>(), expected = List<Text>()
   layout = draw_any_layout(edit rng)
   link = draw_lossy_link(edit rng, layout)
-  for n, answer in play(layout, link.map(((_, frame)) => frame)) {
+  for n, answer in answers_to(layout, link.map(((_, frame)) => frame)) {
     arrivals.push(link[n].1)
     expected.push(answer)
     from = if rng.below(2) == 0 { rng.between(0, n) } else { max(n - rng.below(8), 0) }
@@ -88,11 +90,11 @@ test "on a lossy link, copies of accepted frames change no other frame's answer"
     }
   }
 
-  expect play(layout, arrivals) == expected
+  expect answers_to(layout, arrivals) == expected
 }
 
 test "copies stop costing records once the link has recovered from late frames" {
-  fours = send(without_repair(), count: 1000).chunks(4).list()
+  fours = status_frames(without_repair(), count: 1000).chunks(4).list()
   var arrivals = copy fours[0]
   for n in 1..fours.size {
     if n != 5 { arrivals.extend(fours[n]) }
@@ -113,7 +115,7 @@ test "however far the copies lag, they stop costing records after a step back" (
   size = rng.between(4, 10)
   loss = [0, 10, 25][rng.below(3)]
   lag = 1 << rng.below(8)
-  sent = send(layout, count: 900 * size).chunks(size).list()
+  sent = status_frames(layout, count: 900 * size).chunks(size).list()
 
   // An outage takes blocks 200 to 219, and the last of them comes in place of its copy.
   blocks = List.filled_by(sent.size, n => {

@@ -3,7 +3,8 @@ import framepack { Layout, Packer, Record, Section }
 import random
 import ./plain { Part, Placed }
 
-pub type Offers = List<List<Part>?>
+// What the sender is given at each tick.
+pub type Inputs = List<List<Part>?>
 
 // With or without repair.
 pub fn draw_any_layout(edit rng: random.Rng) -> Layout {
@@ -13,8 +14,8 @@ pub fn draw_any_layout(edit rng: random.Rng) -> Layout {
 }
 
 // Quiet spells fill the reservoir, and bursts empty it.
-pub fn draw_offers(edit rng: random.Rng, layout: Layout, count: Size) -> Offers {
-  var offers = Offers(), largest = 0
+pub fn draw_inputs(edit rng: random.Rng, layout: Layout, count: Size) -> Inputs {
+  var inputs = Inputs(), largest = 0
   for _ in 0..count {
     if rng.below(4) == 0 {
       largest = [0, layout.body_size / 4, layout.body_size, layout.window() / 2][rng.below(4)]
@@ -26,10 +27,10 @@ pub fn draw_offers(edit rng: random.Rng, layout: Layout, count: Size) -> Offers 
       bytes: rng.bytes(rng.between(0, largest)),
     })
 
-    offers.push(if rng.below(8) == 0 { none } else { parts })
+    inputs.push(if rng.below(8) == 0 { none } else { parts })
   }
 
-  offers
+  inputs
 }
 
 fn section_of(part: Part) -> Section {
@@ -44,15 +45,19 @@ pub fn contents_of(record: Record) -> List<(u8, List<u8>)> {
   record.sections().map(((tag, bytes)) => (tag, copy bytes))
 }
 
-// Packs the offers, and expects just the answers and the frames that the plain version gives.
-pub fn send(layout: Layout, offers: Offers, first_tick: u32) -> (List<Placed?>, List<List<u8>>) {
-  placed = plain.place(offers, layout.body_size, layout.delay)
+// Packs the inputs, and expects just the answers and the frames that the plain version gives.
+pub fn pack_and_compare(
+  layout: Layout,
+  inputs: Inputs,
+  first_tick: u32,
+) -> (List<Placed?>, List<List<u8>>) {
+  placed = plain.place(inputs, layout.body_size, layout.delay)
   var packer = Packer.new(layout, first_tick), frames = List<List<u8>>(), used_to = 0
-  for tick in 0..offers.size + layout.delay {
+  for tick in 0..inputs.size + layout.delay {
     room = layout.window() - max(used_to - tick * layout.body_size, 0)
     expect packer.room() == room and packer.record() is none
 
-    if tick < offers.size and offers[tick] is some(parts) {
+    if tick < inputs.size and inputs[tick] is some(parts) {
       sections = parts.map(part => section_of(part))
       if placed[tick] is some(record) {
         fitted = packer.add(sections)

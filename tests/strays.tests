@@ -1,13 +1,13 @@
 // A stray is the first frame of another sender, which lands among the link's own.
 import framepack { Layout, Packer }
 import random
-import ./sender { draw_any_layout, draw_offers }
-import ./turbine { offered_by, send, ticks, with_repair }
+import ./sender { draw_any_layout, draw_inputs, pack_and_compare }
+import ./turbine { offered_by, status_frames, ticks, with_repair }
 
-fn stray(tick: u32) -> List<u8> { send(with_repair(), tick, count: 1)[0] }
+fn stray(tick: u32) -> List<u8> { status_frames(with_repair(), tick, count: 1)[0] }
 
 test "eight strays from far ahead don't silence the link" {
-  var frames = send(with_repair(), count: 20_000)
+  var frames = status_frames(with_repair(), count: 20_000)
   for k in reverse 1..=8 { frames.insert(100 * k, stray(u32(k * k * 1_000_000 + k))) }
   offered = offered_by(with_repair(), frames)
   expect offered.last_items(19_199) == [64_000_008] + ticks(902, 20_099)
@@ -16,10 +16,10 @@ test "eight strays from far ahead don't silence the link" {
 test "a stray after outages costs none of the records before it" {
   var frames = List<List<u8>>()
   for k in 0..7 {
-    frames.extend(send(with_repair(), u32(100 + k * 100_000), count: 100))
+    frames.extend(status_frames(with_repair(), u32(100 + k * 100_000), count: 100))
   }
 
-  last = send(with_repair(), 700_100, count: 3700)
+  last = status_frames(with_repair(), 700_100, count: 3700)
   offered = offered_by(with_repair(), frames + last[..100] + [stray(703_800)] + last[100..])
   expect offered[800..] == [703_800] + ticks(700_202, 703_799)
 }
@@ -38,7 +38,7 @@ test "lone strays cause no record to be withheld, whatever the losses and outage
   layout = draw_any_layout(edit rng)
   for _ in 0..rng.between(1, 10) {
     first_tick += u32(rng.between(40, 100_000))
-    frames.extend(sender.send(layout, draw_offers(edit rng, layout, 30), first_tick).1)
+    frames.extend(pack_and_compare(layout, draw_inputs(edit rng, layout, 30), first_tick).1)
   }
 
   end = first_tick + 60
@@ -61,7 +61,7 @@ test "lone strays cause no record to be withheld, whatever the losses and outage
 }
 
 test "any number of strays in a row don't silence a sound link" {
-  frames = send(with_repair(), count: 200)
+  frames = status_frames(with_repair(), count: 200)
   strays = List.filled_by(each(2, 9, 100), k => stray(u32(1000 + k * k * 10_000)))
   offered = offered_by(with_repair(), frames[..100] + strays + frames[100..])
   expect offered.filter(tick => tick < 1000) == ticks(100, 199) + ticks(202, 299)

@@ -1,4 +1,4 @@
-// Sends the same status at each tick, for the runs that are worked by hand.
+// Sends the same status at each tick, for the links that are worked by hand.
 import framepack { BadFrame, Layout, Packer, Receiver, Section }
 
 pub fn without_repair() -> Layout { Layout.new(frame_size: 32, delay: 2) }
@@ -6,7 +6,7 @@ pub fn without_repair() -> Layout { Layout.new(frame_size: 32, delay: 2) }
 pub fn with_repair() -> Layout { Layout.new(frame_size: 37, delay: 3, span: 2) }
 
 // The frames of a new sender, with a record at each tick.
-pub fn send(
+pub fn status_frames(
   layout: Layout,
   first_tick: u32 = 100,
   text: Str = "T7 fine",
@@ -27,7 +27,7 @@ pub fn with_tick(take frame: List<u8>, tick: u32) -> List<u8> {
 data ShoreBusy {}
 
 // Says what came of each frame, and then which records it offered.
-pub fn play(layout: Layout, frames: [List<u8>], fails_on: u32? = none) -> List<Text> {
+pub fn answers_to(layout: Layout, frames: [List<u8>], fails_on: u32? = none) -> List<Text> {
   var receiver = Receiver.new(layout)
   frames.map(frame => {
     var offers = ""
