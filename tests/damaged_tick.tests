@@ -3,7 +3,8 @@
 import framepack { BadFrame, Layout, Receiver }
 import random
 import ./plain { Part, Placed }
-import ./sender { Inputs, contents_of, draw_any_layout, draw_inputs, pack_and_compare }
+import ./sender { Inputs, draw_inputs, draw_layout, pack_and_compare }
+import ./shore { Ledger }
 import ./turbine { with_tick }
 
 // Each frame comes `copies` times running, and arrival `at` is damaged. Expects every record from
@@ -17,18 +18,15 @@ fn expect_recovery(
   error: u32,
   copies: Size = 1,
 ) {
-  var receiver = Receiver.new(layout), is_offered = placed.map(_ => false)
+  var receiver = Receiver.new(layout)
+  var ledger = Ledger.new(frames[0].load_le32(0), layout.delay, placed)
   hit = at / copies
   damaged = with_tick(frames[hit], frames[hit].load_le32(0) +% error)
   for arrival in 0..frames.size * copies {
     n = arrival / copies
     frame = if arrival == at { damaged } else { frames[n] }
     receipt = receiver.receive(frame, (added_at, record) => {
-      tick = Int(added_at -% frames[0].load_le32(0))
-      sent = placed[tick] else panic("nobody sent this record")
-      expect tick <= n <= tick + layout.delay and not is_offered[tick]
-      expect contents_of(record) == sent.parts.map(part => (part.tag, part.bytes))
-      is_offered[tick] = true
+      ledger.check_offer(n, added_at, record)
     }) catch BadFrame(_) {
       expect arrival % copies > 0 or hit <= n <= hit + 3
       continue
@@ -38,7 +36,7 @@ fn expect_recovery(
   }
 
   for tick, sent in placed {
-    if tick >= hit + 4 { expect is_offered[tick] == (sent is not none) }
+    if tick >= hit + 4 { expect ledger.is_offered[tick] == (sent is not none) }
   }
 }
 
@@ -56,7 +54,7 @@ test "a damaged tick costs no record that was added four or more ticks after it"
   ticks_to_wrap: u8,
 ) {
   var rng = random.new(seed)
-  layout = draw_any_layout(edit rng)
+  layout = draw_layout(edit rng)
   (placed, frames) =
     pack_and_compare(layout, draw_inputs(edit rng, layout, 50), ~u32(ticks_to_wrap))
   at = if rng.below(8) == 0 { 0 } else { rng.below(40) }

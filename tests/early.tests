@@ -1,6 +1,7 @@
 // Short links with repair, worked by hand. Ticks start at 100, and a record is named by its tick.
 import codec
 import framepack { Layout, Outcome, Packer, Receipt, Receiver, Section }
+import ./shore { ShoreBusy }
 
 // The frames of one sender, and the text that it was given at each tick.
 data Broadcast { layout: Layout, texts: Map<u32, Text>, frames: List<List<u8>> }
@@ -134,8 +135,6 @@ test "a frame offers every record that it makes whole, oldest first" {
   expect busy_broadcast().to_shore(lost: [104]).offers == [(103, 101), (103, 102)]
   expect busy_broadcast().to_shore(lost: [each(102, 103)]).offers == [(104, 101), (105, 102)]
 }
-
-data ShoreBusy { added_at: u32 }
 
 test "after the caller fails on a record, the next frame offers the rest" {
   broadcast = busy_broadcast()

@@ -2,7 +2,7 @@
 // for the next lap's, or a new one for the last lap's.
 import framepack { Layout, Packer, Section }
 import random
-import ./sender { draw_any_layout, draw_inputs, pack_and_compare }
+import ./sender { draw_inputs, draw_layout, pack_and_compare }
 import ./turbine { offered_by, status_frames, ticks, with_repair, with_tick, without_repair }
 
 fn with_top_bit_flipped(frame: [u8]) -> List<u8> {
@@ -50,7 +50,7 @@ test "no record comes twice, whichever ticks are damaged and whichever frames co
   ticks_to_wrap: u8,
 ) {
   var rng = random.new(seed)
-  layout = draw_any_layout(edit rng)
+  layout = draw_layout(edit rng)
   (_, frames) = pack_and_compare(layout, draw_inputs(edit rng, layout, 80), ~u32(ticks_to_wrap))
   for damage in [5, 30, 70] {
     var arrivals = List<List<u8>>(), n = 0, error: u32 = 0
@@ -97,7 +97,7 @@ test "three ticks with the top bit flipped don't silence a receiver on its secon
 
 test "on any lap, records come again soon after a few ticks with the same damage" (seed: u64) {
   var rng = random.new(seed)
-  layout = draw_any_layout(edit rng)
+  layout = draw_layout(edit rng)
   (placed, frames) = pack_and_compare(layout, draw_inputs(edit rng, layout, 50), 100)
 
   // Each lap uses the ticks that the last will, and restarts on its way around.

@@ -3,10 +3,8 @@ import framepack { BadFrame, Layout, Outcome, Packer, Receiver, Record, Section 
 import random
 import ./plain { Part, Placed }
 import ./plain_past { Past }
-import ./sender { Inputs, contents_of, draw_inputs, pack_and_compare }
-
-// A record's tick, whether it was trimmed, and its sections.
-type Contents = (u32, Bool, List<(u8, List<u8>)>)
+import ./sender { Inputs, draw_inputs, pack_and_compare }
+import ./shore { Contents, ShoreBusy, contents_of, expected_contents }
 
 // Expects each record exactly `delay` ticks after it was added, unless a lost frame carried its
 // header or one of its bytes.
@@ -15,9 +13,7 @@ fn receive(layout: Layout, placed: [Placed?], frames: [List<u8>], is_lost: [Bool
   for n, frame in frames {
     if is_lost[n] { continue }
     var got = List<Contents>()
-    receipt = receiver.receive(frame, (tick, record) => {
-      got.push((tick, record.is_trimmed, contents_of(record)))
-    })
+    receipt = receiver.receive(frame, (tick, record) => { got.push(contents_of(tick, record)) })
 
     // The radio may repeat a frame, or bring a lost one late. Only three late ones would be a row.
     for stale in max(n - 2, 0)..n + 1 {
@@ -35,9 +31,8 @@ fn receive(layout: Layout, placed: [Placed?], frames: [List<u8>], is_lost: [Bool
       if lost_a_byte(record, layout, is_lost) {
         expect receipt.outcome == :lost and got.is_empty()
       } else {
-        sections = record.parts.map(part => (part.tag, part.bytes))
         expect receipt.outcome == :delivered
-        expect got == [(frames[added_at].load_le32(0), record.is_trimmed, sections)]
+        expect got == [expected_contents(frames[added_at].load_le32(0), record)]
       }
     } else {
       expect receipt.outcome == :idle and got.is_empty()
@@ -125,7 +120,7 @@ fn run_with_restarts(
       ends_row = not is_repeat and row.last_items(2) == [first + n - 2, first + n - 1]
       var got = List<Contents>()
       receipt = receiver.receive(frame, (tick, record) => {
-        got.push((tick, record.is_trimmed, contents_of(record)))
+        got.push(contents_of(tick, record))
       }) catch refusal {
         expect is_old and got.is_empty()
         expect refusal == :reused_tick or (refusal == :out_of_order and not ends_row)
@@ -148,8 +143,7 @@ fn run_with_restarts(
       added_at = n - layout.delay
       if added_at >= 0 and placed[added_at] is some(record) {
         tick = first + added_at
-        sections = record.parts.map(part => (part.tag, part.bytes))
-        packed: Contents = (frames[added_at].load_le32(0), record.is_trimmed, sections)
+        packed = expected_contents(frames[added_at].load_le32(0), record)
         if not got.is_empty() {
           expect outcome == :delivered and got == [packed] and not offered.has(tick)
           offered[tick] = packed
@@ -221,8 +215,6 @@ test "a receiver with any other delay than the sender's delivers nothing" (
   }
 }
 
-data ShoreBusy {}
-
 // The radio loses, damages and repeats frames, there are long outages, and `deliver` often fails.
 test "at each receipt, the receipts so far have counted every missed frame once" (
   seed: u64,
@@ -240,8 +232,8 @@ test "at each receipt, the receipts so far have counted every missed frame once"
       if n > 0 and rng.below(4) == 0 { continue }
       frame = if rng.below(4) == 0 { damaged(sent, at: 13) } else { sent }
       accepted.push(first + n)
-      receipt = some(receiver.receive(frame, (_, _) => {
-        if rng.below(100) < busy { fail ShoreBusy {} }
+      receipt = some(receiver.receive(frame, (added_at, _) => {
+        if rng.below(100) < busy { fail ShoreBusy { added_at } }
       })) catch ShoreBusy(_) {
         none
       }

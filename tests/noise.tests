@@ -3,7 +3,7 @@
 // new.
 import framepack { BadFrame, Layout, Packer, Receiver }
 import random
-import ./sender { draw_any_layout }
+import ./sender { draw_layout }
 import ./turbine {
   answers_to, offered_by, status_frames, ticks, times, with_repair, with_tick, without_repair,
 }
@@ -107,7 +107,7 @@ fn NoisyLink.pass(edit self, flipped: u32 = 0) -> Bool {
 }
 
 fn draw_link(edit rng: random.Rng) -> NoisyLink {
-  layout = draw_any_layout(edit rng)
+  layout = draw_layout(edit rng)
   NoisyLink {
     packer: Packer.new(layout, u32.wrap(rng.between(-2000, 2000))),
     receiver: Receiver.new(layout),

@@ -4,17 +4,12 @@ import random
 import ./plain { Part, Placed }
 import ./plain_past { Past }
 import ./plain_receiver { Answer, Call, PlainReceiver }
-import ./sender { Inputs, contents_of, draw_inputs, pack_and_compare }
-
-fn draw_layout(edit rng: random.Rng) -> Layout {
-  delay = rng.between(1, 9)
-  span = rng.between(1, delay)
-  Layout.new(22 + rng.between(span + 1, 60), delay, span)
-}
+import ./sender { Inputs, draw_inputs, draw_layout, pack_and_compare }
+import ./shore { Contents, Ledger, ShoreBusy, contents_of, expected_contents }
 
 test "frames with repair agree with the plain version" (seed: u64, ticks_to_wrap: u8) {
   var rng = random.new(seed)
-  layout = draw_layout(edit rng)
+  layout = draw_layout(edit rng, least_span: 1)
   _ = pack_and_compare(layout, draw_inputs(edit rng, layout, 120), ~u32(ticks_to_wrap))
 }
 
@@ -29,30 +24,25 @@ fn is_promised(layout: Layout, tick: Int, record: Placed, is_lost: [Bool]) -> Bo
 }
 
 fn expect_rules_to_hold(layout: Layout, placed: [Placed?], frames: [List<u8>], is_lost: [Bool]) {
-  var receiver = Receiver.new(layout), is_offered = placed.map(_ => false)
+  var receiver = Receiver.new(layout)
+  var ledger = Ledger.new(frames[0].load_le32(0), layout.delay, placed)
   for n, frame in frames {
     if is_lost[n] { continue }
-    receipt = receiver.receive(frame, (added_at, record) => {
-      tick = Int(added_at -% frames[0].load_le32(0))
-      sent = placed[tick] else panic("nobody sent this record")
-      expect tick <= n <= tick + layout.delay and not is_offered[tick]
-      expect contents_of(record) == sent.parts.map(part => (part.tag, part.bytes))
-      expect record.is_trimmed == sent.is_trimmed
-      is_offered[tick] = true
-    })
+    receipt =
+      receiver.receive(frame, (added_at, record) => { ledger.check_offer(n, added_at, record) })
 
     previous = is_lost[..n].find_last(false)
     expect receipt.missed_frames == if previous is some(p) { n - p - 1 } else { 0 }
     if n < layout.delay or placed[n - layout.delay] is none {
       expect receipt.outcome == :idle
     } else {
-      expect receipt.outcome == if is_offered[n - layout.delay] { :delivered } else { :lost }
+      expect receipt.outcome == if ledger.is_offered[n - layout.delay] { :delivered } else { :lost }
     }
   }
 
   for tick, sent in placed {
     if sent is some(record) and is_promised(layout, tick, record, is_lost) {
-      expect is_offered[tick]
+      expect ledger.is_offered[tick]
     }
   }
 }
@@ -62,7 +52,7 @@ test "a lossy link delivers each record that it promises, once and in time" (
   ticks_to_wrap: u8,
 ) {
   var rng = random.new(seed)
-  layout = draw_layout(edit rng)
+  layout = draw_layout(edit rng, least_span: 1)
   (placed, frames) =
     pack_and_compare(layout, draw_inputs(edit rng, layout, 120), ~u32(ticks_to_wrap))
   for loss in [0, 5, 20, 70] {
@@ -95,14 +85,12 @@ test "the largest record, and the largest that can be repaired, in the most extr
   }
 }
 
-data ShoreBusy {}
-
 // The caller takes `patience` records, and fails on the next.
 fn call(edit receiver: Receiver, frame: [u8], patience: Int) -> Call {
   var offers = List<(u32, Bool, List<u8>)>()
   receipt = receiver.receive(frame, (added_at, record) => {
     offers.push((added_at, record.is_trimmed, copy record.bytes))
-    if offers.size > patience { fail ShoreBusy {} }
+    if offers.size > patience { fail ShoreBusy { added_at } }
   }) catch failure {
     name = if failure is BadFrame(refusal) { refusal.name } else { "caller_failed" }
     return Call { answer: answer_named(name), offers }
@@ -145,7 +133,7 @@ test "a receiver agrees with the plain version on a rough link, and offers no ti
   ticks_to_wrap: u8,
 ) {
   var rng = random.new(seed)
-  layout = draw_layout(edit rng)
+  layout = draw_layout(edit rng, least_span: 1)
   frames = draw_rough_frames(edit rng, layout, ~u32(ticks_to_wrap))
   for most_patience in [0, 2, 1000] {
     var receiver = Receiver.new(layout), offered = Set<u32>()
@@ -169,8 +157,8 @@ test "a receiver agrees with the plain version on a rough link, and offers no ti
 }
 
 test "whatever the restarts and the receiver's delay, only what was packed is offered" (seed: u64) {
-  var rng = random.new(seed), first = 0, packed = Set<(u32, Bool, List<(u8, List<u8>)>)>()
-  layout = draw_layout(edit rng)
+  var rng = random.new(seed), first = 0, packed = Set<Contents>()
+  layout = draw_layout(edit rng, least_span: 1)
   var receivers = List.filled_by(10 - layout.span, more => {
     Receiver.new(Layout.new(layout.frame_size(), layout.span + more, layout.span))
   })
@@ -179,15 +167,12 @@ test "whatever the restarts and the receiver's delay, only what was packed is of
     (placed, frames) = pack_and_compare(layout, draw_inputs(edit rng, layout, 20), u32.wrap(first))
     lifetime = rng.between(1, 20)
     for n, frame in frames[..lifetime] {
-      if placed[n] is some(sent) {
-        sections = sent.parts.map(part => (part.tag, part.bytes))
-        packed.add((u32.wrap(first + n), sent.is_trimmed, sections))
-      }
+      if placed[n] is some(sent) { packed.add(expected_contents(u32.wrap(first + n), sent)) }
 
       if rng.below(8) == 0 { continue }
       for edit receiver in receivers {
         _ = receiver.receive(frame, (added_at, record) => {
-          expect packed.has((added_at, record.is_trimmed, contents_of(record)))
+          expect packed.has(contents_of(added_at, record))
         }) catch _ {}
       }
     }

@@ -1,7 +1,7 @@
 // A repeat is an old frame at a tick that the receiver has already accepted.
 import framepack { Layout }
 import random
-import ./sender { draw_any_layout, draw_inputs, pack_and_compare }
+import ./sender { draw_inputs, draw_layout, pack_and_compare }
 import ./turbine {
   answers_to, delivered, offered_by, status_frames, ticks, times, with_repair, with_tick,
   without_repair,
@@ -76,7 +76,7 @@ fn draw_lossy_link(edit rng: random.Rng, layout: Layout) -> List<(Int, List<u8>)
 
 test "on a lossy link, copies of accepted frames change no other frame's answer" (seed: u64) {
   var rng = random.new(seed), arrivals = List<List<u8>>(), expected = List<Text>()
-  layout = draw_any_layout(edit rng)
+  layout = draw_layout(edit rng)
   link = draw_lossy_link(edit rng, layout)
   for n, answer in answers_to(layout, link.map(((_, frame)) => frame)) {
     arrivals.push(link[n].1)

@@ -1,15 +1,16 @@
 // Draws records and packs them, for the tests of a whole link.
-import framepack { Layout, Packer, Record, Section }
+import framepack { Layout, Packer, Section }
 import random
 import ./plain { Part, Placed }
+import ./shore { contents_of, expected_contents }
 
 // What the sender is given at each tick.
 pub type Inputs = List<List<Part>?>
 
-// With or without repair.
-pub fn draw_any_layout(edit rng: random.Rng) -> Layout {
-  delay = rng.between(0, 9)
-  span = rng.between(0, delay)
+// It may have no repair, unless `least_span` is 1 or more.
+pub fn draw_layout(edit rng: random.Rng, least_span: Int = 0) -> Layout {
+  delay = rng.between(least_span, 9)
+  span = rng.between(least_span, delay)
   Layout.new(22 + rng.between(span + 1, 60), delay, span)
 }
 
@@ -41,10 +42,6 @@ fn section_of(part: Part) -> Section {
   }
 }
 
-pub fn contents_of(record: Record) -> List<(u8, List<u8>)> {
-  record.sections().map(((tag, bytes)) => (tag, copy bytes))
-}
-
 // Packs the inputs, and expects just the answers and the frames that the plain version gives.
 pub fn pack_and_compare(
   layout: Layout,
@@ -65,8 +62,7 @@ pub fn pack_and_compare(
         expect packer.add(sections) fails :tick_has_record
 
         shown = packer.record() else panic("the packer doesn't show the record that it took")
-        expect shown.is_trimmed == record.is_trimmed
-        expect contents_of(shown) == record.parts.map(part => (part.tag, part.bytes))
+        expect contents_of(packer.now, shown) == expected_contents(packer.now, record)
         used_to = record.end
       } else {
         expect packer.add(sections) fails :too_large(room)

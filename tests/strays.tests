@@ -1,10 +1,20 @@
 // A stray is the first frame of another sender, which lands among the link's own.
-import framepack { Layout, Packer }
+import framepack { Layout, Packer, Section }
 import random
-import ./sender { draw_any_layout, draw_inputs, pack_and_compare }
-import ./turbine { offered_by, status_frames, ticks, with_repair }
+import ./sender { draw_inputs, draw_layout, pack_and_compare }
+import ./turbine { offered_by, status, status_frames, ticks, with_repair }
 
-fn stray(tick: u32) -> List<u8> { status_frames(with_repair(), tick, count: 1)[0] }
+// It has the turbine's status, unless it's given other sections or none. Any layout has room for a
+// record with no sections.
+fn stray(
+  tick: u32,
+  layout: Layout = with_repair(),
+  input: List<Section>? = [status()],
+) -> List<u8> {
+  var packer = Packer.new(layout, tick)
+  if input is some(sections) { _ = packer.add(sections) }
+  copy packer.tick()
+}
 
 test "eight strays from far ahead don't silence the link" {
   var frames = status_frames(with_repair(), count: 20_000)
@@ -24,18 +34,11 @@ test "a stray after outages costs none of the records before it" {
   expect offered[800..] == [703_800] + ticks(700_202, 703_799)
 }
 
-// Any layout has room for a record with no sections.
-fn stray_in(layout: Layout, tick: u32, has_record: Bool) -> List<u8> {
-  var packer = Packer.new(layout, tick)
-  if has_record { _ = packer.add([]) }
-  copy packer.tick()
-}
-
 // A stray with no record costs what a damaged tick does, and gives nothing to withhold. Every one
 // here is beyond the link's last tick, so its record should cost nothing more.
 test "lone strays cause no record to be withheld, whatever the losses and outages" (seed: u64) {
   var rng = random.new(seed), first_tick: u32 = 100, frames = List<List<u8>>()
-  layout = draw_any_layout(edit rng)
+  layout = draw_layout(edit rng)
   for _ in 0..rng.between(1, 10) {
     first_tick += u32(rng.between(40, 100_000))
     frames.extend(pack_and_compare(layout, draw_inputs(edit rng, layout, 30), first_tick).1)
@@ -51,8 +54,8 @@ test "lone strays cause no record to be withheld, whatever the losses and outage
       without.push(frame)
       if rng.below(rarity) > 0 { continue }
       tick = end + u32(rng.below(1 << rng.between(1, 30)))
-      with_records.push(stray_in(layout, tick, has_record: true))
-      without.push(stray_in(layout, tick, has_record: false))
+      with_records.push(stray(tick, layout, input: some([])))
+      without.push(stray(tick, layout, input: none))
     }
 
     expect offered_by(layout, with_records).filter(tick => tick < end)

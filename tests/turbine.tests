@@ -1,9 +1,12 @@
 // Sends the same status at each tick, for the links that are worked by hand.
 import framepack { BadFrame, Layout, Packer, Receiver, Section }
+import ./shore { ShoreBusy }
 
 pub fn without_repair() -> Layout { Layout.new(frame_size: 32, delay: 2) }
 
 pub fn with_repair() -> Layout { Layout.new(frame_size: 37, delay: 3, span: 2) }
+
+pub fn status(text: Str = "T7 fine") -> Section { Section { tag: 1, need: :required, bytes: text } }
 
 // The frames of a new sender, with a record at each tick.
 pub fn status_frames(
@@ -14,7 +17,7 @@ pub fn status_frames(
 ) -> List<List<u8>> {
   var packer = Packer.new(layout, first_tick)
   List.filled_by(count, _ => {
-    _ = packer.add([Section { tag: 1, need: :required, bytes: text }])
+    _ = packer.add([status(text)])
     copy packer.tick()
   })
 }
@@ -24,8 +27,6 @@ pub fn with_tick(take frame: List<u8>, tick: u32) -> List<u8> {
   frame
 }
 
-data ShoreBusy {}
-
 // Says what came of each frame, and then which records it offered.
 pub fn answers_to(layout: Layout, frames: [List<u8>], fails_on: u32? = none) -> List<Text> {
   var receiver = Receiver.new(layout)
@@ -33,7 +34,7 @@ pub fn answers_to(layout: Layout, frames: [List<u8>], fails_on: u32? = none) -> 
     var offers = ""
     receipt = receiver.receive(frame, (added_at, _) => {
       offers.add(" {added_at}")
-      if added_at == fails_on { fail ShoreBusy {} }
+      if added_at == fails_on { fail ShoreBusy { added_at } }
     }) catch failure {
       return "{if failure is BadFrame(refusal) { refusal.name } else { "failed" }}{offers}"
     }
