@@ -1,10 +1,9 @@
 // Runs both ends of a link as a user would, and compares them with the plain version.
-import framepack { BadFrame, Layout, Outcome, Packer, Receiver, Record, Section }
+import framepack { BadFrame, Layout, Receiver }
 import random
 import ./plain { Part, Placed }
-import ./plain_past { Past }
-import ./sender { Inputs, draw_inputs, pack_and_compare }
-import ./shore { Contents, ShoreBusy, contents_of, expected_contents }
+import ./sender { BodySize, Delay, Inputs, Percent, draw_inputs, pack_and_compare }
+import ./shore { Contents, ShoreBusy, contents_of, expected_contents, lost_a_byte }
 
 // Expects each record exactly `delay` ticks after it was added, unless a lost frame carried its
 // header or one of its bytes.
@@ -39,18 +38,6 @@ fn receive(layout: Layout, placed: [Placed?], frames: [List<u8>], is_lost: [Bool
     }
   }
 }
-
-fn lost_a_byte(record: Placed, layout: Layout, is_lost: [Bool]) -> Bool {
-  for at in record.start..record.end {
-    if is_lost[at / layout.body_size] { return true }
-  }
-
-  false
-}
-
-type BodySize = Int where 1 <= it <= 40
-type Delay = Int where 0 <= it <= 8
-type Percent = Int where 0 <= it <= 100
 
 test "a lossy link agrees with the plain version" (
   seed: u64,
@@ -94,101 +81,6 @@ test "a restart costs only the records whose headers hadn't left" (
 
   receive(layout, placed, frames, frames.map(_ => false))
   receive(layout, placed, frames, frames.map(_ => rng.below(100) < loss))
-}
-
-// Restarts a sender at earlier and later ticks. Each record has to arrive as it was packed, unless
-// it lost a byte or is withheld. It may be garbled only if a frame with a reused tick can be lost.
-fn run_with_restarts(
-  seed: u64,
-  layout: Layout,
-  loss: Percent,
-  reused_tick_loss: Percent,
-  ticks_to_wrap: u8,
-) {
-  var rng = random.new(seed), newest = Int.min_value(), first = 0
-  var receiver = Receiver.new(layout), row = List<Int>(), offered = Map<Int, Contents>()
-  var past = Past { delay: layout.delay }
-  for _ in 0..8 {
-    inputs = draw_inputs(edit rng, layout, 20)
-    (placed, frames) = pack_and_compare(layout, inputs, u32.wrap(first - ticks_to_wrap))
-    lifetime = rng.between(1, frames.size)
-    var is_missing = List.filled(lifetime, true)
-    for n, frame in frames[..lifetime] {
-      is_old = first + n <= newest
-      if rng.below(100) < (if is_old { reused_tick_loss } else { loss }) { continue }
-      is_repeat = is_old and past.takes_for_repeat(frame.load_le32(0))
-      ends_row = not is_repeat and row.last_items(2) == [first + n - 2, first + n - 1]
-      var got = List<Contents>()
-      receipt = receiver.receive(frame, (tick, record) => {
-        got.push(contents_of(tick, record))
-      }) catch refusal {
-        expect is_old and got.is_empty()
-        expect refusal == :reused_tick or (refusal == :out_of_order and not ends_row)
-        if refusal is :reused_tick {
-          row.clear()
-        } else if not is_repeat and row.last() != first + n {
-          row.push(first + n)
-        }
-
-        continue
-      }
-
-      expect ends_row or not is_old
-      step = if newest == Int.min_value() { 1 } else { first + n - newest }
-      past.move_to(frame.load_le32(0), step, row.last().map(tick => u32.wrap(tick - ticks_to_wrap)))
-      row.clear()
-      newest = first + n
-      is_missing[n] = false
-      outcome = receipt.outcome
-      added_at = n - layout.delay
-      if added_at >= 0 and placed[added_at] is some(record) {
-        tick = first + added_at
-        packed = expected_contents(frames[added_at].load_le32(0), record)
-        if not got.is_empty() {
-          expect outcome == :delivered and got == [packed] and not offered.has(tick)
-          offered[tick] = packed
-        } else if outcome is :delivered {
-          expect offered.get(tick) == packed
-        } else if outcome is :lost {
-          // Only a tick among those that were offered can be withheld.
-          is_among =
-            offered.any((other, _) => other <= tick) and offered.any((other, _) => other >= tick)
-          expect lost_a_byte(record, layout, is_missing) or is_among
-        } else {
-          expect outcome == :garbled and reused_tick_loss > 0
-          expect lost_a_byte(record, layout, is_missing)
-        }
-      } else {
-        expect outcome == :idle and got.is_empty()
-      }
-    }
-
-    first += lifetime + rng.between(-12, 2)
-  }
-}
-
-test "wherever its ticks restart, a sender's records arrive as packed or are reported lost" (
-  seed: u64,
-  body_size: BodySize,
-  delay: Delay,
-  loss: Percent,
-  ticks_to_wrap: u8,
-) {
-  layout = Layout.new(13 + body_size, delay)
-  run_with_restarts(seed, layout, loss, reused_tick_loss: 0, ticks_to_wrap)
-}
-
-test "no wrong record is delivered, even if the frames that show a restart are lost" (
-  seed: u64,
-  body_size: BodySize,
-  delay: Delay,
-  loss: Percent,
-  ticks_to_wrap: u8,
-) {
-  layout = Layout.new(13 + body_size, delay)
-  for reused_tick_loss in [50, 100] {
-    run_with_restarts(seed, layout, loss, reused_tick_loss, ticks_to_wrap)
-  }
 }
 
 test "a receiver with any other delay than the sender's delivers nothing" (

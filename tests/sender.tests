@@ -4,6 +4,10 @@ import random
 import ./plain { Part, Placed }
 import ./shore { contents_of, expected_contents }
 
+pub type BodySize = Int where 1 <= it <= 40
+pub type Delay = Int where 0 <= it <= 8
+pub type Percent = Int where 0 <= it <= 100
+
 // What the sender is given at each tick.
 pub type Inputs = List<List<Part>?>
 

@@ -1,8 +1,8 @@
-// What the tests' own `deliver` does with a record.
-import framepack { Record }
+// What the tests expect of the records that reach the shore, and how their `deliver` fails.
+import framepack { Layout, Record }
 import ./plain { Placed }
 
-// It fails with this when it won't take the record of this tick.
+// `deliver` fails with this when it won't take the record of this tick.
 pub data ShoreBusy { added_at: u32 }
 
 // A record's tick, whether it was trimmed, and its sections.
@@ -15,6 +15,14 @@ pub fn contents_of(added_at: u32, record: Record) -> Contents {
 // What a record that the plain version placed has to arrive as.
 pub fn expected_contents(added_at: u32, record: Placed) -> Contents {
   (added_at, record.is_trimmed, record.parts.map(part => (part.tag, part.bytes)))
+}
+
+pub fn lost_a_byte(record: Placed, layout: Layout, is_lost: [Bool]) -> Bool {
+  for at in record.start..record.end {
+    if is_lost[at / layout.body_size] { return true }
+  }
+
+  false
 }
 
 // Which of one sender's records have been offered. Ticks and frames are numbered from its first.
