@@ -50,9 +50,6 @@ pub inline fn Accepted.add(edit self, tick: u64, step: i32, spared: Spared) {
 
   proof if (old self).can_step(step, to: tick) {
     prove u32.wrap(tick) == u32.wrap((old self).newest_tick()) +% u32.wrap(step)
-    prove every number: u32 {
-      if number != u32.wrap(tick) and @runs.has_number(number) { (old @runs).has_number(number) }
-    }
 
     if step <= 0 and @is_far_from_wrap() { nothing_else_is_ahead(self) }
   }

@@ -304,6 +304,8 @@ pub fn reception_of(layout: Layout, frames: [List<u8>], tag: u8) -> ProofOnly<Re
   spec var has_stepped_back = false
   for done, frame in frames {
     invariant receiver.distance_from_origin().abs() <= done * (1 << 32)
+
+    // The runs have no tick that wasn't accepted.
     invariant runs_are_among(receiver, accepted)
     invariant if has_stepped_back { receiver.has_only_runs_ahead() }
 
