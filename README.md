@@ -109,13 +109,13 @@ for frames of 1,500. With repair they took 90 ns and 245 ns. The time doesn't gr
 
 ## Repeated, late and damaged frames
 An *old* frame is one whose tick isn't later than the last that was accepted. If its tick was
-accepted too, it's a *repeat*, and is refused as `out_of_order` at no cost.
+accepted too, it's a *repeat*. So a copy of a frame is refused as `out_of_order`, and costs nothing.
 
 A damaged tick can put the receiver far ahead of its sender, so that all the sender's frames look
 old. It recovers by itself. When three old frames that aren't repeats come in a *row*, with
 consecutive ticks, it refuses the first two and *steps back* to the third. That usually costs the
 records that were on their way. From then on it *withholds* the record of any tick that it has
-offered before, so none comes twice.
+offered before, so none comes twice. A new receiver has no such memory, and may offer those again.
 
 ## Limits
 - **Have the link discard damaged frames.** The checksum is a CRC-32 of one record, with its tick

@@ -1,5 +1,5 @@
 #!/bin/sh
-# Adds the package to a new project, as a user would, and runs and proves the README's example there.
+# Adds the package to a new project, as a user would, and runs and proves the README's example.
 # `stet add` can report a guard or a loop as unproved even when `stet prove` passes here.
 # That takes over a minute, so the gate leaves this out. Run it from the top of the package.
 set -eu
