@@ -5,7 +5,9 @@
 // and its header.
 //
 // With repair, a notice says the same `delay` ticks sooner, so a record is offered as soon as it's
-// whole. `receive` and its helpers are inline, or a link without repair would be a tenth slower.
+// whole. `receive` and its larger helpers are inline, or a link without repair would be a tenth
+// slower. Those that refuse an old frame aren't, since a caller that inlines too much is more than
+// the prover will follow, and its program then keeps every guard.
 //
 // A damaged tick can put the receiver far ahead of its sender, so it steps back to a row of three
 // old frames that aren't repeats. It then withholds the ticks that it has offered.
